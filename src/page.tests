@@ -1,0 +1,41 @@
+fn rect(left: Coordinate, top: Coordinate, right: Coordinate, bottom: Coordinate) -> Rect {
+  Rect { x: Span { start: left, end: right }, y: Span { start: top, end: bottom } }
+}
+
+test "words and lines are read, and comments and blank lines are skipped" {
+  page =
+    Page.parse("# Page 3\r\n\r\nword 10 20 50 32 Wreck\nline 60 90 61 0\nword\t-4 0 8 9  #1 \n")
+  expect page.words == [
+    Word { text: "Wreck", box: rect(10, 20, 50, 32) },
+    Word { text: "#1", box: rect(-4, 0, 8, 9) },
+  ]
+  expect page.rules == [rect(60, 0, 61, 90)]
+}
+
+test "a mistake is reported with its line number" {
+  (line, problem) = each(
+    ("box 0 0 1 1 a", Problem.unknown_kind),
+    ("word 0 0 1 1", Problem.word_fields),
+    ("word 0 0 1 1 New York", Problem.word_fields),
+    ("line 0 0 1", Problem.line_fields),
+    ("word 0 0 1.5 1 a", Problem.bad_coordinate),
+    ("line 0 0 0 1000000001", Problem.bad_coordinate),
+    ("word 5 0 5 1 a", Problem.empty_box),
+    ("word 0 9 5 1 a", Problem.empty_box),
+    ("line 3 3 3 3", Problem.no_direction),
+  )
+  expect Page.parse("word 0 0 1 1 a\n\n{line}") fails :bad_line(3, found) and found == problem
+}
+
+expect Page.parse("") fails :no_words
+expect Page.parse("line 0 0 0 9") fails :no_words
+
+test "any words are read back as they were written" (first: Word, others: List<Word>) {
+  words = [first] + others
+  lines = words.map(word => {
+    Rect { x, y } = word.box
+    "word {x.start} {y.start} {x.end} {y.end} {word.text}"
+  })
+
+  expect Page.parse(lines.join("\n")).words == words
+}
