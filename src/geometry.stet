@@ -16,4 +16,36 @@ pub fn Span.between(a: Coordinate, b: Coordinate) -> Span {
 
 pub fn Span.length(self) -> Int { @end - @start }
 
+pub fn Span.middle(self) -> Coordinate { @start + @length() / 2 }
+
+pub fn Span.has(self, position: Int) -> Bool { @start <= position <= @end }
+
+// Returns the part that's in both spans, or none if they don't meet.
+pub fn Span.overlap(self, other: Span) -> Span? {
+  (start, end) = (max(@start, other.start), min(@end, other.end))
+  if start <= end { Span { start, end } } else { none }
+}
+
+pub fn Span.union(self, other: Span) -> Span {
+  Span { start: min(@start, other.start), end: max(@end, other.end) }
+}
+
 pub data Rect { x: Span, y: Span }
+
+// The side that a cut in this direction would divide.
+pub fn Rect.across(self, direction: Direction) -> Span {
+  match direction {
+    :vertical => @x
+    :horizontal => @y
+  }
+}
+
+// The side that a cut in this direction would run beside.
+pub fn Rect.along(self, direction: Direction) -> Span {
+  match direction {
+    :vertical => @y
+    :horizontal => @x
+  }
+}
+
+pub fn Rect.union(self, other: Rect) -> Rect { Rect { x: @x.union(other.x), y: @y.union(other.y) } }

@@ -7,6 +7,22 @@ pub type WordText = Text where not it.is_empty() and it.bytes.all(byte => not by
 pub data Word { text: WordText, box: Rect }
   where box.x.start < box.x.end and box.y.start < box.y.end
 
+// The smallest box around all of these words.
+pub fn bounds(words: [Word]) -> Rect {
+  require not words.is_empty()
+
+  var box = words[0].box
+  for word in words { box = box.union(word.box) }
+  box
+}
+
+// The median height of these words' boxes.
+pub fn type_size(words: [Word]) -> Int {
+  require not words.is_empty()
+
+  words.map(word => word.box.y.length()).sorted()[words.size / 2]
+}
+
 // `rules` has the box around each printed line, which printers call a rule.
 pub data Page { words: List<Word>, rules: List<Rect> } where not words.is_empty()
 

@@ -1,6 +1,4 @@
-fn rect(left: Coordinate, top: Coordinate, right: Coordinate, bottom: Coordinate) -> Rect {
-  Rect { x: Span { start: left, end: right }, y: Span { start: top, end: bottom } }
-}
+import ./fixtures { rect }
 
 test "words and lines are read, and comments and blank lines are skipped" {
   page =

@@ -1,0 +1,82 @@
+// Measures and scores the ways to cut a set of words in two.
+import ./gaps { find_gaps, is_gap }
+import ./geometry { Coordinate, Direction, Rect, Span }
+import ./page { Word, bounds, type_size }
+
+// A printed line that runs the whole length of a gap counts as much as this many word heights.
+const rule_weight = 2
+
+// A cut runs down the middle of its gap. `ruled_percent` is how much of its length has a printed
+// line, and `rule_bonus` is what that adds to its score.
+pub data Cut { direction: Direction, gap: Span, ruled_percent: Int, rule_bonus: Int }
+
+pub fn Cut.position(self) -> Coordinate { @gap.middle() }
+
+pub fn Cut.score(self) -> Int { @gap.length() + @rule_bonus }
+
+pub spec fn is_gap_between(words: [Word], direction: Direction, gap: Span) -> Bool {
+  is_gap(words.map(word => word.box.across(direction)), gap)
+}
+
+// There's a cut for every gap between the words, and no other.
+pub spec fn are_all_cuts(words: [Word], cuts: [Cut]) -> Bool {
+  (every cut in cuts { is_gap_between(words, cut.direction, cut.gap) })
+    and (every direction: Direction, gap: Span {
+      if is_gap_between(words, direction, gap) {
+        any cut in cuts { cut.direction == direction and cut.gap == gap }
+      }
+    })
+}
+
+pub spec fn is_ranked(cuts: [Cut]) -> Bool {
+  every i in 0..cuts.size, j in i..cuts.size { cuts[i].score() >= cuts[j].score() }
+}
+
+// Returns every cut, best first. In a tie, columns come before rows, and then the cut that's nearer
+// the middle, which keeps the tree shallow for an evenly spaced list.
+pub fn candidates(words: [Word], rules: [Rect]) -> List<Cut> {
+  require not words.is_empty()
+  claim are_all_cuts(words, result) and is_ranked(result)
+
+  box = bounds(words)
+  cuts = cuts_running(:vertical, words, rules) + cuts_running(:horizontal, words, rules)
+  cuts.sorted_by(cut => {
+    off_center = (cut.position() - box.across(cut.direction).middle()).abs()
+    (-cut.score(), Int(cut.direction), off_center)
+  })
+}
+
+fn cuts_running(direction: Direction, words: [Word], rules: [Rect]) -> List<Cut> {
+  require not words.is_empty()
+
+  reach = bounds(words).along(direction)
+  full_bonus = rule_weight * type_size(words)
+  find_gaps(words.map(word => word.box.across(direction))).map(gap => {
+    ruled = ruled_length(rules, direction, gap, reach)
+    Cut {
+      direction,
+      gap,
+      ruled_percent: 100 * ruled / reach.length(),
+      rule_bonus: full_bonus * ruled / reach.length(),
+    }
+  })
+}
+
+// How much of `reach` has a printed line in the gap. A scan often breaks one line into pieces, and
+// a double line counts once.
+fn ruled_length(rules: [Rect], direction: Direction, gap: Span, reach: Span) -> Int {
+  pieces = rules.filter_map(rule => {
+    (along, across) = (rule.along(direction), rule.across(direction))
+    if along.length() <= across.length() or not gap.has(across.middle()) { return none }
+    along.overlap(reach)
+  })
+
+  var total = 0, counted_to = reach.start
+  for piece in pieces.sorted_by(piece => piece.start) {
+    if piece.end <= counted_to { continue }
+    total += piece.end - max(piece.start, counted_to)
+    counted_to = piece.end
+  }
+
+  total
+}

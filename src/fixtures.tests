@@ -1,0 +1,54 @@
+// Pages for the tests of other modules.
+import ./geometry { Rect, Span }
+import ./page { Page, Word }
+
+pub fn rect(left: Int, top: Int, right: Int, bottom: Int) -> Rect {
+  Rect { x: Span { start: left, end: right }, y: Span { start: top, end: bottom } }
+}
+
+// Turns a drawing into a page. Each character is 10 wide and 20 high, and a word is 16 high. So a
+// space is a gap of 10, the next row a gap of 4, and a blank row a gap of 24. Each | and - is a
+// piece of a printed line.
+pub fn drawn(drawing: Str) -> Page {
+  var words = List<Word>(), rules = List<Rect>()
+  for row, line in drawing.lines() {
+    top = row * 20
+    var left = 0
+    for text in line.split(' ') {
+      right = left + text.size * 10
+      if text == "|" {
+        rules.push(rect(left + 5, top, left + 5, top + 20))
+      } else if text.starts_with("-") {
+        rules.push(rect(left, top + 10, right, top + 10))
+      } else if not text.is_empty() {
+        words.push(Word { text, box: rect(left, top + 2, right, top + 18) })
+      }
+
+      left = right + 10
+    }
+  }
+
+  Page { words, rules }
+}
+
+// Few positions and sizes, so that generated boxes often touch, overlap and tie.
+pub type Position = Int where 0 <= it <= 24
+pub type Extent = Int where 1 <= it <= 5
+pub data Mark { x: Position, y: Position, width: Extent, height: Extent }
+pub data Sketch { first: Mark, others: List<Mark>, rules: List<(Mark, Bool)> }
+
+// The words are w0, w1 and so on.
+pub fn Sketch.page(self) -> Page {
+  var words = List<Word>()
+  for number, mark in [@first] + @others {
+    box = rect(mark.x, mark.y, mark.x + mark.width, mark.y + mark.height)
+    words.push(Word { text: "w{number}", box })
+  }
+
+  rules = @rules.map(((mark, is_vertical)) => {
+    (width, height) = if is_vertical { (0, mark.height * 4) } else { (mark.width * 4, 0) }
+    rect(mark.x, mark.y, mark.x + width, mark.y + height)
+  })
+
+  Page { words, rules }
+}
