@@ -14,6 +14,17 @@ pub fn Cut.position(self) -> Coordinate { @gap.middle() }
 
 pub fn Cut.score(self) -> Int { @gap.length() + @rule_bonus }
 
+// A gap that scores less than the height of the type is likely to be the space between two words or
+// two lines. So the program cuts by itself only where a gap scores at least this.
+pub fn clear_score(words: [Word]) -> Int {
+  require not words.is_empty()
+
+  type_size(words)
+}
+
+// Whether the word is to the left of the cut, or above it.
+pub fn Cut.is_after(self, word: Word) -> Bool { word.box.across(@direction).end <= @position() }
+
 pub spec fn is_gap_between(words: [Word], direction: Direction, gap: Span) -> Bool {
   is_gap(words.map(word => word.box.across(direction)), gap)
 }

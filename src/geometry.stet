@@ -49,3 +49,22 @@ pub fn Rect.along(self, direction: Direction) -> Span {
 }
 
 pub fn Rect.union(self, other: Rect) -> Rect { Rect { x: @x.union(other.x), y: @y.union(other.y) } }
+
+pub spec fn is_inside(inner: Rect, outer: Rect) -> Bool {
+  outer.x.start <= inner.x.start
+    and inner.x.end <= outer.x.end
+    and outer.y.start <= inner.y.start
+    and inner.y.end <= outer.y.end
+}
+
+// Returns the left and right parts, or the top and bottom ones.
+pub fn Rect.divide(self, direction: Direction, position: Coordinate) -> (Rect, Rect) {
+  require @across(direction).has(position)
+
+  Span { start, end } = @across(direction)
+  (before, after) = (Span { start, end: position }, Span { start: position, end })
+  match direction {
+    :vertical => (Rect { x: before, y: @y }, Rect { x: after, y: @y })
+    :horizontal => (Rect { x: @x, y: before }, Rect { x: @x, y: after })
+  }
+}

@@ -1,5 +1,5 @@
 // A page's word boxes and printed dividing lines, and the file that lists them.
-import ./geometry { Coordinate, Rect, Span }
+import ./geometry { Coordinate, Rect, Span, is_inside }
 
 // Whitespace separates the words of an export, so a word can't hold any.
 pub type WordText = Text where not it.is_empty() and it.bytes.all(byte => not byte.is_space())
@@ -10,6 +10,7 @@ pub data Word { text: WordText, box: Rect }
 // The smallest box around all of these words.
 pub fn bounds(words: [Word]) -> Rect {
   require not words.is_empty()
+  claim every word in words { is_inside(word.box, result) }
 
   var box = words[0].box
   for word in words { box = box.union(word.box) }
