@@ -1,0 +1,113 @@
+// Puts the words of a tree of regions in reading order.
+import ./page { Word }
+import ./region { Region }
+
+// Groups a block's words into lines, from top to bottom, each from left to right. A line is
+// followed from word to word, so it may slope as the lines of a scan do.
+pub fn lines(words: [Word]) -> List<List<Word>> {
+  claim is_permutation(result.flat_map(line => line), words)
+
+  sorted = words.sorted_by(word => word.box.x.start)
+  var found = List<List<Word>>()
+  for at, word in sorted {
+    invariant is_permutation(found.flat_map(line => line), sorted[..at])
+
+    match line_for(found, word) {
+      some(index) => {
+        proof push_adds_one(found, index, word)
+        found[index].push(word)
+      }
+      none => found.push([word])
+    }
+  }
+
+  spec unordered = found
+  ordered = found.sorted_by(line => line[0].box.y.middle())
+  proof reordering_keeps_words(ordered, unordered)
+  ordered
+}
+
+// Finds the line whose last word is the most level with this one. They have to share at least half
+// of the shorter one's height.
+fn line_for(found: [List<Word>], word: Word) -> Size? {
+  var best: Size? = none, most_shared = 0
+  for index, line in found {
+    tail = line[line.size - 1].box.y
+    shared = (tail.overlap(word.box.y) else continue).length()
+    if shared > most_shared and 2 * shared >= min(tail.length(), word.box.y.length()) {
+      (best, most_shared) = (index, shared)
+    }
+  }
+
+  best
+}
+
+// The text to export. It has a line for each printed line, and a blank line between two blocks.
+pub fn text(region: Region) -> Text {
+  // Splitting the text at its whitespace gives each of the region's words once, and nothing else.
+  claim is_permutation(result.word_list(), spellings(region.words))
+
+  match region.split {
+    some(split) => text(split.first) + "\n" + text(split.second)
+    none => block_text(region.words)
+  }
+}
+
+pub spec fn spellings(words: [Word]) -> [[u8]] { words.map(word => word.text.bytes) }
+
+fn block_text(words: [Word]) -> Text {
+  claim is_permutation(result.word_list(), spellings(words))
+
+  printed = lines(words)
+  var block = ""
+  for at, line in printed {
+    invariant block.is_empty() or block[block.size - 1] == '\n'
+    invariant block.word_list() == spellings(printed[..at].flat_map(done => done))
+
+    block.add(line_text(line))
+    block.add("\n")
+  }
+
+  block
+}
+
+pub fn line_text(line: [Word]) -> Text {
+  claim result.word_list() == spellings(line)
+
+  var joined = ""
+  for at, word in line {
+    if at > 0 { joined.add(" ") }
+    joined.add(word.text)
+  }
+
+  joined
+}
+
+proof fn push_adds_one(found: [List<Word>], index: Int, word: Word) {
+  require 0 <= index < found.size
+  claim is_permutation(
+    found.with_item_at(index, found[index] + [word]).flat_map(line => line),
+    found.flat_map(line => line) + [word],
+  )
+
+  (above, below) = (found[..index], found[index + 1..])
+  prove found == above + [found[index]] + below
+  prove found.with_item_at(index, found[index] + [word]) == above + [found[index] + [word]] + below
+}
+
+proof fn reordering_keeps_words(a: [List<Word>], b: [List<Word>]) {
+  require is_permutation(a, b)
+  claim is_permutation(a.flat_map(line => line), b.flat_map(line => line))
+
+  prove every word: Word {
+    a.flat_map(line => line).count_of(word) == b.flat_map(line => line).count_of(word)
+  } by {
+    counts_add_up(a, word)
+    counts_add_up(b, word)
+    permutation_sum(a, b, line => line.count_of(word))
+  }
+}
+
+proof fn counts_add_up(found: [List<Word>], word: Word) {
+  claim found.flat_map(line => line).count_of(word) == found.sum(line => line.count_of(word))
+}
