@@ -6,14 +6,27 @@ import ./page { Page, Word, bounds }
 // `first` is the part to the left of the cut or above it, and is read first.
 pub data Split { cut: Cut, first: Frozen<Region>, second: Frozen<Region> }
 
+pub type Side = first | second
+
+// The sides that lead from the whole page down to one region.
+pub type Route = List<Side>
+
+pub fn Split.on(self, side: Side) -> read Region {
+  match side {
+    :first => @first.value
+    :second => @second.value
+  }
+}
+
 // A cut runs from one edge of its region's `area` to the other. A region with no split is a block,
-// which is read line by line.
+// which is read line by line. `is_by_hand` says that the archivist overruled the program here.
 pub type Region {
   pub readonly area: Rect,
   pub readonly words: List<Word>,
   pub readonly candidates: List<Cut>,
   pub readonly clear_score: Int,
   pub readonly split: Split?,
+  pub readonly is_by_hand: Bool,
 }
   claim @words.size > 0 and every word in @words { is_inside(word.box, @area) }
 
@@ -28,7 +41,7 @@ pub type Region {
   }
 
   // The program takes the best cut, and stops only when no cut is clear.
-  claim match @split {
+  claim @is_by_hand or match @split {
     some(split) => split.cut.score() >= @clear_score
       and every other in @candidates { other.score() <= split.cut.score() }
     none => every cut in @candidates { cut.score() < @clear_score }
@@ -41,26 +54,32 @@ spec fn are_parts(whole: Rect, cut: Cut, first: Rect, second: Rect) -> Bool {
     and second.across(cut.direction).start == cut.position()
 }
 
+// Nothing was chosen by hand in this region, or in any region inside it.
+pub spec fn is_automatic(region: Region) -> Bool {
+  not region.is_by_hand
+    and if region.split is some(split) { is_automatic(split.first) and is_automatic(split.second) }
+}
+
 // Cuts the page until no region has a clear gap.
 pub fn Region.of_page(page: Page) -> Region {
-  claim result.words == page.words
+  claim result.words == page.words and is_automatic(result)
 
   grow(bounds(page.words), page.words, page.rules)
 }
 
 fn grow(area: Rect, take words: List<Word>, rules: [Rect]) -> Region {
   proved require words.size > 0 and every word in words { is_inside(word.box, area) }
-  claim result.area == area and result.words == old words
+  claim result.area == area and result.words == old words and is_automatic(result)
 
   ranked = candidates(words, rules)
   threshold = clear_score(words)
-  split = if ranked.first() is some(best) and best.score() >= threshold {
-    divide(area, words, best, rules)
-  } else {
-    none
-  }
+  split = automatic_cut(ranked, threshold).map(cut => divide(area, words, cut, rules))
+  Region { area, words, candidates: ranked, clear_score: threshold, split, is_by_hand: false }
+}
 
-  Region { area, words, candidates: ranked, clear_score: threshold, split }
+fn automatic_cut(ranked: [Cut], threshold: Int) -> Cut? {
+  best = try ranked.first()
+  if best.score() >= threshold { best } else { none }
 }
 
 fn divide(area: Rect, words: [Word], cut: Cut, rules: [Rect]) -> Split {
@@ -68,11 +87,58 @@ fn divide(area: Rect, words: [Word], cut: Cut, rules: [Rect]) -> Split {
   proved require cuts.is_gap_between(words, cut.direction, cut.gap)
   claim result.cut == cut and are_parts(area, cut, result.first.area, result.second.area)
   claim is_permutation(result.first.words + result.second.words, words)
+  claim is_automatic(result.first) and is_automatic(result.second)
 
   (first_area, second_area) = area.divide(cut.direction, cut.position())
   first = grow(first_area, words.filter(word => cut.is_after(word)), rules)
   second = grow(second_area, words.filter(word => not cut.is_after(word)), rules)
   Split { cut, first: Frozen.of(first), second: Frozen.of(second) }
+}
+
+pub fn Region.cut(self) -> Cut? { @split?.cut }
+
+pub fn Region.at(self, route: [Side]) -> read Region {
+  [side, ..] = route else return self
+  some(split) = @split else panic("the route goes on past a block")
+  split.on(side).at(route[1..])
+}
+
+// Returns the tree in which the region at `route` has this cut, which has to be one of its
+// candidates. With none, it's left whole. The two new parts are cut afresh.
+pub fn Region.recut(self, route: [Side], cut: Cut?, rules: [Rect]) -> Region {
+  claim differs_only_at(self, result, route, cut)
+
+  [side, ..] = route else {
+    if cut is some(chosen) and not @candidates.has(chosen) { panic("that cut isn't a candidate") }
+    return Region {
+      ..self,
+      split: cut.map(chosen => divide(@area, @words, chosen, rules)),
+      is_by_hand: cut != automatic_cut(@candidates, @clear_score),
+    }
+  }
+
+  split = @split else panic("the route goes on past a block")
+  changed = Frozen.of(split.on(side).recut(route[1..], cut, rules))
+  match side {
+    :first => Region { ..self, split: Split { ..split, first: changed } }
+    :second => Region { ..self, split: Split { ..split, second: changed } }
+  }
+}
+
+// The region at `route` has the new cut, and automatic cuts below that. The regions around it keep
+// their own cuts, and every other region is exactly as it was.
+pub spec fn differs_only_at(before: Region, after: Region, route: [Side], cut: Cut?) -> Bool {
+  if after.area != before.area or after.words != before.words { return false }
+  if route.size == 0 {
+    return after.split?.cut == cut
+      and if after.split is some(split) { is_automatic(split.first) and is_automatic(split.second) }
+  }
+
+  (some(was), some(now)) = (before.split, after.split) else return false
+  now.cut == was.cut and after.is_by_hand == before.is_by_hand and match route[0] {
+    :first => now.second == was.second and differs_only_at(was.first, now.first, route[1..], cut)
+    :second => now.first == was.first and differs_only_at(was.second, now.second, route[1..], cut)
+  }
 }
 
 // Whether the region's cut, or any cut below it in the tree, passes through the box.

@@ -65,3 +65,41 @@ fn expect_widest_cuts(region: Region) {
 test "with no printed lines, each cut takes its region's widest gap" (sketch: Sketch) {
   expect_widest_cuts(Region.of_page(Page { words: sketch.page().words, rules: [] }))
 }
+
+// The blank rows line up, so the best cut runs across both columns.
+const misread = """
+  HEADLINE
+
+
+
+  aa  cc
+
+  bb  dd
+  """
+
+test "another candidate replaces a cut, and its parts are cut afresh" {
+  tree = Region.of_page(drawn(misread))
+  expect shape(tree) == "(HEADLINE / ((aa | cc) / (bb | dd)))"
+
+  repaired = tree.recut([:second], tree.at([:second]).candidates[1], [])
+  expect shape(repaired) == "(HEADLINE / ((aa / bb) | (cc / dd)))"
+  expect repaired.at([:second]).is_by_hand and not repaired.is_by_hand
+}
+
+test "a region can be left whole, and choosing the best cut hands it back to the program" {
+  tree = Region.of_page(drawn(misread))
+  whole = tree.recut([:second], none, [])
+  expect shape(whole) == "(HEADLINE / aa cc bb dd)" and whole.at([:second]).is_by_hand
+  expect whole.recut([:second], tree.at([:second]).cut(), []) == tree
+}
+
+test "a block can be cut at a gap that isn't clear" {
+  block = Region.of_page(drawn("aa cc\nbb dd"))
+  expect shape(block.recut([], block.candidates[0], [])) == "(aa bb | cc dd)"
+}
+
+test "one repair survives another elsewhere" {
+  tree = Region.of_page(drawn(misread))
+  repaired = tree.recut([:second, :first], none, []).recut([:second, :second], none, [])
+  expect shape(repaired) == "(HEADLINE / (aa cc / bb dd))"
+}
