@@ -1,0 +1,51 @@
+// Flattens a tree of regions into the rows and the lines of text that the panes show.
+import ./reading
+import ./region { Region, Route }
+
+// `cut_number` counts the cuts up to and including this row. `lines` is where the region's text
+// starts and ends, and `anchor` is the seam that its cut made, or a block's first line.
+pub data Row {
+  route: Route,
+  region: Frozen<Region>,
+  cut_number: Size,
+  lines: (Size, Size),
+  anchor: Size,
+}
+
+pub fn Row.is_cut(self) -> Bool { @region.split is not none }
+
+// Each cut makes one seam in the text, where its first part ends and its second begins. A seam has
+// no text, and its `row` is that cut's. Any other line has the row of its block.
+pub data Line { row: Size, text: Text }
+
+pub fn Line.is_seam(self) -> Bool { @text.is_empty() }
+
+// `rows` has each region before its parts, which is the order that the cuts are made in.
+pub type Outline { pub readonly rows: List<Row> = [], pub readonly lines: List<Line> = [] }
+
+pub fn Outline.new(root: Frozen<Region>) -> Outline {
+  var outline = Outline {}
+  outline.add(root, [])
+  outline
+}
+
+pub fn Outline.cut_count(self) -> Size { @rows[@rows.size - 1].cut_number }
+
+fn Outline.add(edit self, region: Frozen<Region>, route: Route) {
+  (row, start) = (@rows.size, @lines.size)
+  cut_number = (@rows.last()?.cut_number else 0) + Int(region.split is not none)
+  @rows.push(Row { route, region, cut_number, lines: (start, start), anchor: start })
+
+  if region.split is some(split) {
+    @add(split.first, route + [:first])
+    @rows[row].anchor = @lines.size
+    @lines.push(Line { row, text: "" })
+    @add(split.second, route + [:second])
+  } else {
+    for line in reading.lines(region.words) {
+      @lines.push(Line { row, text: reading.line_text(line) })
+    }
+  }
+
+  @rows[row].lines = (start, @lines.size)
+}
