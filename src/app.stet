@@ -1,6 +1,94 @@
 // The program's state, and what the archivist can do to it. This knows nothing about the screen.
+import ./outline { Outline, Row }
 import ./page { Page }
+import ./region { Region }
 
-pub type App { pub readonly page: Frozen<Page> }
+// The panes that have a cursor.
+pub type Pane = regions | text
 
-pub fn App.new(take page: Page) -> App { App { page: Frozen.of(page) } }
+// The whole tree is always there. Stepping only moves `selected`, a row of the outline, and the
+// cuts after that row are shown as still to come. `line` is the cursor in the text.
+pub type App {
+  pub readonly page: Frozen<Page>,
+  pub readonly root: Frozen<Region>,
+  pub readonly outline: Frozen<Outline>,
+  pub readonly selected: Size = 0,
+  pub readonly line: Size = 0,
+  pub readonly pane: Pane = :regions,
+  pub readonly is_playing: Bool = false,
+}
+  claim @root.words == @page.words
+
+pub fn App.new(take page: Page) -> App {
+  root = Frozen.of(Region.of_page(page))
+  var app = App { page: Frozen.of(page), root, outline: Frozen.of(Outline(root)) }
+  app.select(0)
+  app
+}
+
+pub fn App.row(self) -> read Row { @outline.rows[@selected] }
+
+fn App.select(edit self, row: Size) {
+  @selected = row
+  @line = @row().anchor
+}
+
+fn App.next_cut(self) -> Size? {
+  @selected + 1 + (try @outline.rows[@selected + 1..].find_where(row => row.is_cut()))
+}
+
+pub fn App.step_forward(edit self) {
+  if @next_cut() is some(row) { @select(row) }
+}
+
+pub fn App.step_back(edit self) {
+  if @outline.rows[..@selected].find_last_where(row => row.is_cut()) is some(row) { @select(row) }
+}
+
+// Goes up to the cut that made the selected region.
+pub fn App.select_parent(edit self) {
+  depth = @row().route.size
+  if @outline.rows[..@selected].find_last_where(row => row.route.size < depth) is some(row) {
+    @select(row)
+  }
+}
+
+// Plays the cuts one after another, from the first again if there are none left.
+pub fn App.play(edit self) {
+  if @next_cut() is none { @select(0) }
+  @is_playing = @next_cut() is not none
+}
+
+pub fn App.pause(edit self) { @is_playing = false }
+
+pub fn App.tick(edit self) {
+  @step_forward()
+  if @next_cut() is none { @pause() }
+}
+
+pub fn App.next_pane(edit self) { @pane = Pane.all[(Int(@pane) + 1) % Pane.all.size] }
+
+// The position of the active pane's cursor, and the number of items that it can be on.
+pub fn App.cursor(self) -> (Size, Size) {
+  match @pane {
+    :regions => (@selected, @outline.rows.size)
+    :text => (@line, @outline.lines.size)
+  }
+}
+
+// The cursor stops at either end.
+pub fn App.move_cursor(edit self, distance: Int) {
+  (from, count) = @cursor()
+  to = (from + distance).clamp(0, count - 1)
+  match @pane {
+    :regions => @select(to)
+    :text => @line = to
+  }
+}
+
+// Selects the cut that made the seam under the text's cursor, or the block that has that line.
+pub fn App.select_line(edit self) {
+  line = @line
+  @select(@outline.lines[line].row)
+  @line = line
+}

@@ -52,3 +52,17 @@ pub fn Sketch.page(self) -> Page {
 
   Page { words, rules }
 }
+
+// The blank rows of the two columns line up, so cut 2 runs across both of them.
+pub fn misread_page() -> Page {
+  drawn("""
+    THE HARBOUR GAZETTE
+
+
+
+    The ship    Buy our
+    went on     fine soap.
+
+    the rocks.  Corn rose.
+    """)
+}

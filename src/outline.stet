@@ -37,10 +37,10 @@ fn Outline.add(edit self, region: Frozen<Region>, route: Route) {
   @rows.push(Row { route, region, cut_number, lines: (start, start), anchor: start })
 
   if region.split is some(split) {
-    @add(split.first, route + [:first])
+    @add(split.first, copy route + [:first])
     @rows[row].anchor = @lines.size
     @lines.push(Line { row, text: "" })
-    @add(split.second, route + [:second])
+    @add(split.second, copy route + [:second])
   } else {
     for line in reading.lines(region.words) {
       @lines.push(Line { row, text: reading.line_text(line) })

@@ -1,9 +1,63 @@
-// What the screen shows, and what each key does.
+// How the screen is laid out, and what each key does.
 import extra/term_ui as ui
+import extra/tui { Frame, Style }
 import ./app { App }
+import ./panes
 
+const play_interval = 600ms
+const page_rows = 10
+
+// This runs again after every key or timer, so the state changes only inside a handler.
 pub fn show(edit app: App) {
-  ui.panel("Page", height: :fill, () => ui.label(app.page.words.size.with_noun("word", "words")))
-  if ui.is_pressed(:char('q'), help: "quit") { ui.quit() }
+  ui.label(heading(app), style: Style { bold: true })
+  ui.row(height: :fill, () => {
+    pane("Regions", app.pane is :regions, (edit frame) => panes.draw_regions(edit frame, app))
+    pane("Text", app.pane is :text, (edit frame) => panes.draw_text(edit frame, app))
+  })
+
   ui.key_help()
+
+  handle_stepping(edit app)
+  handle_cursor(edit app)
+  if ui.is_pressed(:char('q'), help: "quit") { ui.quit() }
+}
+
+fn heading(app: App) -> Text {
+  (row, total) = (app.row(), app.outline.cut_count())
+  place = if row.is_cut() { "Cut {row.cut_number} of {total}" } else { "Uncut block" }
+  size = "{row.region.words.size.with_commas()} of {app.page.words.size.with_noun("word", "words")}"
+  " {place} · {size}{if app.is_playing { " · playing" } else { "" }}"
+}
+
+fn pane(title: Str, is_active: Bool, draw: fn(edit Frame)) {
+  border = if is_active { ui.theme().focus } else { Style {} }
+  ui.panel(title, width: :fill, height: :fill, border_style: border, () => ui.canvas(draw: draw))
+}
+
+fn handle_stepping(edit app: App) {
+  if app.is_playing {
+    if ui.every("play", play_interval) { app.tick() }
+
+    // Any key stops the playing first, so that it acts on the cut that was on the screen.
+    ui.intercept_keys(event => {
+      app.pause()
+      event is :key(:char(' '), _)
+    })
+  }
+
+  if ui.is_pressed(:char(' '), help: "play") { app.play() }
+  if ui.is_pressed(:left) { app.step_back() }
+  if ui.is_pressed(:right) { app.step_forward() }
+  if ui.is_pressed(:char('p')) { app.select_parent() }
+}
+
+fn handle_cursor(edit app: App) {
+  if ui.is_pressed(:tab, help: "pane") { app.next_pane() }
+  if ui.is_pressed(:up) { app.move_cursor(-1) }
+  if ui.is_pressed(:down) { app.move_cursor(1) }
+  if ui.is_pressed(:page_up) { app.move_cursor(-page_rows) }
+  if ui.is_pressed(:page_down) { app.move_cursor(page_rows) }
+  if ui.is_pressed(:home) { app.move_cursor(-app.cursor().1) }
+  if ui.is_pressed(:end) { app.move_cursor(app.cursor().1) }
+  if app.pane is :text and ui.is_pressed(:enter, help: "go to cut") { app.select_line() }
 }

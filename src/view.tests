@@ -1,0 +1,73 @@
+import ./fixtures { misread_page }
+
+const left = "\x1b[D"
+const right = "\x1b[C"
+const up = "\x1b[A"
+const down = "\x1b[B"
+const end = "\x1b[F"
+
+// Runs the view with no terminal.
+type Desk { app: App, session: ui.Session }
+
+fn Desk.new(size: (Int, Int) = (80, 24)) -> Desk {
+  Desk { app: App.new(misread_page()), session: ui.Session.new(size) }
+}
+
+// Types these keys, and returns the text on the screen.
+fn Desk.press(edit self, keys: Str) -> Text {
+  @session.send_keys(keys)
+  frame = @session.render((edit provider) => with ui.View = edit provider { show(edit @app) })
+  frame.text()
+}
+
+fn Desk.wait(edit self, time: Duration) -> Text {
+  @session.advance(time)
+  @press("")
+}
+
+fn screen_after(keys: Str) -> Text {
+  var desk = Desk()
+  desk.press(keys)
+}
+
+test "it starts at the first cut, with the tree and the text" {
+  screen = screen_after("")
+  expect screen.contains("Cut 1 of 4 · 15 of 15 words")
+  expect screen.contains("▸#1 horizontal, 15 words") and screen.contains("├ ¶ THE HARBOUR GAZETTE")
+  expect screen.contains("▸┄┄ cut #1 ┄") and screen.contains("went on")
+}
+
+test "the arrows step from cut to cut, and stop at the ends" {
+  expect screen_after(right).contains("Cut 2 of 4 · 12 of 15 words")
+  expect screen_after(right.repeat(9)).contains("Cut 4 of 4")
+  expect screen_after(right.repeat(9) + left).contains("▸┄┄ cut #3")
+  expect screen_after(right + left + left).contains("Cut 1 of 4")
+}
+
+test "p goes to the cut that made a region" {
+  expect screen_after(right.repeat(3) + "p").contains("Cut 2 of 4")
+  expect screen_after("p").contains("Cut 1 of 4")
+}
+
+test "playing makes one cut at a time, stops at the last and can start again" {
+  var desk = Desk()
+  expect desk.press(" ").contains("Cut 1 of 4 · 15 of 15 words · playing")
+  for cut in 2..=4 { expect desk.wait(play_interval).contains("Cut {cut} of 4") }
+  expect not desk.app.is_playing and desk.press(" ").contains("Cut 1 of 4")
+}
+
+test "any key pauses" {
+  var desk = Desk()
+  _ = desk.press(" " + each(" ", "\t", "x"))
+  expect desk.wait(10s).contains("Cut 1 of 4") and not desk.app.is_playing
+}
+
+test "the tree's cursor also reaches the blocks" {
+  screen = screen_after(end)
+  expect screen.contains("Uncut block · 2 of 15 words") and screen.contains("▸Corn rose.")
+}
+
+test "Enter on a seam in the text goes to the cut that made it" {
+  expect screen_after("\t" + down.repeat(3) + "\r").contains("Cut 3 of 4")
+  expect screen_after("\t" + up + "\r").contains("Uncut block · 3 of 15 words")
+}
