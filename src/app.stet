@@ -1,23 +1,31 @@
 // The program's state, and what the archivist can do to it. This knows nothing about the screen.
+import ./cuts { Cut }
 import ./outline { Outline, Row }
 import ./page { Page }
 import ./region { Region }
 
 // The panes that have a cursor.
-pub type Pane = regions | text
+pub type Pane = gaps | regions | text
+
+// A tree as it was before a change, and the row that was changed.
+data Earlier { root: Frozen<Region>, row: Size }
 
 // The whole tree is always there. Stepping only moves `selected`, a row of the outline, and the
-// cuts after that row are shown as still to come. `line` is the cursor in the text.
+// cuts after that row are shown as still to come. `choice` and `line` are the cursors in the gaps
+// and the text.
 pub type App {
   pub readonly page: Frozen<Page>,
   pub readonly root: Frozen<Region>,
   pub readonly outline: Frozen<Outline>,
   pub readonly selected: Size = 0,
+  pub readonly choice: Size = 0,
   pub readonly line: Size = 0,
-  pub readonly pane: Pane = :regions,
+  pub readonly pane: Pane = :gaps,
   pub readonly is_playing: Bool = false,
+  history: List<Earlier> = [],
 }
   claim @root.words == @page.words
+    and every earlier in @history { earlier.root.words == @page.words }
 
 pub fn App.new(take page: Page) -> App {
   root = Frozen.of(Region.of_page(page))
@@ -31,6 +39,33 @@ pub fn App.row(self) -> read Row { @outline.rows[@selected] }
 fn App.select(edit self, row: Size) {
   @selected = row
   @line = @row().anchor
+  region = @row().region
+  @choice = region.choices().find(region.cut()) else panic("a region's cut is among its choices")
+}
+
+// The cut under the cursor in the gaps, or none for leaving the region whole.
+pub fn App.highlighted_cut(self) -> Cut? { @row().region.choices()[@choice] }
+
+// Gives the selected region the highlighted cut. If it has that one already, the repairs inside it
+// are kept.
+pub fn App.choose(edit self) {
+  cut = @highlighted_cut()
+  if cut == @row().region.cut() { return }
+
+  @history.push(Earlier { root: @root, row: @selected })
+  @show_tree(Frozen.of(@root.recut(@row().route, cut, @page.rules)), @selected)
+}
+
+pub fn App.undo(edit self) {
+  if @history.pop() is some(earlier) { @show_tree(earlier.root, earlier.row) }
+}
+
+fn App.show_tree(edit self, take root: Frozen<Region>, row: Size) {
+  proved require root.words == @page.words
+
+  @outline = Frozen.of(Outline(root))
+  @root = root
+  @select(row)
 }
 
 fn App.next_cut(self) -> Size? {
@@ -66,11 +101,14 @@ pub fn App.tick(edit self) {
   if @next_cut() is none { @pause() }
 }
 
+pub fn App.activate(edit self, pane: Pane) { @pane = pane }
+
 pub fn App.next_pane(edit self) { @pane = Pane.all[(Int(@pane) + 1) % Pane.all.size] }
 
 // The position of the active pane's cursor, and the number of items that it can be on.
 pub fn App.cursor(self) -> (Size, Size) {
   match @pane {
+    :gaps => (@choice, @row().region.choices().size)
     :regions => (@selected, @outline.rows.size)
     :text => (@line, @outline.lines.size)
   }
@@ -81,6 +119,7 @@ pub fn App.move_cursor(edit self, distance: Int) {
   (from, count) = @cursor()
   to = (from + distance).clamp(0, count - 1)
   match @pane {
+    :gaps => @choice = to
     :regions => @select(to)
     :text => @line = to
   }

@@ -2,9 +2,10 @@
 // are in view.
 import extra/tui { Frame, Run, Style }
 import ./app { App }
+import ./cuts { Cut }
 import ./geometry { Direction }
 import ./outline { Row }
-import ./region { Side }
+import ./region { Region, Side }
 
 pub const faint = Style { dim: true }
 pub const cut_style = Style { color: :magenta, bold: true }
@@ -39,6 +40,54 @@ fn draw_list(
   }
 }
 
+// One row for each choice: where the gap is, how wide it is, how much of it has a printed line, and
+// its score as a number and as a bar.
+pub fn draw_gaps(edit frame: Frame, app: App) {
+  region = app.row().region.value
+  choices = region.choices()
+  frame.put(3, 0, gap_columns(["cut at", "width", "line", "score"]), faint)
+
+  bar_width = max(frame.columns - 31, 0)
+  top_score = max(region.candidates.first()?.score() else 0, region.clear_score)
+  var list = Frame.new((frame.columns, max(frame.rows - 1, 0)))
+  draw_list(edit list, choices.size, app.choice, app.pane is :gaps, index => {
+    mark = if choices[index] == region.cut() { "✓ " } else { "  " }
+    label = Run { text: mark + gap_columns(gap_cells(region, choices[index])) + " " }
+    cut = choices[index] else return [
+      label,
+      Run { text: "╌".repeat(bar_width * region.clear_score / top_score), style: faint },
+    ]
+    from_width = bar_width * cut.gap.length() / top_score
+    from_rule = bar_width * cut.score() / top_score - from_width
+    [
+      label,
+      Run { text: "■".repeat(from_width) + "□".repeat(from_rule), style: Style { color: :green } },
+    ]
+  })
+
+  frame.put_frame(0, 1, list)
+}
+
+fn gap_cells(region: Region, choice: Cut?) -> [Text; 4] {
+  cut = choice else return ["no cut", "", "", "{region.clear_score}"]
+  axis = match cut.direction {
+    :vertical => "x"
+    :horizontal => "y"
+  }
+
+  [
+    "{stroke(cut.direction)} {axis} {cut.position()}",
+    "{cut.gap.length()}",
+    if cut.ruled_percent > 0 { "{cut.ruled_percent}%" } else { "" },
+    "{cut.score()}",
+  ]
+}
+
+fn gap_columns(cells: [Text; 4]) -> Text {
+  [place, width, ruled, score] = cells
+  "{place.pad_end(9)} {width.pad_start(5)} {ruled.pad_start(4)} {score.pad_start(5)}"
+}
+
 pub fn draw_regions(edit frame: Frame, app: App) {
   rows = app.outline.rows
 
@@ -71,8 +120,9 @@ table branch(side: Side, is_own: Bool) -> Str {
 }
 
 fn row_label(app: App, row: Row) -> Text {
-  cut = row.region.cut() else return "¶ {app.outline.lines[row.anchor].text}"
-  "#{row.cut_number} {cut.direction.name}, {row.region.words.size} words"
+  mark = if row.region.is_by_hand { "✎ " } else { "" }
+  cut = row.region.cut() else return "{mark}¶ {app.outline.lines[row.anchor].text}"
+  "{mark}#{row.cut_number} {cut.direction.name}, {row.region.words.size} words"
 }
 
 pub fn draw_text(edit frame: Frame, app: App) {

@@ -97,6 +97,14 @@ fn divide(area: Rect, words: [Word], cut: Cut, rules: [Rect]) -> Split {
 
 pub fn Region.cut(self) -> Cut? { @split?.cut }
 
+// What the archivist can choose from, best first. None stands for leaving the region whole, which
+// ranks below the clear cuts and above the rest.
+pub fn Region.choices(self) -> List<Cut?> {
+  var choices = @candidates.map(cut => some(cut))
+  choices.insert(@candidates.count(cut => cut.score() >= @clear_score), none)
+  choices
+}
+
 pub fn Region.at(self, route: [Side]) -> read Region {
   [side, ..] = route else return self
   some(split) = @split else panic("the route goes on past a block")

@@ -11,7 +11,11 @@ const page_rows = 10
 pub fn show(edit app: App) {
   ui.label(heading(app), style: Style { bold: true })
   ui.row(height: :fill, () => {
-    pane("Regions", app.pane is :regions, (edit frame) => panes.draw_regions(edit frame, app))
+    ui.column(width: :fill, () => {
+      pane("Gaps", app.pane is :gaps, (edit frame) => panes.draw_gaps(edit frame, app))
+      pane("Regions", app.pane is :regions, (edit frame) => panes.draw_regions(edit frame, app))
+    })
+
     pane("Text", app.pane is :text, (edit frame) => panes.draw_text(edit frame, app))
   })
 
@@ -19,6 +23,7 @@ pub fn show(edit app: App) {
 
   handle_stepping(edit app)
   handle_cursor(edit app)
+  if ui.is_pressed(:char('u'), help: "undo") { app.undo() }
   if ui.is_pressed(:char('q'), help: "quit") { ui.quit() }
 }
 
@@ -59,5 +64,9 @@ fn handle_cursor(edit app: App) {
   if ui.is_pressed(:page_down) { app.move_cursor(page_rows) }
   if ui.is_pressed(:home) { app.move_cursor(-app.cursor().1) }
   if ui.is_pressed(:end) { app.move_cursor(app.cursor().1) }
-  if app.pane is :text and ui.is_pressed(:enter, help: "go to cut") { app.select_line() }
+  match app.pane {
+    :gaps => if ui.is_pressed(:enter, help: "cut here") { app.choose() }
+    :regions => if ui.is_pressed(:enter, help: "see gaps") { app.activate(:gaps) }
+    :text => if ui.is_pressed(:enter, help: "go to cut") { app.select_line() }
+  }
 }

@@ -63,11 +63,41 @@ test "any key pauses" {
 }
 
 test "the tree's cursor also reaches the blocks" {
-  screen = screen_after(end)
+  screen = screen_after("\t" + end)
   expect screen.contains("Uncut block · 2 of 15 words") and screen.contains("▸Corn rose.")
 }
 
 test "Enter on a seam in the text goes to the cut that made it" {
-  expect screen_after("\t" + down.repeat(3) + "\r").contains("Cut 3 of 4")
-  expect screen_after("\t" + up + "\r").contains("Uncut block · 3 of 15 words")
+  expect screen_after("\t\t" + down.repeat(3) + "\r").contains("Cut 3 of 4")
+  expect screen_after("\t\t" + up + "\r").contains("Uncut block · 3 of 15 words")
+}
+
+test "the gaps are listed best first, with the cut that was taken" {
+  screen = screen_after(right)
+  expect screen.contains("▸✓ ─ y 130      24         24 ■■■■■")
+  expect screen.contains("   │ x 110      20         20 ■■■■")
+  expect screen.contains("   no cut                  16 ╌╌╌")
+}
+
+fn after_ship(app: App) -> List<Text> { app.outline.lines[3..6].map(line => line.text) }
+
+test "choosing another gap mends the story, and u takes that back" {
+  var desk = Desk()
+  leap: List<Text> = ["went on", "", "Buy our"]
+  expect after_ship(desk.app) == leap
+
+  expect desk.press(right + down + "\r").contains("✎ #2 vertical")
+  expect after_ship(desk.app) == ["went on", "", "the rocks."]
+
+  screen = desk.press(left + "u")
+  expect screen.contains("Cut 2 of 4") and not screen.contains("✎") and after_ship(desk.app) == leap
+}
+
+test "choosing the cut that a region has keeps the repairs inside it" {
+  expect screen_after(right + down + "\r" + left + "\r").contains("✎ #2 vertical")
+}
+
+test "a region can be left whole, and a block can be cut" {
+  expect screen_after(right + down + down + "\r").contains("✎ ¶ The ship Buy our")
+  expect screen_after("\t" + down + "\r" + down + "\r").contains("✎ #2 vertical, 3 words")
 }
