@@ -22,6 +22,7 @@ pub type App {
   pub readonly line: Size = 0,
   pub readonly pane: Pane = :gaps,
   pub readonly is_playing: Bool = false,
+  pub is_zoomed: Bool = false,
   history: List<Earlier> = [],
 }
   claim @root.words == @page.words

@@ -2,27 +2,24 @@
 import extra/term_ui as ui
 import extra/tui { Frame, Style }
 import ./app { App }
+import ./page_map
 import ./panes
 
 const play_interval = 600ms
 const page_rows = 10
 
+// From this width on, the page and the text each have the screen's full height.
+const wide_columns = 130
+
 // This runs again after every key or timer, so the state changes only inside a handler.
 pub fn show(edit app: App) {
   ui.label(heading(app), style: Style { bold: true })
-  ui.row(height: :fill, () => {
-    ui.column(width: :fill, () => {
-      pane("Gaps", app.pane is :gaps, (edit frame) => panes.draw_gaps(edit frame, app))
-      pane("Regions", app.pane is :regions, (edit frame) => panes.draw_regions(edit frame, app))
-    })
-
-    pane("Text", app.pane is :text, (edit frame) => panes.draw_text(edit frame, app))
-  })
-
+  ui.with_size((columns, _) => four_panes(app, columns >= wide_columns))
   ui.key_help()
 
   handle_stepping(edit app)
   handle_cursor(edit app)
+  if ui.is_pressed(:char('z'), help: "zoom") { app.is_zoomed = not app.is_zoomed }
   if ui.is_pressed(:char('u'), help: "undo") { app.undo() }
   if ui.is_pressed(:char('q'), help: "quit") { ui.quit() }
 }
@@ -32,6 +29,45 @@ fn heading(app: App) -> Text {
   place = if row.is_cut() { "Cut {row.cut_number} of {total}" } else { "Uncut block" }
   size = "{row.region.words.size.with_commas()} of {app.page.words.size.with_noun("word", "words")}"
   " {place} · {size}{if app.is_playing { " · playing" } else { "" }}"
+}
+
+fn four_panes(app: App, is_wide: Bool) {
+  ui.row(height: :fill, () => if is_wide {
+    page_pane(app)
+    ui.column(width: :fixed(42), () => {
+      gaps_pane(app)
+      regions_pane(app)
+    })
+
+    ui.column(width: :percent(30), () => text_pane(app))
+  } else {
+    ui.column(width: :fill, () => {
+      page_pane(app)
+      ui.column(height: :percent(36), () => gaps_pane(app))
+    })
+
+    ui.column(width: :fill, () => {
+      text_pane(app)
+      ui.column(height: :percent(36), () => regions_pane(app))
+    })
+  })
+}
+
+fn page_pane(app: App) {
+  title = if app.is_zoomed { "Page, zoomed in" } else { "Page" }
+  pane(title, false, (edit frame) => page_map.draw(edit frame, app))
+}
+
+fn gaps_pane(app: App) {
+  pane("Gaps", app.pane is :gaps, (edit frame) => panes.draw_gaps(edit frame, app))
+}
+
+fn regions_pane(app: App) {
+  pane("Regions", app.pane is :regions, (edit frame) => panes.draw_regions(edit frame, app))
+}
+
+fn text_pane(app: App) {
+  pane("Text", app.pane is :text, (edit frame) => panes.draw_text(edit frame, app))
 }
 
 fn pane(title: Str, is_active: Bool, draw: fn(edit Frame)) {

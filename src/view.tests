@@ -72,6 +72,13 @@ test "Enter on a seam in the text goes to the cut that made it" {
   expect screen_after("\t\t" + up + "\r").contains("Uncut block · 3 of 15 words")
 }
 
+test "all four panes are there on a narrow screen and on a wide one" {
+  var desk = Desk(each((80, 24), (150, 40)))
+  screen = desk.press("")
+  expect ["Page", "Gaps", "Regions", "Text"].all(title => screen.contains("╭ {title} ─"))
+  expect desk.press("z").contains("Page, zoomed in")
+}
+
 test "the gaps are listed best first, with the cut that was taken" {
   screen = screen_after(right)
   expect screen.contains("▸✓ ─ y 130      24         24 ■■■■■")

@@ -1,0 +1,69 @@
+import ./fixtures { Sketch, misread_page }
+
+// The map, with # for any character that has dots.
+fn picture(app: App) -> Text {
+  var frame = Frame.new((23, 8)), text = ""
+  draw(edit frame, app)
+  for char in frame.text().chars {
+    text.push_char(if char is '⠁'..='⣿' { '#' } else { char })
+  }
+
+  text.trim_end()
+}
+
+test "the map has the cuts so far, and the one under the cursor" {
+  var app = App.new(misread_page())
+  app.step_forward()
+  expect picture(app) == """
+    ### ####### #######
+
+    ───────────────────────
+    ### ####    ### ###
+    ########    ##########
+    #### ##     #### #####
+    ───────────────────────
+    ### ######  #### #####
+    """
+
+  app.move_cursor(1)
+  expect picture(app) == """
+    ### ####### #######
+
+    ───────────────────────
+    ### ####   │### ###
+    ########   │##########
+    #### ##    │#### #####
+    ### ###### │#### #####
+    ### ###### │#### #####
+    """
+
+  app.is_zoomed = true
+  expect picture(app) == """
+
+               │
+    ### ####   │### ###
+    #### ##    │#### ######
+               │
+    ### ###### │#### ######
+    ### ###### │#### ######
+    """
+}
+
+test "printed lines are drawn" {
+  expect picture(App.new(fixtures.drawn("aaaaaaaaaa\n\n\n\nbb\n----\nbb"))).contains("┈┈┈")
+}
+
+test "any page fits any frame" (
+  sketch: Sketch,
+  columns: fixtures.Position,
+  rows: fixtures.Position,
+) {
+  var app = App.new(sketch.page())
+  app.step_forward()
+  for is_zoomed in [false, true] {
+    app.is_zoomed = is_zoomed
+    var frame = Frame.new((columns, rows))
+    draw(edit frame, app)
+    expect frame.text().is_blank() == (columns == 0 or rows == 0)
+  }
+}
