@@ -1,7 +1,9 @@
 // The program's state, and what the archivist can do to it. This knows nothing about the screen.
+import io
 import ./cuts { Cut }
 import ./outline { Outline, Row }
 import ./page { Page }
+import ./reading
 import ./region { Region }
 
 // The panes that have a cursor.
@@ -12,7 +14,7 @@ data Earlier { root: Frozen<Region>, row: Size }
 
 // The whole tree is always there. Stepping only moves `selected`, a row of the outline, and the
 // cuts after that row are shown as still to come. `choice` and `line` are the cursors in the gaps
-// and the text.
+// and the text. `exported` is the tree that was last written, or else the automatic one.
 pub type App {
   pub readonly page: Frozen<Page>,
   pub readonly root: Frozen<Region>,
@@ -24,13 +26,14 @@ pub type App {
   pub readonly is_playing: Bool = false,
   pub is_zoomed: Bool = false,
   history: List<Earlier> = [],
+  exported: Frozen<Region>,
 }
   claim @root.words == @page.words
     and every earlier in @history { earlier.root.words == @page.words }
 
 pub fn App.new(take page: Page) -> App {
   root = Frozen.of(Region.of_page(page))
-  var app = App { page: Frozen.of(page), root, outline: Frozen.of(Outline(root)) }
+  var app = App { page: Frozen.of(page), root, outline: Frozen.of(Outline(root)), exported: root }
   app.select(0)
   app
 }
@@ -132,3 +135,19 @@ pub fn App.select_line(edit self) {
   @select(@outline.lines[line].row)
   @line = line
 }
+
+// Writes the whole page in its reading order, whichever cut is selected.
+pub fn App.export(edit self, path: Path) {
+  // What's written has each of the page's words once, and nothing else but whitespace.
+  claim before io.save(_, contents, _) {
+    is_permutation(contents.word_list(), reading.spellings(old @page.words))
+  }
+
+  claim if succeeds { io.save returned _ }
+  claim never uses files except [io.save]
+
+  io.save(path, reading.text(@root.value))
+  @exported = @root
+}
+
+pub fn App.has_unexported_changes(self) -> Bool { @root != @exported }

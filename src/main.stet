@@ -1,4 +1,4 @@
-// cutbycut PAGE
+// cutbycut PAGE OUT
 //
 // Steps through the splitting of a newspaper page into columns and articles.
 import cli
@@ -13,18 +13,19 @@ import ./view
 // Steps through the splitting of a newspaper page into columns and articles.
 data Options {
   page: cli.File,  // the page's word boxes and printed lines
+  out: cli.File,   // where the e key writes the text
 }
 
-Options is cli.Cli { page as "PAGE" }
+Options is cli.Cli { page as "PAGE", out as "OUT" }
 
 // How long the program has to finish after a signal such as SIGTERM.
 const time_to_stop = 5s
 
 // Takes over the terminal, runs the view until it ends, and then puts the terminal back.
-fn run_on_screen(edit app: App) -> ui.Ending {
+fn run_on_screen(edit state: view.Screen) -> ui.Ending {
   (ending, received) = terminal.full_screen(time_to_stop, screen => with ScreenIo = screen.io() {
     ui.run(
-      edit app,
+      edit state,
       ui.Options { uses_mouse: false },
       (edit draft, edit provider) => with ui.View = edit provider { view.show(edit draft) },
     )
@@ -37,11 +38,17 @@ fn run_on_screen(edit app: App) -> ui.Ending {
 
 fn main() -> u8 {
   options = cli.read<Options>("cutbycut") catch e { return cli.report(e) }
-  source = io.read_text(options.page.path()) catch e { return io.report(1, "cutbycut: {e}") }
+  (page_path, out) = (options.page.path(), options.out.path())
+  source = io.read_text(page_path) catch e { return io.report(1, "cutbycut: {e}") }
   page = Page.parse(source) catch e { return io.report(1, "cutbycut: {options.page}: {e}") }
 
-  var app = App.new(page)
-  ending = run_on_screen(edit app) catch e {
+  would_overwrite = io.is_same_file(page_path, out) catch e { return io.report(1, "cutbycut: {e}") }
+  if would_overwrite {
+    return cli.report(cli.invalid("cutbycut", "OUT is the same file as PAGE"))
+  }
+
+  var state = view.Screen.new(App.new(page), out)
+  ending = run_on_screen(edit state) catch e {
     return io.report(1, "cutbycut: can't use the terminal: {e}")
   }
 

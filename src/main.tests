@@ -1,4 +1,5 @@
 // These tests run the real main on a fake terminal. Time is simulated, so waiting takes no time.
+import file_details
 import sockets { FakeSignals }
 import system { FakeDisk, FakeEnv, FakeLog, FakeStdin, FakeStdout }
 import unix { FakeTerminal }
@@ -9,7 +10,7 @@ fn disk_with_page() -> FakeDisk {
   disk
 }
 
-with Env = FakeEnv { vars: Map(), arguments: ["page"] },
+with Env = FakeEnv { vars: Map(), arguments: ["page", "out"] },
   Fs, Disk, FileInfo, FileControl = disk_with_page(),
   Log = FakeLog.new(),
   Signals = FakeSignals.new(),
@@ -48,6 +49,19 @@ test "a page that's missing or damaged is reported" {
   Fs.files["page"] = copy "word 0 0 50 10 Wreck\nword 9 0 5 10 Soap\n".bytes
   expect main() == 1 and Log.lines[0].contains("line 2: a word's box needs LEFT < RIGHT")
 
-  Env.arguments = ["absent"]
+  Env.arguments = ["absent", "out"]
   expect main() == 1 and Log.lines[1].contains("no such file")
+}
+
+test "e writes OUT" {
+  run_as_written()
+  Stdin.after(1s, "eq")
+  expect main() == 0 and Fs.files["out"] == "Wreck\n\nSoap\n"
+}
+
+test "OUT can't be the page, under any name" {
+  run_as_written()
+  file_details.make_symlink("page", "link")
+  Env.arguments = ["page", each("page", "./page", "link")]
+  expect main() == 2 and Log.lines[0].contains("OUT is the same file as PAGE")
 }

@@ -11,17 +11,73 @@ const page_rows = 10
 // From this width on, the page and the text each have the screen's full height.
 const wide_columns = 130
 
+// A notice takes the place of the key help until the next key.
+data Notice { text: Text, is_error: Bool = false }
+
+type Dialog = confirm_quit
+
+pub type Screen { app: App, out: Path, notice: Notice? = none, dialog: Dialog? = none }
+
+pub fn Screen.new(take app: App, take out: Path) -> Screen { Screen { app, out } }
+
 // This runs again after every key or timer, so the state changes only inside a handler.
-pub fn show(edit app: App) {
+pub fn show(edit screen: Screen) {
+  ui.intercept_keys(_ => {
+    screen.notice = none
+    false
+  })
+
+  edit app = screen.app
   ui.label(heading(app), style: Style { bold: true })
   ui.with_size((columns, _) => four_panes(app, columns >= wide_columns))
-  ui.key_help()
+  status_line(screen.notice)
 
   handle_stepping(edit app)
   handle_cursor(edit app)
   if ui.is_pressed(:char('z'), help: "zoom") { app.is_zoomed = not app.is_zoomed }
   if ui.is_pressed(:char('u'), help: "undo") { app.undo() }
-  if ui.is_pressed(:char('q'), help: "quit") { ui.quit() }
+  if ui.is_pressed(:char('e'), help: "export") { _ = export(edit screen) }
+  if ui.is_pressed(:char('q'), help: "quit") {
+    if screen.app.has_unexported_changes() { screen.dialog = :confirm_quit } else { ui.quit() }
+  }
+
+  match screen.dialog {
+    some(:confirm_quit) => quit_dialog(edit screen)
+    none => {}
+  }
+}
+
+fn status_line(notice: Notice?) {
+  shown = notice else return ui.key_help()
+  ui.text(shown.text, style: Style {
+    color: if shown.is_error { :red } else { :green },
+    bold: true,
+  })
+}
+
+// Returns whether the file was written.
+fn export(edit screen: Screen) -> Bool {
+  screen.app.export(screen.out) catch e {
+    screen.notice = Notice { text: "Not exported: {e}", is_error: true }
+    return false
+  }
+
+  count = screen.app.page.words.size.with_noun("word", "words")
+  screen.notice = Notice { text: "Exported {count} to {screen.out.display()}" }
+  true
+}
+
+fn quit_dialog(edit screen: Screen) {
+  ui.dialog("quit", "Your changes haven't been exported", width: :fixed(56), () => {
+    if ui.is_pressed(:char('e'), help: "export and quit") {
+      screen.dialog = none
+      if export(edit screen) { ui.quit() }
+    }
+
+    if ui.is_pressed(:char('d'), help: "discard them") { ui.quit() }
+    if ui.is_pressed(:escape, help: "go back") { screen.dialog = none }
+    ui.key_help()
+  })
 }
 
 fn heading(app: App) -> Text {

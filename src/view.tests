@@ -1,4 +1,7 @@
+import system { FakeDisk }
 import ./fixtures { misread_page }
+
+with Fs, Disk, FileInfo, FileControl = FakeDisk.new()
 
 const left = "\x1b[D"
 const right = "\x1b[C"
@@ -7,16 +10,16 @@ const down = "\x1b[B"
 const end = "\x1b[F"
 
 // Runs the view with no terminal.
-type Desk { app: App, session: ui.Session }
+type Desk { screen: Screen, session: ui.Session }
 
 fn Desk.new(size: (Int, Int) = (80, 24)) -> Desk {
-  Desk { app: App.new(misread_page()), session: ui.Session.new(size) }
+  Desk { screen: Screen.new(App.new(misread_page()), "out"), session: ui.Session.new(size) }
 }
 
 // Types these keys, and returns the text on the screen.
 fn Desk.press(edit self, keys: Str) -> Text {
   @session.send_keys(keys)
-  frame = @session.render((edit provider) => with ui.View = edit provider { show(edit @app) })
+  frame = @session.render((edit provider) => with ui.View = edit provider { show(edit @screen) })
   frame.text()
 }
 
@@ -53,13 +56,13 @@ test "playing makes one cut at a time, stops at the last and can start again" {
   var desk = Desk()
   expect desk.press(" ").contains("Cut 1 of 4 · 15 of 15 words · playing")
   for cut in 2..=4 { expect desk.wait(play_interval).contains("Cut {cut} of 4") }
-  expect not desk.app.is_playing and desk.press(" ").contains("Cut 1 of 4")
+  expect not desk.screen.app.is_playing and desk.press(" ").contains("Cut 1 of 4")
 }
 
 test "any key pauses" {
   var desk = Desk()
   _ = desk.press(" " + each(" ", "\t", "x"))
-  expect desk.wait(10s).contains("Cut 1 of 4") and not desk.app.is_playing
+  expect desk.wait(10s).contains("Cut 1 of 4") and not desk.screen.app.is_playing
 }
 
 test "the tree's cursor also reaches the blocks" {
@@ -91,13 +94,15 @@ fn after_ship(app: App) -> List<Text> { app.outline.lines[3..6].map(line => line
 test "choosing another gap mends the story, and u takes that back" {
   var desk = Desk()
   leap: List<Text> = ["went on", "", "Buy our"]
-  expect after_ship(desk.app) == leap
+  expect after_ship(desk.screen.app) == leap
 
   expect desk.press(right + down + "\r").contains("✎ #2 vertical")
-  expect after_ship(desk.app) == ["went on", "", "the rocks."]
+  expect after_ship(desk.screen.app) == ["went on", "", "the rocks."]
 
   screen = desk.press(left + "u")
-  expect screen.contains("Cut 2 of 4") and not screen.contains("✎") and after_ship(desk.app) == leap
+  expect screen.contains("Cut 2 of 4")
+    and not screen.contains("✎")
+    and after_ship(desk.screen.app) == leap
 }
 
 test "choosing the cut that a region has keeps the repairs inside it" {
@@ -107,4 +112,44 @@ test "choosing the cut that a region has keeps the repairs inside it" {
 test "a region can be left whole, and a block can be cut" {
   expect screen_after(right + down + down + "\r").contains("✎ ¶ The ship Buy our")
   expect screen_after("\t" + down + "\r" + down + "\r").contains("✎ #2 vertical, 3 words")
+}
+
+const repair = right + down + "\r"
+
+const repaired_text =
+  "THE HARBOUR GAZETTE\n\nThe ship\nwent on\n\nthe rocks.\n\nBuy our\nfine soap.\n\nCorn rose.\n"
+
+test "the export has the whole repaired page, even after a rewind" {
+  var desk = Desk()
+  expect desk.press(repair + left + "e").contains("Exported 15 words to out")
+  expect Fs.files["out"] == repaired_text
+  expect not desk.press(right).contains("Exported")
+}
+
+test "q quits at once if there's nothing to lose" {
+  var desk = Desk()
+  _ = desk.press(each("", repair + "e", repair + "u") + "q")
+  expect desk.session.has_quit()
+}
+
+test "q asks first if there's a change that hasn't been exported" {
+  var desk = Desk()
+  expect desk.press(each(repair, repair + "eu") + "q").contains("haven't been exported")
+  desk.session.send_event(:key(:escape, :plain))
+  expect not desk.press("").contains("haven't been exported") and not desk.session.has_quit()
+}
+
+test "that question can export the change or discard it" {
+  (key, is_saved) = each(("e", true), ("d", false))
+  var desk = Desk()
+  _ = desk.press(repair + "q" + key)
+  expect desk.session.has_quit() and Fs.files.has("out") == is_saved
+}
+
+test "a failed export is reported, and loses neither the old file nor the repair" {
+  Fs.files["out"] = copy "earlier".bytes
+  Fs.free_bytes = 0
+  var desk = Desk()
+  expect desk.press(repair + "qe").contains("Not exported") and not desk.session.has_quit()
+  expect Fs.files["out"] == "earlier" and desk.screen.app.has_unexported_changes()
 }

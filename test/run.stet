@@ -27,7 +27,7 @@ fn main() {
   }
 
   io.save("page", "word 0 0 50 10 Wreck\nword 90 0 130 10 Soap\n")
-  :started(child) = exec.start("{program} page", options) else panic("it didn't start")
+  :started(child) = exec.start("{program} page out", options) else panic("it didn't start")
   terminal = Exec.stream(child, :input) else panic("it has no terminal")
   var screen = tui.Pane.new(80, 24, 0)
   wait_for(terminal, edit screen, "2 words")
