@@ -7,6 +7,9 @@ import ./geometry { Direction }
 import ./outline { Row }
 import ./region { Region, Side }
 
+// The columns of a gap's row that come before its bar.
+const gap_label_width = 31
+
 pub const faint = Style { dim: true }
 pub const cut_style = Style { color: :magenta, bold: true }
 
@@ -21,23 +24,26 @@ pub table stroke(direction: Direction) -> Str {
   :horizontal => "─"
 }
 
+// `item` returns the rows that an item takes up, and is only asked for those near the cursor.
 fn draw_list(
   edit frame: Frame,
   count: Size,
   cursor: Size,
   is_active: Bool,
-  item: fn(Size) -> List<Run>,
+  item: fn(Size) -> List<List<Run>>,
 ) {
-  first = (cursor - frame.rows / 2).clamp(0, max(count - frame.rows, 0))
-  for index in first..min(first + frame.rows, count) {
-    var runs = item(index)
-    if index == cursor {
-      frame.put(0, index - first, "▸", Style { bold: true })
-      for edit run in runs { run.style.reverse = is_active }
+  var rows = List<List<Run>>(), cursor_row = 0
+  for index in max(cursor - frame.rows, 0)..min(cursor + frame.rows + 1, count) {
+    if index == cursor { cursor_row = rows.size }
+    for runs in item(index) {
+      is_reversed = is_active and index == cursor
+      rows.push(runs.map(run => Run { ..run, style: Style { ..run.style, reverse: is_reversed } }))
     }
-
-    frame.put_row(1, index - first, runs)
   }
+
+  top = (cursor_row - frame.rows / 2).clamp(0, max(rows.size - frame.rows, 0))
+  for y, runs in rows[top..].first_items(frame.rows) { frame.put_row(1, y, runs) }
+  frame.put(0, cursor_row - top, "▸", Style { bold: true })
 }
 
 // One row for each choice: where the gap is, how wide it is, how much of it has a printed line, and
@@ -47,25 +53,26 @@ pub fn draw_gaps(edit frame: Frame, app: App) {
   choices = region.choices()
   frame.put(3, 0, gap_columns(["cut at", "width", "line", "score"]), faint)
 
-  bar_width = max(frame.columns - 31, 0)
-  top_score = max(region.candidates.first()?.score() else 0, region.clear_score)
+  bar_width = max(frame.columns - gap_label_width, 0)
   var list = Frame.new((frame.columns, max(frame.rows - 1, 0)))
   draw_list(edit list, choices.size, app.choice, app.pane is :gaps, index => {
-    mark = if choices[index] == region.cut() { "✓ " } else { "  " }
-    label = Run { text: mark + gap_columns(gap_cells(region, choices[index])) + " " }
-    cut = choices[index] else return [
-      label,
-      Run { text: "╌".repeat(bar_width * region.clear_score / top_score), style: faint },
-    ]
-    from_width = bar_width * cut.gap.length() / top_score
-    from_rule = bar_width * cut.score() / top_score - from_width
-    [
-      label,
-      Run { text: "■".repeat(from_width) + "□".repeat(from_rule), style: Style { color: :green } },
-    ]
+    choice = choices[index]
+    mark = if choice == region.cut() { "✓" } else { " " }
+    label = Run { text: "{mark} {gap_columns(gap_cells(region, choice))} " }
+    [[label, score_bar(region, choice, bar_width)]]
   })
 
   frame.put_frame(0, 1, list)
+}
+
+// The best choice fills the width. The hollow part of a bar is the printed line's bonus.
+fn score_bar(region: Region, choice: Cut?, width: Size) -> Run {
+  top_score = max(region.candidates.first()?.score() else 0, region.clear_score)
+  cut = choice
+    else return Run { text: "╌".repeat(width * region.clear_score / top_score), style: faint }
+  solid = width * cut.gap.length() / top_score
+  hollow = width * cut.score() / top_score - solid
+  Run { text: "■".repeat(solid) + "□".repeat(hollow), style: Style { color: :green } }
 }
 
 fn gap_cells(region: Region, choice: Cut?) -> [Text; 4] {
@@ -96,10 +103,8 @@ pub fn draw_regions(edit frame: Frame, app: App) {
   draw_list(edit frame, rows.size, app.selected, app.pane is :regions, index => {
     row = rows[index]
     style = if index > app.selected { faint } else { Style {} }
-    [
-      Run { text: branches(row.route, hidden_levels), style: faint },
-      Run { text: row_label(app, row), style },
-    ]
+    tree = Run { text: branches(row.route, hidden_levels), style: faint }
+    [[tree, Run { text: row_label(app, row), style }]]
   })
 }
 
@@ -125,19 +130,23 @@ fn row_label(app: App, row: Row) -> Text {
   "{mark}#{row.cut_number} {cut.direction.name}, {row.region.words.size} words"
 }
 
+// Long lines are wrapped, since it's the last words before a seam that show a leap.
 pub fn draw_text(edit frame: Frame, app: App) {
   lines = app.outline.lines
-  width = frame.columns
+  width = max(frame.columns - 1, 1)
   draw_list(edit frame, lines.size, app.line, app.pane is :text, index => {
     line = lines[index]
-    if not line.is_seam() {
-      return [Run { text: line.text, style: line_style(app.row(), index) }]
-    }
-
-    label = "┄┄ cut #{app.outline.rows[line.row].cut_number} "
-    style = if line.row == app.selected { cut_style } else { faint }
-    [Run { text: label + "┄".repeat(width), style }]
+    if line.is_seam() { return [[seam(app, line.row, width)]] }
+    tui.wrap([Run { text: line.text, style: line_style(app.row(), index) }], width)
   })
+}
+
+fn seam(app: App, row: Size, width: Size) -> Run {
+  label = "┄┄ cut #{app.outline.rows[row].cut_number} "
+  Run {
+    text: label + "┄".repeat(width),
+    style: if row == app.selected { cut_style } else { faint },
+  }
 }
 
 fn line_style(selected: Row, index: Size) -> Style {

@@ -82,6 +82,11 @@ test "all four panes are there on a narrow screen and on a wide one" {
   expect desk.press("z").contains("Page, zoomed in")
 }
 
+test "a line that's wider than the text pane is wrapped" {
+  var desk = Desk((30, 24))
+  expect desk.press("").contains("│ THE HARBOUR │") and desk.press("").contains("│ GAZETTE ")
+}
+
 test "the gaps are listed best first, with the cut that was taken" {
   screen = screen_after(right)
   expect screen.contains("▸✓ ─ y 130      24         24 ■■■■■")
