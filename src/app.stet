@@ -92,6 +92,22 @@ pub fn App.select_parent(edit self) {
   }
 }
 
+// Goes to the next cut whose seam is suspect, going round from the last to the first. A cut comes
+// before those inside it, so a bad one is reached before the leaps that it leads to. Returns false
+// if there's none.
+pub fn App.select_suspect(edit self) -> Bool {
+  count = @outline.rows.size
+  for distance in 1..=count {
+    index = (@selected + distance) % count
+    if @outline.is_suspect(@outline.rows[index]) {
+      @select(index)
+      return true
+    }
+  }
+
+  false
+}
+
 // Plays the cuts one after another, from the first again if there are none left.
 pub fn App.play(edit self) {
   if @next_cut() is none { @select(0) }

@@ -1,6 +1,7 @@
 // Flattens a tree of regions into the rows and the lines of text that the panes show.
 import ./reading
 import ./region { Region, Route }
+import ./seams
 
 // `cut_number` counts the cuts up to and including this row. `lines` is where the region's text
 // starts and ends, and `anchor` is the seam that its cut made, or a block's first line.
@@ -30,6 +31,11 @@ pub fn Outline.new(root: Frozen<Region>) -> Outline {
 }
 
 pub fn Outline.cut_count(self) -> Size { @rows[@rows.size - 1].cut_number }
+
+// Whether this row is a cut whose seam seems to run two stories together.
+pub fn Outline.is_suspect(self, row: Row) -> Bool {
+  row.is_cut() and seams.is_suspect(@lines[row.anchor - 1].text, @lines[row.anchor + 1].text)
+}
 
 fn Outline.add(edit self, region: Frozen<Region>, route: Route) {
   (row, start) = (@rows.size, @lines.size)

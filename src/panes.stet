@@ -12,6 +12,7 @@ const gap_label_width = 31
 
 pub const faint = Style { dim: true }
 pub const cut_style = Style { color: :magenta, bold: true }
+const suspect_style = Style { color: :red, bold: true }
 
 // The two parts of the selected region have the same colors in every pane.
 pub table side_style(side: Side) -> Style {
@@ -104,7 +105,12 @@ pub fn draw_regions(edit frame: Frame, app: App) {
     row = rows[index]
     style = if index > app.selected { faint } else { Style {} }
     tree = Run { text: branches(row.route, hidden_levels), style: faint }
-    [[tree, Run { text: row_label(app, row), style }]]
+    warning = Run {
+      text: if app.outline.is_suspect(row) { "! " } else { "" },
+      style: suspect_style,
+    }
+
+    [[tree, warning, Run { text: row_label(app, row), style }]]
   })
 }
 
@@ -136,17 +142,20 @@ pub fn draw_text(edit frame: Frame, app: App) {
   width = max(frame.columns - 1, 1)
   draw_list(edit frame, lines.size, app.line, app.pane is :text, index => {
     line = lines[index]
-    if line.is_seam() { return [[seam(app, line.row, width)]] }
+    if line.is_seam() { return [seam(app, line.row, width)] }
     tui.wrap([Run { text: line.text, style: line_style(app.row(), index) }], width)
   })
 }
 
-fn seam(app: App, row: Size, width: Size) -> Run {
-  label = "┄┄ cut #{app.outline.rows[row].cut_number} "
-  Run {
-    text: label + "┄".repeat(width),
-    style: if row == app.selected { cut_style } else { faint },
-  }
+fn seam(app: App, index: Size, width: Size) -> List<Run> {
+  row = app.outline.rows[index]
+  style = if index == app.selected { cut_style } else { faint }
+  warning = if app.outline.is_suspect(row) { "! broken sentence " } else { "" }
+  [
+    Run { text: "┄┄ cut #{row.cut_number} ", style },
+    Run { text: warning, style: suspect_style },
+    Run { text: "┄".repeat(width), style },
+  ]
 }
 
 fn line_style(selected: Row, index: Size) -> Style {

@@ -1,6 +1,8 @@
 import ./fixtures { Sketch, drawn, rect }
 import ./page { Page }
 
+const gazette: [u8] = embed "../examples/gazette.page"
+
 fn text_of(page: Page) -> Text { text(Region.of_page(page)) }
 
 test "each column is read to its end before the next" {
@@ -49,4 +51,14 @@ test "every word of any page is in the text once" (sketch: Sketch) {
   page = sketch.page()
   exported = text_of(page).words().map(word => Text(word))
   expect exported.sorted() == page.words.map(word => Text(word.text)).sorted()
+}
+
+test "the example's shipwreck leaps into the soap, until its third cut is changed" {
+  page = Page.parse(gazette.utf8() else panic("the example is text"))
+  tree = Region.of_page(page)
+  expect text(tree).contains("clinging\nto the\n\nMARLOW'S SOAP.")
+
+  route: region.Route = [:second, :first]
+  repaired = text(tree.recut(route, tree.at(route).candidates[1], page.rules))
+  expect repaired.contains("clinging\nto the\n\nstump of the mizzen")
 }

@@ -36,6 +36,10 @@ pub fn show(edit screen: Screen) {
   handle_cursor(edit app)
   if ui.is_pressed(:char('z'), help: "zoom") { app.is_zoomed = not app.is_zoomed }
   if ui.is_pressed(:char('u'), help: "undo") { app.undo() }
+  if ui.is_pressed(:char('n'), help: "next !") and not screen.app.select_suspect() {
+    screen.notice = Notice { text: "No cut seems to break a sentence" }
+  }
+
   if ui.is_pressed(:char('e'), help: "export") { _ = export(edit screen) }
   if ui.is_pressed(:char('q'), help: "quit") {
     if screen.app.has_unexported_changes() { screen.dialog = :confirm_quit } else { ui.quit() }

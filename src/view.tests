@@ -158,3 +158,10 @@ test "a failed export is reported, and loses neither the old file nor the repair
   expect desk.press(repair + "qe").contains("Not exported") and not desk.session.has_quit()
   expect Fs.files["out"] == "earlier" and desk.screen.app.has_unexported_changes()
 }
+
+test "n visits the cuts that break a sentence, outermost first, until they're mended" {
+  screen = screen_after("n")
+  expect screen.contains("▸┄┄ cut #2 ! broken sentence") and screen.contains("└ ! #2 horizontal")
+  expect screen_after("nn").contains("Cut 3 of 4") and screen_after("nnn").contains("Cut 2 of 4")
+  expect screen_after(repair + "n").contains("No cut seems to break a sentence")
+}
