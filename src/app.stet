@@ -152,6 +152,15 @@ pub fn App.select_line(edit self) {
   @line = line
 }
 
+// Goes to the phrase's next place in the text, going round from the end to the start. Returns false
+// if it's nowhere.
+pub fn App.find(edit self, phrase: Str) -> Bool {
+  places = @outline.find(phrase)
+  @line = places.first_where(line => line > @line) else places.first() else return false
+  @select_line()
+  true
+}
+
 // Writes the whole page in its reading order, whichever cut is selected.
 pub fn App.export(edit self, path: Path) {
   // What's written has each of the page's words once, and nothing else but whitespace.

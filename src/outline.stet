@@ -1,4 +1,5 @@
 // Flattens a tree of regions into the rows and the lines of text that the panes show.
+import text_search
 import ./reading
 import ./region { Region, Route }
 import ./seams
@@ -35,6 +36,22 @@ pub fn Outline.cut_count(self) -> Size { @rows[@rows.size - 1].cut_number }
 // Whether this row is a cut whose seam seems to run two stories together.
 pub fn Outline.is_suspect(self, row: Row) -> Bool {
   row.is_cut() and seams.is_suspect(@lines[row.anchor - 1].text, @lines[row.anchor + 1].text)
+}
+
+// Returns the line of each place where the phrase appears, whatever its case and accents. A phrase
+// can run over several lines. If it crosses a seam, that's the line returned.
+pub fn Outline.find(self, phrase: Str) -> List<Size> {
+  var joined = "", ends = List<Size>()
+  for line in @lines {
+    if not line.is_seam() { joined.add("{line.text} ") }
+    ends.push(joined.size)
+  }
+
+  text_search.find_all(joined, phrase.words().list().join(" ")).map(found => {
+    first = ends.partition_point(end => end <= found.start)
+    last = ends.partition_point(end => end < found.end)
+    first + (@lines[first..last].find_where(line => line.is_seam()) else 0)
+  })
 }
 
 fn Outline.add(edit self, region: Frozen<Region>, route: Route) {

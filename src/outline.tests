@@ -15,3 +15,13 @@ test "the lines are the exported text, and each route leads to its region" (sket
   expect outline.lines.map(line => "{line.text}\n").join("") == reading.text(root.value)
   for row in outline.rows { expect root.at(row.route) == row.region.value }
 }
+
+test "a phrase is found within a line, over lines and across a seam" {
+  outline = Outline(Frozen.of(Region.of_page(drawn("The ship   Buy the\nwent on    soap"))))
+  expect outline.find("THE") == [0, 3]
+  expect outline.find(" ship  went ") == [0]
+  expect outline.find("went on") == [1]
+  expect outline.find("ship went on buy") == [2]
+  expect outline.find("buy") == [3]
+  expect outline.find("whale").is_empty() and outline.find(" ").is_empty()
+}

@@ -1,7 +1,7 @@
 // How the screen is laid out, and what each key does.
 import extra/term_ui as ui
 import extra/tui { Frame, Style }
-import ./app { App }
+import ./app { App, Pane }
 import ./page_map
 import ./panes
 
@@ -14,9 +14,17 @@ const wide_columns = 130
 // A notice takes the place of the key help until the next key.
 data Notice { text: Text, is_error: Bool = false }
 
-type Dialog = confirm_quit
+type Dialog = confirm_quit | find | help
 
-pub type Screen { app: App, out: Path, notice: Notice? = none, dialog: Dialog? = none }
+// `typed` is what's in the find dialog, and `phrase` is what was last looked for.
+pub type Screen {
+  app: App,
+  out: Path,
+  notice: Notice? = none,
+  dialog: Dialog? = none,
+  typed: Text = "",
+  phrase: Text = "",
+}
 
 pub fn Screen.new(take app: App, take out: Path) -> Screen { Screen { app, out } }
 
@@ -27,32 +35,49 @@ pub fn show(edit screen: Screen) {
     false
   })
 
-  edit app = screen.app
-  ui.label(heading(app), style: Style { bold: true })
-  ui.with_size((columns, _) => four_panes(app, columns >= wide_columns))
-  status_line(screen.notice)
+  ui.label(heading(screen.app), style: Style { bold: true })
+  ui.with_size((columns, _) => four_panes(screen.app, columns >= wide_columns))
+  status_line(screen)
 
-  handle_stepping(edit app)
-  handle_cursor(edit app)
-  if ui.is_pressed(:char('z'), help: "zoom") { app.is_zoomed = not app.is_zoomed }
-  if ui.is_pressed(:char('u'), help: "undo") { app.undo() }
-  if ui.is_pressed(:char('n'), help: "next !") and not screen.app.select_suspect() {
-    screen.notice = Notice { text: "No cut seems to break a sentence" }
-  }
-
-  if ui.is_pressed(:char('e'), help: "export") { _ = export(edit screen) }
-  if ui.is_pressed(:char('q'), help: "quit") {
-    if screen.app.has_unexported_changes() { screen.dialog = :confirm_quit } else { ui.quit() }
-  }
+  handle_stepping(edit screen.app)
+  handle_cursor(edit screen.app)
+  handle_commands(edit screen)
 
   match screen.dialog {
     some(:confirm_quit) => quit_dialog(edit screen)
+    some(:find) => find_dialog(edit screen)
+    some(:help) => help_dialog(edit screen)
     none => {}
   }
 }
 
-fn status_line(notice: Notice?) {
-  shown = notice else return ui.key_help()
+fn handle_commands(edit screen: Screen) {
+  if ui.is_pressed(:char('z')) { screen.app.is_zoomed = not screen.app.is_zoomed }
+  if ui.is_pressed(:char('u')) { screen.app.undo() }
+  if ui.is_pressed(:char('n')) and not screen.app.select_suspect() {
+    screen.notice = Notice { text: "No cut seems to break a sentence" }
+  }
+
+  if ui.is_pressed(:char('/')) { screen.dialog = :find }
+  if ui.is_pressed(:char('?')) { screen.dialog = :help }
+  if ui.is_pressed(:char('e')) { _ = export(edit screen) }
+  if ui.is_pressed(:char('q')) {
+    if screen.app.has_unexported_changes() { screen.dialog = :confirm_quit } else { ui.quit() }
+  }
+}
+
+table enter_help(pane: Pane) -> Str {
+  :gaps    => "choose"
+  :regions => "its gaps"
+  :text    => "its cut"
+}
+
+fn status_line(screen: Screen) {
+  shown = screen.notice else {
+    keys = " ? help  ←→ step  space play  tab pane  enter {enter_help(screen.app.pane)}  e export  q quit"
+    return ui.label(keys, style: panes.faint)
+  }
+
   ui.text(shown.text, style: Style {
     color: if shown.is_error { :red } else { :green },
     bold: true,
@@ -81,6 +106,48 @@ fn quit_dialog(edit screen: Screen) {
     if ui.is_pressed(:char('d'), help: "discard them") { ui.quit() }
     if ui.is_pressed(:escape, help: "go back") { screen.dialog = none }
     ui.key_help()
+  })
+}
+
+// The last phrase is offered as a placeholder, so that Enter alone finds its next place.
+fn find_dialog(edit screen: Screen) {
+  ui.dialog("find", "Find a phrase", () => {
+    if ui.text_input("phrase", edit screen.typed, placeholder: screen.phrase) {
+      if not screen.typed.is_blank() { screen.phrase = screen.typed }
+      (screen.dialog, screen.typed) = (none, "")
+      if not screen.phrase.is_empty() and not screen.app.find(screen.phrase) {
+        screen.notice = Notice { text: "Not found: {screen.phrase}", is_error: true }
+      }
+    }
+
+    if ui.is_pressed(:escape) { (screen.dialog, screen.typed) = (none, "") }
+  })
+}
+
+const help_text = """
+  ← →      rewind a cut, or make the next one
+  space    play the cuts, or pause
+  p        go to the cut that made this region
+  n        go to the next cut marked !
+  /        find a phrase, or the cut that it leaps across
+  tab      switch between Gaps, Regions and Text
+  ↑ ↓      move in that pane (also PgUp, PgDn, Home, End)
+  enter    in Gaps, cut there; in Text, go to that cut
+  u        undo a change
+  z        zoom the page in to this region, or out
+  e        export the whole text
+  q        quit
+
+  ✓ the cut taken   ■ gap width   □ printed line's bonus
+  ¶ uncut block     ✎ by hand     ! may break a sentence
+  """
+
+fn help_dialog(edit screen: Screen) {
+  ui.dialog("help", "Keys (Esc closes this)", width: :fixed(62), () => {
+    for line in help_text.lines() { ui.label(line) }
+    if ui.is_pressed(:escape) or ui.is_pressed(:char('?')) or ui.is_pressed(:char('q')) {
+      screen.dialog = none
+    }
   })
 }
 
@@ -146,14 +213,14 @@ fn handle_stepping(edit app: App) {
     })
   }
 
-  if ui.is_pressed(:char(' '), help: "play") { app.play() }
+  if ui.is_pressed(:char(' ')) { app.play() }
   if ui.is_pressed(:left) { app.step_back() }
   if ui.is_pressed(:right) { app.step_forward() }
   if ui.is_pressed(:char('p')) { app.select_parent() }
 }
 
 fn handle_cursor(edit app: App) {
-  if ui.is_pressed(:tab, help: "pane") { app.next_pane() }
+  if ui.is_pressed(:tab) { app.next_pane() }
   if ui.is_pressed(:up) { app.move_cursor(-1) }
   if ui.is_pressed(:down) { app.move_cursor(1) }
   if ui.is_pressed(:page_up) { app.move_cursor(-page_rows) }
@@ -161,8 +228,8 @@ fn handle_cursor(edit app: App) {
   if ui.is_pressed(:home) { app.move_cursor(-app.cursor().1) }
   if ui.is_pressed(:end) { app.move_cursor(app.cursor().1) }
   match app.pane {
-    :gaps => if ui.is_pressed(:enter, help: "cut here") { app.choose() }
-    :regions => if ui.is_pressed(:enter, help: "see gaps") { app.activate(:gaps) }
-    :text => if ui.is_pressed(:enter, help: "go to cut") { app.select_line() }
+    :gaps => if ui.is_pressed(:enter) { app.choose() }
+    :regions => if ui.is_pressed(:enter) { app.activate(:gaps) }
+    :text => if ui.is_pressed(:enter) { app.select_line() }
   }
 }

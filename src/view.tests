@@ -165,3 +165,19 @@ test "n visits the cuts that break a sentence, outermost first, until they're me
   expect screen_after("nn").contains("Cut 3 of 4") and screen_after("nnn").contains("Cut 2 of 4")
   expect screen_after(repair + "n").contains("No cut seems to break a sentence")
 }
+
+test "finding a phrase that leaps goes to the cut that it leaps across" {
+  expect screen_after("/went on buy\r").contains("Cut 3 of 4")
+  expect screen_after("/quiet\r").contains("Not found: quiet")
+  expect screen_after("/\r") == screen_after("")
+}
+
+test "Enter alone finds the last phrase again, and goes round at the end" {
+  expect screen_after("/the\r").contains("▸The ship")
+  expect screen_after("/the\r/\r").contains("▸the rocks.")
+  expect screen_after("/the\r/\r/\r").contains("▸THE HARBOUR GAZETTE")
+}
+
+test "? shows the keys, and hides them again" {
+  expect screen_after("?").contains("undo a change") and not screen_after("??").contains("undo a")
+}
