@@ -1,5 +1,5 @@
 import system { FakeDisk }
-import ./fixtures { misread_page }
+import ./fixtures { Sketch, misread_page }
 
 with Fs, Disk, FileInfo, FileControl = FakeDisk.new()
 
@@ -180,4 +180,46 @@ test "Enter alone finds the last phrase again, and goes round at the end" {
 
 test "? shows the keys, and hides them again" {
   expect screen_after("?").contains("undo a change") and not screen_after("??").contains("undo a")
+}
+
+// Choosing is listed more than once, so that a run makes several changes.
+const session_keys = [
+  left,
+  right,
+  right,
+  up,
+  down,
+  end,
+  "\t",
+  " ",
+  "p",
+  "n",
+  "u",
+  "z",
+  "/w1\r",
+  "\r",
+  down + "\r",
+  up + "\r",
+]
+
+test "after any keys on any screen, the export is the text pane and has each word once" (
+  sketch: Sketch,
+  size: (u8, fixtures.Position),
+  choices: [u8; 16],
+) {
+  page = sketch.page()
+  var desk = Desk { screen: Screen.new(App.new(page), "out"), session: ui.Session.new(size) }
+  for choice in choices { _ = desk.press(session_keys[choice % session_keys.size]) }
+  _ = desk.press("e")
+
+  exported = Fs.files["out"].utf8() else panic("the export is text")
+  expect exported == desk.screen.app.outline.lines.map(line => "{line.text}\n").join("")
+  expect exported.words().map(word => Text(word)).sorted()
+    == page.words.map(word => Text(word.text)).sorted()
+}
+
+test "a word can't send control characters to the terminal, and is exported as it is" {
+  page = fixtures.drawn("a\x1b[2Jb")
+  var desk = Desk { screen: Screen.new(App.new(page), "out"), session: ui.Session.new((80, 24)) }
+  expect desk.press("e").contains("a?[2Jb") and Fs.files["out"] == "a\x1b[2Jb\n"
 }

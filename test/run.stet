@@ -1,6 +1,4 @@
-// Types into the built program, PROGRAM, on a terminal of its own, and checks what it draws.
-//
-// Keep this to starting, a key or two and quitting. Test whole screens with a ui.Session.
+// Types into the built program, PROGRAM, on a terminal of its own, and checks what it exports.
 import exec
 import io
 import net
@@ -8,15 +6,20 @@ import settings
 import tasks
 import extra/tui
 
+const gazette: [u8] = embed "../examples/gazette.page"
+
 // Plays the program's output on `screen`, which is a terminal emulator, until that shows `text`.
 fn wait_for(terminal: net.Conn, edit screen: tui.Pane, text: Str) {
   while not screen.frame(0).text().contains(text) {
-    output = tasks.limit_waits(10s, () => terminal.next()) catch _ { none }
+    output = tasks.limit_waits(30s, () => terminal.next()) catch _ { none }
     _ = screen.push(output else panic("it didn't show {text}, but {screen.frame(0).text()}"))
   }
 }
 
-fn main() {
+// Each step has some keys, and what the screen has to show after them. Returns the export.
+fn export_after(page: [u8], steps: [(Str, Str)]) -> Text {
+  io.save("page", page)
+  io.remove("out")
   program = settings.program("PROGRAM") else panic("PROGRAM isn't set")
   options = exec.Start {
     input: :terminal,
@@ -26,14 +29,58 @@ fn main() {
     input_permit: exec.any_input(),
   }
 
-  io.save("page", "word 0 0 50 10 Wreck\nword 90 0 130 10 Soap\n")
   :started(child) = exec.start("{program} page out", options) else panic("it didn't start")
   terminal = Exec.stream(child, :input) else panic("it has no terminal")
   var screen = tui.Pane.new(80, 24, 0)
-  wait_for(terminal, edit screen, "2 words")
-  terminal.add("q".bytes)
+  wait_for(terminal, edit screen, "Cut 1 of")
+  for (keys, shown) in steps {
+    terminal.add(keys.bytes)
+    wait_for(terminal, edit screen, shown)
+  }
 
   // Read to the end, since it can't end while the terminal's buffer is full.
-  while tasks.limit_waits(10s, () => terminal.next()) is not none {}
+  terminal.add("eq".bytes)
+  while tasks.limit_waits(30s, () => terminal.next()) is not none {}
   if not exec.wait_for_end(child) is :exited(0) { panic("it didn't end cleanly") }
+  io.read_text("out")
+}
+
+// README.md's walk through the example.
+fn repair_the_gazette() {
+  text = export_after(gazette, [("n", "Cut 3 of 7"), ("\x1b[B\r", "✎ #3 vertical")])
+  if not text.contains("clinging\nto the\n\nstump of the mizzen") { panic("not repaired: {text}") }
+}
+
+// Eight ruled columns of 40 articles, with 25,600 words, which is more than a broadsheet holds.
+// The words are numbered in reading order, and listed in the opposite one.
+fn read_a_broadsheet() {
+  var entries = List<Text>(), expected = List<Text>()
+  for column in 0..8 {
+    left = column * 720
+    entries.push("line {left - 15} 0 {left - 15} 11000")
+    var top = 0
+    for _ in 0..40 {
+      for line in 0..10 {
+        for word in 0..8 {
+          (x, text) = (left + word * 85 + line % 2 * 10, "w{expected.size}")
+          entries.push("word {x} {top} {x + 78} {top + 20} {text}")
+          expected.push(text)
+        }
+
+        top += 24
+      }
+
+      top += 30
+    }
+  }
+
+  page = entries.reversed().join("\n")
+  steps = [("\x1b[B\r", "✎ #1 vertical"), ("/w25599\r", "w25599"), ("z", "zoomed in")]
+  text = export_after(page, steps)
+  if text.words().list().join(" ") != expected.join(" ") { panic("the words are out of order") }
+}
+
+fn main() {
+  repair_the_gazette()
+  read_a_broadsheet()
 }
