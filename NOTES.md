@@ -15,3 +15,20 @@
 4. When I change a cut, every region outside the one that it divides stays as it was.
 5. The export has the order that the text pane shows, wherever I've rewound to.
 6. Exporting never overwrites my page, and I'm told if it fails.
+
+## Other rules
+- In a tie, a vertical cut beats a horizontal one, and then the cut nearer the region's middle wins.
+- Boxes that touch have a gap of no width, which can be cut. Boxes that overlap have none.
+- A printed line counts for a gap if its middle is in the gap. It never blocks a cut.
+- Changing a cut discards the repairs inside its region, and undo brings them back. Choosing the cut
+  that a region already has changes nothing.
+- "No cut" is one of the choices, and a block can be cut by hand at a gap that scores too little.
+- The export has a line for each printed line, and a blank line between blocks. Words are written as
+  they were read, so one that was hyphenated over two lines stays in two parts.
+- Exporting replaces the output file without asking. Only the text is saved, and not the choices.
+- `q` asks first if the tree has changed since the last export. Ctrl-C quits at once, with code 130.
+- A seam is marked ! if just one of these holds: the text before it ends in a small letter, a comma,
+  a semicolon or a hyphen, and the text after it begins with a small letter. So a headline in mixed
+  case or a proper name can set it off, and a leap between two whole sentences doesn't.
+- A page is refused, with code 1, if it has no words or a bad line: a word with a space in it, a box
+  with no area, a printed line that's as thick as it's long, or a coordinate beyond ±1,000,000,000.
