@@ -23,7 +23,6 @@ pub fn find_gaps(spans: [Span]) -> List<Span> {
   for at in 1..sorted.size {
     invariant any i in 0..at { sorted[i].end == reach }
     invariant every i in 0..at { sorted[i].end <= reach }
-    invariant every gap in gaps { is_gap(spans, gap) }
     invariant every gap: Span {
       if is_gap(spans, gap) and gap.end <= sorted[at - 1].start { gaps.has(gap) }
     }

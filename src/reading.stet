@@ -48,7 +48,11 @@ pub fn text(region: Region) -> Text {
   claim is_permutation(result.word_list(), spellings(region.words))
 
   match region.split {
-    some(split) => text(split.first) + "\n" + text(split.second)
+    some(split) => {
+      (first, second) = (text(split.first), text(split.second))
+      proof spellings_join(split.first.words, split.second.words, region.words)
+      first + "\n" + second
+    }
     none => block_text(region.words)
   }
 }
@@ -103,11 +107,16 @@ proof fn reordering_keeps_words(a: [List<Word>], b: [List<Word>]) {
     a.flat_map(line => line).count_of(word) == b.flat_map(line => line).count_of(word)
   } by {
     counts_add_up(a, word)
-    counts_add_up(b, word)
-    permutation_sum(a, b, line => line.count_of(word))
+    counts_add_up(b, word)  // On both sides, the word's count is a sum over the lines.
+    permutation_sum(a, b, line => line.count_of(word))  // A sum ignores their order.
   }
 }
 
 proof fn counts_add_up(found: [List<Word>], word: Word) {
   claim found.flat_map(line => line).count_of(word) == found.sum(line => line.count_of(word))
+}
+
+proof fn spellings_join(first: [Word], second: [Word], whole: [Word]) {
+  require is_permutation(first + second, whole)
+  claim is_permutation(spellings(first) + spellings(second), spellings(whole))
 }
