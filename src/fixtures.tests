@@ -31,6 +31,19 @@ pub fn drawn(drawing: Str) -> Page {
   Page { words, rules }
 }
 
+// Each word is given as LEFT TOP RIGHT BOTTOM TEXT, with a | or a new line before the next.
+pub fn listed(words: Str) -> Page {
+  Page.parse(words.replace("|", "\n").lines().map(word => "word {word}").join("\n"))
+}
+
+// One level line, in which every box is tight around its ink.
+pub fn quoted_line() -> Page {
+  listed("""
+    0 7 42 28 you | 48 0 110 27 said, | 116 0 122 8 "
+    128 7 156 22 we | 162 7 204 22 are | 210 0 272 22 lost"
+    """)
+}
+
 // Few positions and sizes, so that generated boxes often touch, overlap and tie.
 pub type Position = Int where 0 <= it <= 24
 pub type Extent = Int where 1 <= it <= 5

@@ -1,4 +1,5 @@
-import ./fixtures { Sketch, drawn, rect }
+import random
+import ./fixtures { Sketch, drawn, listed, quoted_line, rect }
 import ./page { Page }
 
 const gazette: [u8] = embed "../examples/gazette.page"
@@ -41,6 +42,62 @@ test "short words and punctuation stay in their line" {
     word 0 18 60 34 broken
     """)
   expect text_of(page) == "Hull , was\nbroken\n"
+}
+
+// The page's text, which has to be the same however its file is shuffled.
+fn text_in_any_order(page: Page) -> Text {
+  var words = copy page.words, rng = random.new(1)
+  for _ in 0..20 {
+    rng.shuffle(edit words)
+    expect text_of(Page { ..page, words }) == text_of(page)
+  }
+
+  text_of(page)
+}
+
+test "a quotation mark before a short word stays in its line" {
+  expect text_in_any_order(quoted_line()) == "you said, \" we are lost\"\n"
+}
+
+test "a low mark and a high one can be neighbors" {
+  page =
+    listed(`0 0 56 22 Hull | 62 18 68 27 , | 74 0 80 8 " | 86 0 142 22 that | 148 7 190 22 was`)
+  expect text_in_any_order(page) == "Hull , \" that was\n"
+}
+
+test "a mark can start a line" {
+  page = listed("""
+    0 0 28 22 he | 34 0 90 22 said
+    0 33 6 41 " | 12 40 40 55 we | 46 40 88 55 are | 94 33 156 55 lost"
+    """)
+  expect text_in_any_order(page) == "he said\n\" we are lost\"\n"
+}
+
+test "marks stay in a line of short words, and at the end of a line" {
+  page = listed("""
+    0 0 42 22 the | 48 0 104 22 mate | 110 0 166 22 said
+    0 40 42 55 our | 48 33 54 41 " | 60 40 102 55 men | 108 40 164 55 were
+    0 66 42 88 all | 48 66 118 88 saved | 124 66 130 74 * | 136 84 142 88 .
+    """)
+  expect text_in_any_order(page) == "the mate said\nour \" men were\nall saved * .\n"
+}
+
+test "marks stay in lines that slope" {
+  page = listed("""
+    0 7 42 28 you | 48 2 110 29 said, | 116 4 122 12 "
+    128 11 156 26 we | 162 13 204 28 are | 210 7 272 29 lost"
+    0 40 42 55 our | 48 35 54 43 " | 60 42 102 57 men | 108 44 164 59 were | 170 39 246 61 saved"
+    """)
+  expect text_in_any_order(page) == "you said, \" we are lost\"\nour \" men were saved\"\n"
+}
+
+test "a row of marks is a line of its own" {
+  page = listed("""
+    0 0 42 22 the | 48 0 90 22 end
+    0 33 6 41 * | 12 33 18 41 * | 24 33 30 41 *
+    0 56 42 78 New | 48 56 118 84 story
+    """)
+  expect text_in_any_order(page) == "the end\n* * *\nNew story\n"
 }
 
 test "a word that the file lists twice is exported twice" {

@@ -172,6 +172,16 @@ test "finding a phrase that leaps goes to the cut that it leaps across" {
   expect screen_after("/\r") == screen_after("")
 }
 
+test "a line with a quotation mark is shown, found and exported as it was printed" {
+  app = App.new(fixtures.quoted_line())
+  var desk = Desk { screen: Screen.new(app, "out"), session: ui.Session.new((80, 24)) }
+  screen = desk.press("/said, \" we are\r")
+  expect not screen.contains("Not found") and screen.contains(`▸you said, " we are lost"`)
+
+  _ = desk.press("e")
+  expect Fs.files["out"] == "you said, \" we are lost\"\n"
+}
+
 test "Enter alone finds the last phrase again, and goes round at the end" {
   expect screen_after("/the\r").contains("▸The ship")
   expect screen_after("/the\r/\r").contains("▸the rocks.")
