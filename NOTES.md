@@ -15,6 +15,8 @@
 4. When I change a cut, every region outside the one that it divides stays as it was.
 5. The export has the order that the text pane shows, wherever I've rewound to.
 6. Exporting never overwrites my page, and I'm told if it fails.
+7. A printed line within a block is exported whole and in order, whichever of its words are tall,
+   short, high or low.
 
 ## Other rules
 - In a tie, a vertical cut beats a horizontal one, and then the cut nearer the region's middle wins.

@@ -1,6 +1,7 @@
 import random
 import ./fixtures { Sketch, drawn, listed, quoted_line, rect }
 import ./page { Page }
+import ./typesetting { Lettering, Marks, Phrase, Slope, set_line }
 
 const gazette: [u8] = embed "../examples/gazette.page"
 
@@ -98,6 +99,53 @@ test "a row of marks is a line of its own" {
     0 56 42 78 New | 48 56 118 84 story
     """)
   expect text_in_any_order(page) == "the end\n* * *\nNew story\n"
+}
+
+fn expect_read_as_printed(printed: [List<Word>]) {
+  var words = printed.flat_map(line => line), rng = random.new(1)
+  rng.shuffle(edit words)
+  expect block_text(words) == printed.map(line => "{line_text(line)}\n").join("")
+}
+
+type Phrases = List<Phrase> where 1 <= it.size <= 6
+type Space = Int where 3 <= it <= 10
+
+// Each line may have a row of marks below it.
+test "any lines of words and marks are read as they were printed" (
+  rows: List<(Phrases, Marks)>,
+  slope: Slope,
+  space: Space,
+) {
+  var printed = List<List<Word>>()
+  for (phrases, marks) in rows {
+    for inks in [phrases.flat_map(phrase => phrase.inks()), marks.map(mark => mark.ink())] {
+      if not inks.is_empty() {
+        printed.push(set_line(inks, 33 * printed.size, slope, space))
+      }
+    }
+  }
+
+  expect_read_as_printed(printed)
+}
+
+// A mark here may touch the next line too. The lines are full and thinly spaced, so that only its
+// own has room for it.
+test "any close lines whose boxes overlap are read as they were printed" (
+  rows: List<Phrases>,
+  slope: Slope,
+) {
+  var printed = List<List<Word>>()
+  for phrases in rows {
+    inks = phrases.flat_map(phrase => phrase.inks()) + List.filled(12, Lettering.the.ink())
+    line = set_line(inks, 26 * printed.size, slope, space: 1)
+    printed.push(line.filter(word => word.box.x.start < 500))
+  }
+
+  expect_read_as_printed(printed)
+}
+
+test "any page has the same text in whatever order its file lists the words" (sketch: Sketch) {
+  _ = text_in_any_order(sketch.page())
 }
 
 test "a word that the file lists twice is exported twice" {

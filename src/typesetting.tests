@@ -1,0 +1,67 @@
+// Sets text in type, with each box tight around its ink, so that a test knows the printed lines
+// without having to work them out from the boxes.
+import ./fixtures { rect }
+import ./page { Word }
+
+// Tall letters reach up to 0 and short ones to 7. They stand on 22, and tails hang down to 28.
+pub table Lettering | top: Int | bottom: Int {
+  we                | 7        | 22
+  a                 | 7        | 22
+  summons           | 7        | 22
+  the               | 0        | 22
+  weather           | 0        | 22
+  you               | 7        | 28
+  company           | 7        | 28
+  ship              | 0        | 28
+}
+
+pub table Punctuation | text: Str | width: Int | top: Int | bottom: Int {
+  quote               | "\""      | 6          | 0        | 8
+  apostrophe          | "’"       | 4          | 0        | 6
+  comma               | ","       | 6          | 18       | 27
+  stop                | "."       | 6          | 18       | 22
+  dash                | "—"       | 20         | 13       | 15
+  semicolon           | ";"       | 6          | 7        | 27
+  exclamation         | "!"       | 6          | 0        | 22
+}
+
+pub type Marks = List<Punctuation> where it.size <= 3
+
+// A word, with the marks on each side of it.
+pub data Phrase { before: Marks, word: Lettering, after: Marks }
+
+pub data Ink { text: Text, width: Int, top: Int, bottom: Int }
+
+pub fn Lettering.ink(self) -> Ink {
+  Ink { text: @name, width: 14 * @name.size, top: @top, bottom: @bottom }
+}
+
+pub fn Punctuation.ink(self) -> Ink {
+  Ink { text: @text, width: @width, top: @top, bottom: @bottom }
+}
+
+pub fn Phrase.inks(self) -> List<Ink> {
+  @before.map(mark => mark.ink()) + [@word.ink()] + @after.map(mark => mark.ink())
+}
+
+// How far a line drops over a length of 1,000. This is two degrees either way.
+pub type Slope = Int where -35 <= it <= 35
+
+pub fn set_line(
+  inks: [Ink],
+  top: Int,
+  slope: Slope,
+  space: Int = 6,
+  indent: Int = 0,
+) -> List<Word> {
+  var line = List<Word>(), left = indent
+  for ink in inks {
+    right = left + ink.width
+    (at_left, at_right) = (top + left * slope / 1000, top + right * slope / 1000)
+    box = rect(left, min(at_left, at_right) + ink.top, right, max(at_left, at_right) + ink.bottom)
+    line.push(Word { text: ink.text, box })
+    left = right + space
+  }
+
+  line
+}
