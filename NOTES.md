@@ -27,6 +27,8 @@
 - "No cut" is one of the choices, and a block can be cut by hand at a gap that scores too little.
 - The export has a line for each printed line, and a blank line between blocks. Words are written as
   they were read, so one that was hyphenated over two lines stays in two parts.
+- Words in one line that start at the same place are read top first, and identical boxes by their
+  text, so the order of the page's file never matters.
 - Exporting replaces the output file without asking. Only the text is saved, and not the choices.
 - `q` asks first if the tree has changed since the last export. Ctrl-C quits at once, with code 130.
 - A seam is marked ! if just one of these holds: the text before it ends in a small letter, a comma,

@@ -54,6 +54,21 @@ it. A shorter line earns its share of that. The program cuts down the middle of 
 does the same to each part, left or top first. It stops where no gap scores the median word height,
 and reads that block line by line. Stories that no straight gap separates stay in one block.
 
+## How a block's lines are read
+Each printed line is read from left to right with its marks in place, and the lines from top to
+bottom. A line is followed from word to word, so it may slope, and words that stand over each other
+are kept apart. A mark is a word with no letter or digit, or a tiny one. It joins a line that has
+room for it, and a word that it's level with or just clears. Marks that no line takes are read as a
+row of their own.
+
+**If two lines could take a mark, it goes with the nearby word that puts it closest to its usual
+place.** That's the word's top for a quotation mark, an apostrophe or an asterisk, its bottom for a
+comma or a full stop, and its middle for anything else.
+
+The limit is that this knows nothing of the sentence. Where lines are close, a mark that was misread
+or printed at an odd height can go to the wrong one. So can a row of marks with nothing over or under
+it, if the page's slope brings it level with another line.
+
 ## What's proved and what's tested
 These are proved for every page and any series of changes:
 - The exported text has each of the page's words exactly once, and nothing else but whitespace.
@@ -64,7 +79,7 @@ These are proved for every page and any series of changes:
 - Changing a region's cut gives it the chosen cut and automatic ones below that. The regions that
   contain it keep their words and their own cuts, and every other region stays exactly as it was.
 
-The rest is only tested: reading the page's file, the order of the exported words, that the Text pane
-matches the export, that the keys change the region on the screen, undo, finding, the ! hint and the
-drawing. A script runs the built program on a page of 25,600 words. That the output isn't the page's
-own file is checked at startup.
+The rest is only tested: reading the page's file, which words share a printed line, the order of the
+exported words, that the Text pane matches the export, that the keys change the region on the screen,
+undo, finding, the ! hint and the drawing. A script runs the built program on a page of 25,600 words.
+That the output isn't the page's own file is checked at startup.

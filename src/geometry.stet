@@ -26,6 +26,9 @@ pub fn Span.overlap(self, other: Span) -> Span? {
   if start <= end { Span { start, end } } else { none }
 }
 
+// The length that's in both spans. If they don't meet, it's minus the distance between them.
+pub fn Span.shared(self, other: Span) -> Int { min(@end, other.end) - max(@start, other.start) }
+
 pub fn Span.union(self, other: Span) -> Span {
   Span { start: min(@start, other.start), end: max(@end, other.end) }
 }

@@ -1,4 +1,5 @@
 // Puts the words of a tree of regions in reading order.
+import ./joining
 import ./page { Word }
 import ./region { Region }
 
@@ -7,17 +8,22 @@ import ./region { Region }
 pub fn lines(words: [Word]) -> List<List<Word>> {
   claim is_permutation(result.flat_map(line => line), words)
 
-  sorted = words.sorted_by(word => word.box.x.start)
+  // Every tie is broken, so that the order of the page's file doesn't matter.
+  sorted = words.sorted_by(word => {
+    (word.box.x.start, word.box.y.start, word.box.x.end, word.box.y.end, word.text[..])
+  })
+
+  numbers = joining.line_numbers(sorted)
   var found = List<List<Word>>()
   for at, word in sorted {
     invariant is_permutation(found.flat_map(line => line), sorted[..at])
 
-    match line_for(found, word) {
-      some(index) => {
-        proof push_adds_one(found, index, word)
-        found[index].push(word)
-      }
-      none => found.push([word])
+    index = numbers[at]
+    if index < found.size {
+      proof push_adds_one(found, index, word)
+      found[index].push(word)
+    } else {
+      found.push([word])
     }
   }
 
@@ -25,21 +31,6 @@ pub fn lines(words: [Word]) -> List<List<Word>> {
   ordered = found.sorted_by(line => line[0].box.y.middle())
   proof reordering_keeps_words(ordered, unordered)
   ordered
-}
-
-// Finds the line whose last word is the most level with this one. They have to share at least half
-// of the shorter one's height.
-fn line_for(found: [List<Word>], word: Word) -> Size? {
-  var best: Size? = none, most_shared = 0
-  for index, line in found {
-    tail = line[line.size - 1].box.y
-    shared = (tail.overlap(word.box.y) else continue).length()
-    if shared > most_shared and 2 * shared >= min(tail.length(), word.box.y.length()) {
-      (best, most_shared) = (index, shared)
-    }
-  }
-
-  best
 }
 
 // The text to export. It has a line for each printed line, and a blank line between two blocks.

@@ -1,7 +1,7 @@
 import random
 import ./fixtures { Sketch, drawn, listed, quoted_line, rect }
 import ./page { Page }
-import ./typesetting { Lettering, Marks, Phrase, Slope, set_line }
+import ./typesetting { Lettering, Marks, Phrase, Punctuation, Slope, set_line }
 
 const gazette: [u8] = embed "../examples/gazette.page"
 
@@ -101,10 +101,126 @@ test "a row of marks is a line of its own" {
   expect text_in_any_order(page) == "the end\n* * *\nNew story\n"
 }
 
+test "a row of high and low marks is one line, and doesn't take a mark from another row" {
+  page = listed("""
+    0 0 56 28 ship | 0 40 6 60 ;
+    0 66 98 88 weather | 0 112 20 114 — | 23 99 27 105 ’
+    """)
+  expect block_text(page.words) == "ship\n;\nweather\n— ’\n"
+  expect block_text(listed(`0 18 6 27 , | 12 0 18 8 "`).words) == ", \"\n"
+}
+
+test "a comma doesn't pair with a high mark that it overlaps on the next line" {
+  page = listed("""
+    200 13 298 38 company | 299 28 305 37 , | 306 10 348 33 the
+    130 30 228 55 weather | 229 33 235 41 " | 236 33 240 39 ’ | 241 41 255 56 a
+    """)
+  expect text_of(page) == "company , the\nweather \" ’ a\n"
+}
+
+test "a mark that touches a short line and an indented one doesn't join them" {
+  page = listed(`0 7 42 28 you | 48 26 54 34 " | 60 33 88 48 we | 94 33 136 48 are`)
+  expect text_of(page) == "you\n\" we are\n"
+}
+
+test "a mark that two lines have room for goes where it's nearest its usual place" {
+  (mark, expected) = each(
+    ("48 24 54 32 ’", "you\nyour ’\n"),
+    ("48 26 54 34 ’", "you\nyour ’\n"),
+    ("48 26 54 34 ,", "you ,\nyour\n"),
+    ("48 26 54 34 °", "you °\nyour\n"),
+    ("48 28 54 36 °", "you\nyour °\n"),
+  )
+  expect text_of(listed("0 7 42 28 you | 0 33 42 54 your | {mark}")) == expected
+}
+
+test "a mark that only one line can take goes there, whatever it was read as" {
+  expect text_of(listed(`0 0 56 22 Hull | 62 18 68 27 " | 74 0 80 8 ,`)) == "Hull \" ,\n"
+}
+
+test "a centered row of marks stays apart from the tails of the short line above it" {
+  row = each("80 26 86 34 * | 110 26 116 34 *", "200 26 206 34 * | 230 26 236 34 *")
+  page = listed("0 0 70 28 story | {row} | 0 52 400 74 Another")
+  expect text_of(page) == "story\n* *\nAnother\n"
+}
+
+test "a high mark isn't drawn up into a space in the line above" {
+  page = listed("0 7 14 22 a | 21 7 63 31 you | 0 40 6 60 ; | 13 33 17 39 ’")
+  expect text_of(page) == "a you\n; ’\n"
+}
+
+test "a semicolon isn't drawn down into a space in the line below" {
+  page = listed("0 0 6 22 ! | 12 7 18 27 ; | 0 40 12 55 a | 18 33 74 63 ship")
+  expect text_of(page) == "! ;\na ship\n"
+
+  dashes = listed("0 7 6 27 ; | 0 46 20 48 — | 30 45 50 48 — | 60 30 116 60 ship")
+  expect text_of(dashes) == ";\n— — ship\n"
+}
+
+test "a mark doesn't join a line that slopes down to its level further on" {
+  page = listed("""
+    0 7 14 22 a | 22 7 120 25 summons | 128 10 226 28 summons | 234 14 276 36 you
+    0 40 6 60 ; | 14 33 18 39 ’
+    """)
+  expect text_of(page) == "a summons summons you\n; ’\n"
+}
+
+test "a mark that's level with a tail on the line above still finds its own word" {
+  page = listed("""
+    0 0 4 6 ’ | 5 13 25 15 — | 26 7 124 32 company
+    0 26 4 32 ’ | 5 39 25 41 — | 26 26 124 52 weather
+    """)
+  expect text_of(page) == "’ — company\n’ — weather\n"
+}
+
+test "a headline's marks are placed by its own size" {
+  page = listed("""
+    0 0 18 24 " | 36 21 120 66 we | 138 0 306 66 lost | 324 54 342 81 ,
+    0 90 170 112 The | 176 90 342 112 Albion | 0 123 200 145 struck | 206 123 342 145 at
+    """)
+  expect text_of(page) == "\" we lost ,\nThe Albion\nstruck at\n"
+}
+
+test "a headline's tail that hangs into the next line doesn't break that line" {
+  page = listed("40 21 250 84 young | 0 72 56 94 that | 62 79 90 94 on | 96 72 400 94 Saturdays")
+  expect text_of(page) == "young\nthat on Saturdays\n"
+}
+
+test "raised letters stay in a line of short words" {
+  page = listed("0 7 28 22 on | 34 7 48 28 y | 54 0 78 9 th | 84 7 126 22 sea")
+  expect text_of(page) == "on y th sea\n"
+}
+
+test "a mark that was read as a letter or a digit keeps its place" {
+  page = listed("0 0 56 22 Hull | 62 18 68 27 j | 74 0 80 8 11 | 86 7 128 22 was")
+  expect text_of(page) == "Hull j 11 was\n"
+}
+
+test "a short word among tall ones isn't taken for a mark" {
+  page = listed("0 7 14 22 a | 0 51 6 55 . | 9 46 29 48 — | 0 66 56 94 ship")
+  expect block_text(page.words) == "a\n. —\nship\n"
+}
+
+test "a mark's box may overlap its word's a little" {
+  expect text_of(listed(`0 0 6 8 " | 4 7 32 22 we | 30 18 36 27 ,`)) == "\" we ,\n"
+}
+
+test "a large initial goes with the first of the lines beside it" {
+  page = listed("0 0 50 55 T | 56 0 84 22 he | 90 0 146 28 ship | 56 40 98 55 was")
+  expect text_in_any_order(page) == "T he ship\nwas\n"
+}
+
 fn expect_read_as_printed(printed: [List<Word>]) {
   var words = printed.flat_map(line => line), rng = random.new(1)
   rng.shuffle(edit words)
   expect block_text(words) == printed.map(line => "{line_text(line)}\n").join("")
+}
+
+test "a sloping line is followed along a row of dots" {
+  slope = each(-35, 35)
+  inks = List.filled(80, Punctuation.stop.ink())
+  entry = [Lettering.the.ink()] + inks + [Lettering.we.ink()]
+  expect_read_as_printed(List.filled_by(3, row => set_line(entry, 33 * row, slope)))
 }
 
 type Phrases = List<Phrase> where 1 <= it.size <= 6

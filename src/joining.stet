@@ -1,0 +1,65 @@
+// Works out which of a block's words share a printed line. Each word starts as a line of its own,
+// and lines are joined along the best links first, unless that would put one word over another.
+import ./links { Link, Shape, are_stacked, find_links }
+import ./page { Word }
+
+// `members` has the positions of the line's words, in order.
+data Line { members: List<Size>, is_only_marks: Bool }
+
+// `line_of` has each word's position in `lines`. A line is left empty once it's joined to another.
+type Block { shapes: List<Shape>, lines: List<Line>, line_of: List<Size> }
+
+// Takes words that are sorted from left to right, and returns the line of each. The lines are
+// numbered from 0, in the order that they start in.
+pub fn line_numbers(words: [Word]) -> List<Size> {
+  height = links.typical_height(words)
+  var block = Block.new(words.map(word => Shape.new(word, height)))
+  for link in find_links(block.shapes, height) { block.join(link) }
+
+  var numbers = Map<Size, Size>()
+  block.line_of.map(line => numbers.get_or_insert(line, numbers.size))
+}
+
+fn Block.new(take shapes: List<Shape>) -> Block {
+  lines =
+    List.filled_by(shapes.size, at => Line { members: [at], is_only_marks: shapes[at].is_mark })
+  line_of = lines.map(line => line.members[0])
+  Block { shapes, lines, line_of }
+}
+
+fn Block.join(edit self, link: Link) {
+  var small = @line_of[link.left], large = @line_of[link.right]
+  if @lines[small].members.size > @lines[large].members.size { swap(edit small, edit large) }
+
+  can_join = small != large
+    and link.strays.all(mark => @lines[@line_of[mark]].is_only_marks)
+    and @lines[small].members.all(word => @has_room(@lines[large], word))
+    and not @passes_a_word(link, @lines[small])
+    and not @passes_a_word(link, @lines[large])
+  if not can_join { return }
+
+  moved = replace(edit @lines[small], Line { members: [], is_only_marks: true })
+  for word in moved.members { @line_of[word] = large }
+  @lines[large].absorb(moved)
+}
+
+fn Block.has_room(self, line: Line, word: Size) -> Bool {
+  at = line.place_for(word)
+  neighbors = line.members[max(at - 1, 0)..min(at + 1, line.members.size)]
+  not neighbors.any(neighbor => are_stacked(@shapes[neighbor], @shapes[word]))
+}
+
+// On a slope, only a line's nearest word says where the line is. Those beyond it drift up or down.
+fn Block.passes_a_word(self, link: Link, line: Line) -> Bool {
+  between = line.members[line.place_for(link.left + 1)..line.place_for(link.right)]
+  between.any(word => not @shapes[word].is_mark)
+}
+
+fn Line.place_for(self, word: Size) -> Size { @members.partition_point(member => member < word) }
+
+// Only the stretch where the two lines interleave is sorted, so a long line grows cheaply.
+fn Line.absorb(edit self, other: Line) {
+  (start, end) = (@place_for(other.members[0]), @place_for(other.members[other.members.size - 1]))
+  @members.replace_range(start, end, (copy other.members + @members[start..end]).sorted())
+  @is_only_marks = @is_only_marks and other.is_only_marks
+}

@@ -1,0 +1,200 @@
+// Finds the pairs of words in a block that may be on the same printed line, and ranks them.
+import unicode
+import ./geometry { Rect, Span }
+import ./page { Word }
+
+// Two words are near if the space between them is at most this many times the height of the type.
+const near_heights = 3
+
+// A line's high and low marks together span at most this many times the height of the taller one.
+const mark_heights = 4
+
+type Place = high | middle | low
+
+// Where in its line a mark is usually printed. A scan can misread it, so this is only a hint.
+fn usual_place(text: Str) -> Place {
+  if text.chars.all(char => char is '"' | '\'' | '`' | '‘' | '’' | '“' | '”' | '*') { return :high }
+  if text.chars.all(char => char is ',' | '.' | '…' | '„') { :low } else { :middle }
+}
+
+// All that matters of a word here. Words with letters all cover the middle of their line, but a
+// mark may sit wholly above that, or hang below it.
+pub type Shape { box: Rect, pub readonly is_mark: Bool, place: Place }
+
+// The reasons to think that two words share a line, strongest first.
+pub type Evidence =
+  | level         // they're near, and share most of their height
+  | uneven        // they're near, and overlap less or are a word and its mark
+  | in_line       // they overlap as if on one line, however far apart they are
+  | high_and_low  // they're near, and are marks that one line is high enough for
+
+// `left` and `right` are positions in the block's words. The link only counts while each word in
+// `strays` is in a line of nothing but marks. That stops a mark that touches two lines from joining
+// them into one.
+pub data Link { left: Size, right: Size, evidence: Evidence, strays: List<Size> = [] }
+
+fn is_lettered(word: Word) -> Bool {
+  word.text.chars.any(char => unicode.is_letter(char) or unicode.is_digit(char))
+}
+
+// The median height of the lettered words, each counted by its width so that tiny ones have little
+// say. If there are only marks, it's a guess at the letters that would go with them.
+pub fn typical_height(words: [Word]) -> Int {
+  boxes = words.filter_map(word => if is_lettered(word) { word.box } else { none })
+  var remaining = boxes.sum(box => box.x.length()) / 2
+  for box in boxes.sorted_by(box => box.y.length()) {
+    remaining -= box.x.length()
+    if remaining < 0 { return box.y.length() }
+  }
+
+  2 * (words.map(word => word.box.y.length()).max() else 0)
+}
+
+// A mark has no letter or digit, or else is tiny, like a footnote's number or a misread comma.
+pub fn Shape.new(word: Word, text_height: Int) -> Shape {
+  is_tiny =
+    5 * word.box.x.length() <= 2 * text_height and 5 * word.box.y.length() <= 3 * text_height
+  Shape { box: word.box, is_mark: is_tiny or not is_lettered(word), place: usual_place(word.text) }
+}
+
+fn Shape.height(self) -> Int { @box.y.length() }
+
+fn shorter_and_taller(a: Shape, b: Shape) -> (Shape, Shape) {
+  if a.height() < b.height() { (a, b) } else { (b, a) }
+}
+
+// A mark that's about as tall as the word, such as ; or !, is placed like any other word.
+fn Shape.is_small_mark_beside(self, word: Shape) -> Bool {
+  max_percent = if @place is :middle { 60 } else { 75 }
+  @is_mark and not word.is_mark and 100 * @height() <= max_percent * word.height()
+}
+
+// Whether one is over the other, so that they can't be on the same line. Neighbors may overlap a
+// little, as italics do.
+pub fn are_stacked(a: Shape, b: Shape) -> Bool {
+  (short, tall) = shorter_and_taller(a, b)
+  narrower = min(a.box.x.length(), b.box.x.length())
+  if 2 * a.box.x.shared(b.box.x) < min(narrower, tall.height()) { return false }
+
+  shared = a.box.y.shared(b.box.y)
+  if short.is_small_mark_beside(tall) {
+    shared < short.height()
+  } else {
+    2 * shared < short.height()
+  }
+}
+
+// Returns the links between words that are sorted from left to right, best first. Each word is only
+// compared with those that can be seen by looking left from it.
+pub fn find_links(shapes: [Shape], text_height: Int) -> List<Link> {
+  // Two words whose tops are further apart than this are never linked.
+  reach = mark_heights * (shapes.map(shape => shape.height()).max() else 0)
+  var links = List<Link>(), visible = List<Size>()  // `visible` is kept in order of their tops.
+  for right, shape in shapes {
+    top = shape.box.y.start
+    start = visible.partition_point(left => shapes[left].box.y.start < top - reach)
+    end = visible.partition_point(left => shapes[left].box.y.start <= top + reach)
+    for left in visible[start..end] {
+      if link_between(shapes, left, right, text_height) is some(link) { links.push(link) }
+    }
+
+    for at in reverse start..end {
+      if shape.hides(shapes[visible[at]]) { visible.remove(at) }
+    }
+
+    visible.insert(visible.partition_point(left => shapes[left].box.y.start <= top), right)
+  }
+
+  links.sorted_by(
+    link => (Int(link.evidence), link.evidence.rank(shapes[link.left], shapes[link.right]))
+  )
+}
+
+// Among links with the same evidence, the one with the lowest rank is best.
+fn Evidence.rank(self, left: Shape, right: Shape) -> Int {
+  match self {
+    :level | :in_line => right.box.x.start - left.box.x.end
+    :uneven => misalignment(left, right)
+    // A low mark is as close to the next row's high ones as to its own, so go from the top down.
+    :high_and_low => min(left.box.y.start, right.box.y.start)
+  }
+}
+
+// How far the shorter one's middle is from its usual place beside the taller one.
+fn misalignment(a: Shape, b: Shape) -> Int {
+  (short, tall) = shorter_and_taller(a, b)
+  expected = match short.place {
+    :high => tall.box.y.start
+    :middle => tall.box.y.middle()
+    :low => tall.box.y.end
+  }
+
+  (short.box.y.middle() - expected).abs()
+}
+
+// A mark leaves the word before it in view, so that the line carries on from that word. And a word
+// leaves a mark in view, since it may be the next line's. Only one that dwarfs the other hides it,
+// which keeps huge boxes from each being linked to all the small ones.
+fn Shape.hides(self, earlier: Shape) -> Bool {
+  shared = @box.y.shared(earlier.box.y)
+  if @is_mark == earlier.is_mark { return 4 * shared >= 3 * earlier.height() }
+  shared == earlier.height() and @height() >= 8 * earlier.height()
+}
+
+fn link_between(shapes: [Shape], left: Size, right: Size, text_height: Int) -> Link? {
+  (a, b) = (shapes[left], shapes[right])
+  (short, tall) = shorter_and_taller(a, b)
+  shared = a.box.y.shared(b.box.y)
+  is_in_line = 2 * shared >= short.height()
+  is_near = b.box.x.start - a.box.x.end <= near_heights * max(tall.height(), text_height)
+
+  if short.is_small_mark_beside(tall) {
+    if not short.reaches(tall, is_near) { return none }
+    mark = if a.is_mark { left } else { right }
+    evidence: Evidence = if is_near { :uneven } else { :in_line }
+    return Link { left, right, evidence, strays: if is_in_line { [] } else { [mark] } }
+  }
+
+  if is_near and a.is_mark and b.is_mark {
+    // Only like marks count as level, since a comma can overlap a quotation mark on the next line.
+    if 4 * shared >= 3 * tall.height() { return Link { left, right, evidence: :level } }
+    if not is_in_line and fit_one_line(short.box.y, tall.box.y, text_height) {
+      return Link { left, right, evidence: :high_and_low, strays: [left, right] }
+    }
+  } else if is_near {
+    if 3 * shared >= 2 * short.height() { return Link { left, right, evidence: :level } }
+    if 3 * shared >= short.height() or is_raised_or_lowered(short.box.y, tall.box.y, text_height) {
+      return Link { left, right, evidence: :uneven }
+    }
+  }
+
+  if is_in_line { Link { left, right, evidence: :in_line } } else { none }
+}
+
+// A high mark can clear the top of a short word, and on a slope a low one can clear the bottom. On
+// the other side a mark has to overlap the word, and by enough to tell it from a row of asterisks
+// that touches the tails of the line above.
+fn Shape.reaches(self, word: Shape, is_near: Bool) -> Bool {
+  shared = @box.y.shared(word.box.y)
+  is_above = @box.y.start < word.box.y.start
+  match (@place, is_above) {
+    (:high, true) | (:low, false) => -shared <= @height() / 2
+    // A raised dagger or number gets much the same leeway, but not a long, thin mark such as ;
+    (:middle, true) => -shared <= min(@height(), @box.x.length()) / 2
+    (:middle, false) if is_near => shared > 0
+    (:high | :middle, false) | (:low, true) => 3 * shared >= @height()
+  }
+}
+
+// Small letters, such as the raised "th" of a date, may only just overlap the word beside them.
+fn is_raised_or_lowered(short: Span, tall: Span, text_height: Int) -> Bool {
+  shared = short.shared(tall)
+  shared > 0
+    and 2 * (short.length() - shared) <= tall.length()
+    and fit_one_line(short, tall, text_height)
+}
+
+// Even a line of short letters is less than twice their height, from its highest ink to its lowest.
+fn fit_one_line(short: Span, tall: Span, text_height: Int) -> Bool {
+  short.union(tall).length() <= min(mark_heights * tall.length(), 2 * text_height)
+}
