@@ -223,6 +223,12 @@ test "a sloping line is followed along a row of dots" {
   expect_read_as_printed(List.filled_by(3, row => set_line(entry, 33 * row, slope)))
 }
 
+test "an indented quotation stays below the line above it on a rising page" {
+  above = set_line(List.filled(16, Lettering.you.ink()), 0, -35)
+  below = set_line([Punctuation.quote.ink(), Lettering.we.ink()], 33, -35, indent: 700)
+  expect_read_as_printed([above, below])
+}
+
 type Phrases = List<Phrase> where 1 <= it.size <= 6
 type Space = Int where 3 <= it <= 10
 
