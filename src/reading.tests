@@ -266,6 +266,22 @@ test "any close lines whose boxes overlap are read as they were printed" (
   expect_read_as_printed(printed)
 }
 
+type Indent = Int where 0 <= it <= 1800
+
+test "any short lines between full ones are read as they were printed" (
+  rows: List<(Phrase, Indent)>,
+  slope: Slope,
+) {
+  full = List.filled(20, Lettering.weather.ink())
+  var printed = List<List<Word>>()
+  for (phrase, indent) in rows {
+    if not printed.is_empty() { printed.push(set_line(full, 33 * printed.size, slope)) }
+    printed.push(set_line(phrase.inks(), 33 * printed.size, slope, indent: indent))
+  }
+
+  expect_read_as_printed(printed)
+}
+
 test "any page has the same text in whatever order its file lists the words" (sketch: Sketch) {
   _ = text_in_any_order(sketch.page())
 }
