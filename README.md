@@ -66,8 +66,9 @@ place.** That's the word's top for a quotation mark, an apostrophe or an asteris
 comma or a full stop, and its middle for anything else.
 
 The limit is that this knows nothing of the sentence. Where lines are close, a mark that was misread
-or printed at an odd height can go to the wrong one. So can a row of marks with nothing over or under
-it, if the page's slope brings it level with another line.
+or printed at an odd height can go to the wrong one. And two lines with no word over another, such as
+a short one and an indented row of marks, are compared as if the page were level. So a slope can run
+them together or swap them.
 
 ## What's proved and what's tested
 These are proved for every page and any series of changes:

@@ -3,8 +3,10 @@ import unicode
 import ./geometry { Rect, Span }
 import ./page { Word }
 
-// Two words are near if the space between them is at most this many times the height of the type.
+// The space between two words, in heights of the type, up to which they're near and beyond which
+// they're far apart.
 const near_heights = 3
+const far_heights = 8
 
 // A line's high and low marks together span at most this many times the height of the taller one.
 const mark_heights = 4
@@ -132,12 +134,18 @@ fn misalignment(a: Shape, b: Shape) -> Int {
   (short.box.y.middle() - expected).abs()
 }
 
-// A mark leaves the word before it in view, so that the line carries on from that word. And a word
-// leaves a mark in view, since it may be the next line's. Only one that dwarfs the other hides it,
-// which keeps huge boxes from each being linked to all the small ones.
+// Whether later words should no longer be linked to the earlier one.
 fn Shape.hides(self, earlier: Shape) -> Bool {
   shared = @box.y.shared(earlier.box.y)
+
+  // A long link mustn't pass through another line that slopes across it.
+  is_far = @box.x.start - earlier.box.x.end > far_heights * @height()
+  if is_far and not @is_mark and 2 * shared >= min(@height(), earlier.height()) { return true }
   if @is_mark == earlier.is_mark { return 4 * shared >= 3 * earlier.height() }
+
+  // A mark leaves the word before it in view, so that the line carries on from that word. And a
+  // word leaves a mark in view, since it may be the next line's. Only one that dwarfs the other
+  // hides it, which keeps huge boxes from each being linked to all the small ones.
   shared == earlier.height() and @height() >= 8 * earlier.height()
 }
 

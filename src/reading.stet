@@ -2,6 +2,7 @@
 import ./joining
 import ./page { Word }
 import ./region { Region }
+import ./geometry { Rect }
 
 // Groups a block's words into lines, from top to bottom, each from left to right. A line is
 // followed from word to word, so it may slope as the lines of a scan do.
@@ -27,10 +28,36 @@ pub fn lines(words: [Word]) -> List<List<Word>> {
     }
   }
 
-  spec unordered = found
-  ordered = found.sorted_by(line => line[0].box.y.middle())
-  proof reordering_keeps_words(ordered, unordered)
+  ordered = top_to_bottom(found)
+  proof reordering_keeps_words(ordered, found)
   ordered
+}
+
+// Takes lines in order of their left ends. On a slope, heights can only be compared at one place,
+// so each line is fitted among those that pass over or under its first word.
+fn top_to_bottom(found: [List<Word>]) -> List<List<Word>> {
+  claim is_permutation(result, found)
+
+  var ordered = List<List<Word>>()
+  for at, line in found {
+    invariant is_permutation(ordered, found[..at])
+
+    start = line[0].box
+    under = ordered.find_where(other => {
+      other[other.size - 1].box.x.end > start.x.start and not is_above(other, start)
+    })
+
+    over = ordered[..under else ordered.size].find_last_where(other => is_above(other, start))
+    ordered.insert(over.map(index => index + 1) else 0, line)
+  }
+
+  ordered
+}
+
+// Goes by the first of the line's words that comes as far as the box, or else by its last.
+fn is_above(line: [Word], box: Rect) -> Bool {
+  nearest = line[..line.size - 1].partition_point(word => word.box.x.end <= box.x.start)
+  line[nearest].box.y.middle() <= box.y.middle()
 }
 
 // The text to export. It has a line for each printed line, and a blank line between two blocks.

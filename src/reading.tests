@@ -229,6 +229,14 @@ test "an indented quotation stays below the line above it on a rising page" {
   expect_read_as_printed([above, below])
 }
 
+test "two short lines aren't joined across a line that slopes between them" {
+  expect_read_as_printed([
+    set_line([Lettering.the.ink(), Punctuation.comma.ink()], 0, -26),
+    set_line(List.filled(20, Lettering.weather.ink()), 33, -26),
+    set_line([Punctuation.semicolon.ink(), Lettering.the.ink()], 66, -26, indent: 1700),
+  ])
+}
+
 type Phrases = List<Phrase> where 1 <= it.size <= 6
 type Space = Int where 3 <= it <= 10
 
