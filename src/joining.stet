@@ -34,8 +34,8 @@ fn Block.join(edit self, link: Link) {
   can_join = small != large
     and link.strays.all(mark => @lines[@line_of[mark]].is_only_marks)
     and @lines[small].members.all(word => @has_room(@lines[large], word))
-    and not @passes_a_word(link, @lines[small])
-    and not @passes_a_word(link, @lines[large])
+    and not @has_nearer_word(link, link.left)
+    and not @has_nearer_word(link, link.right)
   if not can_join { return }
 
   moved = replace(edit @lines[small], Line { members: [], is_only_marks: true })
@@ -49,11 +49,23 @@ fn Block.has_room(self, line: Line, word: Size) -> Bool {
   not neighbors.any(neighbor => are_stacked(@shapes[neighbor], @shapes[word]))
 }
 
-// On a slope, only a line's nearest word says where the line is. Those beyond it drift up or down.
-fn Block.passes_a_word(self, link: Link, line: Line) -> Bool {
-  between = line.members[line.place_for(link.left + 1)..line.place_for(link.right)]
-  between.any(word => not @shapes[word].is_mark)
+// Whether the line of `far`, one end of a link, has a word that's nearer to the other end. On a
+// slope, only its nearest words say where a line is, since the rest drift up or down.
+fn Block.has_nearer_word(self, link: Link, far: Size) -> Bool {
+  (line, other) = (@lines[@line_of[far]], link.left + link.right - far)
+  if line.is_only_marks { return false }
+
+  at = line.place_for(other)
+  before = line.members[..at].last_where(word => not @shapes[word].is_mark)
+  after = line.members[at..].first_where(word => not @shapes[word].is_mark)
+  [before, after].any(neighbor => {
+    word = neighbor else return false
+    is_between = link.left < word < link.right
+    is_between or (link.evidence is :in_line and @space(word, other) < @space(far, other))
+  })
 }
+
+fn Block.space(self, a: Size, b: Size) -> Int { -@shapes[a].box.x.shared(@shapes[b].box.x) }
 
 fn Line.place_for(self, word: Size) -> Size { @members.partition_point(member => member < word) }
 

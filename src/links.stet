@@ -21,7 +21,7 @@ fn usual_place(text: Str) -> Place {
 
 // All that matters of a word here. Words with letters all cover the middle of their line, but a
 // mark may sit wholly above that, or hang below it.
-pub type Shape { box: Rect, pub readonly is_mark: Bool, place: Place }
+pub type Shape { pub readonly box: Rect, pub readonly is_mark: Bool, place: Place }
 
 // The reasons to think that two words share a line, strongest first.
 pub type Evidence =
@@ -185,8 +185,9 @@ fn link_between(shapes: [Shape], left: Size, right: Size, text_height: Int) -> L
 fn Shape.reaches(self, word: Shape, is_near: Bool) -> Bool {
   shared = @box.y.shared(word.box.y)
   is_above = @box.y.start < word.box.y.start
+  drift = (@box.x.start - word.box.x.start).abs() / 28  // This is a slope of two degrees.
   match (@place, is_above) {
-    (:high, true) | (:low, false) => -shared <= @height() / 2
+    (:high, true) | (:low, false) => -shared <= min(@height() / 2 + drift, @height())
     // A raised dagger or number gets much the same leeway, but not a long, thin mark such as ;
     (:middle, true) => -shared <= min(@height(), @box.x.length()) / 2
     (:middle, false) if is_near => shared > 0

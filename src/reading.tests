@@ -163,6 +163,10 @@ test "a mark doesn't join a line that slopes down to its level further on" {
     0 40 6 60 ; | 14 33 18 39 ’
     """)
   expect text_of(page) == "a summons summons you\n; ’\n"
+
+  dashed =
+    listed("0 7 14 22 a | 21 14 110 18 — | 117 10 215 35 company | 0 51 6 60 , | 13 33 17 39 ’")
+  expect block_text(dashed.words) == "a — company\n, ’\n"
 }
 
 test "a mark that's level with a tail on the line above still finds its own word" {
@@ -235,6 +239,11 @@ test "two short lines aren't joined across a line that slopes between them" {
     set_line(List.filled(20, Lettering.weather.ink()), 33, -26),
     set_line([Punctuation.semicolon.ink(), Lettering.the.ink()], 66, -26, indent: 1700),
   ])
+}
+
+test "a rising line keeps a high mark that's some way past its last word" {
+  phrase = Phrase { before: [], word: :we, after: [:dash, :dash, :apostrophe] }
+  expect_read_as_printed([set_line(phrase.inks(), 0, -33, space: 8)])
 }
 
 type Phrases = List<Phrase> where 1 <= it.size <= 6
