@@ -7,6 +7,8 @@
   printed line in it. The weights haven't been tuned on real scans.
 - **What is "its parent region"?** It's taken to be the region that the cut divides. So a change
   leaves even that region's sibling alone, which also satisfies the wider reading.
+- **Which line gets a mark that two could take?** The ticket leaves the rule open. README.md gives the
+  one chosen and its limit. It has been tried on generated type, and not on real scans.
 
 ## Rules that must always hold
 1. Every word of my page is in the exported text exactly once.

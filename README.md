@@ -68,7 +68,8 @@ comma or a full stop, and its middle for anything else.
 The limit is that this knows nothing of the sentence. Where lines are close, a mark that was misread
 or printed at an odd height can go to the wrong one. And two lines with no word over another, such as
 a short one and an indented row of marks, are compared as if the page were level. So a slope can run
-them together or swap them.
+them together or swap them. A headline whose box covers most of the next line's height can also get
+mixed with that line.
 
 ## What's proved and what's tested
 These are proved for every page and any series of changes:
