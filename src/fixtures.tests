@@ -44,6 +44,14 @@ pub fn quoted_line() -> Page {
     """)
 }
 
+// One level line, in a face whose quotation mark is nearly as tall as its short letters.
+pub fn small_lettered_line(mark_bottom: Int = 10) -> Page {
+  listed("""
+    0 0 42 21 she | 49 8 91 21 was | 98 0 107 {mark_bottom} "
+    114 8 142 21 as | 149 0 219 21 sound
+    """)
+}
+
 // Few positions and sizes, so that generated boxes often touch, overlap and tie.
 pub type Position = Int where 0 <= it <= 24
 pub type Extent = Int where 1 <= it <= 5

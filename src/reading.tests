@@ -1,5 +1,5 @@
 import random
-import ./fixtures { Sketch, drawn, listed, quoted_line, rect }
+import ./fixtures { Sketch, drawn, listed, quoted_line, rect, small_lettered_line }
 import ./page { Page }
 import ./typesetting { Lettering, Marks, Phrase, Punctuation, Slope, set_line }
 
@@ -212,6 +212,47 @@ test "a mark's box may overlap its word's a little" {
 test "a large initial goes with the first of the lines beside it" {
   page = listed("0 0 50 55 T | 56 0 84 22 he | 90 0 146 28 ship | 56 40 98 55 was")
   expect text_in_any_order(page) == "T he ship\nwas\n"
+}
+
+test "a quotation mark that's as tall as the short words stays in its line, at any size" {
+  expect text_in_any_order(small_lettered_line(each(8..=13))) == "she was \" as sound\n"
+
+  large = listed("""
+    0 0 126 63 she | 147 24 273 63 was | 294 0 321 30 " | 342 24 426 63 as | 447 0 657 63 sound
+    """)
+  expect text_in_any_order(large) == "she was \" as sound\n"
+}
+
+test "a tall quotation mark can start or end a line" {
+  opening = listed(`0 0 9 10 " | 16 8 44 21 we | 51 8 93 21 are | 100 0 165 21 lost"`)
+  expect text_in_any_order(opening) == "\" we are lost\"\n"
+  expect text_in_any_order(listed(`0 8 28 21 we | 35 8 77 21 are | 84 0 93 10 "`)) == "we are \"\n"
+}
+
+test "a comma that's as tall as the short words stays in its line" {
+  page =
+    listed("0 0 42 21 the | 49 8 91 21 men | 98 18 107 28 , | 114 8 142 21 we | 149 0 205 21 hear")
+  expect text_in_any_order(page) == "the men , we hear\n"
+}
+
+test "tall marks stay in a line of short words, between two other lines" {
+  page = listed("""
+    0 0 42 21 the | 49 0 105 21 mate | 112 0 168 21 said
+    0 32 9 42 " | 16 40 58 53 our | 65 40 107 53 men | 114 50 123 60 , | 130 40 158 53 we
+    0 64 56 85 hear | 63 72 105 85 are | 112 64 177 85 safe"
+    """)
+  expect text_in_any_order(page) == "the mate said\n\" our men , we\nhear are safe\"\n"
+}
+
+test "a row of tall marks between lines of short words is a line of its own" {
+  left = each(0, 84, 100, 300)
+  page = listed("""
+    0 8 28 21 no | 35 8 91 21 more
+    {left} 32 {left + 9} 42 * | {left + 16} 32 {left + 25} 42 * | {left + 32} 32 {left + 41} 42 *
+    0 53 28 66 we | 35 53 77 66 are
+    """)
+  expect block_text(page.words) == "no more\n* * *\nwe are\n"
+  if left == 0 { expect text_in_any_order(page) == "no more\n* * *\nwe are\n" }
 }
 
 fn expect_read_as_printed(printed: [List<Word>]) {

@@ -182,6 +182,16 @@ test "a line with a quotation mark is shown, found and exported as it was printe
   expect Fs.files["out"] == "you said, \" we are lost\"\n"
 }
 
+test "a mark among small letters is shown, found and exported in its line" {
+  app = App.new(fixtures.small_lettered_line())
+  var desk = Desk { screen: Screen.new(app, "out"), session: ui.Session.new((80, 24)) }
+  screen = desk.press("/was \" as\r")
+  expect not screen.contains("Not found") and screen.contains(`▸she was " as sound`)
+
+  _ = desk.press("e")
+  expect Fs.files["out"] == "she was \" as sound\n"
+}
+
 test "Enter alone finds the last phrase again, and goes round at the end" {
   expect screen_after("/the\r").contains("▸The ship")
   expect screen_after("/the\r/\r").contains("▸the rocks.")
