@@ -1,7 +1,9 @@
 import random
 import ./fixtures { Sketch, drawn, listed, quoted_line, rect, small_lettered_line }
 import ./page { Page }
-import ./typesetting { Lettering, Marks, Phrase, Punctuation, Slope, set_line }
+import ./typesetting {
+  Face, Lettering, Marks, Phrase, Punctuation, Scale, Slope, scanned, set_line,
+}
 
 const gazette: [u8] = embed "../examples/gazette.page"
 
@@ -338,6 +340,43 @@ test "any short lines between full ones are read as they were printed" (
   }
 
   expect_read_as_printed(printed)
+}
+
+type ShortTop = Int where 5 <= it <= 10
+type Overlap = Int where 2 <= it <= 8
+type CommaBottom = Int where 25 <= it <= 30
+
+// These marks are from about a third as tall as the short words to half as tall again.
+test "marks that overlap the short letters are read as printed, in any face and size" (
+  rows: List<Phrases>,
+  short_top: ShortTop,
+  overlap: Overlap,
+  comma_bottom: CommaBottom,
+  slope: Slope,
+  space: Space,
+  scale: Scale,
+  seed: u32,
+) {
+  face = Face { short_top, high_bottom: short_top + overlap, comma_bottom }
+  printed = List.filled_by(rows.size, row => {
+    set_line(face.restyle(rows[row].flat_map(phrase => phrase.inks())), 35 * row, slope, space)
+  })
+
+  expect_read_as_printed(scanned(printed, scale, seed))
+}
+
+// Some scans give every box the height of its line, so that all their marks are as tall as words.
+test "a row of marks with full-height boxes is a line of its own, at any indent" {
+  (word, mark, pitch) = (each("we", "the"), each("*", ".", "\"", "—"), each(16, 18, 20, 24))
+  line = [typesetting.Ink { text: word, width: 30, top: 0, bottom: 16 }]
+  row = List.filled(each(2, 3), typesetting.Ink { ..line[0], text: mark, width: 10 })
+  for indent in 0..200 by 5 {
+    expect_read_as_printed([
+      set_line(line, 0, 0),
+      set_line(row, pitch, 0, indent: indent),
+      set_line(line, 2 * pitch, 0),
+    ])
+  }
 }
 
 test "any page has the same text in whatever order its file lists the words" (sketch: Sketch) {

@@ -1,5 +1,6 @@
 // Sets text in type, with each box tight around its ink, so that a test knows the printed lines
 // without having to work them out from the boxes.
+import random
 import ./fixtures { rect }
 import ./page { Word }
 
@@ -44,6 +45,19 @@ pub fn Phrase.inks(self) -> List<Ink> {
   @before.map(mark => mark.ink()) + [@word.ink()] + @after.map(mark => mark.ink())
 }
 
+// Other proportions for the same type: where its short letters start, and where its high marks and
+// its commas end.
+pub data Face { short_top: Int, high_bottom: Int, comma_bottom: Int }
+
+pub fn Face.restyle(self, inks: [Ink]) -> List<Ink> {
+  inks.map(ink => match ink.text {
+    "\"" | "’" => Ink { ..ink, bottom: @high_bottom }
+    "," => Ink { ..ink, bottom: @comma_bottom }
+    ";" => Ink { ..ink, top: @short_top, bottom: @comma_bottom }
+    else => Ink { ..ink, top: if ink.top == Lettering.we.top { @short_top } else { ink.top } }
+  })
+}
+
 // How far a line drops over a length of 1,000. This is two degrees either way.
 pub type Slope = Int where -35 <= it <= 35
 
@@ -64,4 +78,16 @@ pub fn set_line(
   }
 
   line
+}
+
+pub type Scale = Int where 1 <= it <= 4
+
+// Enlarges the lines, and then moves each edge by up to a pixel, as a scan does.
+pub fn scanned(printed: [List<Word>], scale: Scale, seed: u32) -> List<List<Word>> {
+  var rng = random.new(seed)
+  printed.map(line => line.map(word => {
+    edges = [word.box.x.start, word.box.y.start, word.box.x.end, word.box.y.end]
+    moved = edges.map(edge => scale * edge + rng.below(3) - 1)
+    Word { ..word, box: rect(moved[0], moved[1], moved[2], max(moved[3], moved[1] + 1)) }
+  }))
 }
