@@ -19,6 +19,8 @@
 6. Exporting never overwrites my page, and I'm told if it fails.
 7. A printed line within a block is exported whole and in order, whichever of its words are tall,
    short, high or low.
+8. A mark at its usual height, which only one printed line could take, is exported in its place in
+   that line, whatever the proportions or the size of the type.
 
 ## Other rules
 - In a tie, a vertical cut beats a horizontal one, and then the cut nearer the region's middle wins.

@@ -1,30 +1,33 @@
 // Works out which of a block's words share a printed line. Each word starts as a line of its own,
 // and lines are joined along the best links first, unless that would put one word over another.
-import ./links { Link, Shape, are_stacked, find_links }
+import ./links { Link, Shape, are_near, are_stacked, find_links }
 import ./page { Word }
+
+// How many words on each side of a doubtful mark are consulted. On a slope, far ones say little.
+const context_words = 8
 
 // `members` has the positions of the line's words, in order.
 data Line { members: List<Size>, is_only_marks: Bool }
 
 // `line_of` has each word's position in `lines`. A line is left empty once it's joined to another.
-type Block { shapes: List<Shape>, lines: List<Line>, line_of: List<Size> }
+type Block { shapes: List<Shape>, text_height: Int, lines: List<Line>, line_of: List<Size> }
 
 // Takes words that are sorted from left to right, and returns the line of each. The lines are
 // numbered from 0, in the order that they start in.
 pub fn line_numbers(words: [Word]) -> List<Size> {
   height = links.typical_height(words)
-  var block = Block.new(words.map(word => Shape.new(word, height)))
+  var block = Block.new(words.map(word => Shape.new(word, height)), height)
   for link in find_links(block.shapes, height) { block.join(link) }
 
   var numbers = Map<Size, Size>()
   block.line_of.map(line => numbers.get_or_insert(line, numbers.size))
 }
 
-fn Block.new(take shapes: List<Shape>) -> Block {
+fn Block.new(take shapes: List<Shape>, text_height: Int) -> Block {
   lines =
     List.filled_by(shapes.size, at => Line { members: [at], is_only_marks: shapes[at].is_mark })
   line_of = lines.map(line => line.members[0])
-  Block { shapes, lines, line_of }
+  Block { shapes, text_height, lines, line_of }
 }
 
 fn Block.join(edit self, link: Link) {
@@ -36,6 +39,7 @@ fn Block.join(edit self, link: Link) {
     and @lines[small].members.all(word => @has_room(@lines[large], word))
     and not @has_nearer_word(link, link.left)
     and not @has_nearer_word(link, link.right)
+    and (not link.is_doubtful or @is_borne_out(link))
   if not can_join { return }
 
   moved = replace(edit @lines[small], Line { members: [], is_only_marks: true })
@@ -44,9 +48,7 @@ fn Block.join(edit self, link: Link) {
 }
 
 fn Block.has_room(self, line: Line, word: Size) -> Bool {
-  at = line.place_for(word)
-  neighbors = line.members[max(at - 1, 0)..min(at + 1, line.members.size)]
-  not neighbors.any(neighbor => are_stacked(@shapes[neighbor], @shapes[word]))
+  not line.neighbors(word).any(neighbor => are_stacked(@shapes[neighbor], @shapes[word]))
 }
 
 // Whether the line of `far`, one end of a link, has a word that's nearer to the other end. On a
@@ -65,9 +67,43 @@ fn Block.has_nearer_word(self, link: Link, far: Size) -> Bool {
   })
 }
 
+// Whether the mark of a doubtful link belongs to the word's line, and not to a row of its own.
+fn Block.is_borne_out(self, link: Link) -> Bool {
+  stray = link.strays[0]
+  other = link.left + link.right - stray
+  (mark, word, line) = (@shapes[stray], @shapes[other], @lines[@line_of[other]])
+  neighbors = line.neighbors(stray)
+  if not neighbors.any(at => are_near(mark, @shapes[at], @text_height)) { return false }
+
+  is_like_row = neighbors.size == 1 and @is_repeated(stray, other)
+  tall = @nearest_tall_word(line, stray) else return mark.overhangs(word) or not is_like_row
+
+  // The word with tall letters may itself be short, if it was misread or is in small capitals.
+  mark.is_small_mark_beside(tall) or (mark.overhangs(word) and not is_like_row)
+}
+
+fn Block.nearest_tall_word(self, line: Line, mark: Size) -> Shape? {
+  tall_words = line.neighbors(mark, context_words).filter(at => @shapes[at].has_tall_letter)
+  @shapes[try tall_words.min_by(at => @space(at, mark))]
+}
+
+// Whether the same mark comes again on that side of the word, as in a row of asterisks.
+fn Block.is_repeated(self, mark: Size, word: Size) -> Bool {
+  @lines[@line_of[mark]].neighbors(mark, context_words).any(at => {
+    is_same_side = (at < word) == (mark < word)
+    at != mark and is_same_side and @shapes[at].first_char == @shapes[mark].first_char
+  })
+}
+
 fn Block.space(self, a: Size, b: Size) -> Int { -@shapes[a].box.x.shared(@shapes[b].box.x) }
 
 fn Line.place_for(self, word: Size) -> Size { @members.partition_point(member => member < word) }
+
+// Up to `count` members from each side of the word's place.
+fn Line.neighbors(self, word: Size, count: Size = 1) -> [Size] {
+  at = @place_for(word)
+  @members[max(at - count, 0)..min(at + count, @members.size)]
+}
 
 // Only the stretch where the two lines interleave is sorted, so a long line grows cheaply.
 fn Line.absorb(edit self, other: Line) {

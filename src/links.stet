@@ -19,9 +19,21 @@ fn usual_place(text: Str) -> Place {
   if text.chars.all(char => char is ',' | '.' | '…' | '„') { :low } else { :middle }
 }
 
+fn is_tall_letter(char: Char) -> Bool {
+  char is 'b' | 'd' | 'f' | 'h' | 'k' | 'l' | 't'
+    or unicode.is_upper(char)
+    or unicode.is_digit(char)
+}
+
 // All that matters of a word here. Words with letters all cover the middle of their line, but a
 // mark may sit wholly above that, or hang below it.
-pub type Shape { pub readonly box: Rect, pub readonly is_mark: Bool, place: Place }
+pub type Shape {
+  pub readonly box: Rect,
+  pub readonly is_mark: Bool,
+  pub readonly has_tall_letter: Bool,
+  pub readonly first_char: Char,
+  place: Place,
+}
 
 // The reasons to think that two words share a line, strongest first.
 pub type Evidence =
@@ -32,8 +44,15 @@ pub type Evidence =
 
 // `left` and `right` are positions in the block's words. The link only counts while each word in
 // `strays` is in a line of nothing but marks. That stops a mark that touches two lines from joining
-// them into one.
-pub data Link { left: Size, right: Size, evidence: Evidence, strays: List<Size> = [] }
+// them into one. A link `is_doubtful` if its one stray could as well be in a row of its own, for
+// all that the two boxes show, so that the rest of the word's line has to decide.
+pub data Link {
+  left: Size,
+  right: Size,
+  evidence: Evidence,
+  strays: List<Size> = [],
+  is_doubtful: Bool = false,
+}
 
 fn is_lettered(word: Word) -> Bool {
   word.text.chars.any(char => unicode.is_letter(char) or unicode.is_digit(char))
@@ -56,7 +75,14 @@ pub fn typical_height(words: [Word]) -> Int {
 pub fn Shape.new(word: Word, text_height: Int) -> Shape {
   is_tiny =
     5 * word.box.x.length() <= 2 * text_height and 5 * word.box.y.length() <= 3 * text_height
-  Shape { box: word.box, is_mark: is_tiny or not is_lettered(word), place: usual_place(word.text) }
+  is_mark = is_tiny or not is_lettered(word)
+  Shape {
+    box: word.box,
+    is_mark,
+    has_tall_letter: not is_mark and word.text.chars.any(is_tall_letter),
+    first_char: word.text.chars.first() else panic("a word isn't empty"),
+    place: usual_place(word.text),
+  }
 }
 
 fn Shape.height(self) -> Int { @box.y.length() }
@@ -65,10 +91,18 @@ fn shorter_and_taller(a: Shape, b: Shape) -> (Shape, Shape) {
   if a.height() < b.height() { (a, b) } else { (b, a) }
 }
 
-// A mark that's about as tall as the word, such as ; or !, is placed like any other word.
-fn Shape.is_small_mark_beside(self, word: Shape) -> Bool {
+fn mark_and_word(a: Shape, b: Shape) -> (Shape, Shape)? {
+  if a.is_mark == b.is_mark { none } else if a.is_mark { (a, b) } else { (b, a) }
+}
+
+// A mark that's about as tall as the word, such as ; or !, is first tried like any other word.
+pub fn Shape.is_small_mark_beside(self, word: Shape) -> Bool {
   max_percent = if @place is :middle { 60 } else { 75 }
   @is_mark and not word.is_mark and 100 * @height() <= max_percent * word.height()
+}
+
+pub fn are_near(a: Shape, b: Shape, text_height: Int) -> Bool {
+  -a.box.x.shared(b.box.x) <= near_heights * max(max(a.height(), b.height()), text_height)
 }
 
 // Whether one is over the other, so that they can't be on the same line. Neighbors may overlap a
@@ -122,16 +156,17 @@ fn Evidence.rank(self, left: Shape, right: Shape) -> Int {
   }
 }
 
-// How far the shorter one's middle is from its usual place beside the taller one.
+// How far a mark's middle is from its usual place beside a word. Of two words or two marks, the
+// shorter one is placed beside the taller.
 fn misalignment(a: Shape, b: Shape) -> Int {
-  (short, tall) = shorter_and_taller(a, b)
-  expected = match short.place {
-    :high => tall.box.y.start
-    :middle => tall.box.y.middle()
-    :low => tall.box.y.end
+  (placed, anchor) = mark_and_word(a, b) else shorter_and_taller(a, b)
+  expected = match placed.place {
+    :high => anchor.box.y.start
+    :middle => anchor.box.y.middle()
+    :low => anchor.box.y.end
   }
 
-  (short.box.y.middle() - expected).abs()
+  (placed.box.y.middle() - expected).abs()
 }
 
 // Whether later words should no longer be linked to the earlier one.
@@ -154,16 +189,15 @@ fn link_between(shapes: [Shape], left: Size, right: Size, text_height: Int) -> L
   (short, tall) = shorter_and_taller(a, b)
   shared = a.box.y.shared(b.box.y)
   is_in_line = 2 * shared >= short.height()
-  is_near = b.box.x.start - a.box.x.end <= near_heights * max(tall.height(), text_height)
+  is_near = are_near(a, b, text_height)
+  stray = if a.is_mark { left } else { right }
+  evidence: Evidence = if is_near { :uneven } else { :in_line }
 
   if short.is_small_mark_beside(tall) {
-    if not short.reaches(tall, is_near) { return none }
-    mark = if a.is_mark { left } else { right }
-    evidence: Evidence = if is_near { :uneven } else { :in_line }
-    return Link { left, right, evidence, strays: if is_in_line { [] } else { [mark] } }
-  }
-
-  if is_near and a.is_mark and b.is_mark {
+    if short.reaches(tall, is_near) {
+      return Link { left, right, evidence, strays: if is_in_line { [] } else { [stray] } }
+    }
+  } else if is_near and a.is_mark and b.is_mark {
     // Only like marks count as level, since a comma can overlap a quotation mark on the next line.
     if 4 * shared >= 3 * tall.height() { return Link { left, right, evidence: :level } }
     if not is_in_line and fit_one_line(short.box.y, tall.box.y, text_height) {
@@ -176,8 +210,33 @@ fn link_between(shapes: [Shape], left: Size, right: Size, text_height: Int) -> L
     }
   }
 
-  if is_in_line { Link { left, right, evidence: :in_line } } else { none }
+  if is_in_line { return Link { left, right, evidence: :in_line } }
+
+  (mark, word) = try mark_and_word(a, b)
+  if not mark.may_overhang(word) { return none }
+  Link { left, right, evidence, strays: [stray], is_doubtful: true }
 }
+
+// A high or low mark can be as tall as a short word, and still lie mostly above or below it. But it
+// sticks out by less than their height, unlike a box of that size that's a whole line away.
+pub fn Shape.overhangs(self, word: Shape) -> Bool {
+  @may_overhang(word) and @excess_overhang(word) < 0
+}
+
+// This also allows for a slope, and for boxes that only touch.
+fn Shape.may_overhang(self, word: Shape) -> Bool {
+  (@place is not :middle or not word.has_tall_letter)
+    and @reaches(word, is_near: false)
+    and @excess_overhang(word) <= drift(@box.x.shared(word.box.x))
+}
+
+// How much further the mark sticks out from the word than the height of the taller one.
+fn Shape.excess_overhang(self, word: Shape) -> Int {
+  @box.y.union(word.box.y).length() - word.height() - max(@height(), word.height())
+}
+
+// How far a line that slopes by two degrees rises or falls over this distance.
+fn drift(distance: Int) -> Int { distance.abs() / 28 }
 
 // A high mark can clear the top of a short word, and on a slope a low one can clear the bottom. On
 // the other side a mark has to overlap the word, and by enough to tell it from a row of asterisks
@@ -185,9 +244,9 @@ fn link_between(shapes: [Shape], left: Size, right: Size, text_height: Int) -> L
 fn Shape.reaches(self, word: Shape, is_near: Bool) -> Bool {
   shared = @box.y.shared(word.box.y)
   is_above = @box.y.start < word.box.y.start
-  drift = (@box.x.start - word.box.x.start).abs() / 28  // This is a slope of two degrees.
+  leeway = @height() / 2 + drift(@box.x.start - word.box.x.start)
   match (@place, is_above) {
-    (:high, true) | (:low, false) => -shared <= min(@height() / 2 + drift, @height())
+    (:high, true) | (:low, false) => -shared <= min(leeway, @height())
     // A raised dagger or number gets much the same leeway, but not a long, thin mark such as ;
     (:middle, true) => -shared <= min(@height(), @box.x.length()) / 2
     (:middle, false) if is_near => shared > 0

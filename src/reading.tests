@@ -246,6 +246,24 @@ test "tall marks stay in a line of short words, between two other lines" {
   expect text_in_any_order(page) == "the mate said\n\" our men , we\nhear are safe\"\n"
 }
 
+test "a tall mark stays beside short words that are misread or in small capitals" {
+  page = listed(`0 8 42 21 wbs | 49 0 58 10 " | 65 8 93 21 MR | 100 18 109 28 ,`)
+  expect text_in_any_order(page) == "wbs \" MR ,\n"
+}
+
+test "a tall mark that two lines have room for goes where it's nearest its usual place" {
+  (mark, expected) = each((",", "men ,\nour\n"), ("\"", "men\nour \"\n"))
+  expect text_in_any_order(listed("0 8 42 21 men | 0 29 42 42 our | 49 18 58 32 {mark}"))
+    == expected
+}
+
+test "a tall mark may only touch its word, or be repeated" {
+  expect text_in_any_order(listed(`0 -1 6 11 " | 9 11 37 21 we`)) == "\" we\n"
+
+  starred = listed("0 8 28 21 we | 35 0 44 10 * | 51 0 60 10 * | 67 0 76 10 *")
+  expect text_in_any_order(starred) == "we * * *\n"
+}
+
 test "a row of tall marks between lines of short words is a line of its own" {
   left = each(0, 84, 100, 300)
   page = listed("""
@@ -359,7 +377,10 @@ test "marks that overlap the short letters are read as printed, in any face and 
 ) {
   face = Face { short_top, high_bottom: short_top + overlap, comma_bottom }
   printed = List.filled_by(rows.size, row => {
-    set_line(face.restyle(rows[row].flat_map(phrase => phrase.inks())), 35 * row, slope, space)
+    // The noise can undo an overlap of 2, and then a repeated mark looks just like a row of its
+    // own.
+    phrases = rows[row].map(phrase => if overlap > 2 { phrase } else { phrase.without_repeats() })
+    set_line(face.restyle(phrases.flat_map(phrase => phrase.inks())), 35 * row, slope, space)
   })
 
   expect_read_as_printed(scanned(printed, scale, seed))

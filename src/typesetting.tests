@@ -45,6 +45,10 @@ pub fn Phrase.inks(self) -> List<Ink> {
   @before.map(mark => mark.ink()) + [@word.ink()] + @after.map(mark => mark.ink())
 }
 
+pub fn Phrase.without_repeats(self) -> Phrase {
+  Phrase { ..self, before: Set.of(@before).keys(), after: Set.of(@after).keys() }
+}
+
 // Other proportions for the same type: where its short letters start, and where its high marks and
 // its commas end.
 pub data Face { short_top: Int, high_bottom: Int, comma_bottom: Int }
