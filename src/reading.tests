@@ -264,6 +264,27 @@ test "a tall mark may only touch its word, or be repeated" {
   expect text_in_any_order(starred) == "we * * *\n"
 }
 
+test "a high mark stays in its line when it's wholly above very small letters" {
+  inside = listed("0 0 42 21 she | 49 12 91 21 was | 98 0 102 6 ’ | 109 12 137 21 as")
+  expect text_in_any_order(inside) == "she was ’ as\n"
+
+  ellipsis = listed("0 0 42 21 she | 49 12 91 21 was | 96 0 102 7 * | 107 0 113 7 *")
+  expect text_in_any_order(ellipsis) == "she was * *\n"
+
+  no_tall_letters = listed("0 0 9 {each(6, 10)} \" | 16 12 44 21 we | 51 12 93 21 are")
+  expect text_in_any_order(no_tall_letters) == "\" we are\n"
+}
+
+test "a mark that's higher than a line's tall letters isn't drawn into that line" {
+  page = listed("98 0 107 6 * | 0 10 42 31 she | 49 15 91 31 was")
+  expect text_in_any_order(page) == "*\nshe was\n"
+}
+
+test "a row of marks that just clears the end of a line of short words stays a row" {
+  page = listed("84 0 93 10 * | 100 0 109 10 * | 0 14 28 27 we | 35 14 77 27 are")
+  expect text_in_any_order(page) == "* *\nwe are\n"
+}
+
 test "a row of tall marks between lines of short words is a line of its own" {
   left = each(0, 84, 100, 300)
   page = listed("""
