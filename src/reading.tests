@@ -407,6 +407,42 @@ test "marks that overlap the short letters are read as printed, in any face and 
   expect_read_as_printed(scanned(printed, scale, seed))
 }
 
+type Clearance = Int where -1 <= it <= 4
+
+test "marks that clear the short letters are read as printed, in any face and size" (
+  rows: List<Phrases>,
+  short_top: ShortTop,
+  clearance: Clearance,
+  slope: Slope,
+  space: Space,
+  scale: Scale,
+  seed: u32,
+) {
+  face = Face { short_top, high_bottom: max(short_top - clearance, 5), comma_bottom: 27 }
+  printed = List.filled_by(rows.size, row => {
+    inks = rows[row].flat_map(phrase => phrase.without_repeats().inks())
+    set_line(face.restyle(inks), 35 * row, slope, space)
+  })
+
+  expect_read_as_printed(scanned(printed, scale, seed))
+}
+
+type TinyTop = Int where 10 <= it <= 14
+type HighBottom = Int where 4 <= it <= 14
+
+// The short letters here can be little over a third as high as the tall ones.
+test "any marks beside tiny letters are read as printed, if the line has a tall letter" (
+  phrase: Phrase,
+  short_top: TinyTop,
+  high_bottom: HighBottom,
+  is_tall_first: Bool,
+) {
+  face = Face { short_top, high_bottom, comma_bottom: 27 }
+  tall: List<typesetting.Ink> = [Lettering.the.ink()]
+  inks = if is_tall_first { tall + phrase.inks() } else { phrase.inks() + tall }
+  expect_read_as_printed([set_line(face.restyle(inks), 0, 0)])
+}
+
 // Some scans give every box the height of its line, so that all their marks are as tall as words.
 test "a row of marks with full-height boxes is a line of its own, at any indent" {
   (word, mark, pitch) = (each("we", "the"), each("*", ".", "\"", "—"), each(16, 18, 20, 24))
