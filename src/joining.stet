@@ -76,10 +76,16 @@ fn Block.is_borne_out(self, link: Link) -> Bool {
   if not neighbors.any(at => are_near(mark, @shapes[at], @text_height)) { return false }
 
   is_like_row = neighbors.size == 1 and @is_repeated(stray, other)
-  tall = @nearest_tall_word(line, stray) else return mark.overhangs(word) or not is_like_row
+  tall = @nearest_tall_word(line, stray)
+    else return mark.overhangs(word) or (mark.just_clears(word) and not is_like_row)
 
-  // The word with tall letters may itself be short, if it was misread or is in small capitals.
-  mark.is_small_mark_beside(tall) or (mark.overhangs(word) and not is_like_row)
+  if mark.overhangs(word) {
+    // The word with tall letters may itself be short, if it was misread or is in small capitals.
+    mark.is_small_mark_beside(tall) or not is_like_row
+  } else {
+    // Tall letters show how high the line goes. A row gets no allowance for a slope.
+    mark.box.y.shared(tall.box.y) > 0 or (mark.touches(tall) and not is_like_row)
+  }
 }
 
 fn Block.nearest_tall_word(self, line: Line, mark: Size) -> Shape? {

@@ -8,6 +8,10 @@ import ./page { Word }
 const near_heights = 3
 const far_heights = 8
 
+// The weaker doubtful links rank as if they were this many heights longer. So they wait until the
+// lines around them are joined, but go before a far line that has sloped level with the mark.
+const delay_heights = 5
+
 // A line's high and low marks together span at most this many times the height of the taller one.
 const mark_heights = 4
 
@@ -39,7 +43,7 @@ pub type Shape {
 pub type Evidence =
   | level         // they're near, and share most of their height
   | uneven        // they're near, and overlap less or are a word and its mark
-  | in_line       // they overlap as if on one line, however far apart they are
+  | in_line       // their heights suit one line, however far apart they are
   | high_and_low  // they're near, and are marks that one line is high enough for
 
 // `left` and `right` are positions in the block's words. The link only counts while each word in
@@ -123,8 +127,10 @@ pub fn are_stacked(a: Shape, b: Shape) -> Bool {
 // Returns the links between words that are sorted from left to right, best first. Each word is only
 // compared with those that can be seen by looking left from it.
 pub fn find_links(shapes: [Shape], text_height: Int) -> List<Link> {
+  tallest = shapes.map(shape => shape.height()).max() else 0
+
   // Two words whose tops are further apart than this are never linked.
-  reach = mark_heights * (shapes.map(shape => shape.height()).max() else 0)
+  reach = mark_heights * tallest
   var links = List<Link>(), visible = List<Size>()  // `visible` is kept in order of their tops.
   for right, shape in shapes {
     top = shape.box.y.start
@@ -141,9 +147,10 @@ pub fn find_links(shapes: [Shape], text_height: Int) -> List<Link> {
     visible.insert(visible.partition_point(left => shapes[left].box.y.start <= top), right)
   }
 
-  links.sorted_by(
-    link => (Int(link.evidence), link.evidence.rank(shapes[link.left], shapes[link.right]))
-  )
+  links.sorted_by(link => {
+    delay = if link.is_doubtful and link.evidence is :in_line { delay_heights * tallest } else { 0 }
+    (Int(link.evidence), link.evidence.rank(shapes[link.left], shapes[link.right]) + delay)
+  })
 }
 
 // Among links with the same evidence, the one with the lowest rank is best.
@@ -191,10 +198,10 @@ fn link_between(shapes: [Shape], left: Size, right: Size, text_height: Int) -> L
   is_in_line = 2 * shared >= short.height()
   is_near = are_near(a, b, text_height)
   stray = if a.is_mark { left } else { right }
-  evidence: Evidence = if is_near { :uneven } else { :in_line }
 
   if short.is_small_mark_beside(tall) {
     if short.reaches(tall, is_near) {
+      evidence: Evidence = if is_near { :uneven } else { :in_line }
       return Link { left, right, evidence, strays: if is_in_line { [] } else { [stray] } }
     }
   } else if is_near and a.is_mark and b.is_mark {
@@ -213,26 +220,42 @@ fn link_between(shapes: [Shape], left: Size, right: Size, text_height: Int) -> L
   if is_in_line { return Link { left, right, evidence: :in_line } }
 
   (mark, word) = try mark_and_word(a, b)
-  if not mark.may_overhang(word) { return none }
+  is_possible = mark.overhangs(word)
+    or (mark.touches(word) and mark.reaches(word, is_near))
+    or mark.is_in_headroom_of(word)
+  if not is_possible { return none }
+
+  evidence: Evidence = if is_near and mark.overhangs(word) { :uneven } else { :in_line }
   Link { left, right, evidence, strays: [stray], is_doubtful: true }
 }
 
 // A high or low mark can be as tall as a short word, and still lie mostly above or below it. But it
-// sticks out by less than their height, unlike a box of that size that's a whole line away.
+// sticks out by less than their height, unlike a box of that size that's a whole line away. Other
+// marks, such as ; or a dagger, keep within the height of their own line's tall words.
 pub fn Shape.overhangs(self, word: Shape) -> Bool {
-  @may_overhang(word) and @excess_overhang(word) < 0
-}
-
-// This also allows for a slope, and for boxes that only touch.
-fn Shape.may_overhang(self, word: Shape) -> Bool {
-  (@place is not :middle or not word.has_tall_letter)
+  overhang = @box.y.union(word.box.y).length() - word.height()
+  overhang < max(@height(), word.height())
+    and not (@place is :middle and word.has_tall_letter)
     and @reaches(word, is_near: false)
-    and @excess_overhang(word) <= drift(@box.x.shared(word.box.x))
 }
 
-// How much further the mark sticks out from the word than the height of the taller one.
-fn Shape.excess_overhang(self, word: Shape) -> Int {
-  @box.y.union(word.box.y).length() - word.height() - max(@height(), word.height())
+// Whether a high or low mark touches the word, allowing for a slope.
+pub fn Shape.touches(self, word: Shape) -> Bool { @place is not :middle and @clearance(word) <= 0 }
+
+// Tall letters, and so high marks, can rise above short ones by as much as twice their height.
+fn Shape.is_in_headroom_of(self, word: Shape) -> Bool {
+  rise = word.box.y.start - @box.y.start
+  @place is not :low and not word.has_tall_letter and 0 < rise <= 2 * word.height()
+}
+
+// A guess at whether the mark is in a short word's line, for when that has no tall letter to go by.
+pub fn Shape.just_clears(self, word: Shape) -> Bool {
+  @reaches(word, is_near: false) or (@place is :high and 4 * @clearance(word) <= 3 * word.height())
+}
+
+// How far the mark is above or below the word, less what a slope between them could account for.
+fn Shape.clearance(self, word: Shape) -> Int {
+  -@box.y.shared(word.box.y) - drift(@box.x.shared(word.box.x))
 }
 
 // How far a line that slopes by two degrees rises or falls over this distance.

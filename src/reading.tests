@@ -271,7 +271,7 @@ test "a high mark stays in its line when it's wholly above very small letters" {
   ellipsis = listed("0 0 42 21 she | 49 12 91 21 was | 96 0 102 7 * | 107 0 113 7 *")
   expect text_in_any_order(ellipsis) == "she was * *\n"
 
-  no_tall_letters = listed("0 0 9 {each(6, 10)} \" | 16 12 44 21 we | 51 12 93 21 are")
+  no_tall_letters = listed("0 0 9 {each(5, 10)} \" | 16 12 44 22 we | 51 12 93 22 are")
   expect text_in_any_order(no_tall_letters) == "\" we are\n"
 }
 
@@ -326,6 +326,26 @@ test "two short lines aren't joined across a line that slopes between them" {
 test "a rising line keeps a high mark that's some way past its last word" {
   phrase = Phrase { before: [], word: :we, after: [:dash, :dash, :apostrophe] }
   expect_read_as_printed([set_line(phrase.inks(), 0, -33, space: 8)])
+}
+
+test "marks above small letters stay in their line, though a far one slopes level with them" {
+  face = Face { short_top: 8, high_bottom: 5, comma_bottom: 27 }
+  phrase = Phrase { before: [:apostrophe], word: :a, after: [:apostrophe] }
+  inks = face.restyle(List.filled(3, Lettering.summons.ink()) + phrase.inks())
+  above = set_line([Punctuation.comma.ink(), Lettering.ship.ink()], 0, -28)
+  expect_read_as_printed(scanned([above, set_line(inks, 35, -28)], 1, each(0, 1, 2, 3)))
+}
+
+test "two marks above a tiny word with a tail go by the tall word beyond it" {
+  page = listed(`0 0 6 11 " | 12 0 18 11 " | 24 14 122 28 company | 128 0 170 22 the`)
+  expect text_in_any_order(page) == "\" \" company the\n"
+}
+
+test "a small mark goes by a tall word that's some way along its line" {
+  face = Face { short_top: 12, high_bottom: 4, comma_bottom: 27 }
+  phrase = Phrase { before: [:quote], word: :summons, after: [:dash, :dash, :semicolon] }
+  inks = face.restyle(phrase.inks() + [Lettering.the.ink()])
+  expect_read_as_printed([set_line(inks, 0, each(-35, 0, 35))])
 }
 
 type Phrases = List<Phrase> where 1 <= it.size <= 6
@@ -421,7 +441,9 @@ test "marks that clear the short letters are read as printed, in any face and si
   face = Face { short_top, high_bottom: max(short_top - clearance, 5), comma_bottom: 27 }
   printed = List.filled_by(rows.size, row => {
     inks = rows[row].flat_map(phrase => phrase.without_repeats().inks())
-    set_line(face.restyle(inks), 35 * row, slope, space)
+
+    // Any closer, and a short line could slope level with a mark on the next, and so take it.
+    set_line(face.restyle(inks), 42 * row, slope, space)
   })
 
   expect_read_as_printed(scanned(printed, scale, seed))
