@@ -285,6 +285,22 @@ test "a row of marks that just clears the end of a line of short words stays a r
   expect text_in_any_order(page) == "* *\nwe are\n"
 }
 
+test "a row of high and low marks is one line among small letters too" {
+  page = listed(`0 8 56 21 more | 0 50 9 60 , | 16 32 25 42 " | 0 72 42 85 are`)
+  expect block_text(page.words) == "more\n, \"\nare\n"
+}
+
+test "two staggered rows of marks stay apart among small letters" {
+  page = listed("0 8 56 21 more | 10 32 19 42 * | 0 50 9 60 * | 20 50 29 60 * | 0 70 42 83 are")
+  expect block_text(page.words) == "more\n*\n* *\nare\n"
+}
+
+test "a footnote's number, a misread mark and raised letters stay among small letters" {
+  (raised, right) = each(("1", 54), ("11", 56), ("th", 69))
+  page = listed("0 8 42 21 was | 49 0 {right} 10 {raised} | {right + 7} 8 {right + 35} 21 as")
+  expect text_in_any_order(page) == "was {raised} as\n"
+}
+
 test "a row of tall marks between lines of short words is a line of its own" {
   left = each(0, 84, 100, 300)
   page = listed("""
@@ -346,6 +362,13 @@ test "a small mark goes by a tall word that's some way along its line" {
   phrase = Phrase { before: [:quote], word: :summons, after: [:dash, :dash, :semicolon] }
   inks = face.restyle(phrase.inks() + [Lettering.the.ink()])
   expect_read_as_printed([set_line(inks, 0, each(-35, 0, 35))])
+}
+
+test "a sloping line is followed along dashes, past a mark that's tall enough to cover them" {
+  page = listed("""
+    0 0 42 23 the | 51 15 71 17 — | 80 16 100 18 — | 109 2 113 20 ’ | 122 15 220 36 company
+    """)
+  expect block_text(page.words) == "the — — ’ company\n"
 }
 
 type Phrases = List<Phrase> where 1 <= it.size <= 6
