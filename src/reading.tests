@@ -2,7 +2,7 @@ import random
 import ./fixtures { Sketch, drawn, listed, quoted_line, rect, small_lettered_line }
 import ./page { Page }
 import ./typesetting {
-  Face, Lettering, Marks, Phrase, Punctuation, Scale, Slope, scanned, set_line,
+  Face, Ink, Lettering, Marks, Phrase, Punctuation, Scale, Slope, scanned, set_line,
 }
 
 const gazette: [u8] = embed "../examples/gazette.page"
@@ -483,16 +483,36 @@ test "any marks beside tiny letters are read as printed, if the line has a tall 
   is_tall_first: Bool,
 ) {
   face = Face { short_top, high_bottom, comma_bottom: 27 }
-  tall: List<typesetting.Ink> = [Lettering.the.ink()]
+  tall: List<Ink> = [Lettering.the.ink()]
   inks = if is_tall_first { tall + phrase.inks() } else { phrase.inks() + tall }
   expect_read_as_printed([set_line(face.restyle(inks), 0, 0)])
+}
+
+type RaisedWidth = Int where 4 <= it <= 24
+
+test "raised letters and rows of marks are read as printed, in any face and among any words" (
+  word: Lettering,
+  marks: Marks,
+  short_top: ShortTop,
+  overlap: Overlap,
+  raised_width: RaisedWidth,
+) {
+  face = Face { short_top, high_bottom: short_top + overlap, comma_bottom: 27 }
+  raised = Ink { text: "1", width: raised_width, top: 0, bottom: face.high_bottom }
+  rows: List<List<Ink>> = [
+    [word.ink(), raised, word.ink()],
+    marks.map(mark => mark.ink()),
+    [word.ink()],
+  ]
+  printed = List.filled_by(rows.size, row => set_line(face.restyle(rows[row]), 35 * row, 0))
+  expect_read_as_printed(printed.filter(line => not line.is_empty()))
 }
 
 // Some scans give every box the height of its line, so that all their marks are as tall as words.
 test "a row of marks with full-height boxes is a line of its own, at any indent" {
   (word, mark, pitch) = (each("we", "the"), each("*", ".", "\"", "—"), each(16, 18, 20, 24))
-  line = [typesetting.Ink { text: word, width: 30, top: 0, bottom: 16 }]
-  row = List.filled(each(2, 3), typesetting.Ink { ..line[0], text: mark, width: 10 })
+  line = [Ink { text: word, width: 30, top: 0, bottom: 16 }]
+  row = List.filled(each(2, 3), Ink { ..line[0], text: mark, width: 10 })
   for indent in 0..200 by 5 {
     expect_read_as_printed([
       set_line(line, 0, 0),
