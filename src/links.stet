@@ -15,6 +15,8 @@ const delay_heights = 5
 // A line's high and low marks together span at most this many times the height of the taller one.
 const mark_heights = 4
 
+const short_letters = ascii_set("acemnorsuvwxz")
+
 type Place = high | middle | low
 
 // Where in its line a mark is usually printed. A scan can misread it, so this is only a hint.
@@ -62,14 +64,23 @@ fn is_lettered(word: Word) -> Bool {
   word.text.chars.any(char => unicode.is_letter(char) or unicode.is_digit(char))
 }
 
-// The median height of the lettered words, each counted by its width so that tiny ones have little
-// say. If there are only marks, it's a guess at the letters that would go with them.
+// A word like "was" is only about two thirds as high as the tall letters of its type.
+fn full_height(word: Word) -> Int {
+  height = word.box.y.length()
+  if word.text.bytes.all(byte => short_letters.has(byte)) { 3 * height / 2 } else { height }
+}
+
+// The median full height of the lettered words, each counted by its width so that tiny ones have
+// little say. If there are only marks, it's a guess at the letters that would go with them.
 pub fn typical_height(words: [Word]) -> Int {
-  boxes = words.filter_map(word => if is_lettered(word) { word.box } else { none })
-  var remaining = boxes.sum(box => box.x.length()) / 2
-  for box in boxes.sorted_by(box => box.y.length()) {
-    remaining -= box.x.length()
-    if remaining < 0 { return box.y.length() }
+  sizes = words.filter_map(word => {
+    if is_lettered(word) { (full_height(word), word.box.x.length()) } else { none }
+  })
+
+  var remaining = sizes.sum(((_, width)) => width) / 2
+  for (height, width) in sizes.sorted_by(((height, _)) => height) {
+    remaining -= width
+    if remaining < 0 { return height }
   }
 
   2 * (words.map(word => word.box.y.length()).max() else 0)
@@ -93,6 +104,10 @@ fn Shape.height(self) -> Int { @box.y.length() }
 
 fn shorter_and_taller(a: Shape, b: Shape) -> (Shape, Shape) {
   if a.height() < b.height() { (a, b) } else { (b, a) }
+}
+
+fn upper_and_lower(a: Shape, b: Shape) -> (Shape, Shape) {
+  if a.box.y.start < b.box.y.start { (a, b) } else { (b, a) }
 }
 
 fn mark_and_word(a: Shape, b: Shape) -> (Shape, Shape)? {
@@ -183,6 +198,9 @@ fn Shape.hides(self, earlier: Shape) -> Bool {
   // A long link mustn't pass through another line that slopes across it.
   is_far = @box.x.start - earlier.box.x.end > far_heights * @height()
   if is_far and not @is_mark and 2 * shared >= min(@height(), earlier.height()) { return true }
+
+  // A dash says where its line is, which a high or low mark that covers it can't.
+  if @place is not :middle and earlier.is_mark and earlier.place is :middle { return false }
   if @is_mark == earlier.is_mark { return 4 * shared >= 3 * earlier.height() }
 
   // A mark leaves the word before it in view, so that the line carries on from that word. And a
@@ -207,12 +225,14 @@ fn link_between(shapes: [Shape], left: Size, right: Size, text_height: Int) -> L
   } else if is_near and a.is_mark and b.is_mark {
     // Only like marks count as level, since a comma can overlap a quotation mark on the next line.
     if 4 * shared >= 3 * tall.height() { return Link { left, right, evidence: :level } }
-    if not is_in_line and fit_one_line(short.box.y, tall.box.y, text_height) {
+    if not is_in_line and fit_one_row(short, tall, text_height) {
       return Link { left, right, evidence: :high_and_low, strays: [left, right] }
     }
   } else if is_near {
     if 3 * shared >= 2 * short.height() { return Link { left, right, evidence: :level } }
-    if 3 * shared >= short.height() or is_raised_or_lowered(short.box.y, tall.box.y, text_height) {
+    if 3 * shared >= short.height()
+        or is_superscript(a, b)
+        or is_raised_or_lowered(short.box.y, tall.box.y, text_height) {
       return Link { left, right, evidence: :uneven }
     }
   }
@@ -285,7 +305,24 @@ fn is_raised_or_lowered(short: Span, tall: Span, text_height: Int) -> Bool {
     and fit_one_line(short, tall, text_height)
 }
 
-// Even a line of short letters is less than twice their height, from its highest ink to its lowest.
+// A tall letter or two, or a footnote's number, may stand mostly above a short word.
+fn is_superscript(a: Shape, b: Shape) -> Bool {
+  (upper, lower) = upper_and_lower(a, b)
+  upper.has_tall_letter
+    and not (lower.has_tall_letter or lower.is_mark)
+    and upper.box.y.shared(lower.box.y) > 0
+    and upper.box.x.length() <= 2 * lower.height()
+    and 3 * upper.height() <= 4 * lower.height()
+}
+
+// Unless the upper mark is usually printed higher than the other, they're likelier to be two rows.
+fn fit_one_row(short: Shape, tall: Shape, text_height: Int) -> Bool {
+  (upper, lower) = upper_and_lower(short, tall)
+  is_usual = Int(upper.place) < Int(lower.place)
+  fit_one_line(short.box.y, tall.box.y, if is_usual { text_height } else { 2 * text_height / 3 })
+}
+
+// A line is less than twice the height of its type, from its highest ink to its lowest.
 fn fit_one_line(short: Span, tall: Span, text_height: Int) -> Bool {
   short.union(tall).length() <= min(mark_heights * tall.length(), 2 * text_height)
 }
