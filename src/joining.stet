@@ -79,13 +79,13 @@ fn Block.is_borne_out(self, link: Link) -> Bool {
   tall = @nearest_tall_word(line, stray)
     else return mark.overhangs(word) or (mark.just_clears(word) and not is_like_row)
 
-  if mark.overhangs(word) {
-    // The word with tall letters may itself be short, if it was misread or is in small capitals.
-    mark.is_small_mark_beside(tall) or not is_like_row
-  } else {
-    // Tall letters show how high the line goes. A row gets no allowance for a slope.
-    mark.box.y.shared(tall.box.y) > 0 or (mark.touches(tall) and not is_like_row)
-  }
+  // The word with tall letters may itself be short, if it was misread or is in small capitals.
+  if mark.overhangs(word) { return mark.is_small_mark_beside(tall) or not is_like_row }
+
+  // Tall letters show how high the line goes. Their size counts as well as their place, since a
+  // slope can lift them into the row above.
+  fits_type = 3 * mark.rise_above(word) <= 2 * tall.box.y.length() or mark.touches(word)
+  fits_type and (mark.box.y.shared(tall.box.y) > 0 or (mark.touches(tall) and not is_like_row))
 }
 
 fn Block.nearest_tall_word(self, line: Line, mark: Size) -> Shape? {

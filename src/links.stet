@@ -264,9 +264,10 @@ pub fn Shape.touches(self, word: Shape) -> Bool { @place is not :middle and @cle
 
 // Tall letters, and so high marks, can rise above short ones by as much as twice their height.
 fn Shape.is_in_headroom_of(self, word: Shape) -> Bool {
-  rise = word.box.y.start - @box.y.start
-  @place is not :low and not word.has_tall_letter and 0 < rise <= 2 * word.height()
+  @place is not :low and not word.has_tall_letter and 0 < @rise_above(word) <= 2 * word.height()
 }
+
+pub fn Shape.rise_above(self, word: Shape) -> Int { word.box.y.start - @box.y.start }
 
 // A guess at whether the mark is in a short word's line, for when that has no tall letter to go by.
 pub fn Shape.just_clears(self, word: Shape) -> Bool {

@@ -371,6 +371,13 @@ test "a sloping line is followed along dashes, past a mark that's tall enough to
   expect block_text(page.words) == "the — — ’ company\n"
 }
 
+test "a row's mark isn't drawn down by a tall word that slopes up to it further on" {
+  phrase = Phrase { before: [:comma], word: :company, after: [:comma, :dash, :comma] }
+  row = [Punctuation.quote.ink(), Punctuation.quote.ink(), Punctuation.semicolon.ink()]
+  below = [Lettering.a.ink()] + phrase.inks() + [Lettering.ship.ink()]
+  expect_read_as_printed([set_line(row, 0, -27, space: 9), set_line(below, 33, -27, space: 9)])
+}
+
 type Phrases = List<Phrase> where 1 <= it.size <= 6
 type Space = Int where 3 <= it <= 10
 
