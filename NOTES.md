@@ -9,6 +9,9 @@
   leaves even that region's sibling alone, which also satisfies the wider reading.
 - **Which line gets a mark that two could take?** The ticket leaves the rule open. README.md gives the
   one chosen and its limit. It has been tried on generated type, and not on real scans.
+- **Is a mark above a line of only short letters in that line, or a row by itself?** The same boxes
+  can be either, in different faces, so rules 8 and 9 can't both be met there. README.md gives the
+  guess that's made.
 
 ## Rules that must always hold
 1. Every word of my page is in the exported text exactly once.
@@ -21,6 +24,7 @@
    short, high or low.
 8. A mark at its usual height, which only one printed line could take, is exported in its place in
    that line, whatever the proportions or the size of the type.
+9. A row of marks that's a printed line by itself is exported as one.
 
 ## Other rules
 - In a tie, a vertical cut beats a horizontal one, and then the cut nearer the region's middle wins.
@@ -33,6 +37,7 @@
   they were read, so one that was hyphenated over two lines stays in two parts.
 - Words in one line that start at the same place are read top first, and identical boxes by their
   text, so the order of the page's file never matters.
+- The tall letters are b, d, f, h, k, l, t, capitals and digits, going by the text as it was read.
 - Exporting replaces the output file without asking. Only the text is saved, and not the choices.
 - `q` asks first if the tree has changed since the last export. Ctrl-C quits at once, with code 130.
 - A seam is marked ! if just one of these holds: the text before it ends in a small letter, a comma,

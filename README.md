@@ -61,6 +61,13 @@ are kept apart. A mark is a word with no letter or digit, or a tiny one. It join
 room for it, and a word that it's level with or just clears. Marks that no line takes are read as a
 row of their own.
 
+The short letters may be small. A mark can be as tall as a word like "was", or stand wholly above it,
+as high as the line's tall letters go. If there's no tall letter within eight words or marks, the
+program has to guess, since a row of marks just above the line would look the same. Then a high mark
+joins the line if it's close by, and clears the word by no more than three quarters of the word's
+height. But one that's repeated past the line's end, as in `* * *`, is read as a row unless it comes
+down to about the top of the letters.
+
 **If two lines could take a mark, it goes with the nearby word that puts it closest to its usual
 place.** That's the word's top for a quotation mark, an apostrophe or an asterisk, its bottom for a
 comma or a full stop, and its middle for anything else.
