@@ -1,4 +1,5 @@
 import ./fixtures { Sketch, drawn, rect }
+import ./page { Page }
 
 // The direction, width, ruled share and score of each cut, best first.
 fn measurements(drawing: Str) -> List<(Direction, Int, Int, Int)> {
@@ -44,30 +45,59 @@ test "the largest coordinates don't overflow a score" {
   expect candidates(words, [rect(0, -far, 0, far)]).map(cut => cut.score()) == [4 * far + 2]
 }
 
-// Works out a vertical gap's score from README.md's words, one unit of its length at a time.
-fn plain_score(words: [Word], rules: [Rect], gap: Span) -> Int {
-  top = words.map(word => word.box.y.start).sorted()[0]
-  bottom = words.map(word => word.box.y.end).sorted()[words.size - 1]
-  height = words.map(word => word.box.y.end - word.box.y.start).sorted()[words.size / 2]
+test "a thick or askew line counts if its middle is in the gap, even at the gap's edge" {
+  (left, right, score) = each((10, 26, 30), (12, 28, 62), (42, 58, 62), (44, 58, 30))
+  words = drawn("aa   bb").words
+  expect candidates(words, [rect(left, 0, right, 20)]).map(cut => cut.score()) == [score]
+}
+
+test "of two middle heights, the median is the taller" {
+  expect clear_score(fixtures.listed("0 0 9 30 a | 0 0 9 4 b | 0 0 9 10 c | 0 0 9 7 d").words) == 10
+}
+
+// Swaps x and y, so that a horizontal cut becomes a vertical one.
+fn turned(box: Rect) -> Rect { Rect { x: box.y, y: box.x } }
+
+// Works out a vertical gap's ruled share and score from README.md's words, one unit of its length
+// at a time.
+fn plain_measures(boxes: [Rect], rules: [Rect], gap: Span, height: Int) -> (Int, Int) {
+  top = boxes.map(box => box.y.start).sorted()[0]
+  bottom = boxes.map(box => box.y.end).sorted()[boxes.size - 1]
   var ruled = 0
   for y in top..bottom {
     if rules.any(rule => {
-      rule.x.start == rule.x.end
-        and gap.start <= rule.x.start <= gap.end
+      rule.x.end - rule.x.start < rule.y.end - rule.y.start
+        and gap.start <= (rule.x.start + rule.x.end).floor_div(2) <= gap.end
         and rule.y.start <= y < rule.y.end
     }) {
       ruled += 1
     }
   }
 
-  gap.end - gap.start + 2 * height * ruled / (bottom - top)
+  (100 * ruled / (bottom - top), gap.end - gap.start + 2 * height * ruled / (bottom - top))
 }
 
-test "scores agree with a plain count" (sketch: Sketch) {
-  page = sketch.page()
-  for cut in candidates(page.words, page.rules) {
-    if cut.direction is :vertical {
-      expect cut.score() == plain_score(page.words, page.rules, cut.gap)
+test "scores agree with a plain count, in both directions and for lines of any thickness" (
+  sketch: Sketch,
+  thick_rules: List<fixtures.Mark>,
+) {
+  Page { words, rules: thin_rules } = sketch.page()
+  rules = thin_rules + thick_rules.map(mark => {
+    rect(
+      mark.x - 3,
+      mark.y - 3,
+      mark.x + mark.width * mark.width,
+      mark.y + mark.height * mark.height,
+    )
+  })
+
+  boxes = words.map(word => word.box)
+  height = boxes.map(box => box.y.end - box.y.start).sorted()[boxes.size / 2]
+  expect clear_score(words) == height
+  for cut in candidates(words, rules) {
+    expect (cut.ruled_percent, cut.score()) == match cut.direction {
+      :vertical => plain_measures(boxes, rules, cut.gap, height)
+      :horizontal => plain_measures(boxes.map(turned), rules.map(turned), cut.gap, height)
     }
   }
 }
