@@ -1,7 +1,9 @@
 // Measures and scores the ways to cut a set of words in two.
+import ./coverage { covered_length, is_covered }
 import ./gaps { find_gaps, is_gap }
 import ./geometry { Coordinate, Direction, Rect, Span }
-import ./page { Word, bounds, type_size }
+import ./page { Word, bounds, median_height, type_size }
+import ./scoring { is_ruled_at, ruled_count, ruled_share, score_of }
 
 // A printed line that runs the whole length of a gap counts as much as this many word heights.
 const rule_weight = 2
@@ -18,6 +20,7 @@ pub fn Cut.score(self) -> Int { @gap.length() + @rule_bonus }
 // two lines. So the program cuts by itself only where a gap scores at least this.
 pub fn clear_score(words: [Word]) -> Int {
   require not words.is_empty()
+  claim result == median_height(words)
 
   type_size(words)
 }
@@ -39,6 +42,14 @@ pub spec fn are_all_cuts(words: [Word], cuts: [Cut]) -> Bool {
     })
 }
 
+// Each cut has the score and the ruled share that the words and the printed lines give its gap.
+pub spec fn are_measured(words: [Word], rules: [Rect], cuts: [Cut]) -> Bool {
+  every cut in cuts {
+    cut.score() == score_of(words, rules, cut.direction, cut.gap)
+      and cut.ruled_percent == ruled_share(100, words, rules, cut.direction, cut.gap)
+  }
+}
+
 pub spec fn is_ranked(cuts: [Cut]) -> Bool {
   every i in 0..cuts.size, j in i..cuts.size { cuts[i].score() >= cuts[j].score() }
 }
@@ -48,6 +59,7 @@ pub spec fn is_ranked(cuts: [Cut]) -> Bool {
 pub fn candidates(words: [Word], rules: [Rect]) -> List<Cut> {
   require not words.is_empty()
   claim are_all_cuts(words, result) and is_ranked(result)
+  claim are_measured(words, rules, result)
 
   box = bounds(words)
   cuts = cuts_running(:vertical, words, rules) + cuts_running(:horizontal, words, rules)
@@ -59,8 +71,20 @@ pub fn candidates(words: [Word], rules: [Rect]) -> List<Cut> {
 
 fn cuts_running(direction: Direction, words: [Word], rules: [Rect]) -> List<Cut> {
   require not words.is_empty()
+  claim are_measured(words, rules, result)
+  claim every cut in result {
+    cut.direction == direction and is_gap_between(words, direction, cut.gap)
+  }
+
+  claim every gap: Span {
+    if is_gap_between(words, direction, gap) {
+      any cut in result { cut.gap == gap }
+    }
+  }
 
   reach = bounds(words).along(direction)
+  prove words.map(word => word.box.along(direction).start).min() == reach.start
+  prove words.map(word => word.box.along(direction).end).max() == reach.end
   full_bonus = rule_weight * type_size(words)
   find_gaps(words.map(word => word.box.across(direction))).map(gap => {
     ruled = ruled_length(rules, direction, gap, reach)
@@ -76,18 +100,18 @@ fn cuts_running(direction: Direction, words: [Word], rules: [Rect]) -> List<Cut>
 // How much of `reach` has a printed line in the gap. A scan often breaks one line into pieces, and
 // a double line counts once.
 fn ruled_length(rules: [Rect], direction: Direction, gap: Span, reach: Span) -> Int {
+  claim result == ruled_count(rules, direction, gap, reach.start, reach.end)
+
   pieces = rules.filter_map(rule => {
     (along, across) = (rule.along(direction), rule.across(direction))
     if along.length() <= across.length() or not gap.has(across.middle()) { return none }
     along.overlap(reach)
   })
 
-  var total = 0, counted_to = reach.start
-  for piece in pieces.sorted_by(piece => piece.start) {
-    if piece.end <= counted_to { continue }
-    total += piece.end - max(piece.start, counted_to)
-    counted_to = piece.end
-  }
-
-  total
+  proof count_same(
+    range_list(reach.start, reach.end),
+    at => is_covered(pieces, at),
+    at => is_ruled_at(rules, direction, gap, at),
+  )
+  covered_length(pieces, reach)
 }

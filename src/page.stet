@@ -11,17 +11,63 @@ pub data Word { text: WordText, box: Rect }
 pub fn bounds(words: [Word]) -> Rect {
   require not words.is_empty()
   claim every word in words { is_inside(word.box, result) }
+  claim any word in words { word.box.x.start == result.x.start }
+  claim any word in words { word.box.x.end == result.x.end }
+  claim any word in words { word.box.y.start == result.y.start }
+  claim any word in words { word.box.y.end == result.y.end }
 
   var box = words[0].box
   for word in words { box = box.union(word.box) }
   box
 }
 
+pub spec fn median_height(words: [Word]) -> Int {
+  heights = words.map(word => word.box.y.end - word.box.y.start)
+  heights.first_where(height => is_median(heights, height)) else 0
+}
+
+// At most half of the values are lower, and fewer than half are higher.
+spec fn is_median(values: [Int], median: Int) -> Bool {
+  2 * values.count(value => value < median) <= values.size
+    and 2 * values.count(value => value > median) < values.size
+}
+
 // The median height of these words' boxes.
 pub fn type_size(words: [Word]) -> Int {
   require not words.is_empty()
+  claim result == median_height(words)
 
-  words.map(word => word.box.y.length()).sorted()[words.size / 2]
+  heights = words.map(word => word.box.y.length()).sorted()
+  proof rank_in_sorted(heights, words.size / 2)
+  spec unsorted = words.map(word => word.box.y.end - word.box.y.start)
+  prove is_median(unsorted, heights[words.size / 2]) and unsorted.has(heights[words.size / 2])
+  proof median_is_unique(unsorted, heights[words.size / 2], median_height(words))
+  heights[words.size / 2]
+}
+
+proof fn median_is_unique(values: [Int], a: Int, b: Int) {
+  require is_median(values, a) and is_median(values, b)
+  claim a == b
+
+  prove if a < b {
+    values.count(value => value > a) + values.count(value => value < b) >= values.size
+  }
+
+  prove if b < a {
+    values.count(value => value > b) + values.count(value => value < a) >= values.size
+  }
+}
+
+proof fn rank_in_sorted(sorted: [Int], at: Int) {
+  require 0 <= at < sorted.size
+  require every i in 0..sorted.size, j in i..sorted.size { sorted[i] <= sorted[j] }
+  claim sorted.count(other => other < sorted[at]) <= at
+  claim sorted.count(other => other > sorted[at]) < sorted.size - at
+
+  prove sorted == sorted[..at] + sorted[at..]
+  prove sorted[at..].count(other => other < sorted[at]) == 0
+  prove sorted == sorted[..at + 1] + sorted[at + 1..]
+  prove sorted[..at + 1].count(other => other > sorted[at]) == 0
 }
 
 // `rules` has the box around each printed line, which printers call a rule.
