@@ -4,7 +4,7 @@ import ./cuts { Cut }
 import ./outline { Outline, Row }
 import ./page { Page }
 import ./reading
-import ./region { Region }
+import ./region { Region, is_scored_by }
 
 // The panes that have a cursor.
 pub type Pane = gaps | regions | text
@@ -28,8 +28,12 @@ pub type App {
   history: List<Earlier> = [],
   exported: Frozen<Region>,
 }
-  claim @root.words == @page.words
-    and every earlier in @history { earlier.root.words == @page.words }
+  claim is_tree_of(@root, @page) and every earlier in @history { is_tree_of(earlier.root, @page) }
+
+// The tree has the page's words, and was scored by its printed lines.
+spec fn is_tree_of(root: Region, page: Page) -> Bool {
+  root.words == page.words and is_scored_by(root, page.rules)
+}
 
 pub fn App.new(take page: Page) -> App {
   root = Frozen.of(Region.of_page(page))
@@ -65,7 +69,7 @@ pub fn App.undo(edit self) {
 }
 
 fn App.show_tree(edit self, take root: Frozen<Region>, row: Size) {
-  proved require root.words == @page.words
+  proved require is_tree_of(root, @page)
 
   @outline = Frozen.of(Outline(root))
   @root = root

@@ -1,7 +1,10 @@
 // The tree of regions that cutting a page again and again produces.
-import ./cuts { Cut, are_all_cuts, candidates, clear_score, is_ranked }
-import ./geometry { Rect, is_inside }
-import ./page { Page, Word, bounds }
+import ./cuts {
+  Cut, are_all_cuts, are_measured, candidates, clear_score, is_gap_between, is_ranked,
+}
+import ./geometry { Direction, Rect, Span, is_inside }
+import ./page { Page, Word, bounds, median_height }
+import ./scoring { score_of }
 
 // `first` is the part to the left of the cut or above it, and is read first.
 pub data Split { cut: Cut, first: Frozen<Region>, second: Frozen<Region> }
@@ -41,6 +44,7 @@ pub type Region {
   }
 
   // The program takes the best cut, and stops only when no cut is clear.
+  claim @clear_score == median_height(@words)
   claim @is_by_hand or match @split {
     some(split) => split.cut.score() >= @clear_score
       and every other in @candidates { other.score() <= split.cut.score() }
@@ -60,9 +64,17 @@ pub spec fn is_automatic(region: Region) -> Bool {
     and if region.split is some(split) { is_automatic(split.first) and is_automatic(split.second) }
 }
 
+// Every region in the tree has the scores that its own words and these printed lines give.
+pub spec fn is_scored_by(region: Region, rules: [Rect]) -> Bool {
+  are_measured(region.words, rules, region.candidates)
+    and if region.split is some(split) {
+      is_scored_by(split.first, rules) and is_scored_by(split.second, rules)
+    }
+}
+
 // Cuts the page until no region has a clear gap.
 pub fn Region.of_page(page: Page) -> Region {
-  claim result.words == page.words and is_automatic(result)
+  claim result.words == page.words and is_automatic(result) and is_scored_by(result, page.rules)
 
   grow(bounds(page.words), page.words, page.rules)
 }
@@ -70,6 +82,7 @@ pub fn Region.of_page(page: Page) -> Region {
 fn grow(area: Rect, take words: List<Word>, rules: [Rect]) -> Region {
   proved require words.size > 0 and every word in words { is_inside(word.box, area) }
   claim result.area == area and result.words == old words and is_automatic(result)
+  claim is_scored_by(result, rules)
 
   ranked = candidates(words, rules)
   threshold = clear_score(words)
@@ -84,10 +97,11 @@ fn automatic_cut(ranked: [Cut], threshold: Int) -> Cut? {
 
 fn divide(area: Rect, words: [Word], cut: Cut, rules: [Rect]) -> Split {
   proved require every word in words { is_inside(word.box, area) }
-  proved require cuts.is_gap_between(words, cut.direction, cut.gap)
+  proved require is_gap_between(words, cut.direction, cut.gap)
   claim result.cut == cut and are_parts(area, cut, result.first.area, result.second.area)
   claim is_permutation(result.first.words + result.second.words, words)
   claim is_automatic(result.first) and is_automatic(result.second)
+  claim is_scored_by(result.first, rules) and is_scored_by(result.second, rules)
 
   (first_area, second_area) = area.divide(cut.direction, cut.position())
   first = grow(first_area, words.filter(word => cut.is_after(word)), rules)
@@ -105,6 +119,16 @@ pub fn Region.choices(self) -> List<Cut?> {
   choices
 }
 
+// The region that a route leads to, or none if it goes on past a block.
+pub spec fn region_at(root: Region, route: [Side]) -> Region? {
+  if route.size == 0 { return root }
+  split = root.split else return none
+  match route[0] {
+    :first => region_at(split.first, route[1..])
+    :second => region_at(split.second, route[1..])
+  }
+}
+
 pub fn Region.at(self, route: [Side]) -> read Region {
   [side, ..] = route else return self
   some(split) = @split else panic("the route goes on past a block")
@@ -115,6 +139,7 @@ pub fn Region.at(self, route: [Side]) -> read Region {
 // candidates. With none, it's left whole. The two new parts are cut afresh.
 pub fn Region.recut(self, route: [Side], cut: Cut?, rules: [Rect]) -> Region {
   claim differs_only_at(self, result, route, cut)
+  claim if is_scored_by(self, rules) { is_scored_by(result, rules) }
 
   [side, ..] = route else {
     if cut is some(chosen) and not @candidates.has(chosen) { panic("that cut isn't a candidate") }
@@ -146,6 +171,32 @@ pub spec fn differs_only_at(before: Region, after: Region, route: [Side], cut: C
   now.cut == was.cut and after.is_by_hand == before.is_by_hand and match route[0] {
     :first => now.second == was.second and differs_only_at(was.first, now.first, route[1..], cut)
     :second => now.first == was.first and differs_only_at(was.second, now.second, route[1..], cut)
+  }
+}
+
+// Wherever the archivist hasn't overruled it, the program takes a gap that scores at least as much
+// as any other between the region's words. It stops only if none scores the median word height.
+pub proof fn automatic_cut_is_best(
+  root: Region,
+  rules: [Rect],
+  route: [Side],
+  direction: Direction,
+  gap: Span,
+) {
+  require is_scored_by(root, rules)
+  claim if region_at(root, route) is some(region)
+      and not region.is_by_hand
+      and is_gap_between(region.words, direction, gap) {
+    (other, threshold) =
+      (score_of(region.words, rules, direction, gap), median_height(region.words))
+    match region.split?.cut {
+      some(cut) => score_of(region.words, rules, cut.direction, cut.gap) >= max(other, threshold)
+      none => other < threshold
+    }
+  }
+
+  if route.size > 0 and root.split is some(split) {
+    automatic_cut_is_best(split.on(route[0]), rules, route[1..], direction, gap)
   }
 }
 
