@@ -1,5 +1,6 @@
 // Puts the words of a tree of regions in reading order.
 import ./joining
+import ./order { is_left_to_right, leading_words, spaced, text_in_order, written }
 import ./page { Word }
 import ./region { Region }
 import ./geometry { Rect }
@@ -8,6 +9,7 @@ import ./geometry { Rect }
 // followed from word to word, so it may slope as the lines of a scan do.
 pub fn lines(words: [Word]) -> List<List<Word>> {
   claim is_permutation(result.flat_map(line => line), words)
+  claim every line in result { is_left_to_right(line) }
 
   // Every tie is broken, so that the order of the page's file doesn't matter.
   sorted = words.sorted_by(word => {
@@ -18,6 +20,10 @@ pub fn lines(words: [Word]) -> List<List<Word>> {
   var found = List<List<Word>>()
   for at, word in sorted {
     invariant is_permutation(found.flat_map(line => line), sorted[..at])
+    invariant every line in found { is_left_to_right(line) }
+    invariant every line in found, i in at..sorted.size {
+      line[line.size - 1].box.x.start <= sorted[i].box.x.start
+    }
 
     index = numbers[at]
     if index < found.size {
@@ -64,11 +70,23 @@ fn is_above(line: [Word], box: Rect) -> Bool {
 pub fn text(region: Region) -> Text {
   // Splitting the text at its whitespace gives each of the region's words once, and nothing else.
   claim is_permutation(result.word_list(), spellings(region.words))
+  claim result == text_in_order(region)
+
+  // No word from the right of a cut, or below it, is read before a word from its other side. This
+  // goes by the words' boxes, and not by the parts that the tree has.
+  claim if region.split is some(split) {
+    leading = leading_words(region.words, split.cut)
+    is_permutation(result.word_list()[..leading.size], spellings(leading))
+  }
 
   match region.split {
     some(split) => {
       (first, second) = (text(split.first), text(split.second))
       proof spellings_join(split.first.words, split.second.words, region.words)
+      proof order.first_side_leads(region, split)
+      proof spellings_join(split.first.words, [], leading_words(region.words, split.cut))
+      prove (first + "\n" + second).word_list() == first.word_list() + second.word_list()
+      prove first.word_list().size == leading_words(region.words, split.cut).size
       first + "\n" + second
     }
     none => block_text(region.words)
@@ -79,12 +97,14 @@ pub spec fn spellings(words: [Word]) -> [[u8]] { words.map(word => word.text.byt
 
 fn block_text(words: [Word]) -> Text {
   claim is_permutation(result.word_list(), spellings(words))
+  claim result == written(lines(words))
 
   printed = lines(words)
   var block = ""
   for at, line in printed {
     invariant block.is_empty() or block[block.size - 1] == '\n'
     invariant block.word_list() == spellings(printed[..at].flat_map(done => done))
+    invariant block == written(printed[..at])
 
     block.add(line_text(line))
     block.add("\n")
@@ -95,9 +115,12 @@ fn block_text(words: [Word]) -> Text {
 
 pub fn line_text(line: [Word]) -> Text {
   claim result.word_list() == spellings(line)
+  claim result == spaced(line)
 
   var joined = ""
   for at, word in line {
+    invariant joined == spaced(line[..at])
+
     if at > 0 { joined.add(" ") }
     joined.add(word.text)
   }
