@@ -1,7 +1,8 @@
 // The program's state, and what the archivist can do to it. This knows nothing about the screen.
 import io
 import ./cuts { Cut }
-import ./outline { Outline, Row }
+import ./order { text_in_order }
+import ./outline { Outline, Row, as_text }
 import ./page { Page }
 import ./reading
 import ./region { Region, is_scored_by }
@@ -29,6 +30,9 @@ pub type App {
   exported: Frozen<Region>,
 }
   claim is_tree_of(@root, @page) and every earlier in @history { is_tree_of(earlier.root, @page) }
+
+  // The text pane's lines are never out of date.
+  claim as_text(@outline.lines) == text_in_order(@root)
 
 // The tree has the page's words, and was scored by its printed lines.
 spec fn is_tree_of(root: Region, page: Page) -> Bool {
@@ -171,6 +175,9 @@ pub fn App.export(edit self, path: Path) {
   claim before io.save(_, contents, _) {
     is_permutation(contents.word_list(), reading.spellings(old @page.words))
   }
+
+  // It's exactly the text pane's lines, in their order.
+  claim before io.save(_, contents, _) { contents == as_text(old @outline.lines) }
 
   claim if succeeds { io.save returned _ }
   claim never uses files except [io.save]

@@ -1,5 +1,6 @@
 // Flattens a tree of regions into the rows and the lines of text that the panes show.
 import text_search
+import ./order { text_in_order, written }
 import ./reading
 import ./region { Region, Route }
 import ./seams
@@ -25,7 +26,12 @@ pub fn Line.is_seam(self) -> Bool { @text.is_empty() }
 // `rows` has each region before its parts, which is the order that the cuts are made in.
 pub type Outline { pub readonly rows: List<Row> = [], pub readonly lines: List<Line> = [] }
 
+// The lines as a file would have them, in which a seam is a blank line.
+pub spec fn as_text(lines: [Line]) -> [u8] { lines.flat_map(line => line.text.bytes + "\n") }
+
 pub fn Outline.new(root: Frozen<Region>) -> Outline {
+  claim as_text(result.lines) == text_in_order(root)
+
   var outline = Outline {}
   outline.add(root, [])
   outline
@@ -55,6 +61,8 @@ pub fn Outline.find(self, phrase: Str) -> List<Size> {
 }
 
 fn Outline.add(edit self, region: Frozen<Region>, route: Route) {
+  claim as_text(@lines) == as_text(old @lines) + text_in_order(region)
+
   (row, start) = (@rows.size, @lines.size)
   cut_number = (@rows.last()?.cut_number else 0) + Int(region.split is not none)
   @rows.push(Row { route, region, cut_number, lines: (start, start), anchor: start })
@@ -65,7 +73,10 @@ fn Outline.add(edit self, region: Frozen<Region>, route: Route) {
     @lines.push(Line { row, text: "" })
     @add(split.second, copy route + [:second])
   } else {
-    for line in reading.lines(region.words) {
+    printed = reading.lines(region.words)
+    for at, line in printed {
+      invariant as_text(@lines) == as_text(old @lines) + written(printed[..at])
+
       @lines.push(Line { row, text: reading.line_text(line) })
     }
   }

@@ -234,8 +234,17 @@ test "after any keys on any screen, the export is the text pane and has each wor
 
   exported = Fs.files["out"].utf8() else panic("the export is text")
   expect exported == desk.screen.app.outline.lines.map(line => "{line.text}\n").join("")
+  expect exported == drawn_text(desk.screen.app)
   expect exported.words().map(word => Text(word)).sorted()
     == page.words.map(word => Text(word.text)).sorted()
+}
+
+// What the text pane draws when it has room for everything, with a blank line for each seam.
+fn drawn_text(app: App) -> Text {
+  var frame = Frame.new((20 + 5 * app.page.words.size, app.outline.lines.size))
+  panes.draw_text(edit frame, app)
+  rows = frame.text().replace("▸", " ").lines().map(row => Text(row.trim()))
+  rows.map(row => if row.starts_with("┄┄ cut") { "\n" } else { "{row}\n" }).join("")
 }
 
 test "a word can't send control characters to the terminal, and is exported as it is" {
