@@ -1,11 +1,11 @@
 // The program's state, and what the archivist can do to it. This knows nothing about the screen.
 import io
 import ./cuts { Cut }
-import ./order { text_in_order }
-import ./outline { Outline, Row, as_text }
+import ./order { text_after, text_before, text_in_order }
+import ./outline { Outline, Row, are_rows_of, as_text }
 import ./page { Page }
 import ./reading
-import ./region { Region, is_scored_by }
+import ./region { Region, differs_only_at, is_automatic, is_scored_by }
 
 // The panes that have a cursor.
 pub type Pane = gaps | regions | text
@@ -31,8 +31,14 @@ pub type App {
 }
   claim is_tree_of(@root, @page) and every earlier in @history { is_tree_of(earlier.root, @page) }
 
-  // The text pane's lines are never out of date.
-  claim as_text(@outline.lines) == text_in_order(@root)
+  // The text pane's lines and the tree's rows are never out of date.
+  claim as_text(@outline.lines) == text_in_order(@root) and are_rows_of(@outline.rows, @root)
+
+  // Stepping, finding, exporting and the rest leave the tree alone, and nothing changes the page.
+  claim every method except [choose, undo, show_tree] {
+    @root == old @root and @history == old @history
+  }
+  claim every method { @page == old @page }
 
 // The tree has the page's words, and was scored by its printed lines.
 spec fn is_tree_of(root: Region, page: Page) -> Bool {
@@ -40,6 +46,8 @@ spec fn is_tree_of(root: Region, page: Page) -> Bool {
 }
 
 pub fn App.new(take page: Page) -> App {
+  claim result.page.value == old page and is_automatic(result.root) and result.history.is_empty()
+
   root = Frozen.of(Region.of_page(page))
   var app = App { page: Frozen.of(page), root, outline: Frozen.of(Outline(root)), exported: root }
   app.select(0)
@@ -61,14 +69,43 @@ pub fn App.highlighted_cut(self) -> Cut? { @row().region.choices()[@choice] }
 // Gives the selected region the highlighted cut. If it has that one already, the repairs inside it
 // are kept.
 pub fn App.choose(edit self) {
+  // Only the selected region changes, and it stays selected. The tree before is kept for undo.
+  claim {
+    (row, cut) = ((old self).row(), (old self).highlighted_cut())
+    if cut == row.region.cut() {
+      self == old self
+    } else {
+      differs_only_at(old @root, @root, row.route, cut)
+        and @row().route == row.route
+        and @history == old @history + [Earlier { root: old @root, row: old @selected }]
+    }
+  }
+
+  // The text before that region, and the text after it, stay as they were.
+  claim {
+    route = (old self).row().route
+    text_before(@root, route) == text_before(old @root, route)
+      and text_after(@root, route) == text_after(old @root, route)
+  }
+
   cut = @highlighted_cut()
   if cut == @row().region.cut() { return }
 
+  changed = @root.recut(@row().route, cut, @page.rules)
+  proof outline.change_keeps_row(@root, changed, @selected, cut)
+  proof order.change_keeps_other_text(@root, changed, @row().route, cut)
   @history.push(Earlier { root: @root, row: @selected })
-  @show_tree(Frozen.of(@root.recut(@row().route, cut, @page.rules)), @selected)
+  @show_tree(Frozen.of(changed), @selected)
 }
 
 pub fn App.undo(edit self) {
+  // The tree goes back to exactly what it was before the latest change that's still in it.
+  claim match (old @history).last() {
+    some(earlier) =>
+      @root == earlier.root and @selected == earlier.row and @history + [earlier] == old @history
+    none => self == old self
+  }
+
   if @history.pop() is some(earlier) { @show_tree(earlier.root, earlier.row) }
 }
 

@@ -3,7 +3,7 @@
 import ./cuts { Cut }
 import ./page { Word }
 import ./reading
-import ./region { Region, Side, Split, region_at }
+import ./region { Region, Side, Split, differs_only_at, region_at }
 
 // All of a cut's first side comes before all of its second, with a blank line between them.
 pub spec fn text_in_order(region: Region) -> [u8] {
@@ -72,5 +72,15 @@ pub proof fn region_is_read_whole(root: Region, route: [Side]) {
 
   if route.size > 0 and root.split is some(split) {
     region_is_read_whole(split.on(route[0]), route[1..])
+  }
+}
+
+pub proof fn change_keeps_other_text(before: Region, after: Region, route: [Side], cut: Cut?) {
+  require differs_only_at(before, after, route, cut)
+  claim text_before(after, route) == text_before(before, route)
+  claim text_after(after, route) == text_after(before, route)
+
+  if route.size > 0 and before.split is some(was) and after.split is some(now) {
+    change_keeps_other_text(was.on(route[0]), now.on(route[0]), route[1..], cut)
   }
 }

@@ -1,8 +1,9 @@
 // Flattens a tree of regions into the rows and the lines of text that the panes show.
 import text_search
+import ./cuts { Cut }
 import ./order { text_in_order, written }
 import ./reading
-import ./region { Region, Route }
+import ./region { Region, Route, Side, differs_only_at, region_at }
 import ./seams
 
 // `cut_number` counts the cuts up to and including this row. `lines` is where the region's text
@@ -29,8 +30,13 @@ pub type Outline { pub readonly rows: List<Row> = [], pub readonly lines: List<L
 // The lines as a file would have them, in which a seam is a blank line.
 pub spec fn as_text(lines: [Line]) -> [u8] { lines.flat_map(line => line.text.bytes + "\n") }
 
+// There's a row for each region of the tree, and each row's route leads to its region.
+pub spec fn are_rows_of(rows: [Row], root: Region) -> Bool {
+  rows.size == region_count(root) and every index, row in rows { is_row(row, root, [], index) }
+}
+
 pub fn Outline.new(root: Frozen<Region>) -> Outline {
-  claim as_text(result.lines) == text_in_order(root)
+  claim as_text(result.lines) == text_in_order(root) and are_rows_of(result.rows, root)
 
   var outline = Outline {}
   outline.add(root, [])
@@ -62,6 +68,11 @@ pub fn Outline.find(self, phrase: Str) -> List<Size> {
 
 fn Outline.add(edit self, region: Frozen<Region>, route: Route) {
   claim as_text(@lines) == as_text(old @lines) + text_in_order(region)
+  claim @rows.size == old @rows.size + region_count(region)
+  claim every i in 0..old @rows.size { @rows[i] == (old @rows)[i] }
+  claim every i in old @rows.size..@rows.size {
+    is_row(@rows[i], region, route, i - old @rows.size)
+  }
 
   (row, start) = (@rows.size, @lines.size)
   cut_number = (@rows.last()?.cut_number else 0) + Int(region.split is not none)
@@ -82,4 +93,42 @@ fn Outline.add(edit self, region: Frozen<Region>, route: Route) {
   }
 
   @rows[row].lines = (start, @lines.size)
+}
+
+// Whether this is row `index` of a part of the tree that's at `route`.
+spec fn is_row(row: Row, part: Region, route: [Side], index: Int) -> Bool {
+  row.route == route + route_of_row(part, index)
+    and region_at(part, route_of_row(part, index)) == row.region.value
+}
+
+pub spec fn region_count(root: Region) -> Int {
+  claim result >= 1
+
+  split = root.split else return 1
+  1 + region_count(split.first) + region_count(split.second)
+}
+
+pub spec fn route_of_row(root: Region, index: Int) -> [Side] {
+  split = root.split else return []
+  if index <= 0 { return [] }
+  if index <= region_count(split.first) {
+    return [Side.first] + route_of_row(split.first, index - 1)
+  }
+
+  [Side.second] + route_of_row(split.second, index - 1 - region_count(split.first))
+}
+
+// The regions that come before a changed one are as many as they were, so it keeps its row.
+pub proof fn change_keeps_row(before: Region, after: Region, index: Int, cut: Cut?) {
+  require 0 <= index < region_count(before)
+  require differs_only_at(before, after, route_of_row(before, index), cut)
+  claim index < region_count(after) and route_of_row(after, index) == route_of_row(before, index)
+
+  if index > 0 and before.split is some(was) and after.split is some(now) {
+    if index <= region_count(was.first) {
+      change_keeps_row(was.first, now.first, index - 1, cut)
+    } else {
+      change_keeps_row(was.second, now.second, index - 1 - region_count(was.first), cut)
+    }
+  }
 }

@@ -114,6 +114,8 @@ pub fn Region.cut(self) -> Cut? { @split?.cut }
 // What the archivist can choose from, best first. None stands for leaving the region whole, which
 // ranks below the clear cuts and above the rest.
 pub fn Region.choices(self) -> List<Cut?> {
+  claim result.filter_map(choice => choice) == @candidates and result.size == @candidates.size + 1
+
   var choices = @candidates.map(cut => some(cut))
   choices.insert(@candidates.count(cut => cut.score() >= @clear_score), none)
   choices
