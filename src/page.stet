@@ -1,4 +1,5 @@
 // A page's word boxes and printed dividing lines, and the file that lists them.
+import ./page_file { edges, is_good_line, is_page_of, listing, rule_on, word_on }
 import ./geometry { Coordinate, Rect, Span, is_inside }
 
 // Whitespace separates the words of an export, so a word can't hold any.
@@ -94,8 +95,25 @@ ParseError is Shown {
 }
 
 pub fn Page.parse(text: Str) -> Page {
+  // The page has the word or the printed line of each line of the file, and nothing else.
+  claim if succeeds { is_page_of(result, text.lines()) }
+
+  // A file is refused only if it has no words, or for its first bad line.
+  claim if fails :no_words {
+    every line in text.lines() { is_good_line(line) and word_on(line) is none }
+  }
+
+  claim if fails :bad_line(number, _) {
+    text.lines().find_where(line => not is_good_line(line)) == number - 1
+  }
+
   var words = List<Word>(), rules = List<Rect>()
-  for index, line in text.lines() {
+  lines = text.lines()
+  for index, line in lines {
+    invariant every i in 0..index { is_good_line(lines[i]) }
+    invariant words.map(word => listing(word)) == lines[..index].filter_map(done => word_on(done))
+    invariant rules.map(rule => edges(rule)) == lines[..index].filter_map(done => rule_on(done))
+
     fields = line.words().list()
     kind = fields.first() else continue
     if kind.starts_with("#") { continue }
@@ -116,6 +134,12 @@ pub fn Page.parse(text: Str) -> Page {
 }
 
 fn parse_word(fields: [Str]) -> Word {
+  claim if succeeds {
+    page_file.word_of(fields) == listing(result)
+  } else {
+    page_file.word_of(fields) is none
+  }
+
   [left, top, right, bottom, text] = fields else fail Problem.word_fields
   Word { text, box: Rect { x: parse_extent(left, right), y: parse_extent(top, bottom) } }
 }
@@ -128,6 +152,12 @@ fn parse_extent(from: Str, to: Str) -> Span {
 
 // The ends may come in either order, and a scanned line may be slightly askew.
 fn parse_rule(fields: [Str]) -> Rect {
+  claim if succeeds {
+    page_file.rule_of(fields) == edges(result)
+  } else {
+    page_file.rule_of(fields) is none
+  }
+
   [x1, y1, x2, y2] = fields else fail Problem.line_fields
   x = Span.between(parse_coordinate(x1), parse_coordinate(x2))
   y = Span.between(parse_coordinate(y1), parse_coordinate(y2))
