@@ -206,8 +206,14 @@ pub fn App.find(edit self, phrase: Str) -> Bool {
   true
 }
 
+pub type OutIsPage {}
+
+OutIsPage is Shown {
+  fn text(self) -> LogLine { "OUT is the same file as PAGE" }
+}
+
 // Writes the whole page in its reading order, whichever cut is selected.
-pub fn App.export(edit self, path: Path) {
+pub fn App.export(edit self, path: Path, page_path: Path) {
   // What's written has each of the page's words once, and nothing else but whitespace.
   claim before io.save(_, contents, _) {
     is_permutation(contents.word_list(), reading.spellings(old @page.words))
@@ -216,9 +222,22 @@ pub fn App.export(edit self, path: Path) {
   // It's exactly the text pane's lines, in their order.
   claim before io.save(_, contents, _) { contents == as_text(old @outline.lines) }
 
-  claim if succeeds { io.save returned _ }
-  claim never uses files except [io.save]
+  // Only `path` is written, and only after it was found not to lead to the page's own file.
+  claim before io.save(saved, _, _) {
+    saved == path and last io.is_same_file(page_path, path) returned false
+  }
 
+  claim never uses files except [io.is_same_file, io.save]
+
+  // It counts as exported only if it was saved.
+  claim if succeeds {
+    io.save returned _ and @exported == @root
+  } else {
+    @exported == old @exported
+  }
+
+  // main checks this at startup, but a link or a folder may have been made since.
+  if io.is_same_file(page_path, path) { fail OutIsPage {} }
   io.save(path, reading.text(@root.value))
   @exported = @root
 }

@@ -47,7 +47,7 @@ fn main() -> u8 {
     return cli.report(cli.invalid("cutbycut", "OUT is the same file as PAGE"))
   }
 
-  var state = view.Screen.new(App.new(page), out)
+  var state = view.Screen.new(App.new(page), page_path, out)
   ending = run_on_screen(edit state) catch e {
     return io.report(1, "cutbycut: can't use the terminal: {e}")
   }

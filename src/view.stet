@@ -19,6 +19,7 @@ type Dialog = confirm_quit | find | help
 // `typed` is what's in the find dialog, and `phrase` is what was last looked for.
 pub type Screen {
   app: App,
+  page_path: Path,
   out: Path,
   notice: Notice? = none,
   dialog: Dialog? = none,
@@ -26,7 +27,9 @@ pub type Screen {
   phrase: Text = "",
 }
 
-pub fn Screen.new(take app: App, take out: Path) -> Screen { Screen { app, out } }
+pub fn Screen.new(take app: App, take page_path: Path, take out: Path) -> Screen {
+  Screen { app, page_path, out }
+}
 
 // This runs again after every key or timer, so the state changes only inside a handler.
 pub fn show(edit screen: Screen) {
@@ -86,7 +89,7 @@ fn status_line(screen: Screen) {
 
 // Returns whether the file was written.
 fn export(edit screen: Screen) -> Bool {
-  screen.app.export(screen.out) catch e {
+  screen.app.export(screen.out, screen.page_path) catch e {
     screen.notice = Notice { text: "Not exported: {e}", is_error: true }
     return false
   }

@@ -1,3 +1,4 @@
+import file_details
 import system { FakeDisk }
 import ./fixtures { Sketch, misread_page }
 
@@ -13,7 +14,7 @@ const end = "\x1b[F"
 type Desk { screen: Screen, session: ui.Session }
 
 fn Desk.new(size: (Int, Int) = (80, 24)) -> Desk {
-  Desk { screen: Screen.new(App.new(misread_page()), "out"), session: ui.Session.new(size) }
+  Desk { screen: Screen.new(App.new(misread_page()), "page", "out"), session: ui.Session.new(size) }
 }
 
 // Types these keys, and returns the text on the screen.
@@ -159,6 +160,17 @@ test "a failed export is reported, and loses neither the old file nor the repair
   expect Fs.files["out"] == "earlier" and desk.screen.app.has_unexported_changes()
 }
 
+test "the page isn't overwritten if OUT comes to lead to it during the session" {
+  Fs.files["page"] = copy "the words".bytes
+  var desk = Desk()
+  _ = desk.press(repair)
+  file_details.make_symlink("page", "out")
+
+  expect desk.press(each("e", "qe")).contains("Not exported: OUT is the same file as PAGE")
+  expect Fs.files["page"] == "the words"
+  expect desk.screen.app.has_unexported_changes() and not desk.session.has_quit()
+}
+
 test "n visits the cuts that break a sentence, outermost first, until they're mended" {
   screen = screen_after("n")
   expect screen.contains("▸┄┄ cut #2 ! broken sentence") and screen.contains("└ ! #2 horizontal")
@@ -174,7 +186,7 @@ test "finding a phrase that leaps goes to the cut that it leaps across" {
 
 test "a line with a quotation mark is shown, found and exported as it was printed" {
   app = App.new(fixtures.quoted_line())
-  var desk = Desk { screen: Screen.new(app, "out"), session: ui.Session.new((80, 24)) }
+  var desk = Desk { screen: Screen.new(app, "page", "out"), session: ui.Session.new((80, 24)) }
   screen = desk.press("/said, \" we are\r")
   expect not screen.contains("Not found") and screen.contains(`▸you said, " we are lost"`)
 
@@ -184,7 +196,7 @@ test "a line with a quotation mark is shown, found and exported as it was printe
 
 test "a mark among small letters is shown, found and exported in its line" {
   app = App.new(fixtures.small_lettered_line())
-  var desk = Desk { screen: Screen.new(app, "out"), session: ui.Session.new((80, 24)) }
+  var desk = Desk { screen: Screen.new(app, "page", "out"), session: ui.Session.new((80, 24)) }
   screen = desk.press("/was \" as\r")
   expect not screen.contains("Not found") and screen.contains(`▸she was " as sound`)
 
@@ -228,7 +240,11 @@ test "after any keys on any screen, the export is the text pane and has each wor
   choices: [u8; 16],
 ) {
   page = sketch.page()
-  var desk = Desk { screen: Screen.new(App.new(page), "out"), session: ui.Session.new(size) }
+  var desk = Desk {
+    screen: Screen.new(App.new(page), "page", "out"),
+    session: ui.Session.new(size),
+  }
+
   for choice in choices { _ = desk.press(session_keys[choice % session_keys.size]) }
   _ = desk.press("e")
 
@@ -249,6 +265,10 @@ fn drawn_text(app: App) -> Text {
 
 test "a word can't send control characters to the terminal, and is exported as it is" {
   page = fixtures.drawn("a\x1b[2Jb")
-  var desk = Desk { screen: Screen.new(App.new(page), "out"), session: ui.Session.new((80, 24)) }
+  var desk = Desk {
+    screen: Screen.new(App.new(page), "page", "out"),
+    session: ui.Session.new((80, 24)),
+  }
+
   expect desk.press("e").contains("a?[2Jb") and Fs.files["out"] == "a\x1b[2Jb\n"
 }
