@@ -8,6 +8,7 @@ import terminal
 import extra/term_ui as ui
 import ./app { App }
 import ./page { Page }
+import ./page_file
 import ./view
 
 // Steps through the splitting of a newspaper page into columns and articles.
@@ -17,6 +18,16 @@ data Options {
 }
 
 Options is cli.Cli { page as "PAGE", out as "OUT" }
+
+// Nothing but an export ever writes a file, so its claims cover the whole program.
+claim never uses files except [files.read, App.export]
+
+// The session starts with the page that's in PAGE's file, and is told which file that is.
+claim before run_on_screen(state) {
+  any io.read_text(path, _) returned source {
+    path == state.page_path and page_file.is_page_of(state.app.page, source.lines())
+  }
+}
 
 // How long the program has to finish after a signal such as SIGTERM.
 const time_to_stop = 5s

@@ -3,6 +3,8 @@ import file_details
 import sockets { FakeSignals }
 import system { FakeDisk, FakeEnv, FakeLog, FakeStdin, FakeStdout }
 import unix { FakeTerminal }
+import ./fixtures { Sketch }
+import ./page { WordText }
 
 fn disk_with_page() -> FakeDisk {
   var disk = FakeDisk.new()
@@ -57,6 +59,35 @@ test "e writes OUT" {
   run_as_written()
   Stdin.after(1s, "eq")
   expect main() == 0 and Fs.files["out"] == "Wreck\n\nSoap\n"
+}
+
+test "a page with no words, or that isn't UTF-8, is refused and nothing is written" {
+  run_as_written()
+  (contents, message) = each(
+    (copy "# empty".bytes, "the page has no words"),
+    (concat(["word 0 0 9 9 caf", [0xe9]]), "UTF-8"),
+  )
+  Fs.files["page"] = contents
+  expect main() == 1 and Log.lines[0].contains(message) and not Fs.files.has("out")
+}
+
+test "whatever words the file has, OUT has each of them once" (
+  sketch: Sketch,
+  texts: [WordText; 3],
+  has_crlf: Bool,
+) {
+  run_as_written()
+  var entries: List<Text> = ["\u{feff}# A page", ""], expected = List<Text>()
+  for index, word in sketch.page().words {
+    (x, y, text) = (word.box.x, word.box.y, texts[index % texts.size])
+    entries.push("word {x.start} {y.start} {x.end} {y.end} {text}")
+    expected.push(text)
+  }
+
+  Fs.files["page"] = entries.join(if has_crlf { "\r\n" } else { "\n" }).into_bytes()
+  Stdin.after(1s, "\x1b[B\req")
+  expect main() == 0
+  expect Fs.files["out"].utf8_lossy().words().map(word => Text(word)).sorted() == expected.sorted()
 }
 
 test "OUT can't be the page, under any name" {

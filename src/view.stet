@@ -18,8 +18,8 @@ type Dialog = confirm_quit | find | help
 
 // `typed` is what's in the find dialog, and `phrase` is what was last looked for.
 pub type Screen {
-  app: App,
-  page_path: Path,
+  pub readonly app: App,
+  pub readonly page_path: Path,
   out: Path,
   notice: Notice? = none,
   dialog: Dialog? = none,
@@ -33,6 +33,14 @@ pub fn Screen.new(take app: App, take page_path: Path, take out: Path) -> Screen
 
 // This runs again after every key or timer, so the state changes only inside a handler.
 pub fn show(edit screen: Screen) {
+  // No key gives the session another page, or other files.
+  claim screen.app.page == old screen.app.page
+    and screen.page_path == old screen.page_path
+    and screen.out == old screen.out
+  claim before App.export(_, path, page_path) {
+    path == old screen.out and page_path == old screen.page_path
+  }
+
   ui.intercept_keys(_ => {
     screen.notice = none
     false
@@ -89,6 +97,9 @@ fn status_line(screen: Screen) {
 
 // Returns whether the file was written.
 fn export(edit screen: Screen) -> Bool {
+  claim result == App.export returned _
+  claim screen.notice is some(notice) and notice.is_error == not result
+
   screen.app.export(screen.out, screen.page_path) catch e {
     screen.notice = Notice { text: "Not exported: {e}", is_error: true }
     return false

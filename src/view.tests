@@ -160,6 +160,22 @@ test "a failed export is reported, and loses neither the old file nor the repair
   expect Fs.files["out"] == "earlier" and desk.screen.app.has_unexported_changes()
 }
 
+test "however the disk fails, the screen says whether the export was saved" {
+  (Fs.files["page"], Fs.files["out"]) = (copy "the words".bytes, copy "earlier".bytes)
+  var desk = Desk(), screen = ""
+  _ = desk.press(repair)
+  simulate(() => screen = desk.press("e"))
+
+  expect Fs.files["page"] == "the words"
+  if screen.contains("Exported 15 words") {
+    expect Fs.files["out"] == repaired_text and not desk.screen.app.has_unexported_changes()
+  } else {
+    // A sync can fail after the new file has taken the old one's place.
+    expect Fs.files["out"] == "earlier" or Fs.files["out"] == repaired_text
+    expect screen.contains("Not exported") and desk.screen.app.has_unexported_changes()
+  }
+}
+
 test "the page isn't overwritten if OUT comes to lead to it during the session" {
   Fs.files["page"] = copy "the words".bytes
   var desk = Desk()
