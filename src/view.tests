@@ -1,6 +1,9 @@
 import file_details
 import system { FakeDisk }
 import ./fixtures { Sketch, misread_page }
+import ./geometry { Rect }
+import ./page { Page }
+import ./region { Region }
 
 with Fs, Disk, FileInfo, FileControl = FakeDisk.new()
 
@@ -8,13 +11,18 @@ const left = "\x1b[D"
 const right = "\x1b[C"
 const up = "\x1b[A"
 const down = "\x1b[B"
+const home = "\x1b[H"
 const end = "\x1b[F"
+const page_up = "\x1b[5~"
+const page_down = "\x1b[6~"
 
 // Runs the view with no terminal.
 type Desk { screen: Screen, session: ui.Session }
 
-fn Desk.new(size: (Int, Int) = (80, 24)) -> Desk {
-  Desk { screen: Screen.new(App.new(misread_page()), "page", "out"), session: ui.Session.new(size) }
+fn Desk.new(size: (Int, Int) = (80, 24)) -> Desk { Desk.of(misread_page(), size) }
+
+fn Desk.of(take page: Page, size: (Int, Int) = (80, 24)) -> Desk {
+  Desk { screen: Screen.new(App.new(page), "page", "out"), session: ui.Session.new(size) }
 }
 
 // Types these keys, and returns the text on the screen.
@@ -69,6 +77,15 @@ test "any key pauses" {
 test "the tree's cursor also reaches the blocks" {
   screen = screen_after("\t" + end)
   expect screen.contains("Uncut block · 2 of 15 words") and screen.contains("▸Corn rose.")
+}
+
+test "PgUp and PgDn move ten rows, and Home goes to the first" {
+  var desk = Desk.of(fixtures.drawn("word\n".repeat(30)))
+  _ = desk.press("\t\t")
+  for (keys, line) in [(page_down, 10), (page_down, 20), (page_up, 10), (home, 0), (page_up, 0)] {
+    _ = desk.press(keys)
+    expect desk.screen.app.line == line
+  }
 }
 
 test "Enter on a seam in the text goes to the cut that made it" {
@@ -201,8 +218,7 @@ test "finding a phrase that leaps goes to the cut that it leaps across" {
 }
 
 test "a line with a quotation mark is shown, found and exported as it was printed" {
-  app = App.new(fixtures.quoted_line())
-  var desk = Desk { screen: Screen.new(app, "page", "out"), session: ui.Session.new((80, 24)) }
+  var desk = Desk.of(fixtures.quoted_line())
   screen = desk.press("/said, \" we are\r")
   expect not screen.contains("Not found") and screen.contains(`▸you said, " we are lost"`)
 
@@ -211,8 +227,7 @@ test "a line with a quotation mark is shown, found and exported as it was printe
 }
 
 test "a mark among small letters is shown, found and exported in its line" {
-  app = App.new(fixtures.small_lettered_line())
-  var desk = Desk { screen: Screen.new(app, "page", "out"), session: ui.Session.new((80, 24)) }
+  var desk = Desk.of(fixtures.small_lettered_line())
   screen = desk.press("/was \" as\r")
   expect not screen.contains("Not found") and screen.contains(`▸she was " as sound`)
 
@@ -224,6 +239,13 @@ test "Enter alone finds the last phrase again, and goes round at the end" {
   expect screen_after("/the\r").contains("▸The ship")
   expect screen_after("/the\r/\r").contains("▸the rocks.")
   expect screen_after("/the\r/\r/\r").contains("▸THE HARBOUR GAZETTE")
+}
+
+test "Esc closes the find dialog, and forgets what was typed" {
+  var desk = Desk()
+  _ = desk.press("/soap")
+  desk.session.send_event(:key(:escape, :plain))
+  expect desk.press("") == screen_after("") and desk.press("/\r") == screen_after("")
 }
 
 test "? shows the keys, and hides them again" {
@@ -256,10 +278,7 @@ test "after any keys on any screen, the export is the text pane and has each wor
   choices: [u8; 16],
 ) {
   page = sketch.page()
-  var desk = Desk {
-    screen: Screen.new(App.new(page), "page", "out"),
-    session: ui.Session.new(size),
-  }
+  var desk = Desk.of(page, size)
 
   for choice in choices { _ = desk.press(session_keys[choice % session_keys.size]) }
   _ = desk.press("e")
@@ -269,6 +288,53 @@ test "after any keys on any screen, the export is the text pane and has each wor
   expect exported == drawn_text(desk.screen.app)
   expect exported.words().map(word => Text(word)).sorted()
     == page.words.map(word => Text(word.text)).sorted()
+}
+
+// Goes by where the regions are on the page, and not by their routes.
+fn regions_outside(app: App, area: Rect) -> List<Frozen<Region>> {
+  regions = app.outline.rows.map(row => row.region)
+  regions.filter(region => region.area.x.shared(area.x) <= 0 or region.area.y.shared(area.y) <= 0)
+}
+
+// The place of each cut that has this mark in the gaps pane, as it's drawn there.
+fn marked_gaps(app: App, mark: Str) -> List<Text> {
+  var frame = Frame.new((40, app.row().region.choices().size + 1))
+  panes.draw_gaps(edit frame, app)
+  rows = frame.text().lines().filter(row => row.contains(mark))
+  rows.map(row => row.replace("▸", "").replace("✓", "").words().list()[..3].join(" "))
+}
+
+test "only Enter in Gaps and u change the tree, and only in the region that's on the screen" (
+  sketch: Sketch,
+  choices: [u8; 16],
+) {
+  var desk = Desk.of(sketch.page()), earlier = List<(Frozen<Region>, Rect)>()
+  for choice in choices {
+    keys = session_keys[choice % session_keys.size]
+    (moves, last_key) = if keys == down + "\r" or keys == up + "\r" {
+      (keys[..keys.size - 1], "\r")
+    } else {
+      (keys[..0], keys[..])
+    }
+
+    _ = desk.press(moves)
+    before = desk.screen.app
+    _ = desk.press(last_key)
+    (after, area) = (desk.screen.app, before.row().region.area)
+
+    if keys == "u" and earlier.pop() is some((tree, changed)) {
+      expect after.root == tree and after.row().region.area == changed
+      expect regions_outside(after, changed) == regions_outside(before, changed)
+    } else if last_key == "\r"
+        and before.pane is :gaps
+        and marked_gaps(before, "▸") != marked_gaps(before, "✓") {
+      earlier.push((before.root, area))
+      expect after.row().region.area == area and marked_gaps(after, "✓") == marked_gaps(before, "▸")
+      expect regions_outside(after, area) == regions_outside(before, area)
+    } else {
+      expect after.root == before.root
+    }
+  }
 }
 
 // What the text pane draws when it has room for everything, with a blank line for each seam.
@@ -281,10 +347,7 @@ fn drawn_text(app: App) -> Text {
 
 test "a word can't send control characters to the terminal, and is exported as it is" {
   page = fixtures.drawn("a\x1b[2Jb")
-  var desk = Desk {
-    screen: Screen.new(App.new(page), "page", "out"),
-    session: ui.Session.new((80, 24)),
-  }
+  var desk = Desk.of(page)
 
   expect desk.press("e").contains("a?[2Jb") and Fs.files["out"] == "a\x1b[2Jb\n"
 }
