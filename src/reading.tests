@@ -378,6 +378,52 @@ test "a row's mark isn't drawn down by a tall word that slopes up to it further 
   expect_read_as_printed([set_line(row, 0, -27, space: 9), set_line(below, 33, -27, space: 9)])
 }
 
+// Reads the words as one block, however far apart they are.
+fn block_of(words: Str) -> Text { block_text(listed(words).words) }
+
+test "a large initial doesn't draw an indented second line into the first" {
+  expect block_of("-50 10 -6 68 T | 0 20 42 38 you | 315 46 413 68 weather") == "T you\nweather\n"
+}
+
+test "a short line stays apart from an indented one that its tails reach into" {
+  expect block_of("0 10 56 38 ship | 116 36 172 58 Rose") == "ship\nRose\n"
+  expect block_of("0 10 56 38 ship | 69 36 125 64 ship") == "ship\nship\n"
+  expect block_of("0 22 42 32 was | 48 22 54 39 ; | 120 36 176 64 ship | 0 74 98 84 summons")
+    == "was ;\nship\nsummons\n"
+}
+
+test "a row of asterisks stays whole where the tails above reach into it" {
+  expect block_of("0 10 56 38 ship | 40 36 49 42 * | 61 36 70 42 * | 82 36 91 42 *")
+    == "ship\n* * *\n"
+  expect block_of("""
+    0 10 42 32 the | 72 24 114 40 you | 144 13 153 19 *
+    0 36 9 42 * | 39 37 48 43 * | 78 38 87 44 * | 117 39 126 45 *
+    """)
+    == "the you *\n* * * *\n"
+}
+
+test "a rising row of ditto marks stays apart from an indented line below it" {
+  expect block_of(`0 10 8 22 " | 38 9 46 21 " | 76 8 84 20 " | 143 31 185 53 NOW`)
+    == "\" \" \"\nNOW\n"
+}
+
+test "a row of dashes stays apart from the row of marks below it" {
+  expect block_of("50 23 70 25 — | 82 23 102 25 — | 0 56 6 75 ; | 18 64 24 68 .") == "— —\n; .\n"
+}
+
+test "with no tall letter, a mark that just clears a word joins it only if it's close by" {
+  expect block_of("0 22 42 32 was | 62 10 66 20 ’") == "was ’\n"
+  expect block_of("0 22 42 32 was | 142 10 146 20 ’") == "’\nwas\n"
+}
+
+test "marks above a line of short words aren't left as a row under the line above" {
+  expect block_of("""
+    0 10 14 32 I | 26 10 30 18 ’ | 42 22 84 32 was
+    0 58 98 68 summons | 110 46 118 54 " | 130 46 138 54 " | 150 58 178 68 we
+    """)
+    == "I ’ was\nsummons \" \" we\n"
+}
+
 type Phrases = List<Phrase> where 1 <= it.size <= 6
 type Space = Int where 3 <= it <= 10
 
