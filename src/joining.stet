@@ -1,6 +1,6 @@
 // Works out which of a block's words share a printed line. Each word starts as a line of its own,
 // and lines are joined along the best links first, unless that would put one word over another.
-import ./links { Link, Shape, are_near, are_stacked, find_links }
+import ./links { Link, Shape, are_near, are_stacked, are_surely_level, find_links }
 import ./page { Word }
 
 // How many words on each side of a doubtful mark are consulted. On a slope, far ones say little.
@@ -56,6 +56,9 @@ fn Block.has_room(self, line: Line, word: Size) -> Bool {
 fn Block.has_nearer_word(self, link: Link, far: Size) -> Bool {
   (line, other) = (@lines[@line_of[far]], link.left + link.right - far)
   if line.is_only_marks { return false }
+
+  // The nearer word may be too short to show how high the line goes.
+  if are_surely_level(@shapes[link.left], @shapes[link.right], @text_height) { return false }
 
   at = line.place_for(other)
   before = line.members[..at].last_where(word => not @shapes[word].is_mark)

@@ -385,6 +385,16 @@ test "a large initial doesn't draw an indented second line into the first" {
   expect block_of("-50 10 -6 68 T | 0 20 42 38 you | 315 46 413 68 weather") == "T you\nweather\n"
 }
 
+test "a footnote's number that's level with a tall word stays in its line, past very small letters" {
+  expect block_of("0 10 56 38 ship | 60 22 158 32 summons | 162 10 169 22 1") == "ship summons 1\n"
+  expect block_of("0 10 56 32 Rose | 62 10 69 22 1 | 75 22 173 32 summons") == "Rose 1 summons\n"
+  expect block_of("0 22 98 32 summons | 118 10 125 22 1 | 145 10 159 32 A") == "summons 1 A\n"
+}
+
+test "a large initial among words with tails doesn't join its two lines" {
+  expect block_of("-50 10 -6 58 T | 0 10 56 38 ship | 280 36 378 58 weather") == "T ship\nweather\n"
+}
+
 test "a short line stays apart from an indented one that its tails reach into" {
   expect block_of("0 10 56 38 ship | 116 36 172 58 Rose") == "ship\nRose\n"
   expect block_of("0 10 56 38 ship | 69 36 125 64 ship") == "ship\nship\n"
@@ -559,6 +569,27 @@ test "raised letters and rows of marks are read as printed, in any face and amon
   ]
   printed = List.filled_by(rows.size, row => set_line(face.restyle(rows[row]), 35 * row, 0))
   expect_read_as_printed(printed.filter(line => not line.is_empty()))
+}
+
+type NumberBottom = Int where 10 <= it <= 14
+
+test "a footnote's number is read as printed among tiny letters, if the line has a tall letter" (
+  word: Lettering,
+  short_top: TinyTop,
+  number_bottom: NumberBottom,
+  space: Space,
+) {
+  number = Ink { text: "1", width: 7, top: 0, bottom: number_bottom }
+  face = Face { short_top, high_bottom: 8, comma_bottom: 27 }
+  for tall in [Lettering.the.ink(), Lettering.ship.ink()] {
+    for inks in [
+      [tall, word.ink(), number],
+      [tall, number, word.ink()],
+      [word.ink(), number, tall],
+    ] {
+      expect_read_as_printed([set_line(face.restyle(inks), 0, 0, space)])
+    }
+  }
 }
 
 // Some scans give every box the height of its line, so that all their marks are as tall as words.
