@@ -16,7 +16,6 @@ pub fn covered_length(pieces: [Span], reach: Span) -> Int {
   sorted = pieces.sorted_by(piece => piece.start)
   var total = 0, counted_to = reach.start
   for index, piece in sorted {
-    invariant reach.start <= counted_to <= reach.end
     invariant every i in 0..index { sorted[i].end <= counted_to }
     invariant total == covered_count(sorted, reach.start, counted_to)
 

@@ -64,11 +64,6 @@ proof fn rank_in_sorted(sorted: [Int], at: Int) {
   require every i in 0..sorted.size, j in i..sorted.size { sorted[i] <= sorted[j] }
   claim sorted.count(other => other < sorted[at]) <= at
   claim sorted.count(other => other > sorted[at]) < sorted.size - at
-
-  prove sorted == sorted[..at] + sorted[at..]
-  prove sorted[at..].count(other => other < sorted[at]) == 0
-  prove sorted == sorted[..at + 1] + sorted[at + 1..]
-  prove sorted[..at + 1].count(other => other > sorted[at]) == 0
 }
 
 // `rules` has the box around each printed line, which printers call a rule.

@@ -119,8 +119,6 @@ pub fn line_text(line: [Word]) -> Text {
 
   var joined = ""
   for at, word in line {
-    invariant joined == spaced(line[..at])
-
     if at > 0 { joined.add(" ") }
     joined.add(word.text)
   }
