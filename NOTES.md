@@ -28,6 +28,7 @@
 
 ## Other rules
 - In a tie, a vertical cut beats a horizontal one, and then the cut nearer the region's middle wins.
+- Of two middle word heights, the median is the taller. A bonus is rounded down.
 - Boxes that touch have a gap of no width, which can be cut. Boxes that overlap have none.
 - A printed line counts for a gap if its middle is in the gap. It never blocks a cut.
 - Changing a cut discards the repairs inside its region, and undo brings them back. Choosing the cut
@@ -39,9 +40,12 @@
   text, so the order of the page's file never matters.
 - The tall letters are b, d, f, h, k, l, t, capitals and digits, going by the text as it was read.
 - Exporting replaces the output file without asking. Only the text is saved, and not the choices.
+- If the output is the page's own file, the program exits with code 2 at startup. If it becomes that
+  later, as through a new link, the export is refused and the session goes on.
 - `q` asks first if the tree has changed since the last export. Ctrl-C quits at once, with code 130.
 - A seam is marked ! if just one of these holds: the text before it ends in a small letter, a comma,
   a semicolon or a hyphen, and the text after it begins with a small letter. So a headline in mixed
   case or a proper name can set it off, and a leap between two whole sentences doesn't.
+- A line of the page's file ends at LF or CR LF. A CR by itself is a space, so it doesn't end a comment.
 - A page is refused, with code 1, if it has no words or a bad line: a word with a space in it, a box
   with no area, a printed line that's as thick as it's long, or a coordinate beyond ±1,000,000,000.

@@ -76,19 +76,40 @@ The limit is that this knows nothing of the sentence. Where lines are close, a m
 or printed at an odd height can go to the wrong one. And two lines with no word over another, such as
 a short one and an indented row of marks, are compared as if the page were level. So a slope can run
 them together or swap them. A headline whose box covers most of the next line's height can also get
-mixed with that line.
+mixed with that line. Two rows of mixed marks with no word between them can run together too. And
+among very small letters, a footnote's number that doesn't overlap the word beside it can get a line
+of its own, or leave a mark beside it on one. That's likeliest if the line slopes or has no other tall
+letter.
 
 ## What's proved and what's tested
 These are proved for every page and any series of changes:
-- The exported text has each of the page's words exactly once, and nothing else but whitespace.
-- No cut passes through the box of any word on the page.
-- A region's candidates are exactly the gaps between its words, and no candidate scores more than an
-  automatic cut. Working out a printed line's bonus, and the score at which cutting stops, is only
-  tested.
-- Changing a region's cut gives it the chosen cut and automatic ones below that. The regions that
-  contain it keep their words and their own cuts, and every other region stays exactly as it was.
+- **The file.** The page has exactly the words and printed lines that its file lists, and the session
+  starts with that page. The text of a file is refused only if it has no words, or for its first bad
+  line. Which message that line gets is only tested.
+- **The words.** The exported text has each of the page's words exactly once, and nothing else but
+  whitespace. No cut passes through the box of any word on the page.
+- **The scores.** A region's candidates are exactly the gaps between its words, and each has the score
+  given above, worked out from those words and the page's printed lines. No gap scores more than an
+  automatic cut, and cutting stops just where none scores the median word height. How a tie is broken,
+  and that a cut is in the very middle of its gap, are only tested.
+- **The order.** All the words to the left of a cut, or above it, are exported before the rest of its
+  region, and each region's text is unbroken. Each line's words go by their left edges. Which of a
+  block's words share a line, and the order of those lines, are only tested.
+- **The Text pane.** The export is exactly the lines that the pane is given, with a blank line for each
+  seam, wherever you've rewound to. Drawing them is only tested.
+- **Changes.** Choosing gives the selected region the highlighted cut and automatic ones below that,
+  and it stays selected. The regions that contain it keep their words and their own cuts. Every other
+  region stays exactly as it was, and so does the text before and after it. Undo restores the tree
+  from before the latest change, and stepping, finding and exporting leave it alone.
+  Which key does what, and that the screen marks that region and that cut, are only tested.
+- **Files.** Only an export writes a file. It's only reported as done if the save succeeded, and
+  otherwise it leaves an error notice.
 
-The rest is only tested: reading the page's file, which words share a printed line, the order of the
-exported words, that the Text pane matches the export, that the keys change the region on the screen,
-undo, finding, the ! hint and the drawing. A script runs the built program on a page of 25,600 words.
-That the output isn't the page's own file is checked at startup.
+The proofs cover calls that return, so it's only tested that the program doesn't panic or hang. They
+stop at the terminal library, which is trusted to carry the session from one key to the next.
+
+That OUT isn't the page's own file is checked at startup and before each export, and it's proved that
+no export skips the check. A link that's made between the check and the save isn't caught.
+
+Finding, the ! hint, playing and the drawing are only tested. Tests also export on a failing disk, and
+a script runs the built program on a page of 25,600 words.

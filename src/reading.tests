@@ -385,7 +385,7 @@ test "a large initial doesn't draw an indented second line into the first" {
   expect block_of("-50 10 -6 68 T | 0 20 42 38 you | 315 46 413 68 weather") == "T you\nweather\n"
 }
 
-test "a footnote's number that's level with a tall word stays in its line, past very small letters" {
+test "a footnote's number that's level with a tall word stays in its line, past tiny letters" {
   expect block_of("0 10 56 38 ship | 60 22 158 32 summons | 162 10 169 22 1") == "ship summons 1\n"
   expect block_of("0 10 56 32 Rose | 62 10 69 22 1 | 75 22 173 32 summons") == "Rose 1 summons\n"
   expect block_of("0 22 98 32 summons | 118 10 125 22 1 | 145 10 159 32 A") == "summons 1 A\n"
