@@ -96,3 +96,11 @@ test "OUT can't be the page, under any name" {
   Env.arguments = ["page", each("page", "./page", "link")]
   expect main() == 2 and Log.lines[0].contains("OUT is the same file as PAGE")
 }
+
+test "OUT can't be another page, as when *.page matches two" {
+  run_as_written()
+  other = "word 0 0 40 10 Corn\n"
+  Fs.files["out"] = copy other.bytes
+  Stdin.after(1s, "eq")
+  expect main() == 2 and Fs.files["out"] == other
+}

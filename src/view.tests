@@ -1,4 +1,5 @@
 import file_details
+import io
 import system { FakeDisk }
 import ./fixtures { Sketch, misread_page }
 import ./geometry { Rect }
@@ -202,6 +203,16 @@ test "the page isn't overwritten if OUT comes to lead to it during the session" 
   expect desk.press(each("e", "qe")).contains("Not exported: OUT is the same file as PAGE")
   expect Fs.files["page"] == "the words"
   expect desk.screen.app.has_unexported_changes() and not desk.session.has_quit()
+}
+
+const page_source = "word 0 0 50 10 Wreck\nword 90 0 130 10 Soap\n"
+
+test "the page isn't overwritten if it's moved to OUT during the session" {
+  io.save("page", page_source)
+  var desk = Desk.of(Page.parse(page_source))
+  io.rename("page", "out")
+
+  expect desk.press("e").contains("Not exported") and Fs.files["out"] == page_source
 }
 
 test "n visits the cuts that break a sentence, outermost first, until they're mended" {
