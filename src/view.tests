@@ -215,6 +215,47 @@ test "the page isn't overwritten if it's moved to OUT during the session" {
   expect desk.press("e").contains("Not exported") and Fs.files["out"] == page_source
 }
 
+const other_source = "# Another page\nword 0 0 40 10 Corn\n"
+
+// What someone else may do to the files while a session is open.
+type Meddling = move_page | copy_page | link_page | remove_page | remove_out | put_page | put_text
+
+fn Meddling.apply(self, other: [u8]) {
+  match self {
+    :move_page => io.rename("page", "out")
+    :copy_page => io.copy_file("page", "out")
+    :link_page => file_details.make_symlink("page", "out")
+    :remove_page => io.remove("page")
+    :remove_out => io.remove("out")
+    :put_page => io.save("out", other_source)
+    :put_text => io.save("out", concat(["Earlier text\n", other]))
+  }
+}
+
+fn contents(path: Path) -> List<u8>? {
+  io.read(path) catch io.Error { reason: :missing, .. } { none }
+}
+
+test "whatever is done to the files, an export replaces anything but a page" (
+  meddlings: [Meddling; 4],
+  other: List<u8>,
+) {
+  run_as_written()
+  io.save("page", page_source)
+  var desk = Desk.of(Page.parse(page_source))
+  for meddling in meddlings {
+    // A step may find its file missing, or its name taken.
+    meddling.apply(other) catch io.Error { reason: :missing | :exists, .. } {}
+    (page, out) = (contents("page"), contents("out"))
+    is_kept = io.is_same_file("page", "out")
+      or (out is some(had) and (had == page_source or had == other_source))
+
+    expect desk.press("e").contains(if is_kept { "Not exported" } else { "Exported 2 words" })
+    expect contents("out") == if is_kept { out } else { copy "Wreck\n\nSoap\n".bytes }
+    expect page is none or contents("page") == page
+  }
+}
+
 test "n visits the cuts that break a sentence, outermost first, until they're mended" {
   screen = screen_after("n")
   expect screen.contains("▸┄┄ cut #2 ! broken sentence") and screen.contains("└ ! #2 horizontal")
