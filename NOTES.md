@@ -39,9 +39,11 @@
 - Words in one line that start at the same place are read top first, and identical boxes by their
   text, so the order of the page's file never matters.
 - The tall letters are b, d, f, h, k, l, t, capitals and digits, going by the text as it was read.
-- Exporting replaces the output file without asking. Only the text is saved, and not the choices.
-- If the output is the page's own file, the program exits with code 2 at startup. If it becomes that
-  later, as through a new link, the export is refused and the session goes on.
+- Exporting replaces an output file that isn't a page without asking. Only the text is saved, and not
+  the choices.
+- If the output is the page's own file, or holds any valid page, the program exits with code 2 at
+  startup. If that comes about later, as through a link or a move, the export is refused and the
+  session goes on. An output file that can't be read is never replaced.
 - `q` asks first if the tree has changed since the last export. Ctrl-C quits at once, with code 130.
 - A seam is marked ! if just one of these holds: the text before it ends in a small letter, a comma,
   a semicolon or a hyphen, and the text after it begins with a small letter. So a headline in mixed

@@ -108,8 +108,9 @@ These are proved for every page and any series of changes:
 The proofs cover calls that return, so it's only tested that the program doesn't panic or hang. They
 stop at the terminal library, which is trusted to carry the session from one key to the next.
 
-That OUT isn't the page's own file is checked at startup and before each export, and it's proved that
-no export skips the check. A link that's made between the check and the save isn't caught.
+That OUT isn't the page's own file, and doesn't hold any other page, is checked at startup and before
+each export. It's proved that no export skips the check, but recognizing a page in OUT is only tested.
+A link or a move that's made between the check and the save isn't caught.
 
 Finding, the ! hint, playing and the drawing are only tested. Tests also export on a failing disk, and
 a script runs the built program on a page of 25,600 words.

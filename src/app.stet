@@ -206,10 +206,29 @@ pub fn App.find(edit self, phrase: Str) -> Bool {
   true
 }
 
-pub type OutIsPage {}
+// Why OUT mustn't be replaced.
+pub table Refusal | message: LogLine {
+  same_file       | "OUT is the same file as PAGE"
+  holds_page      | "OUT holds a page's word boxes"
+}
 
-OutIsPage is Shown {
-  fn text(self) -> LogLine { "OUT is the same file as PAGE" }
+Refusal is Shown {
+  fn text(self) -> LogLine { @message }
+}
+
+// Names alone don't show a page that has been moved to `path`, or one that was named by mistake.
+pub fn refusal_to_replace(path: Path, page_path: Path) -> Refusal? {
+  if io.is_same_file(page_path, path) { return :same_file }
+  if holds_page(path) { :holds_page } else { none }
+}
+
+fn holds_page(path: Path) -> Bool {
+  // Reading a pipe or a device might never end.
+  if io.stat(path)?.kind != :file { return false }
+
+  source = io.read_text(path) catch io.Error { reason: :not_utf8, .. } { return false }
+  _ = Page.parse(source) catch _ { return false }
+  true
 }
 
 // Writes the whole page in its reading order, whichever cut is selected.
@@ -222,12 +241,15 @@ pub fn App.export(edit self, path: Path, page_path: Path) {
   // It's exactly the text pane's lines, in their order.
   claim before io.save(_, contents, _) { contents == as_text(old @outline.lines) }
 
-  // Only `path` is written, and only after it was found not to lead to the page's own file.
+  // Only `path` is written, and only after it was found not to lead to the page's own file, or to
+  // hold any page.
   claim before io.save(saved, _, _) {
-    saved == path and last io.is_same_file(page_path, path) returned false
+    saved == path
+      and last io.is_same_file(page_path, path) returned false
+      and last holds_page(path) returned false
   }
 
-  claim never uses files except [io.is_same_file, io.save]
+  claim never uses files except [files.read, io.save]
 
   // It counts as exported only if it was saved.
   claim if succeeds {
@@ -236,8 +258,8 @@ pub fn App.export(edit self, path: Path, page_path: Path) {
     @exported == old @exported
   }
 
-  // main checks this at startup, but a link or a folder may have been made since.
-  if io.is_same_file(page_path, path) { fail OutIsPage {} }
+  // main checks this at startup, but files may have been linked or moved since.
+  if refusal_to_replace(path, page_path) is some(refusal) { fail refusal }
   io.save(path, reading.text(@root.value))
   @exported = @root
 }

@@ -53,10 +53,8 @@ fn main() -> u8 {
   source = io.read_text(page_path) catch e { return io.report(1, "cutbycut: {e}") }
   page = Page.parse(source) catch e { return io.report(1, "cutbycut: {options.page}: {e}") }
 
-  would_overwrite = io.is_same_file(page_path, out) catch e { return io.report(1, "cutbycut: {e}") }
-  if would_overwrite {
-    return cli.report(cli.invalid("cutbycut", "OUT is the same file as PAGE"))
-  }
+  refusal = app.refusal_to_replace(out, page_path) catch e { return io.report(1, "cutbycut: {e}") }
+  if refusal is some(reason) { return cli.report(cli.invalid("cutbycut", reason.message)) }
 
   var state = view.Screen.new(App.new(page), page_path, out)
   ending = run_on_screen(edit state) catch e {
