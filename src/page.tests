@@ -25,6 +25,11 @@ test "a mistake is reported with its line number" {
   expect Page.parse("word 0 0 1 1 a\n\n{line}") fails :bad_line(3, found) and found == problem
 }
 
+test "a comment that ends with a CR doesn't hide the words after it" {
+  page = Page.parse("word 0 0 5 1 Wreck\n# Column 2\rword 9 0 13 1 Soap\rword 19 0 23 1 Corn\r")
+  expect page.words.map(word => word.text) == ["Wreck", "Soap", "Corn"]
+}
+
 expect Page.parse("") fails :no_words
 expect Page.parse("line 0 0 0 9") fails :no_words
 
