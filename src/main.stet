@@ -25,7 +25,7 @@ claim never uses files except [files.read, App.export]
 // The session starts with the page that's in PAGE's file, and is told which file that is.
 claim before run_on_screen(state) {
   any io.read_text(path, _) returned source {
-    path == state.page_path and page_file.is_page_of(state.app.page, source.lines())
+    path == state.page_path and page_file.is_page_of(state.app.page, page_file.lines_of(source))
   }
 }
 

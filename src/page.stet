@@ -1,5 +1,5 @@
 // A page's word boxes and printed dividing lines, and the file that lists them.
-import ./page_file { edges, is_good_line, is_page_of, listing, rule_on, word_on }
+import ./page_file { edges, is_good_line, is_page_of, lines_of, listing, rule_on, word_on }
 import ./geometry { Coordinate, Rect, Span, is_inside }
 
 // Whitespace separates the words of an export, so a word can't hold any.
@@ -91,15 +91,15 @@ ParseError is Shown {
 
 pub fn Page.parse(text: Str) -> Page {
   // The page has the word or the printed line of each line of the file, and nothing else.
-  claim if succeeds { is_page_of(result, text.lines()) }
+  claim if succeeds { is_page_of(result, lines_of(text)) }
 
   // A file is refused only if it has no words, or for its first bad line.
   claim if fails :no_words {
-    every line in text.lines() { is_good_line(line) and word_on(line) is none }
+    every line in lines_of(text) { is_good_line(line) and word_on(line) is none }
   }
 
   claim if fails :bad_line(number, _) {
-    text.lines().find_where(line => not is_good_line(line)) == number - 1
+    lines_of(text).find_where(line => not is_good_line(line)) == number - 1
   }
 
   var words = List<Word>(), rules = List<Rect>()

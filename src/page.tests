@@ -42,3 +42,25 @@ test "any words are read back as they were written" (first: Word, others: List<W
 
   expect Page.parse(lines.join("\n")).words == words
 }
+
+table Ending | text: Str {
+  lf         | "\n"
+  cr_lf      | "\r\n"
+  cr         | "\r"
+}
+
+test "any mix of line endings hides no word, and keeps a mistake's line number" (
+  first: (Word, Ending, Ending),
+  others: List<(Word, Ending, Ending)>,
+) {
+  entries = [first] + others
+  var source = ""
+  for (word, after_comment, after_word) in entries {
+    Rect { x, y } = word.box
+    source.add("# A comment{after_comment.text}")
+    source.add("word {x.start} {y.start} {x.end} {y.end} {word.text}{after_word.text}")
+  }
+
+  expect Page.parse(source).words == entries.map(entry => entry.0)
+  expect Page.parse(source + "box") fails :bad_line(number, _) and number == 2 * entries.size + 1
+}

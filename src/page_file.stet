@@ -14,6 +14,9 @@ pub spec fn listing(word: Word) -> Listing {
   Listing { box: edges(word.box), text: word.text.bytes }
 }
 
+// A line ends at LF, CR LF or CR.
+pub spec fn lines_of(text: Str) -> [Str] { text.lines().flat_map(line => line.split_in("\r")) }
+
 // No line is passed over but a blank one or a comment.
 pub spec fn is_page_of(page: Page, lines: [Str]) -> Bool {
   (every line in lines { is_good_line(line) })
