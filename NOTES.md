@@ -48,6 +48,6 @@
 - A seam is marked ! if just one of these holds: the text before it ends in a small letter, a comma,
   a semicolon or a hyphen, and the text after it begins with a small letter. So a headline in mixed
   case or a proper name can set it off, and a leap between two whole sentences doesn't.
-- A line of the page's file ends at LF or CR LF. A CR by itself is a space, so it doesn't end a comment.
+- A line of the page's file ends at LF, CR LF or CR, and one file may mix them.
 - A page is refused, with code 1, if it has no words or a bad line: a word with a space in it, a box
   with no area, a printed line that's as thick as it's long, or a coordinate beyond ±1,000,000,000.

@@ -103,7 +103,9 @@ pub fn Page.parse(text: Str) -> Page {
   }
 
   var words = List<Word>(), rules = List<Rect>()
-  lines = text.lines()
+
+  // Old Mac files end their lines with a CR alone, which `lines` doesn't split at.
+  lines = text.lines().flat_map(line => line.split_in("\r"))
   for index, line in lines {
     invariant every i in 0..index { is_good_line(lines[i]) }
     invariant words.map(word => listing(word)) == lines[..index].filter_map(done => word_on(done))
