@@ -216,6 +216,16 @@ test "a large initial goes with the first of the lines beside it" {
   expect text_in_any_order(page) == "T he ship\nwas\n"
 }
 
+test "a large initial goes with the first line, though the second starts a little nearer" {
+  page = listed("0 0 50 55 T | 56 0 84 22 he | 90 0 146 28 ship | 55 40 98 55 was")
+  expect text_in_any_order(page) == "T he ship\nwas\n"
+}
+
+test "a line that grazes a large initial's box stays below the first" {
+  page = listed("0 0 80 88 T | 78 0 106 22 he | 79 32 135 54 boat | 79 73 121 88 was")
+  expect text_in_any_order(page) == "T he\nboat\nwas\n"
+}
+
 test "a quotation mark that's as tall as the short words stays in its line, at any size" {
   expect text_in_any_order(small_lettered_line(each(8..=13))) == "she was \" as sound\n"
 
