@@ -602,6 +602,30 @@ test "a footnote's number is read as printed among tiny letters, if the line has
   }
 }
 
+type Depth = Int where 2 <= it <= 4
+type InitialWidth = Int where 24 <= it <= 60
+type InitialGap = Int where -2 <= it <= 10
+
+// Each line starts at its own distance from the initial, and may graze its box.
+test "any lines beside a large initial are read as printed, with the initial in the first" (
+  rows: [(Phrases, InitialGap); 5],
+  depth: Depth,
+  width: InitialWidth,
+  slope: Slope,
+  scale: Scale,
+  seed: u32,
+) {
+  initial = Ink { text: "T", width, top: 0, bottom: 33 * (depth - 1) + Lettering.the.bottom }
+  var printed = List.filled_by(rows.size, row => {
+    (phrases, gap) = rows[row]
+    inks = [Lettering.we.ink()] + phrases.flat_map(phrase => phrase.without_repeats().inks())
+    set_line(inks, 33 * row, slope, indent: if row < depth { width + gap } else { 0 })
+  })
+
+  printed[0].insert(0, set_line([initial], 0, slope)[0])
+  expect_read_as_printed(scanned(printed, scale, seed))
+}
+
 // Some scans give every box the height of its line, so that all their marks are as tall as words.
 test "a row of marks with full-height boxes is a line of its own, at any indent" {
   (word, mark, pitch) = (each("we", "the"), each("*", ".", "\"", "—"), each(16, 18, 20, 24))
