@@ -57,9 +57,9 @@ and reads that block line by line. Stories that no straight gap separates stay i
 ## How a block's lines are read
 Each printed line is read from left to right with its marks in place, and the lines from top to
 bottom. A line is followed from word to word, so it may slope, and words that stand over each other
-are kept apart. A mark is a word with no letter or digit, or a tiny one. It joins a line that has
-room for it, and a word that it's level with or just clears. Marks that no line takes are read as a
-row of their own.
+are kept apart. A large initial begins the highest of the lines close beside it. A mark is a word with
+no letter or digit, or a tiny one. It joins a line that has room for it, and a word that it's level
+with or just clears. Marks that no line takes are read as a row of their own.
 
 The short letters may be small. A mark can be as tall as a word like "was", or stand wholly above it,
 as high as the line's tall letters go. If there's no tall letter within eight words or marks, the

@@ -38,6 +38,7 @@ pub type Shape {
   pub readonly is_mark: Bool,
   pub readonly has_tall_letter: Bool,
   pub readonly first_char: Char,
+  is_initial: Bool,
   place: Place,
 }
 
@@ -45,6 +46,7 @@ pub type Shape {
 pub type Evidence =
   | level         // they're near, and share most of their height
   | uneven        // they're near, and overlap less or are a word and its mark
+  | initial       // the left one is a large initial, and the other is close beside it
   | in_line       // their heights suit one line, however far apart they are
   | high_and_low  // they're near, and are marks that one line is high enough for
 
@@ -88,14 +90,15 @@ pub fn typical_height(words: [Word]) -> Int {
 
 // A mark has no letter or digit, or else is tiny, like a footnote's number or a misread comma.
 pub fn Shape.new(word: Word, text_height: Int) -> Shape {
-  is_tiny =
-    5 * word.box.x.length() <= 2 * text_height and 5 * word.box.y.length() <= 3 * text_height
+  (width, height) = (word.box.x.length(), word.box.y.length())
+  is_tiny = 5 * width <= 2 * text_height and 5 * height <= 3 * text_height
   is_mark = is_tiny or not is_lettered(word)
   Shape {
     box: word.box,
     is_mark,
     has_tall_letter: not is_mark and word.text.chars.any(is_tall_letter),
     first_char: word.text.chars.first() else panic("a word isn't empty"),
+    is_initial: not is_mark and 2 * height > 3 * text_height and 2 * width < 3 * height,
     place: usual_place(word.text),
   }
 }
@@ -128,8 +131,7 @@ pub fn are_near(a: Shape, b: Shape, text_height: Int) -> Bool {
 // between them could account for. A large initial doesn't count, since it's level with two lines.
 pub fn are_surely_level(a: Shape, b: Shape, text_height: Int) -> Bool {
   (short, tall) = shorter_and_taller(a, b)
-  is_initial = 2 * tall.height() > 3 * text_height and 2 * tall.box.x.length() < 3 * tall.height()
-  not (a.is_mark or b.is_mark or is_initial)
+  not (a.is_mark or b.is_mark or tall.is_initial)
     and tall.height() <= 3 * text_height
     and 2 * (a.box.y.shared(b.box.y) - drift(a.box.x.shared(b.box.x))) >= short.height()
 }
@@ -162,7 +164,12 @@ pub fn find_links(shapes: [Shape], text_height: Int) -> List<Link> {
     start = visible.partition_point(left => shapes[left].box.y.start < top - reach)
     end = visible.partition_point(left => shapes[left].box.y.start <= top + reach)
     for left in visible[start..end] {
-      if link_between(shapes, left, right, text_height) is some(link) { links.push(link) }
+      var link = link_between(shapes, left, right, text_height) else continue
+      if shapes[left].is_initial {
+        link.evidence = evidence_from_initial(shapes[left], shape, text_height)
+      }
+
+      links.push(link)
     }
 
     for at in reverse start..end {
@@ -178,11 +185,20 @@ pub fn find_links(shapes: [Shape], text_height: Int) -> List<Link> {
   })
 }
 
+// A large initial is level with every line beside it, so it waits until those are put together.
+fn evidence_from_initial(initial: Shape, next: Shape, text_height: Int) -> Evidence {
+  is_close = -initial.box.x.shared(next.box.x) <= near_heights * max(next.height(), text_height)
+  is_beside = 2 * initial.box.y.shared(next.box.y) >= next.height()
+  if is_close and is_beside { :initial } else { :in_line }
+}
+
 // Among links with the same evidence, the one with the lowest rank is best.
 fn Evidence.rank(self, left: Shape, right: Shape) -> Int {
   match self {
     :level | :in_line => right.box.x.start - left.box.x.end
     :uneven => misalignment(left, right)
+    // An initial begins the highest of the lines beside it, whichever of them is nearest.
+    :initial => right.box.y.start
     // A low mark is as close to the next row's high ones as to its own, so go from the top down.
     :high_and_low => min(left.box.y.start, right.box.y.start)
   }

@@ -60,9 +60,10 @@ fn top_to_bottom(found: [List<Word>]) -> List<List<Word>> {
   ordered
 }
 
-// Goes by the first of the line's words that comes as far as the box, or else by its last.
+// Goes by the first of the line's words that comes as far as the box's middle, or else by its last.
+// One that only grazes the box may be a large initial, which says little of its line's height.
 fn is_above(line: [Word], box: Rect) -> Bool {
-  nearest = line[..line.size - 1].partition_point(word => word.box.x.end <= box.x.start)
+  nearest = line[..line.size - 1].partition_point(word => word.box.x.end <= box.x.middle())
   line[nearest].box.y.middle() <= box.y.middle()
 }
 
