@@ -427,6 +427,14 @@ test "a rising row of ditto marks stays apart from an indented line below it" {
     == "\" \" \"\nNOW\n"
 }
 
+test "a table's row of a ditto mark and far dashes is one line" {
+  expect block_of("""
+    0 0 56 22 Corn | 400 0 442 22 12s. | 460 0 502 22 6d.
+    20 33 26 41 " | 410 46 430 48 — | 470 46 490 48 —
+    """)
+    == "Corn 12s. 6d.\n\" — —\n"
+}
+
 test "a row of dashes stays apart from the row of marks below it" {
   expect block_of("50 23 70 25 — | 82 23 102 25 — | 0 56 6 75 ; | 18 64 24 68 .") == "— —\n; .\n"
 }
