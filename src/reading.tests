@@ -634,6 +634,22 @@ test "any lines beside a large initial are read as printed, with the initial in 
   expect_read_as_printed(scanned(printed, scale, seed))
 }
 
+type WideSpace = Int where 3 <= it <= 400
+
+test "any row of marks on a level page is one line, however far apart they are" (
+  word: Lettering,
+  marks: [(Punctuation, WideSpace); 4],
+) {
+  var row = List<Word>(), left = 0
+  for (mark, space) in marks {
+    row.append(set_line([mark.ink()], 33, 0, indent: left + space))
+    left += space + mark.width
+  }
+
+  full = [Lettering.the.ink()] + List.filled(left / word.ink().width + 1, word.ink())
+  expect_read_as_printed([set_line(full, 0, 0), row, set_line(full, 66, 0)])
+}
+
 // Some scans give every box the height of its line, so that all their marks are as tall as words.
 test "a row of marks with full-height boxes is a line of its own, at any indent" {
   (word, mark, pitch) = (each("we", "the"), each("*", ".", "\"", "—"), each(16, 18, 20, 24))
