@@ -49,6 +49,7 @@ pub type Evidence =
   | initial       // the left one is a large initial, and the other is close beside it
   | in_line       // their heights suit one line, however far apart they are
   | high_and_low  // they're near, and are marks that one line is high enough for
+  | in_place      // they're marks at their usual places in one line, however far apart they are
 
 // `left` and `right` are positions in the block's words. The link only counts while each word in
 // `strays` is in a line of nothing but marks. That stops a mark that touches two lines from joining
@@ -195,7 +196,7 @@ fn evidence_from_initial(initial: Shape, next: Shape, text_height: Int) -> Evide
 // Among links with the same evidence, the one with the lowest rank is best.
 fn Evidence.rank(self, left: Shape, right: Shape) -> Int {
   match self {
-    :level | :in_line => right.box.x.start - left.box.x.end
+    :level | :in_line | :in_place => right.box.x.start - left.box.x.end
     :uneven => misalignment(left, right)
     // An initial begins the highest of the lines beside it, whichever of them is nearest.
     :initial => right.box.y.start
@@ -248,11 +249,15 @@ fn link_between(shapes: [Shape], left: Size, right: Size, text_height: Int) -> L
       evidence: Evidence = if is_near { :uneven } else { :in_line }
       return Link { left, right, evidence, strays: if is_in_line { [] } else { [stray] } }
     }
-  } else if is_near and a.is_mark and b.is_mark {
+  } else if a.is_mark and b.is_mark {
     // Only like marks count as level, since a comma can overlap a quotation mark on the next line.
-    if 4 * shared >= 3 * tall.height() { return Link { left, right, evidence: :level } }
-    if not is_in_line and fit_one_row(short, tall, text_height) {
+    if is_near and 4 * shared >= 3 * tall.height() { return Link { left, right, evidence: :level } }
+    if is_near and not is_in_line and fit_one_row(short, tall, text_height) {
       return Link { left, right, evidence: :high_and_low, strays: [left, right] }
+    }
+
+    if not is_in_line and are_usually_placed(a, b, text_height) {
+      return Link { left, right, evidence: :in_place, strays: [left, right] }
     }
   } else if is_near {
     if 3 * shared >= 2 * short.height() { return Link { left, right, evidence: :level } }
@@ -347,6 +352,12 @@ fn fit_one_row(short: Shape, tall: Shape, text_height: Int) -> Bool {
   (upper, lower) = upper_and_lower(short, tall)
   is_usual = Int(upper.place) < Int(lower.place)
   fit_one_line(short.box.y, tall.box.y, if is_usual { text_height } else { 2 * text_height / 3 })
+}
+
+// The upper mark is one that's usually printed higher, and the lower is too close to be a row down.
+fn are_usually_placed(a: Shape, b: Shape, text_height: Int) -> Bool {
+  (upper, lower) = upper_and_lower(a, b)
+  Int(upper.place) < Int(lower.place) and lower.box.y.middle() - upper.box.y.middle() <= text_height
 }
 
 // A line is less than twice the height of its type, from its highest ink to its lowest.
