@@ -401,6 +401,11 @@ test "a footnote's number that's level with a tall word stays in its line, past 
   expect block_of("0 22 98 32 summons | 118 10 125 22 1 | 145 10 159 32 A") == "summons 1 A\n"
 }
 
+test "a footnote's number doesn't cut a dash off from its line" {
+  page = listed("0 13 20 15 — | 23 -3 31 12 2 | 38 0 94 22 1871 | 100 7 142 22 was")
+  expect text_in_any_order(page) == "— 2 1871 was\n"
+}
+
 test "a large initial among words with tails doesn't join its two lines" {
   expect block_of("-50 10 -6 58 T | 0 10 56 38 ship | 280 36 378 58 weather") == "T ship\nweather\n"
 }
