@@ -655,6 +655,24 @@ test "any row of marks on a level page is one line, however far apart they are" 
   expect_read_as_printed([set_line(full, 0, 0), row, set_line(full, 66, 0)])
 }
 
+type NumberHeight = Int where 11 <= it <= 16
+type NumberTop = Int where -3 <= it <= 0
+
+test "any marks on either side of a footnote's number are read as printed" (
+  before: Marks,
+  after: Marks,
+  top: NumberTop,
+  height: NumberHeight,
+  space: Space,
+) {
+  number = Ink { text: "2", width: 8, top, bottom: top + height }
+  noted = before.map(mark => mark.ink()) + [number] + after.map(mark => mark.ink())
+  words = [Lettering.the.ink(), Lettering.we.ink()]
+  for inks in [copy noted + words, copy words + noted, copy words + noted + words] {
+    expect_read_as_printed([set_line(inks, 0, 0, space)])
+  }
+}
+
 // Some scans give every box the height of its line, so that all their marks are as tall as words.
 test "a row of marks with full-height boxes is a line of its own, at any indent" {
   (word, mark, pitch) = (each("we", "the"), each("*", ".", "\"", "—"), each(16, 18, 20, 24))
