@@ -61,8 +61,8 @@ fn Block.has_nearer_word(self, link: Link, far: Size) -> Bool {
   if are_surely_level(@shapes[link.left], @shapes[link.right], @text_height) { return false }
 
   at = line.place_for(other)
-  before = line.members[..at].last_where(word => not @shapes[word].is_mark)
-  after = line.members[at..].first_where(word => not @shapes[word].is_mark)
+  before = line.members[..at].last_where(word => @shapes[word].shows_its_line())
+  after = line.members[at..].first_where(word => @shapes[word].shows_its_line())
   [before, after].any(neighbor => {
     word = neighbor else return false
     is_between = link.left < word < link.right

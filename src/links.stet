@@ -38,6 +38,7 @@ pub type Shape {
   pub readonly is_mark: Bool,
   pub readonly has_tall_letter: Bool,
   pub readonly first_char: Char,
+  is_footnote: Bool,
   is_initial: Bool,
   place: Place,
 }
@@ -94,15 +95,22 @@ pub fn Shape.new(word: Word, text_height: Int) -> Shape {
   (width, height) = (word.box.x.length(), word.box.y.length())
   is_tiny = 5 * width <= 2 * text_height and 5 * height <= 3 * text_height
   is_mark = is_tiny or not is_lettered(word)
+  is_footnote = word.text.bytes.all(byte => byte.is_digit())
+    and 4 * height <= 3 * text_height
+    and 2 * width <= word.text.size * text_height
   Shape {
     box: word.box,
     is_mark,
     has_tall_letter: not is_mark and word.text.chars.any(is_tall_letter),
     first_char: word.text.chars.first() else panic("a word isn't empty"),
+    is_footnote,
     is_initial: not is_mark and 2 * height > 3 * text_height and 2 * width < 3 * height,
     place: usual_place(word.text),
   }
 }
+
+// A footnote's number that's too big to be a mark is still raised clear of a dash or a comma.
+pub fn Shape.shows_its_line(self) -> Bool { not (@is_mark or @is_footnote) }
 
 fn Shape.height(self) -> Int { @box.y.length() }
 
