@@ -274,6 +274,11 @@ test "a tall mark may only touch its word, or be repeated" {
   expect text_in_any_order(starred) == "we * * *\n"
 }
 
+test "two tall quotation marks can open a line, before a word with a tail" {
+  page = listed(`0 1 5 15 " | 9 -1 14 15 " | 18 10 116 27 company | 119 1 218 22 weather`)
+  expect text_in_any_order(page) == "\" \" company weather\n"
+}
+
 test "a high mark stays in its line when it's wholly above very small letters" {
   inside = listed("0 0 42 21 she | 49 12 91 21 was | 98 0 102 6 ’ | 109 12 137 21 as")
   expect text_in_any_order(inside) == "she was ’ as\n"
