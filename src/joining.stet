@@ -83,7 +83,9 @@ fn Block.is_borne_out(self, link: Link) -> Bool {
     else return mark.overhangs(word) or (mark.just_clears(word) and not is_like_row)
 
   // The word with tall letters may itself be short, if it was misread or is in small capitals.
-  if mark.overhangs(word) { return mark.is_small_mark_beside(tall) or not is_like_row }
+  if mark.overhangs(word) {
+    return mark.is_small_mark_beside(tall) or mark.is_level_with(tall) or not is_like_row
+  }
 
   // Tall letters show how high the line goes. Their size counts as well as their place, since a
   // slope can lift them into the row above.

@@ -136,13 +136,18 @@ pub fn are_near(a: Shape, b: Shape, text_height: Int) -> Bool {
   -a.box.x.shared(b.box.x) <= near_heights * max(max(a.height(), b.height()), text_height)
 }
 
-// Whether two lettered words share half of the shorter one's height, over and above what a slope
-// between them could account for. A large initial doesn't count, since it's level with two lines.
+// Whether two lettered words are level. A large initial doesn't count, since it's level with two
+// lines.
 pub fn are_surely_level(a: Shape, b: Shape, text_height: Int) -> Bool {
   (short, tall) = shorter_and_taller(a, b)
   not (a.is_mark or b.is_mark or tall.is_initial)
     and tall.height() <= 3 * text_height
-    and 2 * (a.box.y.shared(b.box.y) - drift(a.box.x.shared(b.box.x))) >= short.height()
+    and short.is_level_with(tall)
+}
+
+// Whether it shares half of its height with the other, beyond what a slope could account for.
+pub fn Shape.is_level_with(self, other: Shape) -> Bool {
+  2 * (@box.y.shared(other.box.y) - drift(@box.x.shared(other.box.x))) >= @height()
 }
 
 // Whether one is over the other, so that they can't be on the same line. Neighbors may overlap a
