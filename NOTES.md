@@ -1,6 +1,16 @@
 # Notes
 
 ## Open questions about the spec
+- **Are the scans straightened first?** The program assumes so, since its cuts run straight up or
+  across. Two columns 4,000 high with a gutter of 25 have no gap between them at a quarter of a degree.
+  Their lines then run together, with no warning and no cut to choose. The alternative is to measure
+  the slope and straighten the boxes on loading, which would also keep a table's wide rows whole.
+- **Should she be able to mend a block's lines by hand?** Rules 7 to 9 fail in the cases that README.md
+  gives as limits, and the only repair is a cut, which needs a gap.
+- **May OUT be a link?** It may, so another program that links it to the page in the instant between
+  an export's check and its save can break rule 6. The alternative is never to save through a link.
+- **Should repairs outlast a session?** They don't. Ctrl-C or a closed terminal loses those that weren't
+  exported, and a later session's export replaces the repaired text without asking.
 - **Which file format?** The spec names none. The program reads a plain list of boxes and lines,
   which README.md describes. ALTO or hOCR files have to be converted to it.
 - **What makes a gap clear?** The spec gives no score. Here it's the gap's width, plus a bonus for a

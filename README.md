@@ -52,7 +52,8 @@ A gap is a straight strip that crosses a whole region and has words on both side
 Its score is its width, plus twice the region's median word height if a printed line runs all along
 it. A shorter line earns its share of that. The program cuts down the middle of the best gap, and
 does the same to each part, left or top first. It stops where no gap scores the median word height,
-and reads that block line by line. Stories that no straight gap separates stay in one block.
+and reads that block line by line. Stories that no straight gap separates stay in one block. So
+straighten a scan first, since a slope of a quarter of a degree can close a tall, narrow gutter.
 
 ## How a block's lines are read
 Each printed line is read from left to right with its marks in place, and the lines from top to
@@ -72,14 +73,16 @@ down to about the top of the letters.
 place.** That's the word's top for a quotation mark, an apostrophe or an asterisk, its bottom for a
 comma or a full stop, and its middle for anything else.
 
-The limit is that this knows nothing of the sentence. Where lines are close, a mark that was misread
-or printed at an odd height can go to the wrong one. And two lines with no word over another, such as
-a short one and an indented row of marks, are compared as if the page were level. So a slope can run
-them together or swap them. A headline whose box covers most of the next line's height can also get
-mixed with that line. Two rows of mixed marks with no word between them can run together too. And
-among very small letters, a footnote's number that doesn't overlap the word beside it can get a line
-of its own, or leave a mark beside it on one. That's likeliest if the line slopes or has no other tall
-letter.
+This knows nothing of the sentence, so it has limits:
+- Where lines are close, a mark that was misread or printed at an odd height can go to the wrong one.
+- Words with a wide space between them are compared as if the page were level. So a slope can split a
+  table's row, or run together or swap two lines with no word over another, such as a short one and an
+  indented row of marks.
+- A headline whose box covers most of the next line's height can get mixed with that line.
+- Two rows of mixed marks with no word between them can run together.
+- A footnote's number that doesn't overlap the word beside it can get a line of its own, or leave a
+  mark beside it on one. That's rare in ordinary type, but common among very small letters, above all
+  if the line slopes or has no other tall letter.
 
 ## What's proved and what's tested
 These are proved for every page and any series of changes:
