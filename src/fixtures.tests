@@ -87,3 +87,44 @@ pub fn misread_page() -> Page {
     the rocks.  Corn rose.
     """)
 }
+
+// Two columns of 160 lines, each 590 wide. The words are w0, w1 and so on, in reading order.
+pub fn tall_columns(gutter: Int = 30) -> Page {
+  words = List.filled_by(1920, number => {
+    (left, top) = (number / 960 * (590 + gutter) + number % 6 * 100, number % 960 / 6 * 25)
+    Word { text: "w{number}", box: rect(left, top, left + 90, top + 20) }
+  })
+
+  Page { words, rules: [] }
+}
+
+pub fn tall_columns_text() -> Text {
+  lines = List.filled_by(320, line => List.filled_by(6, place => "w{6 * line + place}").join(" "))
+  "{lines[..160].join("\n")}\n\n{lines[160..].join("\n")}\n"
+}
+
+pub fn turned(x: Int, y: Int, degrees: F64) -> (Int, Int) {
+  (sin, cos) = (degrees.to_radians().sin(), degrees.to_radians().cos())
+  (nearest(F64(x) * cos - F64(y) * sin), nearest(F64(x) * sin + F64(y) * cos))
+}
+
+fn nearest(value: F64) -> Int { value.round().to_int() else panic("it's on the page") }
+
+// Turns the top left corner of each word, and keeps its size.
+pub fn askew(words: [Word], degrees: F64) -> List<Word> {
+  words.map(word => {
+    Rect { x, y } = word.box
+    (left, top) = turned(x.start, y.start, degrees)
+    Word { ..word, box: rect(left, top, left + x.length(), top + y.length()) }
+  })
+}
+
+// The file that lists these words.
+pub fn source(words: [Word]) -> Text {
+  lines = words.map(word => {
+    Rect { x, y } = word.box
+    "word {x.start} {y.start} {x.end} {y.end} {word.text}\n"
+  })
+
+  lines.join("")
+}

@@ -3,8 +3,8 @@ import file_details
 import sockets { FakeSignals }
 import system { FakeDisk, FakeEnv, FakeLog, FakeStdin, FakeStdout }
 import unix { FakeTerminal }
-import ./fixtures { Sketch }
-import ./page { WordText }
+import ./fixtures { Sketch, askew, tall_columns, tall_columns_text }
+import ./page { Word, WordText }
 
 fn disk_with_page() -> FakeDisk {
   var disk = FakeDisk.new()
@@ -103,4 +103,18 @@ test "OUT can't be another page, as when *.page matches two" {
   Fs.files["out"] = copy other.bytes
   Stdin.after(1s, "eq")
   expect main() == 2 and Fs.files["out"] == other
+}
+
+// Opens a page of these words, exports it and quits.
+fn export_of(words: [Word]) -> Text {
+  source = fixtures.source(words)
+  Fs.files["page"] = copy source.bytes
+  Stdin.after(1s, "eq")
+  expect main() == 0 and Fs.files["page"] == source
+  Fs.files["out"].utf8_lossy()
+}
+
+test "columns that are half a degree askew are read one after the other" {
+  run_as_written()
+  expect export_of(askew(tall_columns().words, 0.5)) == tall_columns_text()
 }
