@@ -5,6 +5,7 @@ import system { FakeDisk, FakeEnv, FakeLog, FakeStdin, FakeStdout }
 import unix { FakeTerminal }
 import ./fixtures { Sketch, askew, tall_columns, tall_columns_text }
 import ./page { Word, WordText }
+import ./typesetting { Layout, Tilt }
 
 fn disk_with_page() -> FakeDisk {
   var disk = FakeDisk.new()
@@ -117,4 +118,12 @@ fn export_of(words: [Word]) -> Text {
 test "columns that are half a degree askew are read one after the other" {
   run_as_written()
   expect export_of(askew(tall_columns().words, 0.5)) == tall_columns_text()
+}
+
+test "any columns at any slope are exported as they were printed" (layout: Layout, tilt: Tilt) {
+  run_as_written()
+  printed = layout.printed()
+  lines = printed.map(line => "{line.map(word => word.text).join(" ")}\n")
+  expected = lines.chunks(layout.lines).map(column => column.join("")).join("\n")
+  expect export_of(askew(printed.flat_map(line => line), F64(tilt) / 1000.0)) == expected
 }

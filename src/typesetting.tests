@@ -95,3 +95,51 @@ pub fn scanned(printed: [List<Word>], scale: Scale, seed: u32) -> List<List<Word
     Word { ..word, box: rect(moved[0], moved[1], moved[2], max(moved[3], moved[1] + 1)) }
   }))
 }
+
+pub type ColumnCount = Int where 2 <= it <= 3
+pub type LineCount = Int where 60 <= it <= 90
+pub type ColumnWidth = Int where 400 <= it <= 600
+pub type Gutter = Int where 30 <= it <= 60
+
+pub data Layout {
+  columns: ColumnCount,
+  lines: LineCount,
+  width: ColumnWidth,
+  gutter: Gutter,
+  is_justified: Bool,
+  seed: u32,
+}
+
+// The lines of level columns of paragraphs, in reading order. Each column starts at its own height,
+// so that its lines aren't level with its neighbor's.
+pub fn Layout.printed(self) -> List<List<Word>> {
+  var rng = random.new(@seed), printed = List<List<Word>>()
+  for column in 0..@columns {
+    (left, top) = (column * (@width + @gutter), rng.below(32))
+    var indent = 0
+    for line in 0..@lines {
+      ends_paragraph = rng.below(10) == 0
+      room = if ends_paragraph { rng.between(150, @width) } else { @width - indent }
+      inks = words_to_fill(room, edit rng)
+      spare = room - inks.sum(ink => ink.width)
+      space = if @is_justified and not ends_paragraph { spare / (inks.size - 1) } else { 6 }
+      printed.push(set_line(inks, top + 32 * line, 0, space, left + indent))
+      indent = if ends_paragraph { 20 } else { 0 }
+    }
+  }
+
+  printed
+}
+
+fn words_to_fill(width: Int, edit rng: random.Rng) -> List<Ink> {
+  var inks = List<Ink>(), room = width
+  loop {
+    ink = Lettering.all[rng.below(Lettering.all.size)].ink()
+    if ink.width > room { return inks }
+    room -= ink.width + 6
+    inks.push(ink)
+  }
+}
+
+// How far a whole page is turned, in thousandths of a degree.
+pub type Tilt = Int where -3000 <= it <= 3000
