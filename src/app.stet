@@ -6,6 +6,7 @@ import ./outline { Outline, Row, are_rows_of, as_text }
 import ./page { Page }
 import ./reading
 import ./region { Region, differs_only_at, is_automatic, is_scored_by }
+import ./slope { Slope, only_moves, straightened }
 
 // The panes that have a cursor.
 pub type Pane = gaps | regions | text
@@ -15,9 +16,11 @@ data Earlier { root: Frozen<Region>, row: Size }
 
 // The whole tree is always there. Stepping only moves `selected`, a row of the outline, and the
 // cuts after that row are shown as still to come. `choice` and `line` are the cursors in the gaps
-// and the text. `exported` is the tree that was last written, or else the automatic one.
+// and the text. `exported` is the tree that was last written, or else the automatic one. `page` has
+// already been straightened by `slope`.
 pub type App {
   pub readonly page: Frozen<Page>,
+  pub readonly slope: Slope,
   pub readonly root: Frozen<Region>,
   pub readonly outline: Frozen<Outline>,
   pub readonly selected: Size = 0,
@@ -38,18 +41,26 @@ pub type App {
   claim every method except [choose, undo, show_tree] {
     @root == old @root and @history == old @history
   }
-  claim every method { @page == old @page }
+  claim every method { @page == old @page and @slope == old @slope }
 
 // The tree has the page's words, and was scored by its printed lines.
 spec fn is_tree_of(root: Region, page: Page) -> Bool {
   root.words == page.words and is_scored_by(root, page.rules)
 }
 
-pub fn App.new(take page: Page) -> App {
-  claim result.page.value == old page and is_automatic(result.root) and result.history.is_empty()
+// The session has the scan's words and printed lines, which have moved only if it has a slope.
+pub spec fn is_session_of(app: App, scan: Page) -> Bool {
+  only_moves(scan, app.page) and if app.slope == 0 { app.page.value == scan }
+}
 
+pub fn App.new(scan: Page, slope: Slope = 0) -> App {
+  claim is_session_of(result, scan) and result.slope == slope
+  claim is_automatic(result.root) and result.history.is_empty()
+
+  page = straightened(scan, slope)
   root = Frozen.of(Region.of_page(page))
-  var app = App { page: Frozen.of(page), root, outline: Frozen.of(Outline(root)), exported: root }
+  outline = Frozen.of(Outline(root))
+  var app = App { page: Frozen.of(page), slope, root, outline, exported: root }
   app.select(0)
   app
 }

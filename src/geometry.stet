@@ -1,8 +1,9 @@
 // Positions on a page. x grows to the right, and y grows downward.
 
-const max_coordinate = 1_000_000_000
+const max_coordinate = 1_060_000_000
 
-// This range is only here to keep sums and products of lengths within an Int.
+// This range is only here to keep sums and products of lengths within an Int. It leaves room
+// to straighten any page, which moves a box by up to 5.4% of the largest coordinate in a file.
 pub type Coordinate = Int where -max_coordinate <= it <= max_coordinate
 
 // The way that a cut or a printed line runs. A vertical cut separates left from right.

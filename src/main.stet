@@ -1,4 +1,4 @@
-// cutbycut PAGE OUT
+// cutbycut [--slope DEGREES] PAGE OUT
 //
 // Steps through the splitting of a newspaper page into columns and articles.
 import cli
@@ -9,23 +9,32 @@ import extra/term_ui as ui
 import ./app { App }
 import ./page { Page }
 import ./page_file
+import ./slope
 import ./view
 
 // Steps through the splitting of a newspaper page into columns and articles.
 data Options {
-  page: cli.File,  // the page's word boxes and printed lines
-  out: cli.File,   // where the e key writes the text
+  page: cli.File,     // the page's word boxes and printed lines
+  out: cli.File,      // where the e key writes the text
+  slope: SlopeText?,  // how far the text falls toward the right, from -3 to 3
 }
 
-Options is cli.Cli { page as "PAGE", out as "OUT" }
+type SlopeText = Text
+  where slope.parse(it) is not none, "has to be from -3 to 3, with at most two decimals"
+
+Options is cli.Cli { page as "PAGE", out as "OUT", slope as "--slope DEGREES" }
 
 // Nothing but an export ever writes a file, so its claims cover the whole program.
 claim never uses files except [files.read, App.export]
 
-// The session starts with the page that's in PAGE's file, and is told which file that is.
+// The session starts with the page in PAGE's file, straightened, and is told which file that is.
 claim before run_on_screen(state) {
   any io.read_text(path, _) returned source {
-    path == state.page_path and page_file.is_page_of(state.app.page, page_file.lines_of(source))
+    path == state.page_path
+      and any Page.parse(_) returned scan {
+        page_file.is_page_of(scan, page_file.lines_of(source))
+          and app.is_session_of(state.app, scan)
+      }
   }
 }
 
@@ -51,12 +60,13 @@ fn main() -> u8 {
   options = cli.read<Options>("cutbycut") catch e { return cli.report(e) }
   (page_path, out) = (options.page.path(), options.out.path())
   source = io.read_text(page_path) catch e { return io.report(1, "cutbycut: {e}") }
-  page = Page.parse(source) catch e { return io.report(1, "cutbycut: {options.page}: {e}") }
+  scan = Page.parse(source) catch e { return io.report(1, "cutbycut: {options.page}: {e}") }
 
   refusal = app.refusal_to_replace(out, page_path) catch e { return io.report(1, "cutbycut: {e}") }
   if refusal is some(reason) { return cli.report(cli.invalid("cutbycut", reason.message)) }
 
-  var state = view.Screen.new(App.new(page), page_path, out)
+  given = if options.slope is some(text) { slope.parse(text) } else { none }
+  var state = view.Screen.new(App.new(scan, given else 0), page_path, out)
   ending = run_on_screen(edit state) catch e {
     return io.report(1, "cutbycut: can't use the terminal: {e}")
   }

@@ -127,3 +127,23 @@ test "any columns at any slope are exported as they were printed" (layout: Layou
   expected = lines.chunks(layout.lines).map(column => column.join("")).join("\n")
   expect export_of(askew(printed.flat_map(line => line), F64(tilt) / 1000.0)) == expected
 }
+
+test "--slope straightens the page, and is shown" {
+  run_as_written()
+  Env.arguments = ["page", "out", "--slope", "-0.5"]
+  expect export_of(askew(tall_columns().words, -0.5)) == tall_columns_text()
+  expect Stdout.out.contains("slope -0.50°")
+}
+
+test "--slope 0 leaves a page askew" {
+  run_as_written()
+  Env.arguments = ["--slope", "0", "page", "out"]
+  expect not export_of(askew(tall_columns().words, -0.5)).contains("\n\n")
+  expect Stdout.out.contains("Uncut block") and not Stdout.out.contains("slope")
+}
+
+test "a slope that's too steep, too exact or not a number is refused" {
+  run_as_written()
+  Env.arguments = ["page", "out", "--slope", each("3.01", "0.125", "steep")]
+  expect main() == 2 and Log.lines[0].contains("from -3 to 3") and not Fs.files.has("out")
+}

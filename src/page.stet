@@ -1,6 +1,6 @@
 // A page's word boxes and printed dividing lines, and the file that lists them.
 import ./page_file { edges, is_good_line, is_page_of, lines_of, listing, rule_on, word_on }
-import ./geometry { Coordinate, Rect, Span, is_inside }
+import ./geometry { Rect, Span, is_inside }
 
 // Whitespace separates the words of an export, so a word can't hold any.
 pub type WordText = Text where not it.is_empty() and it.bytes.all(byte => not byte.is_space())
@@ -68,6 +68,8 @@ proof fn rank_in_sorted(sorted: [Int], at: Int) {
 
 // `rules` has the box around each printed line, which printers call a rule.
 pub data Page { words: List<Word>, rules: List<Rect> } where not words.is_empty()
+
+pub type FileCoordinate = Int where -1_000_000_000 <= it <= 1_000_000_000
 
 pub table Problem | message: LogLine {
   unknown_kind    | "expected `word`, `line` or a # comment"
@@ -162,7 +164,7 @@ fn parse_rule(fields: [Str]) -> Rect {
   Rect { x, y }
 }
 
-fn parse_coordinate(text: Str) -> Coordinate {
+fn parse_coordinate(text: Str) -> FileCoordinate {
   number = text.to_int() else fail Problem.bad_coordinate
-  Coordinate.of(number) else fail Problem.bad_coordinate
+  FileCoordinate.of(number) else fail Problem.bad_coordinate
 }

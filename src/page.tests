@@ -33,7 +33,12 @@ test "a comment that ends with a CR doesn't hide the words after it" {
 expect Page.parse("") fails :no_words
 expect Page.parse("line 0 0 0 9") fails :no_words
 
-test "any words are read back as they were written" (first: Word, others: List<Word>) {
+// A straightened word may lie further out than a file can put it.
+type FileWord = Word where fits_a_file(it.box.x) and fits_a_file(it.box.y)
+
+fn fits_a_file(span: Span) -> Bool { -1_000_000_000 <= span.start and span.end <= 1_000_000_000 }
+
+test "any words are read back as they were written" (first: FileWord, others: List<FileWord>) {
   words = [first] + others
   lines = words.map(word => {
     Rect { x, y } = word.box
@@ -50,8 +55,8 @@ table Ending | text: Str {
 }
 
 test "any mix of line endings hides no word, and keeps a mistake's line number" (
-  first: (Word, Ending, Ending),
-  others: List<(Word, Ending, Ending)>,
+  first: (FileWord, Ending, Ending),
+  others: List<(FileWord, Ending, Ending)>,
 ) {
   entries = [first] + others
   var source = ""

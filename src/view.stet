@@ -169,7 +169,8 @@ fn heading(app: App) -> Text {
   (row, total) = (app.row(), app.outline.cut_count())
   place = if row.is_cut() { "Cut {row.cut_number} of {total}" } else { "Uncut block" }
   size = "{row.region.words.size.with_commas()} of {app.page.words.size.with_noun("word", "words")}"
-  " {place} · {size}{if app.is_playing { " · playing" } else { "" }}"
+  slope = if app.slope == 0 { "" } else { " · slope {app.slope}°" }
+  " {place} · {size}{slope}{if app.is_playing { " · playing" } else { "" }}"
 }
 
 fn four_panes(app: App, is_wide: Bool) {

@@ -5,6 +5,7 @@ import ./fixtures { Sketch, misread_page }
 import ./geometry { Rect }
 import ./page { Page }
 import ./region { Region }
+import ./slope { Slope }
 
 with Fs, Disk, FileInfo, FileControl = FakeDisk.new()
 
@@ -22,8 +23,8 @@ type Desk { screen: Screen, session: ui.Session }
 
 fn Desk.new(size: (Int, Int) = (80, 24)) -> Desk { Desk.of(misread_page(), size) }
 
-fn Desk.of(take page: Page, size: (Int, Int) = (80, 24)) -> Desk {
-  Desk { screen: Screen.new(App.new(page), "page", "out"), session: ui.Session.new(size) }
+fn Desk.of(page: Page, size: (Int, Int) = (80, 24), slope: Slope = 0) -> Desk {
+  Desk { screen: Screen.new(App.new(page, slope), "page", "out"), session: ui.Session.new(size) }
 }
 
 // Types these keys, and returns the text on the screen.
@@ -326,11 +327,12 @@ const session_keys = [
 
 test "after any keys on any screen, the export is the text pane and has each word once" (
   sketch: Sketch,
+  slope: Slope,
   size: (u8, fixtures.Position),
   choices: [u8; 16],
 ) {
   page = sketch.page()
-  var desk = Desk.of(page, size)
+  var desk = Desk.of(page, size, slope)
 
   for choice in choices { _ = desk.press(session_keys[choice % session_keys.size]) }
   _ = desk.press("e")
@@ -402,4 +404,23 @@ test "a word can't send control characters to the terminal, and is exported as i
   var desk = Desk.of(page)
 
   expect desk.press("e").contains("a?[2Jb") and Fs.files["out"] == "a\x1b[2Jb\n"
+}
+
+test "the top line shows a slope that isn't 0" {
+  var desk = Desk.of(misread_page(), slope: -0.5)
+  expect desk.press("").lines()[0].trim() == "Cut 1 of 4 · 15 of 15 words · slope -0.50°"
+  expect not screen_after("").contains("slope")
+}
+
+test "a page that reaches the largest coordinates opens at the steepest slopes" {
+  (far, near) = (1_000_000_000, 999_999_000)
+  scan = Page.parse("""
+    word -{far} -{far} -{near} {far} a
+    word {near} -{far} {far} {far} b
+    word -{far} -{far} -{near} -{near} c
+    word {near} {near} {far} {far} d
+    line 0 -{far} 0 {far}
+    """)
+  var desk = Desk.of(scan, slope: each(-3, 3))
+  expect desk.press("e").contains("Exported 4 words")
 }
