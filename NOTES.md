@@ -1,10 +1,6 @@
 # Notes
 
 ## Open questions about the spec
-- **Are the scans straightened first?** The program assumes so, since its cuts run straight up or
-  across. Two columns 4,000 high with a gutter of 25 have no gap between them at a quarter of a degree.
-  Their lines then run together, with no warning and no cut to choose. The alternative is to measure
-  the slope and straighten the boxes on loading, which would also keep a table's wide rows whole.
 - **Should she be able to mend a block's lines by hand?** Rules 7 to 9 fail in the cases that README.md
   gives as limits, and the only repair is a cut, which needs a gap.
 - **May OUT be a link?** It may, so another program that links it to the page in the instant between
@@ -35,8 +31,13 @@
 8. A mark at its usual height, which only one printed line could take, is exported in its place in
    that line, whatever the proportions or the size of the type.
 9. A row of marks that's a printed line by itself is exported as one.
+10. Straightening never loses, adds, respells or resizes a word, and never changes my page's file.
+11. Every rule about words, cuts and changes holds for the straightened page.
 
 ## Other rules
+- A straightened box is rounded to whole units. The Gaps pane gives positions on the straightened
+  page, so they can differ from the file's, and lie beyond its range.
+- `--slope` goes by how the number is written, so `0.500` and `5e-1` are refused.
 - In a tie, a vertical cut beats a horizontal one, and then the cut nearer the region's middle wins.
 - Of two middle word heights, the median is the taller. A bonus is rounded down.
 - Boxes that touch have a gap of no width, which can be cut. Boxes that overlap have none.

@@ -47,13 +47,38 @@ numbers in any one unit, with y growing downward.
     # line X1 Y1 X2 Y2
     line 433 165 434 800
 
+## How a page is straightened
+The program measures one slope for the page as it loads it, up to 3° either way. A positive one means
+that the text falls toward the right. Each word's box and each printed line keeps its size, and has
+its middle turned back around the point (0, 0). All the panes show that straightened page, and the
+top line shows a slope that isn't 0. To give the slope yourself, add `--slope -0.5`, with any number
+from -3 to 3 that has at most two decimals. `--slope 0` leaves the page as it is.
+
+To measure it, words are joined into *runs*, which follow a line until a space is wider than usual.
+The slope is the one that lines up the most pairs of edges, to about a tenth of a word's height. The
+tops and bottoms of each run's words give it roughly, and the margins where runs start and end refine
+it. Lines that are exactly level have no slope, whatever their margins do.
+
+**A page is turned only if that lines up at least 20 more pairs, plus one for every two runs.** So one
+that's level, or has too little text or too little order to show a slope, is left exactly as it is.
+
+Two columns of 60 lines are enough to measure a slope to 0.05°. These are the limits:
+- Short columns, centered text and careless boxes show it less exactly. On a page as small as the
+  gazette, a slope under about 0.15° may go unnoticed, and in a few short lines any slope may.
+- A slope that moves no line by a whole unit goes unnoticed. So does that of a list or a table whose
+  words are all more than twice their height apart.
+- A margin that steps sideways by a few units can be taken for a slight slope.
+- One slope can't straighten a warped page, or clippings that lie at different angles. A page that's
+  more than 3° askew is turned by 3° at most.
+- Boxes that were drawn around sloping words stay that much larger, so a narrow gutter may score too
+  little, and have to be chosen by hand.
+
 ## How cuts are chosen
 A gap is a straight strip that crosses a whole region and has words on both sides but none in it.
 Its score is its width, plus twice the region's median word height if a printed line runs all along
 it. A shorter line earns its share of that. The program cuts down the middle of the best gap, and
 does the same to each part, left or top first. It stops where no gap scores the median word height,
-and reads that block line by line. Stories that no straight gap separates stay in one block. So
-straighten a scan first, since a slope of a quarter of a degree can close a tall, narrow gutter.
+and reads that block line by line. Stories that no straight gap separates stay in one block.
 
 ## How a block's lines are read
 Each printed line is read from left to right with its marks in place, and the lines from top to
@@ -75,9 +100,9 @@ comma or a full stop, and its middle for anything else.
 
 This knows nothing of the sentence, so it has limits:
 - Where lines are close, a mark that was misread or printed at an odd height can go to the wrong one.
-- Words with a wide space between them are compared as if the page were level. So a slope can split a
-  table's row, or run together or swap two lines with no word over another, such as a short one and an
-  indented row of marks.
+- Words with a wide space between them are compared as if the page were level. So a slope that's left
+  after straightening can split a table's row, or run together or swap two lines with no word over
+  another, such as a short one and an indented row of marks.
 - A headline whose box covers most of the next line's height can get mixed with that line.
 - Two rows of mixed marks with no word between them can run together.
 - A footnote's number that doesn't overlap the word beside it can get a line of its own, or leave a
@@ -85,10 +110,13 @@ This knows nothing of the sentence, so it has limits:
   if the line slopes or has no other tall letter.
 
 ## What's proved and what's tested
-These are proved for every page and any series of changes:
+These are proved for every page, at any slope, and after any series of changes:
 - **The file.** The page has exactly the words and printed lines that its file lists, and the session
-  starts with that page. The text of a file is refused only if it has no words, or for its first bad
-  line. Which message that line gets is only tested.
+  starts with that page, straightened. The text of a file is refused only if it has no words, or for
+  its first bad line. Which message that line gets is only tested.
+- **Straightening.** It never loses, adds, respells or resizes a word or a printed line, and at a slope
+  of 0 it moves nothing. The rules below are about the straightened page. Measuring the slope, and
+  where it puts each box, are only tested.
 - **The words.** The exported text has each of the page's words exactly once, and nothing else but
   whitespace. No cut passes through the box of any word on the page.
 - **The scores.** A region's candidates are exactly the gaps between its words, and each has the score
@@ -116,4 +144,4 @@ each export. It's proved that no export skips the check, but recognizing a page 
 A link or a move that's made between the check and the save isn't caught.
 
 Finding, the ! hint, playing and the drawing are only tested. Tests also export on a failing disk, and
-a script runs the built program on a page of 25,600 words.
+a script runs the built program on a page of 25,600 words, both level and askew.

@@ -9,6 +9,7 @@ import extra/term_ui as ui
 import ./app { App }
 import ./page { Page }
 import ./page_file
+import ./skew
 import ./slope
 import ./view
 
@@ -16,7 +17,7 @@ import ./view
 data Options {
   page: cli.File,     // the page's word boxes and printed lines
   out: cli.File,      // where the e key writes the text
-  slope: SlopeText?,  // how far the text falls toward the right, from -3 to 3
+  slope: SlopeText?,  // how far the text falls toward the right, from -3 to 3 (default: measured)
 }
 
 type SlopeText = Text
@@ -66,7 +67,7 @@ fn main() -> u8 {
   if refusal is some(reason) { return cli.report(cli.invalid("cutbycut", reason.message)) }
 
   given = if options.slope is some(text) { slope.parse(text) } else { none }
-  var state = view.Screen.new(App.new(scan, given else 0), page_path, out)
+  var state = view.Screen.new(App.new(scan, given else skew.measure(scan.words)), page_path, out)
   ending = run_on_screen(edit state) catch e {
     return io.report(1, "cutbycut: can't use the terminal: {e}")
   }

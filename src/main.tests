@@ -118,6 +118,7 @@ fn export_of(words: [Word]) -> Text {
 test "columns that are half a degree askew are read one after the other" {
   run_as_written()
   expect export_of(askew(tall_columns().words, 0.5)) == tall_columns_text()
+  expect Stdout.out.contains("Cut 1 of 1") and Stdout.out.contains("slope 0.50°")
 }
 
 test "any columns at any slope are exported as they were printed" (layout: Layout, tilt: Tilt) {

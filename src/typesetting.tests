@@ -119,7 +119,7 @@ pub fn Layout.printed(self) -> List<List<Word>> {
     var indent = 0
     for line in 0..@lines {
       ends_paragraph = rng.below(10) == 0
-      room = if ends_paragraph { rng.between(150, @width) } else { @width - indent }
+      room = if ends_paragraph { rng.between(150, @width - indent) } else { @width - indent }
       inks = words_to_fill(room, edit rng)
       spare = room - inks.sum(ink => ink.width)
       space = if @is_justified and not ends_paragraph { spare / (inks.size - 1) } else { 6 }

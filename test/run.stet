@@ -51,19 +51,28 @@ fn repair_the_gazette() {
   if not text.contains("clinging\nto the\n\nstump of the mizzen") { panic("not repaired: {text}") }
 }
 
+fn turned(x: Int, y: Int, degrees: F64) -> (Int, Int) {
+  (sin, cos) = (degrees.to_radians().sin(), degrees.to_radians().cos())
+  (nearest(F64(x) * cos - F64(y) * sin), nearest(F64(x) * sin + F64(y) * cos))
+}
+
+fn nearest(value: F64) -> Int { value.round().to_int() else panic("it's on the page") }
+
 // Eight ruled columns of 40 articles, with 25,600 words, which is more than a broadsheet holds.
 // The words are numbered in reading order, and listed in the opposite one.
-fn read_a_broadsheet() {
+fn read_a_broadsheet(degrees: F64) {
   var entries = List<Text>(), expected = List<Text>()
   for column in 0..8 {
     left = column * 720
-    entries.push("line {left - 15} 0 {left - 15} 11000")
+    ((x1, y1), (x2, y2)) = (turned(left - 15, 0, degrees), turned(left - 15, 11000, degrees))
+    entries.push("line {x1} {y1} {x2} {y2}")
     var top = 0
     for _ in 0..40 {
       for line in 0..10 {
         for word in 0..8 {
-          (x, text) = (left + word * 85 + line % 2 * 10, "w{expected.size}")
-          entries.push("word {x} {top} {x + 78} {top + 20} {text}")
+          (x, y) = turned(left + word * 85 + line % 2 * 10, top, degrees)
+          text = "w{expected.size}"
+          entries.push("word {x} {y} {x + 78} {y + 20} {text}")
           expected.push(text)
         }
 
@@ -82,5 +91,5 @@ fn read_a_broadsheet() {
 
 fn main() {
   repair_the_gazette()
-  read_a_broadsheet()
+  for degrees in [0.0, -1.7] { read_a_broadsheet(degrees) }
 }
