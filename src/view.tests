@@ -424,3 +424,9 @@ test "a page that reaches the largest coordinates opens at the steepest slopes" 
   var desk = Desk.of(scan, slope: each(-3, 3))
   expect desk.press("e").contains("Exported 4 words")
 }
+
+test "a later session's export doesn't wipe out the repaired text" {
+  _ = screen_after(repair + "eq")
+  _ = screen_after("e")
+  expect Fs.files["out"] == repaired_text
+}
