@@ -430,3 +430,61 @@ test "a later session's export doesn't wipe out the repaired text" {
   _ = screen_after("e")
   expect Fs.files["out"] == repaired_text
 }
+
+const question = "Replace the text in OUT?"
+
+const unrepaired_text =
+  "THE HARBOUR GAZETTE\n\nThe ship\nwent on\n\nBuy our\nfine soap.\n\nthe rocks.\n\nCorn rose.\n"
+
+fn Desk.escape(edit self) -> Text {
+  @session.send_event(:key(:escape, :plain))
+  @press("")
+}
+
+type Step =
+  | export(says_yes: Bool)
+  | repair_or_undo
+  | start_again
+  | remove_out
+  | put_export(is_repaired: Bool)
+  | add_to_out(List<u8>)
+
+type Steps = List<Step> where it.size <= 24
+
+fn text_for(is_repaired: Bool) -> List<u8> {
+  concat([if is_repaired { repaired_text } else { unrepaired_text }])
+}
+
+test "over any sessions and edits, text that this run didn't write is replaced only after a yes" (
+  steps: Steps,
+) {
+  run_as_written()
+  var desk = Desk(), is_repaired = false, last_written = List<u8>()
+  for step in steps + [Step.export(false)] {
+    found = contents("out") else []
+    match step {
+      :export(says_yes) => {
+        text = text_for(is_repaired)
+        asks = not found.is_empty() and found != text and found != last_written
+        expect desk.press("e").contains(question) == asks
+        if asks {
+          expect contents("out") == found
+          screen = if says_yes { desk.press("y") } else { desk.escape() }
+          expect not screen.contains(question)
+        }
+
+        is_written = says_yes or not asks
+        expect contents("out") == if is_written { text } else { found }
+        if is_written { last_written = text }
+      }
+      :repair_or_undo => {
+        _ = desk.press(if is_repaired { "u" + left } else { repair })
+        is_repaired = not is_repaired
+      }
+      :start_again => (desk, is_repaired, last_written) = (Desk(), false, [])
+      :remove_out => io.remove("out")
+      :put_export(has_repair) => io.save("out", text_for(has_repair))
+      :add_to_out(more) => io.save("out", found + more)
+    }
+  }
+}
