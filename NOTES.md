@@ -6,7 +6,7 @@
 - **May OUT be a link?** It may, so another program that links it to the page in the instant between
   an export's check and its save can break rule 6. The alternative is never to save through a link.
 - **Should repairs outlast a session?** They don't. Ctrl-C or a closed terminal loses those that weren't
-  exported, and a later session's export replaces the repaired text without asking.
+  exported.
 - **Which file format?** The spec names none. The program reads a plain list of boxes and lines,
   which README.md describes. ALTO or hOCR files have to be converted to it.
 - **What makes a gap clear?** The spec gives no score. Here it's the gap's width, plus a bonus for a
@@ -33,6 +33,7 @@
 9. A row of marks that's a printed line by itself is exported as one.
 10. Straightening never loses, adds, respells or resizes a word, and never changes my page's file.
 11. Every rule about words, cuts and changes holds for the straightened page.
+12. An export that finds other text in OUT, which this run didn't write, replaces it only if I say yes.
 
 ## Other rules
 - A straightened box is rounded to whole units. The Gaps pane gives positions on the straightened
@@ -50,8 +51,10 @@
 - Words in one line that start at the same place are read top first, and identical boxes by their
   text, so the order of the page's file never matters.
 - The tall letters are b, d, f, h, k, l, t, capitals and digits, going by the text as it was read.
-- Exporting replaces an output file that isn't a page without asking. Only the text is saved, and not
-  the choices.
+- Only the text is saved, and not the choices.
+- An export compares OUT byte for byte, so it also asks about a blank line or a file that isn't text.
+  Only a small `y` or Esc answers. `y` replaces whatever text is there by then, but never a page.
+  "Export and quit" goes back to the page after Esc, or if the file isn't written.
 - If the output is the page's own file, or holds any valid page, the program exits with code 2 at
   startup. If that comes about later, as through a link or a move, the export is refused and the
   session goes on. An output file that can't be read is never replaced.

@@ -37,6 +37,9 @@ leaps into a soap advertisement:
 | `z` | Zooms the page in to the selected region, or out |
 | `e`, `q`, `?` | Exports, quits, lists the keys |
 
+An export asks first if OUT has anything in it but the text that would be written, or the text that
+this run last wrote. `y` replaces it, and Esc leaves it. An OUT that holds a page is never replaced.
+
 ## A page's file
 It's UTF-8 text, with a word or a printed line on each line, in any order. Coordinates are whole
 numbers in any one unit, with y growing downward.
@@ -133,15 +136,17 @@ These are proved for every page, at any slope, and after any series of changes:
   region stays exactly as it was, and so does the text before and after it. Undo restores the tree
   from before the latest change, and stepping, finding and exporting leave it alone.
   Which key does what, and that the screen marks that region and that cut, are only tested.
-- **Files.** Only an export writes a file. It's only reported as done if the save succeeded, and
-  otherwise it leaves an error notice.
+- **Files.** Only an export writes a file. If it finds other text in OUT, which this run didn't last
+  write, it replaces that only on the `y` key. It's only reported as done, and only quits, if the save
+  succeeded. Otherwise it asks, or leaves an error notice. That `y` counts only while the question is
+  open, and that it never asks needlessly, are only tested.
 
 The proofs cover calls that return, so it's only tested that the program doesn't panic or hang. They
 stop at the terminal library, which is trusted to carry the session from one key to the next.
 
 That OUT isn't the page's own file, and doesn't hold any other page, is checked at startup and before
 each export. It's proved that no export skips the check, but recognizing a page in OUT is only tested.
-A link or a move that's made between the check and the save isn't caught.
+A link, a move or an edit that's made between the check and the save isn't caught.
 
 Finding, the ! hint, playing and the drawing are only tested. Tests also export on a failing disk, and
 a script runs the built program on a page of 25,600 words, both level and askew.

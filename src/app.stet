@@ -16,8 +16,9 @@ data Earlier { root: Frozen<Region>, row: Size }
 
 // The whole tree is always there. Stepping only moves `selected`, a row of the outline, and the
 // cuts after that row are shown as still to come. `choice` and `line` are the cursors in the gaps
-// and the text. `exported` is the tree that was last written, or else the automatic one. `page` has
-// already been straightened by `slope`.
+// and the text. `exported` is the tree that was last written, or else the automatic one, and
+// `last_written` is the text of this run's last export, or else empty. `page` has already been
+// straightened by `slope`.
 pub type App {
   pub readonly page: Frozen<Page>,
   pub readonly slope: Slope,
@@ -31,6 +32,7 @@ pub type App {
   pub is_zoomed: Bool = false,
   history: List<Earlier> = [],
   exported: Frozen<Region>,
+  last_written: Text = "",
 }
   claim is_tree_of(@root, @page) and every earlier in @history { is_tree_of(earlier.root, @page) }
 
@@ -42,6 +44,7 @@ pub type App {
     @root == old @root and @history == old @history
   }
   claim every method { @page == old @page and @slope == old @slope }
+  claim every method except [export] { @last_written == old @last_written }
 
 // The tree has the page's words, and was scored by its printed lines.
 spec fn is_tree_of(root: Region, page: Page) -> Bool {
@@ -55,7 +58,7 @@ pub spec fn is_session_of(app: App, scan: Page) -> Bool {
 
 pub fn App.new(scan: Page, slope: Slope = 0) -> App {
   claim is_session_of(result, scan) and result.slope == slope
-  claim is_automatic(result.root) and result.history.is_empty()
+  claim is_automatic(result.root) and result.history.is_empty() and result.last_written.is_empty()
 
   page = straightened(scan, slope)
   root = Frozen.of(Region.of_page(page))
@@ -217,10 +220,11 @@ pub fn App.find(edit self, phrase: Str) -> Bool {
   true
 }
 
-// Why OUT mustn't be replaced.
+// Why OUT mustn't be replaced. The archivist can overrule only `other_text`.
 pub table Refusal | message: LogLine {
   same_file       | "OUT is the same file as PAGE"
   holds_page      | "OUT holds a page's word boxes"
+  other_text      | "OUT has other text"
 }
 
 Refusal is Shown {
@@ -242,8 +246,16 @@ fn holds_page(path: Path) -> Bool {
   true
 }
 
-// Writes the whole page in its reading order, whichever cut is selected.
-pub fn App.export(edit self, path: Path, page_path: Path) {
+fn holds_other_text(path: Path, text: Str, last_written: Str) -> Bool {
+  if io.stat(path)?.kind != :file { return false }
+
+  found = io.read(path)
+  not (found.is_empty() or found == text or found == last_written)
+}
+
+// Writes the whole page in its reading order, whichever cut is selected. `is_confirmed` says that
+// the archivist has agreed to replace whatever text is there.
+pub fn App.export(edit self, path: Path, page_path: Path, is_confirmed: Bool) {
   // What's written has each of the page's words once, and nothing else but whitespace.
   claim before io.save(_, contents, _) {
     is_permutation(contents.word_list(), reading.spellings(old @page.words))
@@ -260,19 +272,32 @@ pub fn App.export(edit self, path: Path, page_path: Path) {
       and last holds_page(path) returned false
   }
 
+  // Without her yes, a file is replaced only if it was found to have nothing that would be lost but
+  // this run's last export.
+  claim before io.save(_, contents, _) {
+    is_confirmed
+      or (last io.stat(path) returned stat and stat?.kind != :file)
+      or (last io.read(path) returned found
+        and (found.is_empty() or found == contents or found == old @last_written))
+  }
+
   claim never uses files except [files.read, io.save]
 
   // It counts as exported only if it was saved.
   claim if succeeds {
-    io.save returned _ and @exported == @root
+    @exported == @root and any io.save(_, contents, _) returned _ { @last_written == contents }
   } else {
-    @exported == old @exported
+    @exported == old @exported and @last_written == old @last_written
   }
 
   // main checks this at startup, but files may have been linked or moved since.
   if refusal_to_replace(path, page_path) is some(refusal) { fail refusal }
-  io.save(path, reading.text(@root.value))
+  text = reading.text(@root.value)
+  if not is_confirmed and holds_other_text(path, text, @last_written) { fail Refusal.other_text }
+
+  io.save(path, text)
   @exported = @root
+  @last_written = text
 }
 
 pub fn App.has_unexported_changes(self) -> Bool { @root != @exported }

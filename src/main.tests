@@ -62,6 +62,14 @@ test "e writes OUT" {
   expect main() == 0 and Fs.files["out"] == "Wreck\n\nSoap\n"
 }
 
+test "Ctrl-C quits while an export is asking, and leaves OUT" {
+  run_as_written()
+  Fs.files["out"] = copy "my notes".bytes
+  Stdin.after(1s, "e")
+  Stdin.after(2s, "\x03")
+  expect main() == 130 and Stdout.out.contains("Replace") and Fs.files["out"] == "my notes"
+}
+
 test "a page with no words, or that isn't UTF-8, is refused and nothing is written" {
   run_as_written()
   (contents, message) = each(

@@ -1,7 +1,7 @@
 // How the screen is laid out, and what each key does.
 import extra/term_ui as ui
 import extra/tui { Frame, Style }
-import ./app { App, Pane }
+import ./app { App, Pane, Refusal }
 import ./page_map
 import ./panes
 
@@ -14,7 +14,7 @@ const wide_columns = 130
 // A notice takes the place of the key help until the next key.
 data Notice { text: Text, is_error: Bool = false }
 
-type Dialog = confirm_quit | find | help
+type Dialog = confirm_quit | confirm_replace(then_quit: Bool) | find | help
 
 // `typed` is what's in the find dialog, and `phrase` is what was last looked for.
 pub type Screen {
@@ -41,6 +41,11 @@ pub fn show(edit screen: Screen) {
     path == old screen.out and page_path == old screen.page_path
   }
 
+  // Only the y key lets an export replace other text.
+  claim before App.export(_, _, _, is_confirmed) {
+    if is_confirmed { last ui.is_pressed(:char('y')) returned true }
+  }
+
   ui.intercept_keys(_ => {
     screen.notice = none
     false
@@ -56,6 +61,7 @@ pub fn show(edit screen: Screen) {
 
   match screen.dialog {
     some(:confirm_quit) => quit_dialog(edit screen)
+    some(:confirm_replace(then_quit)) => replace_dialog(edit screen, then_quit)
     some(:find) => find_dialog(edit screen)
     some(:help) => help_dialog(edit screen)
     none => {}
@@ -71,7 +77,7 @@ fn handle_commands(edit screen: Screen) {
 
   if ui.is_pressed(:char('/')) { screen.dialog = :find }
   if ui.is_pressed(:char('?')) { screen.dialog = :help }
-  if ui.is_pressed(:char('e')) { _ = export(edit screen) }
+  if ui.is_pressed(:char('e')) { export(edit screen) }
   if ui.is_pressed(:char('q')) {
     if screen.app.has_unexported_changes() { screen.dialog = :confirm_quit } else { ui.quit() }
   }
@@ -95,28 +101,49 @@ fn status_line(screen: Screen) {
   })
 }
 
-// Returns whether the file was written.
-fn export(edit screen: Screen) -> Bool {
-  claim result == App.export returned _
-  claim screen.notice is some(notice) and notice.is_error == not result
+fn export(edit screen: Screen, then_quit: Bool = false, is_confirmed: Bool = false) {
+  // She's either asked, or told whether the file was written.
+  claim if screen.dialog is some(dialog) {
+    dialog == :confirm_replace(then_quit) and not App.export returned _
+  } else {
+    screen.notice is some(notice) and notice.is_error == not App.export returned _
+  }
 
-  screen.app.export(screen.out, screen.page_path) catch e {
-    screen.notice = Notice { text: "Not exported: {e}", is_error: true }
-    return false
+  claim before ui.quit() { then_quit and App.export returned _ }
+
+  screen.dialog = none
+  screen.app.export(screen.out, screen.page_path, is_confirmed) catch e {
+    match e {
+      Refusal(:other_text) => screen.dialog = :confirm_replace(then_quit)
+      else => screen.notice = Notice { text: "Not exported: {e}", is_error: true }
+    }
+
+    return
   }
 
   count = screen.app.page.words.size.with_noun("word", "words")
   screen.notice = Notice { text: "Exported {count} to {screen.out.display()}" }
-  true
+  if then_quit { ui.quit() }
+}
+
+fn replace_dialog(edit screen: Screen, then_quit: Bool) {
+  ui.dialog("replace", "Replace the text in OUT?", width: :fixed(56), () => {
+    ui.text("{screen.out.display()} has other text, which would be lost.")
+    if ui.is_pressed(
+      :char('y'),
+      help: if then_quit { "replace it and quit" } else { "replace it" },
+    ) {
+      export(edit screen, then_quit, is_confirmed: true)
+    }
+
+    if ui.is_pressed(:escape, help: "keep it") { screen.dialog = none }
+    ui.key_help()
+  })
 }
 
 fn quit_dialog(edit screen: Screen) {
   ui.dialog("quit", "Your changes haven't been exported", width: :fixed(56), () => {
-    if ui.is_pressed(:char('e'), help: "export and quit") {
-      screen.dialog = none
-      if export(edit screen) { ui.quit() }
-    }
-
+    if ui.is_pressed(:char('e'), help: "export and quit") { export(edit screen, then_quit: true) }
     if ui.is_pressed(:char('d'), help: "discard them") { ui.quit() }
     if ui.is_pressed(:escape, help: "go back") { screen.dialog = none }
     ui.key_help()

@@ -39,6 +39,19 @@ fn Desk.wait(edit self, time: Duration) -> Text {
   @press("")
 }
 
+fn Desk.escape(edit self) -> Text {
+  @session.send_event(:key(:escape, :plain))
+  @press("")
+}
+
+const question = "Replace the text in OUT?"
+
+// Presses e, and then y if it asks.
+fn Desk.export_anyway(edit self) -> Text {
+  screen = @press("e")
+  if screen.contains(question) { @press("y") } else { screen }
+}
+
 fn screen_after(keys: Str) -> Text {
   var desk = Desk()
   desk.press(keys)
@@ -175,15 +188,15 @@ test "a failed export is reported, and loses neither the old file nor the repair
   Fs.files["out"] = copy "earlier".bytes
   Fs.free_bytes = 0
   var desk = Desk()
-  expect desk.press(repair + "qe").contains("Not exported") and not desk.session.has_quit()
+  expect desk.press(repair + "qey").contains("Not exported") and not desk.session.has_quit()
   expect Fs.files["out"] == "earlier" and desk.screen.app.has_unexported_changes()
 }
 
 test "however the disk fails, the screen says whether the export was saved" {
   (Fs.files["page"], Fs.files["out"]) = (copy "the words".bytes, copy "earlier".bytes)
   var desk = Desk(), screen = ""
-  _ = desk.press(repair)
-  simulate(() => screen = desk.press("e"))
+  _ = desk.press(repair + "e")
+  simulate(() => screen = desk.press("y"))
 
   expect Fs.files["page"] == "the words"
   if screen.contains("Exported 15 words") {
@@ -193,6 +206,15 @@ test "however the disk fails, the screen says whether the export was saved" {
     expect Fs.files["out"] == "earlier" or Fs.files["out"] == repaired_text
     expect screen.contains("Not exported") and desk.screen.app.has_unexported_changes()
   }
+}
+
+test "however the disk fails, other text isn't replaced without a yes" {
+  Fs.files["out"] = copy "earlier".bytes
+  var desk = Desk(), screen = ""
+  simulate(() => screen = desk.press("e"))
+
+  expect Fs.files["out"] == "earlier"
+  expect screen.contains(question) != screen.contains("Not exported")
 }
 
 test "the page isn't overwritten if OUT comes to lead to it during the session" {
@@ -251,7 +273,7 @@ test "whatever is done to the files, an export replaces anything but a page" (
     is_kept = io.is_same_file("page", "out")
       or (out is some(had) and (had == page_source or had == other_source))
 
-    expect desk.press("e").contains(if is_kept { "Not exported" } else { "Exported 2 words" })
+    expect desk.export_anyway().contains(if is_kept { "Not exported" } else { "Exported 2 words" })
     expect contents("out") == if is_kept { out } else { copy "Wreck\n\nSoap\n".bytes }
     expect page is none or contents("page") == page
   }
@@ -427,19 +449,58 @@ test "a page that reaches the largest coordinates opens at the steepest slopes" 
 
 test "a later session's export doesn't wipe out the repaired text" {
   _ = screen_after(repair + "eq")
-  _ = screen_after("e")
-  expect Fs.files["out"] == repaired_text
+  var desk = Desk()
+  for key in ["e", "\r", "e", "Y", "n", "q", "d", " ", "\t", down, "?", "/"] {
+    expect desk.press(key).contains(question) and Fs.files["out"] == repaired_text
+  }
+
+  expect desk.escape() == screen_after("") and Fs.files["out"] == repaired_text
+  expect desk.press("ey").contains("Exported") and Fs.files["out"] == unrepaired_text
+  expect desk.press(repair + "e").contains("Exported") and Fs.files["out"] == repaired_text
+  expect not desk.session.has_quit()
 }
 
-const question = "Replace the text in OUT?"
+test "e asks nothing if OUT is empty, or already has the text" {
+  io.save("out", each("", unrepaired_text))
+  expect screen_after("e").contains("Exported") and Fs.files["out"] == unrepaired_text
+}
+
+test "export and quit asks about a correction, and quits only once the file is written" {
+  var desk = Desk()
+  _ = desk.press("e")
+  corrected = unrepaired_text + "Finis"
+  io.save("out", corrected)
+  expect desk.press(repair + "qe").contains(question)
+
+  _ = desk.escape()
+  expect desk.press("q").contains("haven't been exported")
+  expect Fs.files["out"] == corrected and not desk.session.has_quit()
+
+  _ = desk.press("ey")
+  expect Fs.files["out"] == repaired_text and desk.session.has_quit()
+}
+
+test "y does nothing unless it answers the question" {
+  io.save("out", "my notes")
+  _ = screen_after(each("y", repair + "qy", "?y"))
+  expect Fs.files["out"] == "my notes"
+}
+
+test "a page that's moved to OUT while the question is open is still refused" {
+  io.save("out", "my notes")
+  io.save("page", page_source)
+  var desk = Desk()
+  expect desk.press(each("e", repair + "qe")).contains(question)
+  io.rename("page", "out")
+
+  screen = desk.press("y")
+  expect screen.contains("Not exported: OUT holds a page") and not screen.contains(question)
+  expect not desk.press("e").contains(question)
+  expect Fs.files["out"] == page_source and not desk.session.has_quit()
+}
 
 const unrepaired_text =
   "THE HARBOUR GAZETTE\n\nThe ship\nwent on\n\nBuy our\nfine soap.\n\nthe rocks.\n\nCorn rose.\n"
-
-fn Desk.escape(edit self) -> Text {
-  @session.send_event(:key(:escape, :plain))
-  @press("")
-}
 
 type Step =
   | export(says_yes: Bool)

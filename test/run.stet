@@ -19,7 +19,6 @@ fn wait_for(terminal: net.Conn, edit screen: tui.Pane, text: Str) {
 // Each step has some keys, and what the screen has to show after them. Returns the export.
 fn export_after(page: [u8], steps: [(Str, Str)]) -> Text {
   io.save("page", page)
-  io.remove("out")
   program = settings.program("PROGRAM") else panic("PROGRAM isn't set")
   options = exec.Start {
     input: :terminal,
@@ -49,6 +48,12 @@ fn export_after(page: [u8], steps: [(Str, Str)]) -> Text {
 fn repair_the_gazette() {
   text = export_after(gazette, [("n", "Cut 3 of 7"), ("\x1b[B\r", "✎ #3 vertical")])
   if not text.contains("clinging\nto the\n\nstump of the mizzen") { panic("not repaired: {text}") }
+}
+
+// The repaired text is still in OUT.
+fn export_the_gazette_again() {
+  text = export_after(gazette, [("e", "Replace the text in OUT?"), ("y", "Exported")])
+  if text.contains("to the\n\nstump of the mizzen") { panic("not replaced: {text}") }
 }
 
 fn turned(x: Int, y: Int, degrees: F64) -> (Int, Int) {
@@ -85,11 +90,13 @@ fn read_a_broadsheet(degrees: F64) {
 
   page = entries.reversed().join("\n")
   steps = [("\x1b[B\r", "✎ #1 vertical"), ("/w25599\r", "w25599"), ("z", "zoomed in")]
+  io.remove("out")
   text = export_after(page, steps)
   if text.words().list().join(" ") != expected.join(" ") { panic("the words are out of order") }
 }
 
 fn main() {
   repair_the_gazette()
+  export_the_gazette_again()
   for degrees in [0.0, -1.7] { read_a_broadsheet(degrees) }
 }
