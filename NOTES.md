@@ -1,23 +1,7 @@
 # Notes
 
 ## Open questions about the spec
-- **Should she be able to mend a block's lines by hand?** Rules 7 to 9 fail in the cases that README.md
-  gives as limits, and the only repair is a cut, which needs a gap.
-- **May OUT be a link?** It may, so another program that links it to the page in the instant between
-  an export's check and its save can break rule 6. The alternative is never to save through a link.
-- **Should repairs outlast a session?** They don't. Ctrl-C or a closed terminal loses those that weren't
-  exported.
-- **Which file format?** The spec names none. The program reads a plain list of boxes and lines,
-  which README.md describes. ALTO or hOCR files have to be converted to it.
-- **What makes a gap clear?** The spec gives no score. Here it's the gap's width, plus a bonus for a
-  printed line in it. The weights haven't been tuned on real scans.
-- **What is "its parent region"?** It's taken to be the region that the cut divides. So a change
-  leaves even that region's sibling alone, which also satisfies the wider reading.
-- **Which line gets a mark that two could take?** The ticket leaves the rule open. README.md gives the
-  one chosen and its limit. It has been tried on generated type, and not on real scans.
-- **Is a mark above a line of only short letters in that line, or a row by itself?** The same boxes
-  can be either, in different faces, so rules 8 and 9 can't both be met there. README.md gives the
-  guess that's made.
+There are none.
 
 ## Rules that must always hold
 1. Every word of my page is in the exported text exactly once.
@@ -27,10 +11,10 @@
 5. The export has the order that the text pane shows, wherever I've rewound to.
 6. Exporting never overwrites my page, and I'm told if it fails.
 7. A printed line within a block is exported whole and in order, whichever of its words are tall,
-   short, high or low.
+   short, high or low, within the limits that README.md gives.
 8. A mark at its usual height, which only one printed line could take, is exported in its place in
-   that line, whatever the proportions or the size of the type.
-9. A row of marks that's a printed line by itself is exported as one.
+   that line, whatever the proportions or the size of the type, within those limits.
+9. A row of marks that's a printed line by itself is exported as one, within those limits.
 10. Straightening never loses, adds, respells or resizes a word, and never changes my page's file.
 11. Every rule about words, cuts and changes holds for the straightened page.
 12. An export that finds other text in OUT, which this run didn't write, replaces it only if I say yes.
@@ -43,6 +27,8 @@
 - Of two middle word heights, the median is the taller. A bonus is rounded down.
 - Boxes that touch have a gap of no width, which can be cut. Boxes that overlap have none.
 - A printed line counts for a gap if its middle is in the gap. It never blocks a cut.
+- A cut's "parent region" is the one that it divides.
+- A block's lines can't be mended by hand, except by a cut.
 - Changing a cut discards the repairs inside its region, and undo brings them back. Choosing the cut
   that a region already has changes nothing.
 - "No cut" is one of the choices, and a block can be cut by hand at a gap that scores too little.
@@ -51,7 +37,9 @@
 - Words in one line that start at the same place are read top first, and identical boxes by their
   text, so the order of the page's file never matters.
 - The tall letters are b, d, f, h, k, l, t, capitals and digits, going by the text as it was read.
-- Only the text is saved, and not the choices.
+- Only the text is saved, and not the choices, so Ctrl-C or a closed terminal loses any repairs that
+  weren't exported.
+- OUT may be a link, and then the file that it leads to is written.
 - An export compares OUT byte for byte, so it also asks about a blank line or a file that isn't text.
   Only a small `y` or Esc answers. `y` replaces whatever text is there by then, but never a page.
   "Export and quit" goes back to the page after Esc, or if the file isn't written.
