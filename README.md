@@ -70,7 +70,8 @@ Two columns of 60 lines are enough to measure a slope to 0.05°. These are the l
   gazette, a slope under about 0.15° may go unnoticed, and in a few short lines any slope may.
 - A slope that moves no line by a whole unit goes unnoticed. So does that of a list or a table whose
   words are all more than twice their height apart.
-- A margin that steps sideways by a few units can be taken for a slight slope.
+- A margin that steps sideways by a few units can be taken for a slight slope, and so, rarely, can
+  very careless boxes.
 - One slope can't straighten a warped page, or clippings that lie at different angles. A page that's
   more than 3° askew is turned by 3° at most.
 - Boxes that were drawn around sloping words stay that much larger, so a narrow gutter may score too
