@@ -5,7 +5,7 @@ There are none.
 
 ## Rules that must always hold
 1. Every word of my page is in the exported text exactly once.
-2. No cut passes through a word's box.
+2. No cut passes through a word's box, even one that went to the other side of a blocked gutter.
 3. Each cut that the program makes by itself is the best-scoring one in its region.
 4. When I change a cut, every region outside the one that it divides stays as it was.
 5. The export has the order that the text pane shows, wherever I've rewound to.
@@ -18,6 +18,8 @@ There are none.
 10. Straightening never loses, adds, respells or resizes a word, and never changes my page's file.
 11. Every rule about words, cuts and changes holds for the straightened page.
 12. An export that finds other text in OUT, which this run didn't write, replaces it only if I say yes.
+13. A blocked gutter is cut only if I choose it, and the only words of its region that reach across it
+    are those that I was told are in its way.
 
 ## Other rules
 - A straightened box is rounded to whole units. The Gaps pane gives positions on the straightened
@@ -27,6 +29,14 @@ There are none.
 - Of two middle word heights, the median is the taller. A bonus is rounded down.
 - Boxes that touch have a gap of no width, which can be cut. Boxes that overlap have none.
 - A printed line counts for a gap if its middle is in the gap. It never blocks a cut.
+- A box doesn't cover its own edges, so columns that touch along a printed line can have a blocked
+  gutter of no width.
+- The middle of a gap or a blocked gutter is rounded down, and that of a word's box isn't. So a word
+  whose middle is half a unit past the position in Gaps goes to the right.
+- A region that's cut by hand at a real gap inside a blocked gutter isn't cut at that gutter, so it
+  keeps its mark.
+- A word that juts in from another region breaks a blocked gutter's cut, but isn't in its way, and
+  doesn't count against a place being nearly clear.
 - A cut's "parent region" is the one that it divides.
 - A block's lines can't be mended by hand, except by a cut.
 - Changing a cut discards the repairs inside its region, and undo brings them back. Choosing the cut
