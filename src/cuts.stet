@@ -9,8 +9,32 @@ import ./scoring { is_ruled_at, ruled_count, ruled_share, score_of }
 const rule_weight = 2
 
 // A cut runs down the middle of its gap. `ruled_percent` is how much of its length has a printed
-// line, and `rule_bonus` is what that adds to its score.
-pub data Cut { direction: Direction, gap: Span, ruled_percent: Int, rule_bonus: Int }
+// line, and `rule_bonus` is what that adds to its score. If it `is_blocked`, then `gap` is a
+// blocked gutter, which has words in it and is never ranked.
+pub data Cut {
+  direction: Direction,
+  gap: Span,
+  ruled_percent: Int,
+  rule_bonus: Int,
+  is_blocked: Bool = false,
+}
+
+// `reach` is how far the words run beside the gap, and `word_height` is their median height.
+pub fn Cut.measured(
+  direction: Direction,
+  gap: Span,
+  reach: Span,
+  word_height: Int,
+  rules: [Rect],
+) -> Cut {
+  ruled = ruled_length(rules, direction, gap, reach)
+  Cut {
+    direction,
+    gap,
+    ruled_percent: 100 * ruled / reach.length(),
+    rule_bonus: rule_weight * word_height * ruled / reach.length(),
+  }
+}
 
 pub fn Cut.position(self) -> Coordinate { @gap.middle() }
 
@@ -85,16 +109,9 @@ fn cuts_running(direction: Direction, words: [Word], rules: [Rect]) -> List<Cut>
   reach = bounds(words).along(direction)
   prove words.map(word => word.box.along(direction).start).min() == reach.start
   prove words.map(word => word.box.along(direction).end).max() == reach.end
-  full_bonus = rule_weight * type_size(words)
-  find_gaps(words.map(word => word.box.across(direction))).map(gap => {
-    ruled = ruled_length(rules, direction, gap, reach)
-    Cut {
-      direction,
-      gap,
-      ruled_percent: 100 * ruled / reach.length(),
-      rule_bonus: full_bonus * ruled / reach.length(),
-    }
-  })
+  word_height = type_size(words)
+  find_gaps(words.map(word => word.box.across(direction)))
+    .map(gap => { Cut.measured(direction, gap, reach, word_height, rules) })
 }
 
 // How much of `reach` has a printed line in the gap. A scan often breaks one line into pieces, and

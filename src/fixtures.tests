@@ -74,6 +74,31 @@ pub fn Sketch.page(self) -> Page {
   Page { words, rules }
 }
 
+// Four columns of 25 lines, on both sides of x = 0, each with a hole. The specks are thin, and some
+// reach over several columns, so most of these pages have blocked gutters.
+pub data Speckled { holes: [Mark; 4], specks: [Mark; 5], rules: List<Mark> }
+
+pub fn Speckled.page(self) -> Page {
+  var boxes = List<Rect>()
+  for column, hole in @holes {
+    left = 12 * column - 24
+    for line in 0..25 {
+      if hole.y <= line < hole.y + hole.height - 1 { continue }
+      boxes.push(rect(left, 4 * line, left + 13 - hole.width - line * hole.x % 3, 4 * line + 3))
+    }
+  }
+
+  for mark in @specks {
+    (left, top) = (2 * mark.x - 30, 4 * mark.y + mark.x % 4)
+    boxes.push(rect(left, top, left + mark.width * (mark.width + 2), top + mark.height))
+  }
+
+  Page {
+    words: List.filled_by(boxes.size, number => Word { text: "w{number}", box: boxes[number] }),
+    rules: @rules.map(mark => rect(2 * mark.x - 24, mark.y, 2 * mark.x - 24, 25 * mark.height)),
+  }
+}
+
 // The blank rows of the two columns line up, so cut 2 runs across both of them.
 pub fn misread_page() -> Page {
   drawn("""
@@ -97,6 +122,17 @@ pub fn tall_columns(gutter: Int = 30) -> Page {
 
   Page { words, rules: [] }
 }
+
+// Lies across the gutter of the tall columns, beside w245.
+pub const speck = "word 575 1003 625 1013 ~\n"
+
+// An x across that gutter, on each of the first lines.
+pub fn crosses(count: Size) -> Text {
+  List.filled_by(count, line => "word 585 {25 * line} 625 {25 * line + 20} x\n").join("")
+}
+
+// The tall columns, with these lines added to their file.
+pub fn columns_with(more: Str) -> Page { Page.parse(source(tall_columns().words) + more) }
 
 pub fn tall_columns_text() -> Text {
   lines = List.filled_by(320, line => List.filled_by(6, place => "w{6 * line + place}").join(" "))

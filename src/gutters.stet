@@ -1,0 +1,57 @@
+// Finds the gutters that would be clear gaps, but for a few words.
+import ./cuts { Cut }
+import ./geometry { Coordinate, Rect, Span }
+import ./page { Word, bounds }
+
+// A place is nearly clear if boxes cover at most one part in this many of the region's height.
+const parts_of_height = 10
+
+// Returns them from left to right. `candidates` and `clear_score` are those of these words.
+pub fn blocked_gutters(
+  words: [Word],
+  rules: [Rect],
+  candidates: [Cut],
+  clear_score: Int,
+) -> List<Cut> {
+  require not words.is_empty()
+
+  // A gap is nearly clear all over, so it's within any strip that has its middle.
+  clear_gaps = candidates.filter(cut => cut.direction is :vertical and cut.score() >= clear_score)
+  middles = clear_gaps.map(cut => cut.position()).sorted()
+  reach = bounds(words).y
+  nearly_clear_strips(words, reach.length()).filter_map(strip => {
+    next = middles.get(middles.partition_point(middle => middle < strip.start))
+    if next is some(middle) and strip.has(middle) { return none }
+
+    as_gap = Cut.measured(:vertical, strip, reach, clear_score, rules)
+    if as_gap.score() >= clear_score { Cut { ..as_gap, is_blocked: true } } else { none }
+  })
+}
+
+// The left edge of a box adds its height to what's covered, and the right edge takes it away.
+data Edge { x: Coordinate, change: Int }
+
+// Leaves out the strips at the two margins, which have nothing beyond them.
+fn nearly_clear_strips(words: [Word], height: Int) -> List<Span> {
+  var edges = List<Edge>()
+  for word in words {
+    edges.push(Edge { x: word.box.x.start, change: word.box.y.length() })
+    edges.push(Edge { x: word.box.x.end, change: -word.box.y.length() })
+  }
+
+  // Right edges come first, so that boxes that touch have a strip of no width, as they have a gap.
+  edges.sort_by_int(edge => 2 * edge.x + Int(edge.change > 0))
+
+  limit = height / parts_of_height
+  var strips = List<Span>(), covered = 0, start: Coordinate? = none
+  for edge in edges {
+    before = covered
+    covered += edge.change
+    if covered <= limit < before { start = edge.x }
+    if before <= limit < covered and start is some(x) {
+      strips.push(Span { start: x, end: edge.x })
+    }
+  }
+
+  strips
+}
