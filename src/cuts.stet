@@ -49,8 +49,25 @@ pub fn clear_score(words: [Word]) -> Int {
   type_size(words)
 }
 
-// Whether the word is to the left of the cut, or above it.
-pub fn Cut.is_after(self, word: Word) -> Bool { word.box.across(@direction).end <= @position() }
+// Whether the exact middle of the word's box is to the left of the cut, above it or on it.
+pub fn Cut.is_after(self, word: Word) -> Bool {
+  Span { start, end } = word.box.across(@direction)
+  start + end <= 2 * @position()
+}
+
+// Whether the word's box reaches to both sides of the cut.
+pub fn Cut.is_crossed_by(self, word: Word) -> Bool {
+  Span { start, end } = word.box.across(@direction)
+  start < @position() < end
+}
+
+// Takes the words of the cut's own region, and returns those that cross it, from the top down.
+pub fn Cut.words_in_way(self, words: [Word]) -> List<Word> {
+  if not @is_blocked { return [] }
+  words
+    .filter(word => @is_crossed_by(word))
+    .sorted_by(word => { (word.box.y.start, word.box.x.start, word.text[..]) })
+}
 
 pub spec fn is_gap_between(words: [Word], direction: Direction, gap: Span) -> Bool {
   is_gap(words.map(word => word.box.across(direction)), gap)

@@ -134,6 +134,15 @@ pub fn crosses(count: Size) -> Text {
 // The tall columns, with these lines added to their file.
 pub fn columns_with(more: Str) -> Page { Page.parse(source(tall_columns().words) + more) }
 
+// Takes out the words with these numbers.
+pub fn without(page: Page, is_dropped: fn(Int) -> Bool) -> Page {
+  words = page.words.filter(word => not (word.text[1..].to_int() is some(n) and is_dropped(n)))
+  Page { ..page, words }
+}
+
+// The right column has a break between two articles, just where the speck juts into it.
+pub fn speck_beside_a_break() -> Page { without(columns_with(speck), n => 1194 <= n <= 1211) }
+
 pub fn tall_columns_text() -> Text {
   lines = List.filled_by(320, line => List.filled_by(6, place => "w{6 * line + place}").join(" "))
   "{lines[..160].join("\n")}\n\n{lines[160..].join("\n")}\n"

@@ -54,11 +54,22 @@ pub fn Rect.along(self, direction: Direction) -> Span {
 
 pub fn Rect.union(self, other: Rect) -> Rect { Rect { x: @x.union(other.x), y: @y.union(other.y) } }
 
+// Boxes that only touch don't overlap.
+pub fn Rect.overlaps(self, other: Rect) -> Bool {
+  @x.shared(other.x) > 0 and @y.shared(other.y) > 0
+}
+
 pub spec fn is_inside(inner: Rect, outer: Rect) -> Bool {
   outer.x.start <= inner.x.start
     and inner.x.end <= outer.x.end
     and outer.y.start <= inner.y.start
     and inner.y.end <= outer.y.end
+}
+
+// A middle that's on the border of two areas is in the left or the top one.
+pub spec fn has_middle_in(box: Rect, area: Rect) -> Bool {
+  2 * area.x.start < box.x.start + box.x.end <= 2 * area.x.end
+    and 2 * area.y.start < box.y.start + box.y.end <= 2 * area.y.end
 }
 
 // Returns the left and right parts, or the top and bottom ones.

@@ -25,9 +25,14 @@ pub spec fn is_left_to_right(line: [Word]) -> Bool {
   line.size > 0 and every i in 1..line.size { line[i - 1].box.x.start <= line[i].box.x.start }
 }
 
-// The words whose boxes are to the left of the cut, or above it.
+// The words whose boxes have their middles to the left of the cut, above it or on it.
 pub spec fn leading_words(words: [Word], cut: Cut) -> [Word] {
-  words.filter(word => word.box.across(cut.direction).end <= cut.position())
+  words.filter(word => is_leading(word, cut))
+}
+
+spec fn is_leading(word: Word, cut: Cut) -> Bool {
+  side = word.box.across(cut.direction)
+  side.end - cut.position() <= cut.position() - side.start
 }
 
 pub proof fn first_side_leads(region: Region, split: Split) {
@@ -38,7 +43,7 @@ pub proof fn first_side_leads(region: Region, split: Split) {
   permutation_filter(
     split.first.words + split.second.words,
     region.words,
-    word => word.box.across(cut.direction).end <= cut.position(),
+    word => is_leading(word, cut),
   )
   prove leading_words(split.first.words, cut) == split.first.words
   prove leading_words(split.second.words, cut).size == 0

@@ -3,7 +3,9 @@ import extra/tui { Frame, Style }
 import ./app { App }
 import ./cuts { Cut }
 import ./geometry { Direction, Rect, Span }
+import ./page { bounds }
 import ./panes { cut_style, faint, side_style, stroke }
+import ./region { Region }
 
 // A character has 2 by 4 dots, which are about square.
 const dots_across = 2
@@ -50,11 +52,17 @@ pub fn draw(edit frame: Frame, app: App) {
   if frame.columns == 0 or frame.rows == 0 { return }
 
   selected = app.row().region.value
-  scale = Scale(if app.is_zoomed { selected.area } else { app.root.area }, frame)
+  shown = if app.is_zoomed { selected.area.union(bounds(selected.words)) } else { app.root.area }
+  scale = Scale(shown, frame)
   cut = app.highlighted_cut()
 
   var dots = Dots(frame)
-  if not app.is_zoomed {
+  if app.is_zoomed {
+    for word in selected.jutting {
+      x = word.box.x.overlap(shown.x) else panic("a jutting word is partly in the area")
+      dots.fill(scale, Rect { ..word.box, x }, faint)
+    }
+  } else {
     for word in app.page.words { dots.fill(scale, word.box, faint) }
   }
 
@@ -70,13 +78,11 @@ pub fn draw(edit frame: Frame, app: App) {
   if not app.is_zoomed {
     for row in app.outline.rows[..app.selected] {
       made = row.region.cut() else continue
-      draw_cut(edit frame, scale, row.region.area, made, Style {})
+      draw_cut(edit frame, scale, row.region.value, made, Style {})
     }
   }
 
-  if cut is some(chosen) {
-    draw_cut(edit frame, scale, selected.area, chosen, cut_style)
-  }
+  if cut is some(chosen) { draw_cut(edit frame, scale, selected, chosen, cut_style) }
 }
 
 // A character has one style, which is that of the last word drawn in it.
@@ -125,15 +131,17 @@ fn draw_rule(edit frame: Frame, scale: Scale, rule: Rect) {
 }
 
 // A cut stops a cell short of the earlier cuts that it runs between, so that it doesn't seem to
-// cross them.
-fn draw_cut(edit frame: Frame, scale: Scale, area: Rect, cut: Cut, style: Style) {
+// cross them. It also leaves out each cell that has a box across it.
+fn draw_cut(edit frame: Frame, scale: Scale, region: Region, cut: Cut, style: Style) {
   direction = cut.direction
-  (reach, whole) = (area.along(direction), scale.area.along(direction))
+  (reach, whole) = (region.area.along(direction), scale.area.along(direction))
   (start, end) = scale.cells_along(direction, reach)
   first = min(start + Int(reach.start > whole.start), end)
   last = max(end - Int(reach.end < whole.end), first)
   across = scale.cell_across(direction, cut.position())
+  breaks = region.breaks(cut).map(stretch => scale.cells_along(direction, stretch))
   for along in first..=last {
+    if breaks.any(((from, to)) => from <= along <= to) { continue }
     put(edit frame, direction, across, along, stroke(direction), style)
   }
 }

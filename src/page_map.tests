@@ -1,4 +1,5 @@
 import ./fixtures { Sketch, misread_page }
+import ./page { Page }
 
 // The map, with # for any character that has dots.
 fn picture(app: App) -> Text {
@@ -65,5 +66,49 @@ test "any page fits any frame" (
     var frame = Frame.new((columns, rows))
     draw(edit frame, app)
     expect frame.text().is_blank() == (columns == 0 or rows == 0)
+  }
+}
+
+// The cursor is on the last choice, which is a blocked gutter if the page has one.
+fn at_last_choice(page: Page) -> App {
+  var app = App.new(page)
+  app.move_cursor(app.cursor().1)
+  app
+}
+
+test "a cut breaks off at a word in its way, and the cuts beyond stop short of it" {
+  column = "aaaaaaaaaa   bbbbbbbbbbbbbbbbbbbb\n".repeat(5)
+  var app = at_last_choice(fixtures.drawn(column + "aaaaaaaaaaaaaaaaaaaa\n" + column))
+  app.choose()
+  app.step_forward()
+  expect picture(app) == """
+    #######│###############
+    #######│###############
+    #######│###############
+    ##############─────────
+    ####### ###############
+    #######│###############
+    #######│###############
+    #######│###############
+    """
+}
+
+test "a region with jutting words fits any frame" (
+  speckled: fixtures.Speckled,
+  columns: fixtures.Position,
+  rows: fixtures.Position,
+) {
+  var app = at_last_choice(speckled.page())
+  app.choose()
+  app.activate(:regions)
+  for _ in 0..app.outline.rows.size {
+    for is_zoomed in [false, true] {
+      app.is_zoomed = is_zoomed
+      var frame = Frame.new((columns, rows))
+      draw(edit frame, app)
+      expect frame.text().is_blank() == (columns == 0 or rows == 0)
+    }
+
+    app.move_cursor(1)
   }
 }

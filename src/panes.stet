@@ -71,6 +71,8 @@ fn score_bar(region: Region, choice: Cut?, width: Size) -> Run {
   top_score = max(region.candidates.first()?.score() else 0, region.clear_score)
   cut = choice
     else return Run { text: "╌".repeat(width * region.clear_score / top_score), style: faint }
+  if cut.is_blocked { return Run { text: "" } }
+
   solid = width * cut.gap.length() / top_score
   hollow = width * cut.score() / top_score - solid
   Run { text: "■".repeat(solid) + "□".repeat(hollow), style: Style { color: :green } }
@@ -87,7 +89,7 @@ fn gap_cells(region: Region, choice: Cut?) -> [Text; 4] {
     "{stroke(cut.direction)} {axis} {cut.position()}",
     "{cut.gap.length()}",
     if cut.ruled_percent > 0 { "{cut.ruled_percent}%" } else { "" },
-    "{cut.score()}",
+    if cut.is_blocked { "blocked" } else { "{cut.score()}" },
   ]
 }
 

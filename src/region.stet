@@ -1,8 +1,10 @@
 // The tree of regions that cutting a page again and again produces.
+import ./coverage { is_covered }
 import ./cuts {
   Cut, are_all_cuts, are_measured, candidates, clear_score, is_gap_between, is_ranked,
 }
-import ./geometry { Direction, Rect, Span, is_inside }
+import ./geometry { Direction, Rect, Span, has_middle_in, is_inside }
+import ./gutters { blocked_gutters }
 import ./page { Page, Word, bounds, median_height }
 import ./scoring { score_of }
 
@@ -21,24 +23,28 @@ pub fn Split.on(self, side: Side) -> read Region {
   }
 }
 
-// A cut runs from one edge of its region's `area` to the other. A region with no split is a block,
-// which is read line by line. `is_by_hand` says that the archivist overruled the program here.
+// A cut runs from one edge of its region's `area` to the other, but for its `breaks`. A region with
+// no split is a block, which is read line by line. `is_by_hand` says that the archivist overruled
+// the program here. `jutting` has the words that were in the way of an earlier cut and lie partly
+// in this area, whichever side they went to.
 pub type Region {
   pub readonly area: Rect,
   pub readonly words: List<Word>,
+  pub readonly jutting: List<Word>,
   pub readonly candidates: List<Cut>,
+  pub readonly gutters: List<Cut>,
   pub readonly clear_score: Int,
   pub readonly split: Split?,
   pub readonly is_by_hand: Bool,
 }
-  claim @words.size > 0 and every word in @words { is_inside(word.box, @area) }
+  claim @words.size > 0 and are_placed(@words, @area, @jutting)
 
   // Every gap between the region's words is on offer, best first.
   claim are_all_cuts(@words, @candidates) and is_ranked(@candidates)
 
-  // A split follows one of those gaps, and shares out the region's words and its area.
+  // A split follows one of those gaps or a blocked gutter, and shares out the words and the area.
   claim if @split is some(split) {
-    @candidates.has(split.cut)
+    (@candidates.has(split.cut) or @gutters.has(split.cut))
       and is_permutation(split.first.words + split.second.words, @words)
       and are_parts(@area, split.cut, split.first.area, split.second.area)
   }
@@ -50,6 +56,12 @@ pub type Region {
       and every other in @candidates { other.score() <= split.cut.score() }
     none => every cut in @candidates { cut.score() < @clear_score }
   }
+
+spec fn are_placed(words: [Word], area: Rect, jutting: [Word]) -> Bool {
+  every word in words {
+    has_middle_in(word.box, area) and (is_inside(word.box, area) or jutting.has(word))
+  }
+}
 
 spec fn are_parts(whole: Rect, cut: Cut, first: Rect, second: Rect) -> Bool {
   is_inside(first, whole)
@@ -76,18 +88,29 @@ pub spec fn is_scored_by(region: Region, rules: [Rect]) -> Bool {
 pub fn Region.of_page(page: Page) -> Region {
   claim result.words == page.words and is_automatic(result) and is_scored_by(result, page.rules)
 
-  grow(bounds(page.words), page.words, page.rules)
+  grow(bounds(page.words), page.words, [], page.rules)
 }
 
-fn grow(area: Rect, take words: List<Word>, rules: [Rect]) -> Region {
-  proved require words.size > 0 and every word in words { is_inside(word.box, area) }
+fn grow(area: Rect, take words: List<Word>, in_way: [Word], rules: [Rect]) -> Region {
+  proved require words.size > 0 and are_placed(words, area, in_way)
   claim result.area == area and result.words == old words and is_automatic(result)
   claim is_scored_by(result, rules)
 
   ranked = candidates(words, rules)
   threshold = clear_score(words)
-  split = automatic_cut(ranked, threshold).map(cut => divide(area, words, cut, rules))
-  Region { area, words, candidates: ranked, clear_score: threshold, split, is_by_hand: false }
+  gutters = blocked_gutters(words, rules, ranked, threshold)
+  jutting = in_way.filter(word => word.box.overlaps(area))
+  split = automatic_cut(ranked, threshold).map(cut => divide(area, words, jutting, cut, rules))
+  Region {
+    area,
+    words,
+    jutting,
+    candidates: ranked,
+    gutters,
+    clear_score: threshold,
+    split,
+    is_by_hand: false,
+  }
 }
 
 fn automatic_cut(ranked: [Cut], threshold: Int) -> Cut? {
@@ -95,8 +118,8 @@ fn automatic_cut(ranked: [Cut], threshold: Int) -> Cut? {
   if best.score() >= threshold { best } else { none }
 }
 
-fn divide(area: Rect, words: [Word], cut: Cut, rules: [Rect]) -> Split {
-  proved require every word in words { is_inside(word.box, area) }
+fn divide(area: Rect, words: [Word], jutting: [Word], cut: Cut, rules: [Rect]) -> Split {
+  proved require are_placed(words, area, jutting)
   proved require is_gap_between(words, cut.direction, cut.gap)
   claim result.cut == cut and are_parts(area, cut, result.first.area, result.second.area)
   claim is_permutation(result.first.words + result.second.words, words)
@@ -104,21 +127,29 @@ fn divide(area: Rect, words: [Word], cut: Cut, rules: [Rect]) -> Split {
   claim is_scored_by(result.first, rules) and is_scored_by(result.second, rules)
 
   (first_area, second_area) = area.divide(cut.direction, cut.position())
-  first = grow(first_area, words.filter(word => cut.is_after(word)), rules)
-  second = grow(second_area, words.filter(word => not cut.is_after(word)), rules)
+  in_way = cut.words_in_way(words) + jutting
+  first = grow(first_area, words.filter(word => cut.is_after(word)), in_way, rules)
+  second = grow(second_area, words.filter(word => not cut.is_after(word)), in_way, rules)
   Split { cut, first: Frozen.of(first), second: Frozen.of(second) }
 }
 
 pub fn Region.cut(self) -> Cut? { @split?.cut }
 
+// The stretches where one of this region's cuts breaks off, because a box lies across it.
+pub fn Region.breaks(self, cut: Cut) -> List<Span> {
+  across = cut.words_in_way(@words) + @jutting.filter(word => cut.is_crossed_by(word))
+  across.map(word => word.box.along(cut.direction))
+}
+
 // What the archivist can choose from, best first. None stands for leaving the region whole, which
-// ranks below the clear cuts and above the rest.
+// ranks below the clear cuts and above the rest. The blocked gutters come last.
 pub fn Region.choices(self) -> List<Cut?> {
-  claim result.filter_map(choice => choice) == @candidates and result.size == @candidates.size + 1
+  claim result.filter_map(choice => choice) == @candidates + @gutters
+  claim result.size == @candidates.size + @gutters.size + 1
 
   var choices = @candidates.map(cut => some(cut))
   choices.insert(@candidates.count(cut => cut.score() >= @clear_score), none)
-  choices
+  choices + @gutters.map(gutter => some(gutter))
 }
 
 // The region that a route leads to, or none if it goes on past a block.
@@ -138,16 +169,19 @@ pub fn Region.at(self, route: [Side]) -> read Region {
 }
 
 // Returns the tree in which the region at `route` has this cut, which has to be one of its
-// candidates. With none, it's left whole. The two new parts are cut afresh.
+// choices. With none, it's left whole. The two new parts are cut afresh.
 pub fn Region.recut(self, route: [Side], cut: Cut?, rules: [Rect]) -> Region {
   claim differs_only_at(self, result, route, cut)
   claim if is_scored_by(self, rules) { is_scored_by(result, rules) }
 
   [side, ..] = route else {
-    if cut is some(chosen) and not @candidates.has(chosen) { panic("that cut isn't a candidate") }
+    if cut is some(chosen) and not (@candidates.has(chosen) or @gutters.has(chosen)) {
+      panic("that cut isn't on offer")
+    }
+
     return Region {
       ..self,
-      split: cut.map(chosen => divide(@area, @words, chosen, rules)),
+      split: cut.map(chosen => divide(@area, @words, @jutting, chosen, rules)),
       is_by_hand: cut != automatic_cut(@candidates, @clear_score),
     }
   }
@@ -208,8 +242,10 @@ pub spec fn cuts_through(region: Region, box: Rect) -> Bool {
   direction = split.cut.direction
   (line, beside) = (region.area.along(direction), box.along(direction))
   is_hit = box.across(direction).start < split.cut.position() < box.across(direction).end
-    and line.start < beside.end
-    and beside.start < line.end
+    and any at in max(line.start, beside.start)..min(line.end, beside.end) {
+      not is_covered(region.breaks(split.cut), at)
+    }
+
   is_hit or cuts_through(split.first, box) or cuts_through(split.second, box)
 }
 

@@ -1,4 +1,5 @@
-import ./fixtures { Sketch, drawn }
+import ./fixtures { Sketch, columns_with, drawn, speck, tall_columns_text }
+import ./reading
 
 // Writes a tree with | for a vertical cut and / for a horizontal one.
 fn shape(region: Region) -> Text {
@@ -102,4 +103,40 @@ test "one repair survives another elsewhere" {
   tree = Region.of_page(drawn(misread))
   repaired = tree.recut([:second, :first], none, []).recut([:second, :second], none, [])
   expect shape(repaired) == "(HEADLINE / (aa cc / bb dd))"
+}
+
+fn cut_at_gutter(page: Page) -> Region {
+  block = Region.of_page(page)
+  expect block.split is none and block.gutters.size == 1
+  block.recut([], block.gutters[0], page.rules)
+}
+
+test "a blocked gutter is cut by hand, and its speck goes whole to one side" {
+  tree = cut_at_gutter(columns_with(each(speck, "line 605 0 605 3995\nword 600 1003 610 1013 ~")))
+  expect reading.text(tree) == tall_columns_text().replace("w245\n", "w245 ~\n")
+  expect tree.is_by_hand and tree.breaks(tree.gutters[0]) == [Span { start: 1003, end: 1013 }]
+}
+
+test "words that were run together go to the side that has their middle, or left in a tie" {
+  (left, ending, beginning) =
+    each((520, "", "wreckSoap "), (501, "", "wreckSoap "), (500, " wreckSoap", ""))
+  page = columns_with("word {left} 1000 710 1020 wreckSoap")
+  expect reading.text(cut_at_gutter(fixtures.without(page, n => n == 245 or n == 1200)))
+    == tall_columns_text().replace(" w245", ending).replace("w1200 ", beginning)
+}
+
+test "each of 19 words in the way ends its own line" {
+  var lines = tall_columns_text().lines().map(line => Text(line))
+  for at in 0..19 { lines[at].add(" x") }
+  expect reading.text(cut_at_gutter(columns_with(fixtures.crosses(19)))) == lines.join("\n") + "\n"
+}
+
+test "a speck that went left doesn't change the right part's scores, but its cut stops short" {
+  tree = cut_at_gutter(fixtures.speck_beside_a_break())
+  expect reading.text(tree).split_text("\n\n").map(block => block.lines().size) == [160, 39, 118]
+
+  right = tree.at([:second])
+  cut = right.cut() else panic("the right part is cut")
+  expect (cut.direction, cut.position(), cut.score()) == (:horizontal, 1010, 80)
+  expect not right.is_by_hand and right.breaks(cut) == [Span { start: 575, end: 625 }]
 }
