@@ -4,7 +4,7 @@ import ./app { App }
 import ./cuts { Cut }
 import ./geometry { Direction, Rect, Span }
 import ./page { bounds }
-import ./panes { cut_style, faint, side_style, stroke }
+import ./panes { cut_style, faint, in_way_style, side_style, stroke }
 import ./region { Region }
 
 // A character has 2 by 4 dots, which are about square.
@@ -82,7 +82,13 @@ pub fn draw(edit frame: Frame, app: App) {
     }
   }
 
-  if cut is some(chosen) { draw_cut(edit frame, scale, selected, chosen, cut_style) }
+  chosen = cut else return
+  draw_cut(edit frame, scale, selected, chosen, cut_style)
+
+  // These come last, since a speck may have just one cell, which a line would hide.
+  var in_way = Dots(frame)
+  for word in chosen.words_in_way(selected.words) { in_way.fill(scale, word.box, in_way_style) }
+  in_way.draw(edit frame)
 }
 
 // A character has one style, which is that of the last word drawn in it.

@@ -12,6 +12,7 @@ const gap_label_width = 31
 
 pub const faint = Style { dim: true }
 pub const cut_style = Style { color: :magenta, bold: true }
+pub const in_way_style = Style { color: :red, bold: true }
 const suspect_style = Style { color: :red, bold: true }
 
 // The two parts of the selected region have the same colors in every pane.
@@ -48,14 +49,15 @@ fn draw_list(
 }
 
 // One row for each choice: where the gap is, how wide it is, how much of it has a printed line, and
-// its score as a number and as a bar.
+// its score as a number and as a bar. The words in a blocked gutter's way get up to half the pane.
 pub fn draw_gaps(edit frame: Frame, app: App) {
   region = app.row().region.value
   choices = region.choices()
   frame.put(3, 0, gap_columns(["cut at", "width", "line", "score"]), faint)
 
   bar_width = max(frame.columns - gap_label_width, 0)
-  var list = Frame.new((frame.columns, max(frame.rows - 1, 0)))
+  footer = in_way_rows(app, max(frame.columns - 1, 1))
+  var list = Frame.new((frame.columns, max(frame.rows - 1 - min(footer.size, frame.rows / 2), 0)))
   draw_list(edit list, choices.size, app.choice, app.pane is :gaps, index => {
     choice = choices[index]
     mark = if choice == region.cut() { "✓" } else { " " }
@@ -64,6 +66,18 @@ pub fn draw_gaps(edit frame: Frame, app: App) {
   })
 
   frame.put_frame(0, 1, list)
+  for y, runs in footer { frame.put_row(1, 1 + list.rows + y, runs) }
+}
+
+fn in_way_rows(app: App, width: Size) -> List<List<Run>> {
+  cut = app.highlighted_cut() else return []
+  if not cut.is_blocked { return [] }
+
+  words = cut.words_in_way(app.row().region.words)
+  count =
+    "{words.size.with_noun("word", "words")} in its way{if words.is_empty() { "" } else { ": " }}"
+  texts = words.map(word => word.text).join(" ")
+  tui.wrap([Run { text: count }, Run { text: texts, style: in_way_style }], width)
 }
 
 // The best choice fills the width. The hollow part of a bar is the printed line's bonus.

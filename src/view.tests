@@ -1,7 +1,7 @@
 import file_details
 import io
 import system { FakeDisk }
-import ./fixtures { Sketch, misread_page }
+import ./fixtures { Sketch, columns_with, misread_page, speck }
 import ./geometry { Rect }
 import ./page { Page }
 import ./region { Region }
@@ -374,7 +374,7 @@ fn regions_outside(app: App, area: Rect) -> List<Frozen<Region>> {
 
 // The place of each cut that has this mark in the gaps pane, as it's drawn there.
 fn marked_gaps(app: App, mark: Str) -> List<Text> {
-  var frame = Frame.new((40, app.row().region.choices().size + 1))
+  var frame = Frame.new((40, 2 * (app.row().region.choices().size + 1)))
   panes.draw_gaps(edit frame, app)
   rows = frame.text().lines().filter(row => row.contains(mark))
   rows.map(row => row.replace("▸", "").replace("✓", "").words().list()[..3].join(" "))
@@ -548,4 +548,55 @@ test "over any sessions and edits, text that this run didn't write is replaced o
       :add_to_out(more) => io.save("out", found + more)
     }
   }
+}
+
+const lined_speck = "line 605 0 605 3995\nword 600 1003 610 1013 ~"
+
+test "a blocked gutter is listed last, with no score, and the real gaps within it stay" {
+  var desk = Desk.of(columns_with(lined_speck), (80, 60))
+  screen = desk.press("")
+  expect screen.contains("│ x 595      10         10")
+    and screen.contains("│ x 615      10         10")
+  expect not screen.contains("in its way")
+  expect desk.press(end).contains("▸  │ x 605      30 100% blocked       │")
+}
+
+test "the words in a highlighted gutter's way are counted, and given from the top down" {
+  (more, told) = each(
+    (speck, "1 word in its way: ~ "),
+    (
+      "word 580 903 620 913 a\nword 585 53 625 63 b\nword 605 78 615 88 c",
+      "2 words in its way: b a ",
+    ),
+    ("word 605 1003 612 1013 ~", "0 words in its way "),
+  )
+  var desk = Desk.of(columns_with(more), each((80, 24), (150, 40)))
+  screen = desk.press(end)
+  expect screen.contains(told) and screen.contains("▸  │ x 605      30      blocked")
+  expect not desk.press(up).contains("in its way")
+}
+
+test "many words in the way take up to half of the pane" {
+  specks = List.filled_by(150, at => "word 585 {25 * at} 625 {25 * at + 2} s{at}\n")
+  var desk = Desk.of(columns_with(specks.join("")))
+  screen = desk.press(end)
+  expect screen.contains("150 words in its way: s0 s1 s2") and screen.contains("s9 s10 s11")
+  expect screen.contains("▸  │ x 605")
+}
+
+// The Page pane's cells that have the color of a word in the way.
+fn cells_in_way(app: App) -> Text {
+  var frame = Frame.new((38, 12))
+  page_map.draw(edit frame, app)
+  runs = frame.runs().flat_map(row => row)
+  runs.filter(run => run.style.color == panes.in_way_style.color).map(run => run.text).join("")
+}
+
+test "a speck in the way has a color of its own, even on a printed line" {
+  var desk = Desk.of(columns_with(each(speck, lined_speck)))
+  _ = desk.press(each("", "z"))
+  expect cells_in_way(desk.screen.app).is_empty()
+
+  _ = desk.press(end)
+  expect cells_in_way(desk.screen.app).char_list() is ['⠁'..='⣿']
 }
