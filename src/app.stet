@@ -167,6 +167,26 @@ pub fn App.select_suspect(edit self) -> Bool {
   false
 }
 
+// Highlights the next gutter of a blocked region, going round from the last to the first. Returns
+// false if there's none.
+pub fn App.select_gutter(edit self) -> Bool {
+  count = @outline.rows.size
+  for distance in 0..=count {
+    index = (@selected + distance) % count
+    region = @outline.rows[index].region
+    if not region.is_blocked() { continue }
+
+    from = if distance == 0 { @choice + 1 } else { 0 }
+    found = region.choices()[from..].find_where(choice => choice is some(cut) and cut.is_blocked)
+      else continue
+    @select(index)
+    (@choice, @pane) = (from + found, :gaps)
+    return true
+  }
+
+  false
+}
+
 // Plays the cuts one after another, from the first again if there are none left.
 pub fn App.play(edit self) {
   if @next_cut() is none { @select(0) }

@@ -113,9 +113,9 @@ pub fn misread_page() -> Page {
     """)
 }
 
-// Two columns of 160 lines, each 590 wide. The words are w0, w1 and so on, in reading order.
-pub fn tall_columns(gutter: Int = 30) -> Page {
-  words = List.filled_by(1920, number => {
+// Columns of 160 lines, each 590 wide. The words are w0, w1 and so on, in reading order.
+pub fn tall_columns(gutter: Int = 30, count: Size = 2) -> Page {
+  words = List.filled_by(960 * count, number => {
     (left, top) = (number / 960 * (590 + gutter) + number % 6 * 100, number % 960 / 6 * 25)
     Word { text: "w{number}", box: rect(left, top, left + 90, top + 20) }
   })

@@ -126,7 +126,8 @@ pub fn draw_regions(edit frame: Frame, app: App) {
       style: suspect_style,
     }
 
-    [[tree, warning, Run { text: row_label(app, row), style }]]
+    blocked = Run { text: if row.region.is_blocked() { "⊘ " } else { "" }, style: in_way_style }
+    [[tree, blocked, warning, Run { text: row_label(app, row), style }]]
   })
 }
 

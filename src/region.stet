@@ -135,6 +135,11 @@ fn divide(area: Rect, words: [Word], jutting: [Word], cut: Cut, rules: [Rect]) -
 
 pub fn Region.cut(self) -> Cut? { @split?.cut }
 
+// Whether the region has a blocked gutter, and isn't cut at one.
+pub fn Region.is_blocked(self) -> Bool {
+  not @gutters.is_empty() and not (@cut() is some(cut) and cut.is_blocked)
+}
+
 // The stretches where one of this region's cuts breaks off, because a box lies across it.
 pub fn Region.breaks(self, cut: Cut) -> List<Span> {
   across = cut.words_in_way(@words) + @jutting.filter(word => cut.is_crossed_by(word))

@@ -75,6 +75,10 @@ fn handle_commands(edit screen: Screen) {
     screen.notice = Notice { text: "No cut seems to break a sentence" }
   }
 
+  if ui.is_pressed(:char('g')) and not screen.app.select_gutter() {
+    screen.notice = Notice { text: "No blocked gutter to go to" }
+  }
+
   if ui.is_pressed(:char('/')) { screen.dialog = :find }
   if ui.is_pressed(:char('?')) { screen.dialog = :help }
   if ui.is_pressed(:char('e')) { export(edit screen) }
@@ -170,6 +174,7 @@ const help_text = """
   space    play the cuts, or pause
   p        go to the cut that made this region
   n        go to the next cut marked !
+  g        go to the next blocked gutter, marked ⊘
   /        find a phrase, or the cut that it leaps across
   tab      switch between Gaps, Regions and Text
   ↑ ↓      move in that pane (also PgUp, PgDn, Home, End)
@@ -181,6 +186,7 @@ const help_text = """
 
   ✓ the cut taken   ■ gap width   □ printed line's bonus
   ¶ uncut block     ✎ by hand     ! may break a sentence
+  ⊘ has a blocked gutter, and isn't cut at one
   """
 
 fn help_dialog(edit screen: Screen) {

@@ -1,10 +1,12 @@
 import file_details
 import io
 import system { FakeDisk }
-import ./fixtures { Sketch, columns_with, misread_page, speck }
+import ./fixtures { Sketch, Speckled, columns_with, misread_page, speck }
 import ./geometry { Rect }
 import ./page { Page }
+import ./reading
 import ./region { Region }
+import ./skew
 import ./slope { Slope }
 
 with Fs, Disk, FileInfo, FileControl = FakeDisk.new()
@@ -339,12 +341,14 @@ const session_keys = [
   " ",
   "p",
   "n",
+  "g",
   "u",
   "z",
   "/w1\r",
   "\r",
   down + "\r",
   up + "\r",
+  "g\r",
 ]
 
 test "after any keys on any screen, the export is the text pane and has each word once" (
@@ -353,7 +357,18 @@ test "after any keys on any screen, the export is the text pane and has each wor
   size: (u8, fixtures.Position),
   choices: [u8; 16],
 ) {
-  page = sketch.page()
+  expect_whole_export(sketch.page(), slope, size, choices)
+}
+
+test "the same holds on a page with blocked gutters" (
+  speckled: Speckled,
+  size: (u8, fixtures.Position),
+  choices: [u8; 16],
+) {
+  expect_whole_export(speckled.page(), 0, size, choices)
+}
+
+fn expect_whole_export(page: Page, slope: Slope, size: (Int, Int), choices: [u8]) {
   var desk = Desk.of(page, size, slope)
 
   for choice in choices { _ = desk.press(session_keys[choice % session_keys.size]) }
@@ -384,10 +399,21 @@ test "only Enter in Gaps and u change the tree, and only in the region that's on
   sketch: Sketch,
   choices: [u8; 16],
 ) {
-  var desk = Desk.of(sketch.page()), earlier = List<(Frozen<Region>, Rect)>()
+  expect_changes_in_place(sketch.page(), choices)
+}
+
+test "g changes no tree, and choosing a blocked gutter changes only its region" (
+  speckled: Speckled,
+  choices: [u8; 16],
+) {
+  expect_changes_in_place(speckled.page(), choices)
+}
+
+fn expect_changes_in_place(page: Page, choices: [u8]) {
+  var desk = Desk.of(page), earlier = List<(Frozen<Region>, Rect)>()
   for choice in choices {
     keys = session_keys[choice % session_keys.size]
-    (moves, last_key) = if keys == down + "\r" or keys == up + "\r" {
+    (moves, last_key) = if keys == down + "\r" or keys == up + "\r" or keys == "g\r" {
       (keys[..keys.size - 1], "\r")
     } else {
       (keys[..0], keys[..])
@@ -599,4 +625,77 @@ test "a speck in the way has a color of its own, even on a printed line" {
 
   _ = desk.press(end)
   expect cells_in_way(desk.screen.app).char_list() is ['⠁'..='⣿']
+}
+
+const no_gutter = "No blocked gutter"
+
+test "g goes to the gutter that a speck blocks, and Enter cuts there, on a level page or one askew" {
+  words = fixtures.askew(columns_with(speck).words, each(0.0, 0.5))
+  var desk = Desk.of(Page { words, rules: [] }, slope: skew.measure(words))
+  expect desk.press("").contains("▸⊘ ¶ w0") and desk.screen.app.outline.rows.size == 1
+  expect desk.press("\tg").contains("1 word in its way: ~ ")
+
+  screen = desk.press("\re")
+  expect screen.contains("✎ #1 vertical")
+    and screen.contains("▸✓ │ x 605")
+    and not screen.contains("⊘")
+  expect Fs.files["out"] == fixtures.tall_columns_text().replace("w245\n", "w245 ~\n")
+  expect desk.press("\t" + end + "/w959 w960\r").contains("Cut 1 of 1")
+}
+
+test "if there's no blocked gutter, g says so and moves nothing" {
+  (more, taken) = each(
+    (fixtures.crosses(20), "✓ no cut"),
+    (Text("line 605 0 605 3995\nword 612 1003 618 1013 ~"), "✓ │ x 601      22 100%    62"),
+  )
+  var desk = Desk.of(columns_with(more))
+  before = desk.press(down + "\t")
+  after = desk.press("g")
+  expect before.contains(taken) and after.contains(no_gutter)
+  expect after.lines()[..23] == before.lines()[..23] and desk.screen.app.pane is :regions
+}
+
+test "g goes round a region's gutters, and on to those that are left after a cut" {
+  specks = Page.parse(speck + "word 1195 2003 1245 2013 ~").words
+  var desk = Desk.of(Page { words: fixtures.tall_columns(count: 3).words + specks, rules: [] })
+  for x in [605, 1225, 605] { expect desk.press("g").contains("▸  │ x {x} ") }
+
+  _ = desk.press("\rg\r")
+  blocks = reading.text(desk.screen.app.root.value).split_text("\n\n").map(block => Text(block))
+  expect blocks.map(block => block.lines().size) == [160, 160, 160]
+  expect blocks[0].contains(" w245 ~\n") and blocks[1].contains(" w1445 ~\n")
+  expect desk.press("g").contains(no_gutter) and desk.press("q").contains("haven't been exported")
+
+  _ = desk.escape()
+  expect desk.press("uu").contains("Uncut block · 2,882 of")
+}
+
+test "g goes from one marked region to the next, and round to the first" {
+  specks = Page.parse(speck + "word 1815 2003 1865 2013 ~").words
+  var desk = Desk.of(Page { words: fixtures.tall_columns(count: 4).words + specks, rules: [] })
+
+  // The whole page is cut at its clear gutter, and has both of the others.
+  expect desk.press("").count("⊘") == 3
+  for (row, x) in [(0, 605), (0, 1845), (1, 605), (2, 1845), (0, 605)] {
+    expect desk.press("g").contains("▸  │ x {x} ") and desk.screen.app.selected == row
+  }
+}
+
+const gazette: [u8] = embed "../examples/gazette.page"
+
+test "the gazette's title blocks both of its gutters" {
+  var desk = Desk.of(Page.parse(gazette.utf8_lossy()), (150, 40))
+  screen = desk.press("")
+  expect screen.contains("Cut 1 of 7") and screen.contains("▸⊘ #1") and screen.count("⊘") == 1
+  for (x, word) in [(433, "HARBOUR"), (843, "GAZETTE."), (433, "HARBOUR")] {
+    shown = desk.press("g")
+    expect shown.contains("▸  │ x {x} ") and shown.contains("1 word in its way: {word} ")
+  }
+
+  expect not desk.screen.app.has_unexported_changes()
+}
+
+test "the help has g and its mark" {
+  expect screen_after("?").contains("g        go to the next blocked gutter")
+  expect screen_after("?").contains("⊘ has a blocked gutter")
 }
