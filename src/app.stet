@@ -46,9 +46,9 @@ pub type App {
   claim every method { @page == old @page and @slope == old @slope }
   claim every method except [export] { @last_written == old @last_written }
 
-// The tree has the page's words, and was scored by its printed lines.
+// The tree has the page's words and no others, and was scored by its printed lines.
 spec fn is_tree_of(root: Region, page: Page) -> Bool {
-  root.words == page.words and is_scored_by(root, page.rules)
+  root.words == page.words and root.jutting.is_empty() and is_scored_by(root, page.rules)
 }
 
 // The session has the scan's words and printed lines, which have moved only if it has a slope.
@@ -170,6 +170,12 @@ pub fn App.select_suspect(edit self) -> Bool {
 // Highlights the next gutter of a blocked region, going round from the last to the first. Returns
 // false if there's none.
 pub fn App.select_gutter(edit self) -> Bool {
+  claim if result {
+    @pane is :gaps and @row().region.is_blocked() and @highlighted_cut()?.is_blocked == true
+  } else {
+    self == old self
+  }
+
   count = @outline.rows.size
   for distance in 0..=count {
     index = (@selected + distance) % count

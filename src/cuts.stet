@@ -63,6 +63,12 @@ pub fn Cut.is_crossed_by(self, word: Word) -> Bool {
 
 // Takes the words of the cut's own region, and returns those that cross it, from the top down.
 pub fn Cut.words_in_way(self, words: [Word]) -> List<Word> {
+  claim if @is_blocked or is_gap_between(words, @direction, @gap) {
+    is_permutation(result, words.filter(word => {
+      word.box.across(@direction).start < @position() < word.box.across(@direction).end
+    }))
+  }
+
   if not @is_blocked { return [] }
   words
     .filter(word => @is_crossed_by(word))
@@ -75,7 +81,9 @@ pub spec fn is_gap_between(words: [Word], direction: Direction, gap: Span) -> Bo
 
 // There's a cut for every gap between the words, and no other.
 pub spec fn are_all_cuts(words: [Word], cuts: [Cut]) -> Bool {
-  (every cut in cuts { is_gap_between(words, cut.direction, cut.gap) })
+  (every cut in cuts {
+    not cut.is_blocked and is_gap_between(words, cut.direction, cut.gap)
+  })
     and (every direction: Direction, gap: Span {
       if is_gap_between(words, direction, gap) {
         any cut in cuts { cut.direction == direction and cut.gap == gap }
@@ -114,7 +122,7 @@ fn cuts_running(direction: Direction, words: [Word], rules: [Rect]) -> List<Cut>
   require not words.is_empty()
   claim are_measured(words, rules, result)
   claim every cut in result {
-    cut.direction == direction and is_gap_between(words, direction, cut.gap)
+    cut.direction == direction and not cut.is_blocked and is_gap_between(words, direction, cut.gap)
   }
 
   claim every gap: Span {

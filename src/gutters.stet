@@ -6,6 +6,16 @@ import ./page { Word, bounds }
 // A place is nearly clear if boxes cover at most one part in this many of the region's height.
 const parts_of_height = 10
 
+// A blocked gutter is upright, and has a word on each side. The rest of its rule is only tested.
+pub spec fn is_gutter_among(words: [Word], cut: Cut) -> Bool {
+  cut.is_blocked and cut.direction is :vertical and is_flanked(words, cut.gap)
+}
+
+spec fn is_flanked(words: [Word], strip: Span) -> Bool {
+  (any word in words { word.box.x.end == strip.start })
+    and (any word in words { word.box.x.start == strip.end })
+}
+
 // Returns them from left to right. `candidates` and `clear_score` are those of these words.
 pub fn blocked_gutters(
   words: [Word],
@@ -14,6 +24,7 @@ pub fn blocked_gutters(
   clear_score: Int,
 ) -> List<Cut> {
   require not words.is_empty()
+  claim every cut in result { is_gutter_among(words, cut) }
 
   // A gap is nearly clear all over, so it's within any strip that has its middle.
   clear_gaps = candidates.filter(cut => cut.direction is :vertical and cut.score() >= clear_score)
@@ -31,10 +42,20 @@ pub fn blocked_gutters(
 // The left edge of a box adds its height to what's covered, and the right edge takes it away.
 data Edge { x: Coordinate, change: Int }
 
+spec fn is_edge_of(words: [Word], edge: Edge) -> Bool {
+  any word in words {
+    edge.x == if edge.change > 0 { word.box.x.start } else { word.box.x.end }
+  }
+}
+
 // Leaves out the strips at the two margins, which have nothing beyond them.
 fn nearly_clear_strips(words: [Word], height: Int) -> List<Span> {
+  claim every strip in result { is_flanked(words, strip) }
+
   var edges = List<Edge>()
   for word in words {
+    invariant every edge in edges { is_edge_of(words, edge) }
+
     edges.push(Edge { x: word.box.x.start, change: word.box.y.length() })
     edges.push(Edge { x: word.box.x.end, change: -word.box.y.length() })
   }
@@ -45,6 +66,12 @@ fn nearly_clear_strips(words: [Word], height: Int) -> List<Span> {
   limit = height / parts_of_height
   var strips = List<Span>(), covered = 0, start: Coordinate? = none
   for edge in edges {
+    invariant every strip in strips { is_flanked(words, strip) }
+    invariant if start is some(x) {
+      any word in words { word.box.x.end == x }
+    }
+
+    prove is_edge_of(words, edge)
     before = covered
     covered += edge.change
     if covered <= limit < before { start = edge.x }

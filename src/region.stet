@@ -4,7 +4,7 @@ import ./cuts {
   Cut, are_all_cuts, are_measured, candidates, clear_score, is_gap_between, is_ranked,
 }
 import ./geometry { Direction, Rect, Span, has_middle_in, is_inside }
-import ./gutters { blocked_gutters }
+import ./gutters { blocked_gutters, is_gutter_among }
 import ./page { Page, Word, bounds, median_height }
 import ./scoring { score_of }
 
@@ -41,6 +41,7 @@ pub type Region {
 
   // Every gap between the region's words is on offer, best first.
   claim are_all_cuts(@words, @candidates) and is_ranked(@candidates)
+  claim every gutter in @gutters { is_gutter_among(@words, gutter) }
 
   // A split follows one of those gaps or a blocked gutter, and shares out the words and the area.
   claim if @split is some(split) {
@@ -48,6 +49,15 @@ pub type Region {
       and is_permutation(split.first.words + split.second.words, @words)
       and are_parts(@area, split.cut, split.first.area, split.second.area)
   }
+
+  // Each part knows of the words that lie across its edges.
+  claim if @split is some(split) {
+    inherits(split.first, @words, @jutting, split.cut)
+      and inherits(split.second, @words, @jutting, split.cut)
+  }
+
+  // Only the archivist cuts where there's no real gap.
+  claim if @split is some(split) and not @is_by_hand { @candidates.has(split.cut) }
 
   // The program takes the best cut, and stops only when no cut is clear.
   claim @clear_score == median_height(@words)
@@ -60,6 +70,15 @@ pub type Region {
 spec fn are_placed(words: [Word], area: Rect, jutting: [Word]) -> Bool {
   every word in words {
     has_middle_in(word.box, area) and (is_inside(word.box, area) or jutting.has(word))
+  }
+}
+
+// The words that jut in a part are those in its area that jutted in the whole, or cross the cut.
+spec fn inherits(part: Region, words: [Word], jutting: [Word], cut: Cut) -> Bool {
+  every word: Word {
+    part.jutting.has(word)
+      == (word.box.overlaps(part.area)
+        and (jutting.has(word) or (words.has(word) and cut.is_crossed_by(word))))
   }
 }
 
@@ -87,6 +106,7 @@ pub spec fn is_scored_by(region: Region, rules: [Rect]) -> Bool {
 // Cuts the page until no region has a clear gap.
 pub fn Region.of_page(page: Page) -> Region {
   claim result.words == page.words and is_automatic(result) and is_scored_by(result, page.rules)
+  claim result.jutting.is_empty()
 
   grow(bounds(page.words), page.words, [], page.rules)
 }
@@ -95,6 +115,7 @@ fn grow(area: Rect, take words: List<Word>, in_way: [Word], rules: [Rect]) -> Re
   proved require words.size > 0 and are_placed(words, area, in_way)
   claim result.area == area and result.words == old words and is_automatic(result)
   claim is_scored_by(result, rules)
+  claim result.jutting == in_way.filter(word => word.box.overlaps(area))
 
   ranked = candidates(words, rules)
   threshold = clear_score(words)
@@ -120,9 +141,10 @@ fn automatic_cut(ranked: [Cut], threshold: Int) -> Cut? {
 
 fn divide(area: Rect, words: [Word], jutting: [Word], cut: Cut, rules: [Rect]) -> Split {
   proved require are_placed(words, area, jutting)
-  proved require is_gap_between(words, cut.direction, cut.gap)
+  proved require is_gap_between(words, cut.direction, cut.gap) or is_gutter_among(words, cut)
   claim result.cut == cut and are_parts(area, cut, result.first.area, result.second.area)
   claim is_permutation(result.first.words + result.second.words, words)
+  claim inherits(result.first, words, jutting, cut) and inherits(result.second, words, jutting, cut)
   claim is_automatic(result.first) and is_automatic(result.second)
   claim is_scored_by(result.first, rules) and is_scored_by(result.second, rules)
 
@@ -142,8 +164,19 @@ pub fn Region.is_blocked(self) -> Bool {
 
 // The stretches where one of this region's cuts breaks off, because a box lies across it.
 pub fn Region.breaks(self, cut: Cut) -> List<Span> {
+  claim if @candidates.has(cut) or @gutters.has(cut) {
+    every at: Int { is_covered(result, at) == breaks_off_at(self, cut, at) }
+  }
+
   across = cut.words_in_way(@words) + @jutting.filter(word => cut.is_crossed_by(word))
   across.map(word => word.box.along(cut.direction))
+}
+
+spec fn breaks_off_at(region: Region, cut: Cut, at: Int) -> Bool {
+  any word in region.words + region.jutting {
+    (along, across) = (word.box.along(cut.direction), word.box.across(cut.direction))
+    across.start < cut.position() < across.end and along.start <= at < along.end
+  }
 }
 
 // What the archivist can choose from, best first. None stands for leaving the region whole, which
@@ -176,7 +209,7 @@ pub fn Region.at(self, route: [Side]) -> read Region {
 // Returns the tree in which the region at `route` has this cut, which has to be one of its
 // choices. With none, it's left whole. The two new parts are cut afresh.
 pub fn Region.recut(self, route: [Side], cut: Cut?, rules: [Rect]) -> Region {
-  claim differs_only_at(self, result, route, cut)
+  claim differs_only_at(self, result, route, cut) and result.jutting == @jutting
   claim if is_scored_by(self, rules) { is_scored_by(result, rules) }
 
   [side, ..] = route else {
@@ -248,37 +281,31 @@ pub spec fn cuts_through(region: Region, box: Rect) -> Bool {
   (line, beside) = (region.area.along(direction), box.along(direction))
   is_hit = box.across(direction).start < split.cut.position() < box.across(direction).end
     and any at in max(line.start, beside.start)..min(line.end, beside.end) {
-      not is_covered(region.breaks(split.cut), at)
+      not breaks_off_at(region, split.cut, at)
     }
 
   is_hit or cuts_through(split.first, box) or cuts_through(split.second, box)
 }
 
+// The word is one of the region's own, or juts into it, or is nowhere in its area.
+pub spec fn knows_of(region: Region, word: Word) -> Bool {
+  region.words.has(word) or region.jutting.has(word) or not word.box.overlaps(region.area)
+}
+
 // No cut passes through the box of any word, including a word of another part of the tree.
 pub proof fn no_word_is_cut(region: Region, word: Word) {
-  require region.words.has(word)
+  require knows_of(region, word)
   claim not cuts_through(region, word.box)
 
   if region.split is some(split) {
-    if split.first.words.has(word) {
-      no_word_is_cut(split.first, word)
-      cuts_stay_inside(split.second, word.box)
-    } else {
-      no_word_is_cut(split.second, word)
-      cuts_stay_inside(split.first, word.box)
-    }
+    prove has_middle_in(region.words[0].box, region.area)  // So the area isn't empty.
+    parts_know_of(region, split, word)
+    no_word_is_cut(split.first, word)
+    no_word_is_cut(split.second, word)
   }
 }
 
-proof fn cuts_stay_inside(region: Region, box: Rect) {
-  require box.x.end <= region.area.x.start
-    or region.area.x.end <= box.x.start
-    or box.y.end <= region.area.y.start
-    or region.area.y.end <= box.y.start
-  claim not cuts_through(region, box)
-
-  if region.split is some(split) {
-    cuts_stay_inside(split.first, box)
-    cuts_stay_inside(split.second, box)
-  }
+proof fn parts_know_of(region: Region, split: Split, word: Word) {
+  require region.split == split and knows_of(region, word)
+  claim knows_of(split.first, word) and knows_of(split.second, word)
 }
