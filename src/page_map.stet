@@ -59,8 +59,9 @@ pub fn draw(edit frame: Frame, app: App) {
   var dots = Dots(frame)
   if app.is_zoomed {
     for word in selected.jutting {
-      x = word.box.x.overlap(shown.x) else panic("a jutting word is partly in the area")
-      dots.fill(scale, Rect { ..word.box, x }, faint)
+      (some(x), some(y)) = (word.box.x.overlap(shown.x), word.box.y.overlap(shown.y))
+        else panic("a jutting word is partly in the area")
+      dots.fill(scale, Rect { x, y }, faint)
     }
   } else {
     for word in app.page.words { dots.fill(scale, word.box, faint) }

@@ -112,3 +112,12 @@ test "a region with jutting words fits any frame" (
     app.move_cursor(1)
   }
 }
+
+test "zooming in clips a jutting box that's taller than the region" {
+  page = fixtures.columns_with("word 500 700 625 1090 blot")
+  var app = at_last_choice(fixtures.without(page, n => 1188 <= n < 1200 or 1206 <= n < 1218))
+  app.choose()
+  app.is_zoomed = true
+  expect app.find("w1200") and app.row().region.words.size == 6
+  expect picture(app) == "\n\n\n#######################\n#"
+}
