@@ -64,8 +64,9 @@ fn turned(x: Int, y: Int, degrees: F64) -> (Int, Int) {
 fn nearest(value: F64) -> Int { value.round().to_int() else panic("it's on the page") }
 
 // Eight ruled columns of 40 articles, with 25,600 words, which is more than a broadsheet holds.
-// The words are numbered in reading order, and listed in the opposite one.
-fn read_a_broadsheet(degrees: F64) {
+// The words are numbered in reading order, and listed in the opposite one. Returns the page's file,
+// and its words in order.
+fn broadsheet(degrees: F64) -> (Text, Text) {
   var entries = List<Text>(), expected = List<Text>()
   for column in 0..8 {
     left = column * 720
@@ -88,15 +89,40 @@ fn read_a_broadsheet(degrees: F64) {
     }
   }
 
-  page = entries.reversed().join("\n")
+  (entries.reversed().join("\n"), expected.join(" "))
+}
+
+fn read_a_broadsheet(degrees: F64) {
+  (page, expected) = broadsheet(degrees)
   steps = [("\x1b[B\r", "✎ #1 vertical"), ("/w25599\r", "w25599"), ("z", "zoomed in")]
   io.remove("out")
   text = export_after(page, steps)
-  if text.words().list().join(" ") != expected.join(" ") { panic("the words are out of order") }
+  if text.words().list().join(" ") != expected { panic("the words are out of order") }
+}
+
+// With a speck in every gutter, the page is cut into rows until each gutter has been chosen.
+fn repair_a_speckled_broadsheet(degrees: F64) {
+  (clean, expected) = broadsheet(degrees)
+  specks = List.filled_by(7, gutter => {
+    (x, y) = turned(gutter * 720 + 670, gutter * 1350 + 3, degrees)
+    "\nword {x} {y} {x + 62} {y + 10} ~"
+  })
+
+  io.remove("out")
+  keys = "g\r".repeat(6) + "g"
+  steps = [("g", "1 word in its way: ~"), ("\r", "✎ #1 vertical"), (keys[..], "No blocked gutter")]
+  text = export_after(clean + specks.join(""), steps)
+  if text.count("~") != 7 { panic("a speck was lost or repeated") }
+  if text.words().filter(word => word != "~").join(" ") != expected {
+    panic("the words are out of order")
+  }
 }
 
 fn main() {
   repair_the_gazette()
   export_the_gazette_again()
-  for degrees in [0.0, -1.7] { read_a_broadsheet(degrees) }
+  for degrees in [0.0, -1.7] {
+    read_a_broadsheet(degrees)
+    repair_a_speckled_broadsheet(degrees)
+  }
 }
