@@ -18,9 +18,9 @@ leaps into a soap advertisement:
 ## The screen
 | Pane | What it shows |
 |-|-|
-| Page | The word boxes, the printed lines and the cuts so far. The highlighted cut's two sides are cyan and yellow. |
-| Gaps | Every way to cut the selected region, best first. ✓ is the one taken. In a bar, ■ is the gap's width and □ is a printed line's bonus. |
-| Regions | The tree of cuts. ¶ is an uncut block, ✎ was chosen by hand, and ! seems to break a sentence. |
+| Page | The word boxes, the printed lines and the cuts so far. The highlighted cut's two sides are cyan and yellow, and any words in its way are red. |
+| Gaps | Every way to cut the selected region, best first, and then its blocked gutters. ✓ is the one taken. In a bar, ■ is the gap's width and □ is a printed line's bonus. |
+| Regions | The tree of cuts. ¶ is an uncut block, ✎ was chosen by hand, ! seems to break a sentence, and ⊘ has a blocked gutter and isn't cut at one. |
 | Text | The text that will be exported, with the seam that each cut made. |
 
 | Key | What it does |
@@ -29,6 +29,7 @@ leaps into a soap advertisement:
 | Space | Plays the cuts, or pauses |
 | `p` | Goes to the cut that made this region |
 | `n` | Goes to the next cut marked ! |
+| `g` | Highlights the next blocked gutter of the regions marked ⊘, going round |
 | `/` | Finds a phrase. If it leaps across a seam, this goes to that cut. Enter alone finds it again. |
 | Tab | Switches between Gaps, Regions and Text |
 | ↑ ↓ PgUp PgDn Home End | Move in that pane |
@@ -82,7 +83,36 @@ A gap is a straight strip that crosses a whole region and has words on both side
 Its score is its width, plus twice the region's median word height if a printed line runs all along
 it. A shorter line earns its share of that. The program cuts down the middle of the best gap, and
 does the same to each part, left or top first. It stops where no gap scores the median word height,
-and reads that block line by line. Stories that no straight gap separates stay in one block.
+and reads that block line by line. Stories that no straight gap separates stay in one block, unless
+you cut it at a blocked gutter.
+
+## Blocked gutters
+A speck between two columns, or two words run together, can leave their gutter with no clear gap.
+Press `g` to highlight it, and Enter to cut there. The program never does that by itself, since a
+headline blocks a gutter just as a speck does.
+
+A place across a region is *nearly clear* if the heights of the region's boxes that cover it add up to
+at most a tenth of the height from its highest word's top to its lowest word's bottom. Take an upright
+strip of such places, as wide as it goes, with a place on each side that isn't nearly clear. **It's a
+blocked gutter if, as a gap, it would score the median word height, and no real gap within it does.**
+It has no score of its own, so Gaps shows `blocked`.
+
+The cut runs down the strip's middle. The region's words that reach to both sides of that are *in its
+way*, and the foot of Gaps counts them and lists as many as fit, from the top down. Each word goes
+whole to the side that has the middle of its box, or left in a tie, and both parts are then cut
+automatically. The cut breaks off at each box in its way. So do the cuts on the side that such a box
+juts into, though it has no effect on the gaps or scores there.
+
+These are the limits:
+- It finds no horizontal gap, so a speck between two articles can still join them.
+- It finds no gutter beside a very short column, which is itself nearly clear. If such a column is
+  between two others, it and both of its gutters can make one strip, whose middle runs through it.
+- It finds none in a region that's less than ten times as high as the words that block it. Choose the
+  gutter in a larger region, if one has it.
+- A ragged margin widens the strip, so the cut may be off the gutter's center. A short word at the end
+  of a long line can then go to the next column, and isn't in the way if it's wholly past the middle.
+- No word is split or dropped, so a speck is still exported, and run-together words stay together. A
+  headline over the gutter is shared out between the two sides, so cut it off first.
 
 ## How a block's lines are read
 Each printed line is read from left to right with its marks in place, and the lines from top to
@@ -122,14 +152,18 @@ These are proved for every page, at any slope, and after any series of changes:
   of 0 it moves nothing. The rules below are about the straightened page. Measuring the slope, and
   where it puts each box, are only tested.
 - **The words.** The exported text has each of the page's words exactly once, and nothing else but
-  whitespace. No cut passes through the box of any word on the page.
+  whitespace. No cut passes through the box of any word on the page, even one that juts in from the
+  other side of a blocked gutter, because it breaks off there. Drawing those breaks is only tested.
+- **Blocked gutters.** One is cut only if you choose it, and the words in its way are exactly those of
+  its region that reach across the cut. Which strips are blocked gutters is only tested, against a
+  search of every place. So are showing those words, and the order that `g` goes in.
 - **The scores.** A region's candidates are exactly the gaps between its words, and each has the score
   given above, worked out from those words and the page's printed lines. No gap scores more than an
   automatic cut, and cutting stops just where none scores the median word height. How a tie is broken,
   and that a cut is in the very middle of its gap, are only tested.
-- **The order.** All the words to the left of a cut, or above it, are exported before the rest of its
-  region, and each region's text is unbroken. Each line's words go by their left edges. Which of a
-  block's words share a line, and the order of those lines, are only tested.
+- **The order.** All the words whose middles are left of a cut, above it or on it are exported before
+  the rest of its region, and each region's text is unbroken. Each line's words go by their left edges.
+  Which of a block's words share a line, and the order of those lines, are only tested.
 - **The Text pane.** The export is exactly the lines that the pane is given, with a blank line for each
   seam, wherever you've rewound to. Drawing them is only tested.
 - **Changes.** Choosing gives the selected region the highlighted cut and automatic ones below that,
@@ -150,4 +184,5 @@ each export. It's proved that no export skips the check, but recognizing a page 
 A link, a move or an edit that's made between the check and the save isn't caught.
 
 Finding, the ! hint, playing and the drawing are only tested. Tests also export on a failing disk, and
-a script runs the built program on a page of 25,600 words, both level and askew.
+a script runs the built program on a page of 25,600 words, both level and askew, with and without a
+speck in each gutter.
