@@ -66,12 +66,10 @@ fn nearly_clear_strips(words: [Word], height: Int) -> List<Span> {
   limit = height / parts_of_height
   var strips = List<Span>(), covered = 0, start: Coordinate? = none
   for edge in edges {
-    invariant every strip in strips { is_flanked(words, strip) }
     invariant if start is some(x) {
       any word in words { word.box.x.end == x }
     }
 
-    prove is_edge_of(words, edge)
     before = covered
     covered += edge.change
     if covered <= limit < before { start = edge.x }

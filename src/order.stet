@@ -40,6 +40,8 @@ pub proof fn first_side_leads(region: Region, split: Split) {
   claim is_permutation(split.first.words, leading_words(region.words, split.cut))
 
   cut = split.cut
+
+  // The two parts have the region's words, so they have the same leading ones.
   permutation_filter(
     split.first.words + split.second.words,
     region.words,
