@@ -1,7 +1,12 @@
 # Notes
 
 ## Open questions about the spec
-There are none.
+- Should case 8 of "Keep my repairs when I change a cut above them" press `g` twice? The first `g`
+  highlights x 1845 in the whole page, so Enter replaces the first cut. The ticket says that the cut
+  being replaced isn't a repair, so changing it again carries nothing over. A second `g` goes to the
+  two right columns, and then the result is just as the case gives it. `g` and the rule are kept.
+- May a repair be carried to a blocked gutter that I haven't chosen, or that has new words in its way?
+  That ticket's second rule covers any cut in Gaps, but rule 13 forbids these, so they're passed over.
 
 ## Rules that must always hold
 1. Every word of my page is in the exported text exactly once.
@@ -20,6 +25,8 @@ There are none.
 12. An export that finds other text in OUT, which this run didn't write, replaces it only if I say yes.
 13. A blocked gutter is cut only if I choose it, and the only words of its region that reach across it
     are those that I was told are in its way.
+14. Each choice that's carried over is marked ✎, and each cut without ✎ is still its region's best.
+15. One undo brings back exactly what I had before the change, with all its repairs.
 
 ## Other rules
 - A straightened box is rounded to whole units. The Gaps pane gives positions on the straightened
@@ -39,8 +46,9 @@ There are none.
   doesn't count against a place being nearly clear.
 - A cut's "parent region" is the one that it divides.
 - A block's lines can't be mended by hand, except by a cut.
-- Changing a cut discards the repairs inside its region, and undo brings them back. Choosing the cut
-  that a region already has changes nothing.
+- Choosing the cut that a region already has changes nothing, and shows no count of repairs.
+- A repair that was carried over is from then on a repair of its new region, at its new position. If
+  two regions took it, the next change counts two.
 - "No cut" is one of the choices, and a block can be cut by hand at a gap that scores too little.
 - The export has a line for each printed line, and a blank line between blocks. Words are written as
   they were read, so one that was hyphenated over two lines stays in two parts.
