@@ -6,6 +6,7 @@ import ./cuts {
 import ./geometry { Direction, Rect, Span, has_middle_in, is_inside }
 import ./gutters { blocked_gutters, is_gutter_among }
 import ./page { Page, Word, bounds, median_height }
+import ./repairs { Repair, carried_choice, repairs_inside }
 import ./scoring { score_of }
 
 // `first` is the part to the left of the cut or above it, and is read first.
@@ -108,12 +109,19 @@ pub fn Region.of_page(page: Page) -> Region {
   claim result.words == page.words and is_automatic(result) and is_scored_by(result, page.rules)
   claim result.jutting.is_empty()
 
-  grow(bounds(page.words), page.words, [], page.rules)
+  grow(bounds(page.words), page.words, [], page.rules, repairs: [])
 }
 
-fn grow(area: Rect, take words: List<Word>, in_way: [Word], rules: [Rect]) -> Region {
+fn grow(
+  area: Rect,
+  take words: List<Word>,
+  in_way: [Word],
+  rules: [Rect],
+  repairs: [Repair],
+) -> Region {
   proved require words.size > 0 and are_placed(words, area, in_way)
-  claim result.area == area and result.words == old words and is_automatic(result)
+  claim result.area == area and result.words == old words
+  claim if repairs.is_empty() { is_automatic(result) }
   claim is_scored_by(result, rules)
   claim result.jutting == in_way.filter(word => word.box.overlaps(area))
 
@@ -121,7 +129,13 @@ fn grow(area: Rect, take words: List<Word>, in_way: [Word], rules: [Rect]) -> Re
   threshold = clear_score(words)
   gutters = blocked_gutters(words, rules, ranked, threshold)
   jutting = in_way.filter(word => word.box.overlaps(area))
-  split = automatic_cut(ranked, threshold).map(cut => divide(area, words, jutting, cut, rules))
+  automatic = automatic_cut(ranked, threshold)
+  choice = carried_choice(repairs, words, automatic)
+  if choice is some(cut) and not (ranked.has(cut) or gutters.has(cut)) {
+    panic("the same words have the same cuts on offer")
+  }
+
+  split = choice.map(cut => divide(area, words, jutting, cut, rules, repairs))
   Region {
     area,
     words,
@@ -130,7 +144,7 @@ fn grow(area: Rect, take words: List<Word>, in_way: [Word], rules: [Rect]) -> Re
     gutters,
     clear_score: threshold,
     split,
-    is_by_hand: false,
+    is_by_hand: choice != automatic,
   }
 }
 
@@ -139,19 +153,26 @@ fn automatic_cut(ranked: [Cut], threshold: Int) -> Cut? {
   if best.score() >= threshold { best } else { none }
 }
 
-fn divide(area: Rect, words: [Word], jutting: [Word], cut: Cut, rules: [Rect]) -> Split {
+fn divide(
+  area: Rect,
+  words: [Word],
+  jutting: [Word],
+  cut: Cut,
+  rules: [Rect],
+  repairs: [Repair],
+) -> Split {
   proved require are_placed(words, area, jutting)
   proved require is_gap_between(words, cut.direction, cut.gap) or is_gutter_among(words, cut)
   claim result.cut == cut and are_parts(area, cut, result.first.area, result.second.area)
   claim is_permutation(result.first.words + result.second.words, words)
   claim inherits(result.first, words, jutting, cut) and inherits(result.second, words, jutting, cut)
-  claim is_automatic(result.first) and is_automatic(result.second)
+  claim if repairs.is_empty() { is_automatic(result.first) and is_automatic(result.second) }
   claim is_scored_by(result.first, rules) and is_scored_by(result.second, rules)
 
   (first_area, second_area) = area.divide(cut.direction, cut.position())
   in_way = cut.words_in_way(words) + jutting
-  first = grow(first_area, words.filter(word => cut.is_after(word)), in_way, rules)
-  second = grow(second_area, words.filter(word => not cut.is_after(word)), in_way, rules)
+  first = grow(first_area, words.filter(word => cut.is_after(word)), in_way, rules, repairs)
+  second = grow(second_area, words.filter(word => not cut.is_after(word)), in_way, rules, repairs)
   Split { cut, first: Frozen.of(first), second: Frozen.of(second) }
 }
 
@@ -207,7 +228,8 @@ pub fn Region.at(self, route: [Side]) -> read Region {
 }
 
 // Returns the tree in which the region at `route` has this cut, which has to be one of its
-// choices. With none, it's left whole. The two new parts are cut afresh.
+// choices. With none, it's left whole. The two new parts are cut afresh, and take what they can of
+// the repairs that were inside it.
 pub fn Region.recut(self, route: [Side], cut: Cut?, rules: [Rect]) -> Region {
   claim differs_only_at(self, result, route, cut) and result.jutting == @jutting
   claim if is_scored_by(self, rules) { is_scored_by(result, rules) }
@@ -219,7 +241,9 @@ pub fn Region.recut(self, route: [Side], cut: Cut?, rules: [Rect]) -> Region {
 
     return Region {
       ..self,
-      split: cut.map(chosen => divide(@area, @words, @jutting, chosen, rules)),
+      split: cut.map(
+        chosen => divide(@area, @words, @jutting, chosen, rules, repairs_inside(self))
+      ),
       is_by_hand: cut != automatic_cut(@candidates, @clear_score),
     }
   }
@@ -232,13 +256,18 @@ pub fn Region.recut(self, route: [Side], cut: Cut?, rules: [Rect]) -> Region {
   }
 }
 
-// The region at `route` has the new cut, and automatic cuts below that. The regions around it keep
-// their own cuts, and every other region is exactly as it was.
+// The region at `route` has the new cut, and automatic cuts below that if it had no repairs. The
+// regions around it keep their own cuts, and every other region is exactly as it was.
 pub spec fn differs_only_at(before: Region, after: Region, route: [Side], cut: Cut?) -> Bool {
   if after.area != before.area or after.words != before.words { return false }
   if route.size == 0 {
     return after.split?.cut == cut
-      and if after.split is some(split) { is_automatic(split.first) and is_automatic(split.second) }
+      and if after.split is some(split)
+          and (if before.split is some(was) {
+            is_automatic(was.first) and is_automatic(was.second)
+          }) {
+            is_automatic(split.first) and is_automatic(split.second)
+          }
   }
 
   (some(was), some(now)) = (before.split, after.split) else return false

@@ -1,8 +1,10 @@
 import file_details
 import io
 import system { FakeDisk }
+import ./cuts { Cut }
 import ./fixtures { Sketch, Speckled, columns_with, misread_page, speck }
 import ./geometry { Rect }
+import ./outline { Row }
 import ./page { Page }
 import ./reading
 import ./region { Region }
@@ -698,4 +700,119 @@ test "the gazette's title blocks both of its gutters" {
 test "the help has g and its mark" {
   expect screen_after("?").contains("g        go to the next blocked gutter")
   expect screen_after("?").contains("⊘ has a blocked gutter")
+}
+
+fn gazette_desk() -> Desk { Desk.of(Page.parse(gazette.utf8_lossy())) }
+
+// A choice as Gaps names it.
+fn place(choice: Cut?) -> Text {
+  cut = choice else return "no cut"
+  "{if cut.direction is :vertical { "x" } else { "y" }} {cut.position()}"
+}
+
+// Goes to the first such row of Regions, and makes this choice in Gaps. Returns the bottom line.
+fn Desk.change_row(edit self, choice: Str, is_wanted: fn(Row) -> Bool) -> Text {
+  row = @screen.app.outline.rows.find_where(is_wanted) else panic("there's no such region")
+  _ = @press("\t" + home + down.repeat(row) + "\r")
+  at = @screen.app.row().region.choices().find_where(listed => place(listed) == choice)
+    else panic("{choice} isn't listed")
+  screen = @press(home + down.repeat(at) + "\r")
+  expect @screen.app.selected == row
+  screen.lines()[23].trim()
+}
+
+fn Desk.change_cut(edit self, number: Int, choice: Str) -> Text {
+  @change_row(choice, row => row.cut_number == number)
+}
+
+fn Desk.cut_block(edit self, first_words: Str, choice: Str) {
+  _ = @change_row(choice, row => {
+    not row.is_cut() and reading.text(row.region.value).replace("\n", " ").starts_with(first_words)
+  })
+}
+
+// The choices that are marked ✎, in the order that Regions lists them.
+fn Desk.marked(self) -> List<Text> {
+  @screen.app.outline.rows.filter(row => row.region.is_by_hand).map(row => place(row.region.cut()))
+}
+
+fn Desk.exported(edit self) -> Text {
+  expect @export_anyway().contains("Exported")
+  Fs.files["out"].utf8_lossy()
+}
+
+// The words of each exported block, on one line.
+fn Desk.blocks(edit self) -> List<Text> {
+  @exported().split_text("\n\n").map(block => block.words().list().join(" "))
+}
+
+// The export after README.md's repair.
+fn repaired_gazette() -> Text {
+  var desk = gazette_desk()
+  _ = desk.press("n" + down + "\r")
+  desk.exported()
+}
+
+test "a headline stays cut off when a cut above it is changed, and after undo" {
+  headline = "WRECK OF THE ALBION."
+  var desk = gazette_desk()
+  desk.cut_block(headline, "y 202")
+  before = desk.screen.app.root
+
+  _ = desk.change_cut(3, "x 433")
+  expect desk.screen.app.outline.cut_count() == 8 and desk.marked() == ["x 433", "y 202"]
+  expect desk.exported() == repaired_gazette().replace("{headline}\n", "{headline}\n\n")
+
+  screen = desk.press("u")
+  expect screen.contains("Cut 3 of 8") and screen.contains("✓ ─ y 483")
+  expect desk.screen.app.root == before and desk.blocks().has(headline)
+}
+
+test "no cut is carried over to a region with the same words" {
+  var desk = gazette_desk()
+  _ = desk.change_cut(7, "no cut")
+  _ = desk.change_cut(2, "x 433")
+  expect desk.marked() == ["x 433", "no cut"]
+
+  joined = desk.blocks().filter(block => block.contains("HIGH WATER.") and block.contains("LOST."))
+  expect joined.map(block => block.words().count()) == [55]
+}
+
+test "no cut is dropped if no new region has the same words" {
+  var desk = gazette_desk()
+  _ = desk.change_cut(4, "no cut")
+  expect desk.screen.app.row().region.words.size == 121
+
+  _ = desk.change_cut(3, "x 433")
+  expect desk.marked() == ["x 433"] and desk.exported() == repaired_gazette()
+}
+
+// Four columns, with a speck in the last gutter.
+fn four_columns_desk() -> Desk {
+  specks = Page.parse("word 1815 1003 1865 1013 ~").words
+  Desk.of(Page { words: fixtures.tall_columns(count: 4).words + specks, rules: [] })
+}
+
+fn Desk.cuts(self) -> List<Text> {
+  @screen.app.outline.rows.filter(row => row.is_cut()).map(row => place(row.region.cut()))
+}
+
+test "a cut at a blocked gutter is carried over to a region with the same words" {
+  var desk = four_columns_desk()
+  expect desk.cuts() == ["x 1225", "x 605"]
+
+  // The first g stops at the whole page, which has that gutter too.
+  _ = desk.press("gg\r")
+  _ = desk.change_cut(1, "x 605")
+  expect desk.cuts() == ["x 605", "x 1225", "x 1845"] and desk.marked() == ["x 605", "x 1845"]
+  expect desk.blocks().map(block => block.words().count()) == [960, 960, 961, 960]
+}
+
+test "the cut that's being replaced isn't a repair" {
+  var desk = four_columns_desk()
+  _ = desk.press("g\r")
+  expect desk.cuts() == ["x 1845", "x 1225", "x 605"]
+
+  expect desk.change_cut(1, "x 605").starts_with("? help")
+  expect desk.cuts() == ["x 605", "x 1225"] and desk.marked() == ["x 605"]
 }

@@ -1,0 +1,30 @@
+// Which of the archivist's repairs a new region takes, when she changes a cut above them.
+import ./cuts { Cut }
+import ./page { Word }
+import ./region { Region }
+
+// A repair is kept as the region that it was made in, with its words, its choice and its two sides.
+pub type Repair = Frozen<Region>
+
+// The region's own choice isn't one of them.
+pub fn repairs_inside(region: Region) -> List<Repair> {
+  split = region.split else return []
+  repairs_from(split.first) + repairs_from(split.second)
+}
+
+fn repairs_from(region: Frozen<Region>) -> List<Repair> {
+  own: List<Repair> = if region.is_by_hand { [region] } else { [] }
+  split = region.split else return own
+  own + repairs_from(split.first) + repairs_from(split.second)
+}
+
+// The choice that a new region takes. `automatic` is the one that the program would make.
+pub fn carried_choice(repairs: [Repair], words: [Word], automatic: Cut?) -> Cut? {
+  if repair_of(repairs, words) is some(repair) { return repair.cut() }
+  automatic
+}
+
+// Every region has its words in the page's order, so the same words make the same list.
+fn repair_of(repairs: [Repair], words: [Word]) -> Repair? {
+  repairs.first_where(repair => repair.words == words)
+}
