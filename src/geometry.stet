@@ -72,6 +72,16 @@ pub spec fn has_middle_in(box: Rect, area: Rect) -> Bool {
     and 2 * area.y.start < box.y.start + box.y.end <= 2 * area.y.end
 }
 
+pub fn Rect.has_middle_of(self, box: Rect) -> Bool {
+  claim result == has_middle_in(box, self)
+
+  @x.has_middle_of(box.x) and @y.has_middle_of(box.y)
+}
+
+fn Span.has_middle_of(self, other: Span) -> Bool {
+  2 * @start < other.start + other.end <= 2 * @end
+}
+
 // Returns the left and right parts, or the top and bottom ones.
 pub fn Rect.divide(self, direction: Direction, position: Coordinate) -> (Rect, Rect) {
   require @across(direction).has(position)

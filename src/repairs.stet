@@ -19,12 +19,33 @@ fn repairs_from(region: Frozen<Region>) -> List<Repair> {
 }
 
 // The choice that a new region takes. `automatic` is the one that the program would make.
-pub fn carried_choice(repairs: [Repair], words: [Word], automatic: Cut?) -> Cut? {
+pub fn carried_choice(
+  repairs: [Repair],
+  words: [Word],
+  candidates: [Cut],
+  automatic: Cut?,
+) -> Cut? {
   if repair_of(repairs, words) is some(repair) { return repair.cut() }
-  automatic
+  if automatic is not none { return automatic }
+  candidates.first_where(cut => repairs.any(repair => fits(repair, words, cut)))
 }
 
 // Every region has its words in the page's order, so the same words make the same list.
 fn repair_of(repairs: [Repair], words: [Word]) -> Repair? {
   repairs.first_where(repair => repair.words == words)
+}
+
+// Whether the repair fits this cut, in a region that has these words.
+fn fits(repair: Region, words: [Word], cut: Cut) -> Bool {
+  split = repair.split else return false
+  split.cut.direction == cut.direction
+    and cut.gap.has(split.cut.position())
+    and shares_a_word(split.first, words)
+    and shares_a_word(split.second, words)
+}
+
+// A region has just those of the page's words whose middles are in its area, which saves searching
+// for each word.
+fn shares_a_word(region: Region, words: [Word]) -> Bool {
+  words.any(word => region.area.has_middle_of(word.box))
 }

@@ -816,3 +816,100 @@ test "the cut that's being replaced isn't a repair" {
   expect desk.change_cut(1, "x 605").starts_with("? help")
   expect desk.cuts() == ["x 605", "x 1225"] and desk.marked() == ["x 605"]
 }
+
+// One block, with gaps at y 22, 47, 72, 97 and 122.
+fn list_desk() -> Desk {
+  Desk.of(fixtures.listed("""
+    0 0 40 20 a | 0 25 40 45 b | 0 50 40 70 c
+    0 75 40 95 d | 0 100 40 120 e | 0 125 40 145 f
+    """))
+}
+
+fn Desk.slashed(edit self) -> Text { @blocks().join(" / ") }
+
+fn list_in_four_blocks() -> Desk {
+  var desk = list_desk()
+  expect desk.change_row("y 72", _ => true).starts_with("? help")
+  desk.cut_block("d e f", "y 122")
+  desk.cut_block("a b c", "y 22")
+  desk
+}
+
+test "a repair is carried over to a block with other words, if it fits" {
+  var desk = list_in_four_blocks()
+  _ = desk.change_cut(1, "y 47")
+  expect desk.slashed() == "a / b / c d e / f" and desk.marked() == ["y 47", "y 22", "y 122"]
+}
+
+test "a repair that's dropped comes back only by undo" {
+  var desk = list_in_four_blocks()
+  _ = desk.change_cut(1, "y 22")
+  expect desk.slashed() == "a / b c d e / f"
+  _ = desk.change_cut(1, "y 72")
+  expect desk.slashed() == "a b c / d e / f"
+  _ = desk.change_cut(1, "no cut")
+  expect desk.slashed() == "a b c d e f"
+
+  _ = desk.press("uuu")
+  expect desk.slashed() == "a / b c / d e / f"
+}
+
+test "if two repairs fit, the cut that's first in Gaps is made first" {
+  var desk = list_desk()
+  desk.cut_block("a", "y 22")
+  desk.cut_block("b c d e f", "y 122")
+  desk.cut_block("b c d e", "y 97")
+  _ = desk.change_cut(1, "y 47")
+  expect desk.cuts() == ["y 47", "y 97", "y 122"] and desk.slashed() == "a b / c d / e / f"
+}
+
+test "a repair that fits doesn't overrule the program's cut, or spread to other words" {
+  var desk = Desk.of(fixtures.listed("""
+    0 0 40 20 a | 70 0 110 20 c | 140 0 180 20 e
+    0 25 40 45 b | 70 25 110 45 d | 140 25 180 45 f
+    """))
+  expect desk.cuts() == ["x 55", "x 125"]
+
+  desk.cut_block("c d", "y 22")
+  _ = desk.change_cut(1, "x 125")
+  expect desk.cuts() == ["x 125", "x 55", "y 22"] and desk.marked() == ["x 125", "y 22"]
+  expect desk.slashed() == "a b / c / d / e f"
+}
+
+test "two regions can take one repair, each at its own position" {
+  var desk = Desk.of(fixtures.listed("""
+    0 0 36 20 a | 50 0 90 20 b
+    0 25 40 45 c | 50 25 90 45 d
+    0 50 40 70 e | 50 50 90 70 f
+    """))
+  desk.cut_block("a", "y 47")
+  desk.cut_block("a b c d", "x 45")
+  _ = desk.change_cut(1, "y 22")
+  expect desk.marked() == ["y 22", "x 43", "x 45"] and desk.slashed() == "a / b / c e / d f"
+}
+
+test "a repair fits at either edge of a gap, but not beyond it" {
+  (end_of_e, start_of_f, is_taken) =
+    each((45, 50, true), (46, 50, false), (40, 45, true), (40, 44, false))
+  var desk = Desk.of(fixtures.listed("""
+    0 0 40 20 a | 50 0 90 20 b
+    0 25 40 45 c | 50 25 90 45 d
+    0 50 {end_of_e} 70 e | {start_of_f} 50 90 70 f
+    """))
+  desk.cut_block("a", "y 47")
+  desk.cut_block("a b c d", "x 45")
+  _ = desk.change_cut(1, "y 22")
+  expect desk.slashed() == if is_taken { "a / b / c e / d f" } else { "a / b / c d e f" }
+}
+
+test "a repair doesn't fit a block that has words from only one of its sides" {
+  var desk = Desk.of(fixtures.listed("""
+    0 0 40 20 a | 50 0 90 20 b
+    {each("0 25 40 45", "50 25 90 45")} c
+    0 50 40 70 d | 50 50 90 70 e
+    """))
+  desk.cut_block("a", "y 47")
+  desk.cut_block("a b c", "x 45")
+  _ = desk.change_cut(1, "y 22")
+  expect desk.slashed() == "a / b / c d e"
+}
