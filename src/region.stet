@@ -130,7 +130,7 @@ fn grow(
   gutters = blocked_gutters(words, rules, ranked, threshold)
   jutting = in_way.filter(word => word.box.overlaps(area))
   automatic = automatic_cut(ranked, threshold)
-  choice = carried_choice(repairs, words, ranked, automatic)
+  choice = carried_choice(repairs, words, ranked, gutters, automatic)
   if choice is some(cut) and not (ranked.has(cut) or gutters.has(cut)) {
     panic("the same words have the same cuts on offer")
   }

@@ -23,11 +23,13 @@ pub fn carried_choice(
   repairs: [Repair],
   words: [Word],
   candidates: [Cut],
+  gutters: [Cut],
   automatic: Cut?,
 ) -> Cut? {
   if repair_of(repairs, words) is some(repair) { return repair.cut() }
   if automatic is not none { return automatic }
   candidates.first_where(cut => repairs.any(repair => fits(repair, words, cut)))
+    else gutters.first_where(gutter => is_agreed(repairs, words, gutter))
 }
 
 // Every region has its words in the page's order, so the same words make the same list.
@@ -42,6 +44,19 @@ fn fits(repair: Region, words: [Word], cut: Cut) -> Bool {
     and cut.gap.has(split.cut.position())
     and shares_a_word(split.first, words)
     and shares_a_word(split.second, words)
+}
+
+// A fit isn't enough for a blocked gutter, which might now have a headline in its way. She has to
+// have chosen a blocked gutter there, and been told of each word that's in the way of this one.
+fn is_agreed(repairs: [Repair], words: [Word], gutter: Cut) -> Bool {
+  chosen =
+    repairs.filter(repair => repair.cut()?.is_blocked == true and fits(repair, words, gutter))
+  not chosen.is_empty()
+    and gutter.words_in_way(words).all(word => chosen.any(repair => was_in_way(word, repair)))
+}
+
+fn was_in_way(word: Word, repair: Region) -> Bool {
+  repair.cut() is some(cut) and cut.is_crossed_by(word) and repair.words.has(word)
 }
 
 // A region has just those of the page's words whose middles are in its area, which saves searching

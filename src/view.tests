@@ -913,3 +913,45 @@ test "a repair doesn't fit a block that has words from only one of its sides" {
   _ = desk.change_cut(1, "y 22")
   expect desk.slashed() == "a / b / c d e"
 }
+
+const lower_speck = "word 575 2503 625 2513 ~\n"
+
+// The tall columns are cut in half, and their upper half is given this choice.
+fn halved_columns(more: Str, choice: Str) -> Desk {
+  var desk = Desk.of(columns_with(more))
+  desk.cut_block("w0", "y 1997")
+  desk.cut_block("w0", choice)
+  desk
+}
+
+test "a blocked gutter is carried over to a larger block, if no other word is in its way" {
+  var desk = halved_columns(speck, "x 605")
+  _ = desk.change_cut(1, "y 2997")
+  expect desk.marked() == ["y 2997", "x 605"] and desk.exported().contains("w245 ~\n")
+}
+
+test "a repair is dropped if its gutter has a word in the way that she wasn't told of" {
+  var desk = halved_columns(speck + lower_speck, "x 605")
+  _ = desk.change_cut(1, "y 2997")
+  expect desk.marked() == ["y 2997"] and desk.press("").contains("├ ⊘ ¶ w0")
+}
+
+test "two repairs can between them account for the words in a gutter's way" {
+  var desk = halved_columns(speck + lower_speck, "x 605")
+  desk.cut_block("w480", "x 605")
+  _ = desk.change_cut(1, "y 2997")
+  expect desk.marked() == ["y 2997", "x 605"]
+}
+
+test "a repair at a real gap isn't carried over to a blocked gutter, even with no word in its way" {
+  specks = "word 596 1003 604 1013 ~\nword 585 2503 {each(600, 625)} 2513 ~"
+  var desk = halved_columns(specks, "x 593")
+  _ = desk.change_cut(1, "y 2997")
+  expect desk.marked() == ["y 2997"] and desk.press("").contains("├ ⊘ ¶ w0")
+}
+
+test "a real gap that a repair fits comes before the blocked gutter around it" {
+  var desk = halved_columns("word 607 1003 612 1013 ~", "x 605")
+  _ = desk.change_cut(1, "y 2997")
+  expect desk.marked() == ["y 2997", "x 598"]
+}
