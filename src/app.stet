@@ -6,6 +6,7 @@ import ./outline { Outline, Row, are_rows_of, as_text }
 import ./page { Page }
 import ./reading
 import ./region { Region, differs_only_at, is_automatic, is_scored_by }
+import ./repairs { Tally, tally }
 import ./slope { Slope, only_moves, straightened }
 
 // The panes that have a cursor.
@@ -80,9 +81,9 @@ fn App.select(edit self, row: Size) {
 // The cut under the cursor in the gaps, or none for leaving the region whole.
 pub fn App.highlighted_cut(self) -> Cut? { @row().region.choices()[@choice] }
 
-// Gives the selected region the highlighted cut. If it has that one already, the repairs inside it
-// are kept.
-pub fn App.choose(edit self) {
+// Gives the selected region the highlighted cut, and says what became of the repairs inside it. If
+// it has that cut already, nothing changes and none are counted.
+pub fn App.choose(edit self) -> Tally {
   // Only the selected region changes, and it stays selected. The tree before is kept for undo.
   claim {
     (row, cut) = ((old self).row(), (old self).highlighted_cut())
@@ -102,14 +103,15 @@ pub fn App.choose(edit self) {
       and text_after(@root, route) == text_after(old @root, route)
   }
 
-  cut = @highlighted_cut()
-  if cut == @row().region.cut() { return }
+  (before, cut) = (@row().region, @highlighted_cut())
+  if cut == before.cut() { return Tally {} }
 
   changed = @root.recut(@row().route, cut, @page.rules)
   proof outline.change_keeps_row(@root, changed, @selected, cut)
   proof order.change_keeps_other_text(@root, changed, @row().route, cut)
   @history.push(Earlier { root: @root, row: @selected })
   @show_tree(Frozen.of(changed), @selected)
+  tally(before, @row().region)
 }
 
 pub fn App.undo(edit self) {

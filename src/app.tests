@@ -31,7 +31,7 @@ test "a change leaves the text before and after its region alone, and undo resto
     app.highlight(change)
     (before, (start, end), wanted) = (texts(app), app.row().lines, app.highlighted_cut())
     if wanted != app.row().region.cut() { trees.push(app.root) }
-    app.choose()
+    _ = app.choose()
 
     expect app.row().region.cut() == wanted
     expect texts(app)[..start] == before[..start]
@@ -80,7 +80,7 @@ test "no cut strikes a word, whatever has been chosen" (sketch: Sketch, changes:
   var app = App.new(sketch.page())
   for change in changes {
     app.highlight(change)
-    app.choose()
+    _ = app.choose()
   }
 
   expect_no_word_struck(app)
@@ -94,7 +94,7 @@ test "cuts at blocked gutters, and within their parts, strike and lose no word" 
   expect not app.outline.rows.any(row => row.region.cut()?.is_blocked == true)
   for at, change in changes {
     if at % 3 == 2 { app.highlight(change) } else { app.highlight_gutter(change) }
-    app.choose()
+    _ = app.choose()
 
     expect_no_word_struck(app)
     expect reading.text(app.root.value).words().map(word => Text(word)).sorted()

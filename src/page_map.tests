@@ -79,7 +79,7 @@ fn at_last_choice(page: Page) -> App {
 test "a cut breaks off at a word in its way, and the cuts beyond stop short of it" {
   column = "aaaaaaaaaa   bbbbbbbbbbbbbbbbbbbb\n".repeat(5)
   var app = at_last_choice(fixtures.drawn(column + "aaaaaaaaaaaaaaaaaaaa\n" + column))
-  app.choose()
+  _ = app.choose()
   app.step_forward()
   expect picture(app) == """
     #######│###############
@@ -99,7 +99,7 @@ test "a region with jutting words fits any frame" (
   rows: fixtures.Position,
 ) {
   var app = at_last_choice(speckled.page())
-  app.choose()
+  _ = app.choose()
   app.activate(:regions)
   for _ in 0..app.outline.rows.size {
     for is_zoomed in [false, true] {
@@ -116,7 +116,7 @@ test "a region with jutting words fits any frame" (
 test "zooming in clips a jutting box that's taller than the region" {
   page = fixtures.columns_with("word 500 700 625 1090 blot")
   var app = at_last_choice(fixtures.without(page, n => 1188 <= n < 1200 or 1206 <= n < 1218))
-  app.choose()
+  _ = app.choose()
   app.is_zoomed = true
   expect app.find("w1200") and app.row().region.words.size == 6
   expect picture(app) == "\n\n\n#######################\n#"

@@ -32,6 +32,21 @@ pub fn carried_choice(
     else gutters.first_where(gutter => is_agreed(repairs, words, gutter))
 }
 
+// How many of the repairs inside a changed region were carried over.
+pub data Tally { carried: Size = 0, total: Size = 0 }
+
+// Takes a region as it was before a change, and as it is after.
+pub fn tally(before: Region, after: Region) -> Tally {
+  (repairs, takers) = (repairs_inside(before), repairs_inside(after))
+  fitted = takers.filter(taker => repair_of(repairs, taker.words) is none)
+  carried = repairs.count(repair => {
+    takers.any(taker => taker.words == repair.words)
+      or fitted.any(taker => taker.cut() is some(cut) and fits(repair, taker.words, cut))
+  })
+
+  Tally { carried, total: repairs.size }
+}
+
 // Every region has its words in the page's order, so the same words make the same list.
 fn repair_of(repairs: [Repair], words: [Word]) -> Repair? {
   repairs.first_where(repair => repair.words == words)

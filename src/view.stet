@@ -57,6 +57,7 @@ pub fn show(edit screen: Screen) {
 
   handle_stepping(edit screen.app)
   handle_cursor(edit screen.app)
+  if ui.is_pressed(:enter) { handle_enter(edit screen) }
   handle_commands(edit screen)
 
   match screen.dialog {
@@ -275,9 +276,17 @@ fn handle_cursor(edit app: App) {
   if ui.is_pressed(:page_down) { app.move_cursor(page_rows) }
   if ui.is_pressed(:home) { app.move_cursor(-app.cursor().1) }
   if ui.is_pressed(:end) { app.move_cursor(app.cursor().1) }
-  match app.pane {
-    :gaps => if ui.is_pressed(:enter) { app.choose() }
-    :regions => if ui.is_pressed(:enter) { app.activate(:gaps) }
-    :text => if ui.is_pressed(:enter) { app.select_line() }
+}
+
+fn handle_enter(edit screen: Screen) {
+  match screen.app.pane {
+    :gaps => {
+      tally = screen.app.choose()
+      if tally.total > 0 {
+        screen.notice = Notice { text: "Repairs carried over: {tally.carried} of {tally.total}" }
+      }
+    }
+    :regions => screen.app.activate(:gaps)
+    :text => screen.app.select_line()
   }
 }

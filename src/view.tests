@@ -759,7 +759,7 @@ test "a headline stays cut off when a cut above it is changed, and after undo" {
   desk.cut_block(headline, "y 202")
   before = desk.screen.app.root
 
-  _ = desk.change_cut(3, "x 433")
+  expect desk.change_cut(3, "x 433") == "Repairs carried over: 1 of 1"
   expect desk.screen.app.outline.cut_count() == 8 and desk.marked() == ["x 433", "y 202"]
   expect desk.exported() == repaired_gazette().replace("{headline}\n", "{headline}\n\n")
 
@@ -771,7 +771,7 @@ test "a headline stays cut off when a cut above it is changed, and after undo" {
 test "no cut is carried over to a region with the same words" {
   var desk = gazette_desk()
   _ = desk.change_cut(7, "no cut")
-  _ = desk.change_cut(2, "x 433")
+  expect desk.change_cut(2, "x 433") == "Repairs carried over: 1 of 1"
   expect desk.marked() == ["x 433", "no cut"]
 
   joined = desk.blocks().filter(block => block.contains("HIGH WATER.") and block.contains("LOST."))
@@ -783,7 +783,7 @@ test "no cut is dropped if no new region has the same words" {
   _ = desk.change_cut(4, "no cut")
   expect desk.screen.app.row().region.words.size == 121
 
-  _ = desk.change_cut(3, "x 433")
+  expect desk.change_cut(3, "x 433") == "Repairs carried over: 0 of 1"
   expect desk.marked() == ["x 433"] and desk.exported() == repaired_gazette()
 }
 
@@ -803,7 +803,7 @@ test "a cut at a blocked gutter is carried over to a region with the same words"
 
   // The first g stops at the whole page, which has that gutter too.
   _ = desk.press("gg\r")
-  _ = desk.change_cut(1, "x 605")
+  expect desk.change_cut(1, "x 605") == "Repairs carried over: 1 of 1"
   expect desk.cuts() == ["x 605", "x 1225", "x 1845"] and desk.marked() == ["x 605", "x 1845"]
   expect desk.blocks().map(block => block.words().count()) == [960, 960, 961, 960]
 }
@@ -837,17 +837,17 @@ fn list_in_four_blocks() -> Desk {
 
 test "a repair is carried over to a block with other words, if it fits" {
   var desk = list_in_four_blocks()
-  _ = desk.change_cut(1, "y 47")
+  expect desk.change_cut(1, "y 47") == "Repairs carried over: 2 of 2"
   expect desk.slashed() == "a / b / c d e / f" and desk.marked() == ["y 47", "y 22", "y 122"]
 }
 
 test "a repair that's dropped comes back only by undo" {
   var desk = list_in_four_blocks()
-  _ = desk.change_cut(1, "y 22")
+  expect desk.change_cut(1, "y 22") == "Repairs carried over: 1 of 2"
   expect desk.slashed() == "a / b c d e / f"
-  _ = desk.change_cut(1, "y 72")
+  expect desk.change_cut(1, "y 72") == "Repairs carried over: 1 of 1"
   expect desk.slashed() == "a b c / d e / f"
-  _ = desk.change_cut(1, "no cut")
+  expect desk.change_cut(1, "no cut") == "Repairs carried over: 0 of 1"
   expect desk.slashed() == "a b c d e f"
 
   _ = desk.press("uuu")
@@ -859,7 +859,7 @@ test "if two repairs fit, the cut that's first in Gaps is made first" {
   desk.cut_block("a", "y 22")
   desk.cut_block("b c d e f", "y 122")
   desk.cut_block("b c d e", "y 97")
-  _ = desk.change_cut(1, "y 47")
+  expect desk.change_cut(1, "y 47") == "Repairs carried over: 2 of 2"
   expect desk.cuts() == ["y 47", "y 97", "y 122"] and desk.slashed() == "a b / c d / e / f"
 }
 
@@ -871,7 +871,7 @@ test "a repair that fits doesn't overrule the program's cut, or spread to other 
   expect desk.cuts() == ["x 55", "x 125"]
 
   desk.cut_block("c d", "y 22")
-  _ = desk.change_cut(1, "x 125")
+  expect desk.change_cut(1, "x 125") == "Repairs carried over: 1 of 1"
   expect desk.cuts() == ["x 125", "x 55", "y 22"] and desk.marked() == ["x 125", "y 22"]
   expect desk.slashed() == "a b / c / d / e f"
 }
@@ -884,7 +884,7 @@ test "two regions can take one repair, each at its own position" {
     """))
   desk.cut_block("a", "y 47")
   desk.cut_block("a b c d", "x 45")
-  _ = desk.change_cut(1, "y 22")
+  expect desk.change_cut(1, "y 22") == "Repairs carried over: 1 of 1"
   expect desk.marked() == ["y 22", "x 43", "x 45"] and desk.slashed() == "a / b / c e / d f"
 }
 
@@ -898,7 +898,7 @@ test "a repair fits at either edge of a gap, but not beyond it" {
     """))
   desk.cut_block("a", "y 47")
   desk.cut_block("a b c d", "x 45")
-  _ = desk.change_cut(1, "y 22")
+  expect desk.change_cut(1, "y 22") == "Repairs carried over: 1 of 1"
   expect desk.slashed() == if is_taken { "a / b / c e / d f" } else { "a / b / c d e f" }
 }
 
@@ -910,7 +910,7 @@ test "a repair doesn't fit a block that has words from only one of its sides" {
     """))
   desk.cut_block("a", "y 47")
   desk.cut_block("a b c", "x 45")
-  _ = desk.change_cut(1, "y 22")
+  expect desk.change_cut(1, "y 22") == "Repairs carried over: 1 of 1"
   expect desk.slashed() == "a / b / c d e"
 }
 
@@ -926,32 +926,38 @@ fn halved_columns(more: Str, choice: Str) -> Desk {
 
 test "a blocked gutter is carried over to a larger block, if no other word is in its way" {
   var desk = halved_columns(speck, "x 605")
-  _ = desk.change_cut(1, "y 2997")
+  expect desk.change_cut(1, "y 2997") == "Repairs carried over: 1 of 1"
   expect desk.marked() == ["y 2997", "x 605"] and desk.exported().contains("w245 ~\n")
 }
 
 test "a repair is dropped if its gutter has a word in the way that she wasn't told of" {
   var desk = halved_columns(speck + lower_speck, "x 605")
-  _ = desk.change_cut(1, "y 2997")
+  expect desk.change_cut(1, "y 2997") == "Repairs carried over: 0 of 1"
   expect desk.marked() == ["y 2997"] and desk.press("").contains("├ ⊘ ¶ w0")
 }
 
 test "two repairs can between them account for the words in a gutter's way" {
   var desk = halved_columns(speck + lower_speck, "x 605")
   desk.cut_block("w480", "x 605")
-  _ = desk.change_cut(1, "y 2997")
+  expect desk.change_cut(1, "y 2997") == "Repairs carried over: 2 of 2"
   expect desk.marked() == ["y 2997", "x 605"]
 }
 
 test "a repair at a real gap isn't carried over to a blocked gutter, even with no word in its way" {
   specks = "word 596 1003 604 1013 ~\nword 585 2503 {each(600, 625)} 2513 ~"
   var desk = halved_columns(specks, "x 593")
-  _ = desk.change_cut(1, "y 2997")
+  expect desk.change_cut(1, "y 2997") == "Repairs carried over: 0 of 1"
   expect desk.marked() == ["y 2997"] and desk.press("").contains("├ ⊘ ¶ w0")
 }
 
 test "a real gap that a repair fits comes before the blocked gutter around it" {
   var desk = halved_columns("word 607 1003 612 1013 ~", "x 605")
-  _ = desk.change_cut(1, "y 2997")
+  expect desk.change_cut(1, "y 2997") == "Repairs carried over: 1 of 1"
   expect desk.marked() == ["y 2997", "x 598"]
+}
+
+test "the count lasts until the next key, and isn't shown if nothing changes" {
+  var desk = list_in_four_blocks()
+  expect desk.change_cut(1, "y 47") == "Repairs carried over: 2 of 2"
+  expect not desk.press(each("\r", "u", down)).contains("Repairs")
 }
