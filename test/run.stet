@@ -118,9 +118,23 @@ fn repair_a_speckled_broadsheet(degrees: F64) {
   }
 }
 
+// Each repair is ten rows up in Regions from the last, and takes the next choice in Gaps. They're
+// all within columns, so the text is the same whichever gutter is cut first.
+fn keep_fifty_repairs() {
+  (page, _) = broadsheet(0.0)
+  repairs = "\t\x1b[F\r" + "\t\x1b[5~\r\x1b[B\r".repeat(50)
+  change = "\t\x1b[H\r\x1b[B\r"
+  io.remove("out")
+  repaired = export_after(page, [("{repairs}e"[..], "Exported")])
+  io.remove("out")
+  changed = export_after(page, [("{repairs}{change}"[..], "Repairs carried over: 50 of 50")])
+  if changed != repaired { panic("a repair was lost") }
+}
+
 fn main() {
   repair_the_gazette()
   export_the_gazette_again()
+  keep_fifty_repairs()
   for degrees in [0.0, -1.7] {
     read_a_broadsheet(degrees)
     repair_a_speckled_broadsheet(degrees)
