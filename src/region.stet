@@ -1,4 +1,5 @@
 // The tree of regions that cutting a page again and again produces.
+import ./carrying { follows, marked_inside }
 import ./coverage { is_covered }
 import ./cuts {
   Cut, are_all_cuts, are_measured, candidates, clear_score, is_gap_between, is_ranked,
@@ -6,7 +7,7 @@ import ./cuts {
 import ./geometry { Direction, Rect, Span, has_middle_in, is_inside }
 import ./gutters { blocked_gutters, is_gutter_among }
 import ./page { Page, Word, bounds, median_height }
-import ./repairs { Repair, carried_choice, repairs_inside }
+import ./repairs { Repair, are_located, carried_choice, repairs_inside }
 import ./scoring { score_of }
 
 // `first` is the part to the left of the cut or above it, and is read first.
@@ -109,7 +110,9 @@ pub fn Region.of_page(page: Page) -> Region {
   claim result.words == page.words and is_automatic(result) and is_scored_by(result, page.rules)
   claim result.jutting.is_empty()
 
-  grow(bounds(page.words), page.words, [], page.rules, repairs: [])
+  root = grow(bounds(page.words), page.words, [], page.rules, repairs: [])
+  proof carrying.no_repairs_is_automatic(root)
+  root
 }
 
 fn grow(
@@ -119,9 +122,9 @@ fn grow(
   rules: [Rect],
   repairs: [Repair],
 ) -> Region {
-  proved require words.size > 0 and are_placed(words, area, in_way)
+  proved require words.size > 0 and are_placed(words, area, in_way) and are_located(words, repairs)
   claim result.area == area and result.words == old words
-  claim if repairs.is_empty() { is_automatic(result) }
+  claim follows(result, repairs)
   claim is_scored_by(result, rules)
   claim result.jutting == in_way.filter(word => word.box.overlaps(area))
 
@@ -130,7 +133,7 @@ fn grow(
   gutters = blocked_gutters(words, rules, ranked, threshold)
   jutting = in_way.filter(word => word.box.overlaps(area))
   automatic = automatic_cut(ranked, threshold)
-  choice = carried_choice(repairs, words, ranked, gutters, automatic)
+  (choice, is_by_hand) = carried_choice(repairs, words, ranked, gutters, automatic)
   if choice is some(cut) and not (ranked.has(cut) or gutters.has(cut)) {
     panic("the same words have the same cuts on offer")
   }
@@ -144,7 +147,7 @@ fn grow(
     gutters,
     clear_score: threshold,
     split,
-    is_by_hand: choice != automatic,
+    is_by_hand,
   }
 }
 
@@ -161,12 +164,12 @@ fn divide(
   rules: [Rect],
   repairs: [Repair],
 ) -> Split {
-  proved require are_placed(words, area, jutting)
+  proved require are_placed(words, area, jutting) and are_located(words, repairs)
   proved require is_gap_between(words, cut.direction, cut.gap) or is_gutter_among(words, cut)
   claim result.cut == cut and are_parts(area, cut, result.first.area, result.second.area)
   claim is_permutation(result.first.words + result.second.words, words)
   claim inherits(result.first, words, jutting, cut) and inherits(result.second, words, jutting, cut)
-  claim if repairs.is_empty() { is_automatic(result.first) and is_automatic(result.second) }
+  claim follows(result.first, repairs) and follows(result.second, repairs)
   claim is_scored_by(result.first, rules) and is_scored_by(result.second, rules)
 
   (first_area, second_area) = area.divide(cut.direction, cut.position())
@@ -256,18 +259,15 @@ pub fn Region.recut(self, route: [Side], cut: Cut?, rules: [Rect]) -> Region {
   }
 }
 
-// The region at `route` has the new cut, and automatic cuts below that if it had no repairs. The
+// The region at `route` has the new cut, and its parts follow the repairs that were inside it. The
 // regions around it keep their own cuts, and every other region is exactly as it was.
 pub spec fn differs_only_at(before: Region, after: Region, route: [Side], cut: Cut?) -> Bool {
   if after.area != before.area or after.words != before.words { return false }
   if route.size == 0 {
     return after.split?.cut == cut
-      and if after.split is some(split)
-          and (if before.split is some(was) {
-            is_automatic(was.first) and is_automatic(was.second)
-          }) {
-            is_automatic(split.first) and is_automatic(split.second)
-          }
+      and if after.split is some(split) {
+        follows(split.first, marked_inside(before)) and follows(split.second, marked_inside(before))
+      }
   }
 
   (some(was), some(now)) = (before.split, after.split) else return false
