@@ -64,11 +64,12 @@ pub data Tally { carried: Size = 0, total: Size = 0 }
 // Takes a region as it was before a change, and as it is after.
 pub fn tally(before: Region, after: Region) -> Tally {
   (repairs, takers) = (repairs_inside(before), repairs_inside(after))
-  fitted = takers.filter(taker => repair_of(repairs, taker.words) is none)
-  carried = repairs.count(repair => {
-    takers.any(taker => taker.words == repair.words)
-      or fitted.any(taker => taker.cut() is some(cut) and fits(repair, taker.words, cut))
-  })
+
+  // Any fit can count. If a region has the same words as one repair, then another that fits its cut
+  // was inside that one, and so has been taken too.
+  carried = repairs.count(repair => takers.any(taker => {
+    taker.words == repair.words or (taker.cut() is some(cut) and fits(repair, taker.words, cut))
+  }))
 
   Tally { carried, total: repairs.size }
 }
