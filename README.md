@@ -20,7 +20,7 @@ leaps into a soap advertisement:
 |-|-|
 | Page | The word boxes, the printed lines and the cuts so far. The highlighted cut's two sides are cyan and yellow, and any words in its way are red. |
 | Gaps | Every way to cut the selected region, best first, and then its blocked gutters. ✓ is the one taken. In a bar, ■ is the gap's width and □ is a printed line's bonus. |
-| Regions | The tree of cuts. ¶ is an uncut block, ✎ was chosen by hand, ! seems to break a sentence, and ⊘ has a blocked gutter and isn't cut at one. |
+| Regions | The tree of cuts. ¶ is an uncut block, ✎ was chosen by hand or carried over, ! seems to break a sentence, and ⊘ has a blocked gutter and isn't cut at one. |
 | Text | The text that will be exported, with the seam that each cut made. |
 
 | Key | What it does |
@@ -99,9 +99,9 @@ It has no score of its own, so Gaps shows `blocked`.
 
 The cut runs down the strip's middle. The region's words that reach to both sides of that are *in its
 way*, and the foot of Gaps counts them and lists as many as fit, from the top down. Each word goes
-whole to the side that has the middle of its box, or left in a tie, and both parts are then cut
-automatically. The cut breaks off at each box in its way. So do the cuts on the side that such a box
-juts into, though it has no effect on the gaps or scores there.
+whole to the side that has the middle of its box, or left in a tie, and both parts are then cut as
+after any change. The cut breaks off at each box in its way. So do the cuts on the side that such a
+box juts into, though it has no effect on the gaps or scores there.
 
 These are the limits:
 - It finds no horizontal gap, so a speck between two articles can still join them.
@@ -113,6 +113,25 @@ These are the limits:
   of a long line can then go to the next column, and isn't in the way if it's wholly past the middle.
 - No word is split or dropped, so a speck is still exported, and run-together words stay together. A
   headline over the gutter is shared out between the two sides, so cut it off first.
+
+## Changing a cut above your repairs
+A *repair* is the choice in a region marked ✎ inside the one that you're changing. The cut that you're
+replacing isn't one. The new parts are cut automatically, except that each new region, at any depth,
+takes a repair in two cases:
+
+1. **It has exactly the words of a repair's region.** It takes the same choice, even "no cut".
+2. **Otherwise, the program would leave it as a block, but a repair fits a cut that Gaps lists for it.**
+   A repair *fits* if the region has words from both of its sides, the two cuts run the same way, and
+   its position is within the listed cut's width, edges included. The region takes the first such cut
+   in Gaps, at that cut's own position.
+
+In the second case, a blocked gutter is taken only if a repair that fits it was at a blocked gutter
+too, and each word in its way was in the way of such a repair. Otherwise you can still choose it by `g`.
+
+Each choice that's carried over is marked ✎, and several regions may take one repair. **A repair that
+can't be carried over is dropped, and only undo brings it back.** If there were repairs, the bottom
+line says, for example, `Repairs carried over: 1 of 2`. A repair counts once if any region took it, or
+in the second case took a cut that it fits. So one can count though only a part of its cut is left.
 
 ## How a block's lines are read
 Each printed line is read from left to right with its marks in place, and the lines from top to
@@ -154,8 +173,9 @@ These are proved for every page, at any slope, and after any series of changes:
 - **The words.** The exported text has each of the page's words exactly once, and nothing else but
   whitespace. No cut passes through the box of any word on the page, even one that juts in from the
   other side of a blocked gutter, because it breaks off there. Drawing those breaks is only tested.
-- **Blocked gutters.** One is cut only if you choose it, and the words in its way are exactly those of
-  its region that reach across the cut. Which strips are blocked gutters is only tested, against a
+- **Blocked gutters.** One is cut only if you choose it, or it's carried over from a repair at a blocked
+  gutter, with no word in its way that wasn't in a repair's way. The words in its way are exactly those
+  of its region that reach across the cut. Which strips are blocked gutters is only tested, against a
   search of every place. So are showing those words, and the order that `g` goes in.
 - **The scores.** A region's candidates are exactly the gaps between its words, and each has the score
   given above, worked out from those words and the page's printed lines. No gap scores more than an
@@ -166,11 +186,15 @@ These are proved for every page, at any slope, and after any series of changes:
   Which of a block's words share a line, and the order of those lines, are only tested.
 - **The Text pane.** The export is exactly the lines that the pane is given, with a blank line for each
   seam, wherever you've rewound to. Drawing them is only tested.
-- **Changes.** Choosing gives the selected region the highlighted cut and automatic ones below that,
-  and it stays selected. The regions that contain it keep their words and their own cuts. Every other
+- **Changes.** Choosing gives the selected region the highlighted cut, and it stays selected.
+  The regions that contain it keep their words and their own cuts. Every other
   region stays exactly as it was, and so does the text before and after it. Undo restores the tree
   from before the latest change, and stepping, finding and exporting leave it alone.
   Which key does what, and that the screen marks that region and that cut, are only tested.
+- **Repairs.** Each new region below a change takes just the choice that the two cases give it, and is
+  marked ✎ exactly if it took a repair. The rest are cut automatically, as all are if there were no
+  repairs. The proof takes "the same words" to mean the same list. That regions with the same words
+  always list them in one order is only tested, and so is the count on the bottom line.
 - **Files.** Only an export writes a file. If it finds other text in OUT, which this run didn't last
   write, it replaces that only on the `y` key. It's only reported as done, and only quits, if the save
   succeeded. Otherwise it asks, or leaves an error notice. That `y` counts only while the question is
@@ -185,4 +209,4 @@ A link, a move or an edit that's made between the check and the save isn't caugh
 
 Finding, the ! hint, playing and the drawing are only tested. Tests also export on a failing disk, and
 a script runs the built program on a page of 25,600 words, both level and askew, with and without a
-speck in each gutter.
+speck in each gutter. It also changes a cut above 50 repairs there.
