@@ -172,33 +172,33 @@ These are proved for every page, at any slope, and after any series of changes:
   where it puts each box, are only tested.
 - **The words.** The exported text has each of the page's words exactly once, and nothing else but
   whitespace. No cut passes through the box of any word on the page, even one that juts in from the
-  other side of a blocked gutter, because it breaks off there. Drawing those breaks is only tested.
+  other side of a blocked gutter, because it breaks off there.
 - **Blocked gutters.** One is cut only if you choose it, or it's carried over from a repair at a blocked
-  gutter, with no word in its way that wasn't in a repair's way. The words in its way are exactly those
-  of its region that reach across the cut. Which strips are blocked gutters is only tested, against a
-  search of every place. So are showing those words, and the order that `g` goes in.
+  gutter. The words in its way are exactly those of its region that reach across the cut, and carrying
+  repairs over never puts a new word in the way. Finding the blocked gutters is only tested.
 - **The scores.** A region's candidates are exactly the gaps between its words, and each has the score
   given above, worked out from those words and the page's printed lines. No gap scores more than an
   automatic cut, and cutting stops just where none scores the median word height. How a tie is broken,
   and that a cut is in the very middle of its gap, are only tested.
 - **The order.** All the words whose middles are left of a cut, above it or on it are exported before
   the rest of its region, and each region's text is unbroken. Each line's words go by their left edges.
-  Which of a block's words share a line, and the order of those lines, are only tested.
+  Which of a block's words share a line, and the order of those lines, are only tested. They can be
+  wrong beside a brace or a `|` that's taller than one line, as REVIEWS.md shows.
 - **The Text pane.** The export is exactly the lines that the pane is given, with a blank line for each
-  seam, wherever you've rewound to. Drawing them is only tested.
+  seam, wherever you've rewound to.
 - **Changes.** Choosing gives the selected region the highlighted cut, and it stays selected.
   The regions that contain it keep their words and their own cuts. Every other
   region stays exactly as it was, and so does the text before and after it. Undo restores the tree
   from before the latest change, and stepping, finding and exporting leave it alone.
-  Which key does what, and that the screen marks that region and that cut, are only tested.
-- **Repairs.** Each new region below a change takes just the choice that the two cases give it, and is
-  marked ✎ exactly if it took a repair. The rest are cut automatically, as all are if there were no
-  repairs. The proof takes "the same words" to mean the same list. That regions with the same words
-  always list them in one order is only tested, and so is the count on the bottom line.
+  That the changed region is rightly marked ✎, and so counts as a repair later, is only tested.
+- **Repairs.** Each new region below a change takes a repair just as "Changing a cut above your repairs"
+  says, and is marked ✎ exactly if it took one. The rest are cut automatically. Two parts are only
+  tested: that a region with exactly a repair's words is always recognized, and the count on the
+  bottom line.
 - **Files.** Only an export writes a file. If it finds other text in OUT, which this run didn't last
-  write, it replaces that only on the `y` key. It's only reported as done, and only quits, if the save
-  succeeded. Otherwise it asks, or leaves an error notice. That `y` counts only while the question is
-  open, and that it never asks needlessly, are only tested.
+  write, it replaces that only on the `y` key. An export reports success, or quits, only if the file
+  was saved. Otherwise it asks, or leaves an error notice. That `y` counts only while the question is
+  open, and that an export never asks needlessly, are only tested.
 
 The proofs cover calls that return, so it's only tested that the program doesn't panic or hang. They
 stop at the terminal library, which is trusted to carry the session from one key to the next.
@@ -207,6 +207,10 @@ That OUT isn't the page's own file, and doesn't hold any other page, is checked 
 each export. It's proved that no export skips the check, but recognizing a page in OUT is only tested.
 A link, a move or an edit that's made between the check and the save isn't caught.
 
-Finding, the ! hint, playing and the drawing are only tested. Tests also export on a failing disk, and
-a script runs the built program on a page of 25,600 words, both level and askew, with and without a
-speck in each gutter. It also changes a cut above 50 repairs there.
+All the drawing is only tested, including the marks, the highlights and the breaks in a cut. So are
+which key does what, finding a phrase, the ! hint, playing, the order that `g` goes in, and that `q`
+asks before you lose changes.
+
+Tests also export on a failing disk, and a script runs the built program on a page of 25,600 words,
+both level and askew, with and without a speck in each gutter. It also changes a cut above 50 repairs
+there.
