@@ -66,3 +66,87 @@ hurt.
 One more isn't named anywhere, and is too far from a real page to count as a bug. 25,000 specks inside
 one word box as large as the page, with no text, took 26 s and 5.3 GB to open. A page of 25,000 words
 with such a box and 5,000 specks took 0.5 s.
+
+## 2027-01-08, a second review, at a6ce575
+The code hasn't changed since the review above, so its bug is still open. These two are new.
+
+### Bug 1: a large initial that shares a box with its word scrambles the story's opening
+Open this page and press `e`. The T of `THE` is two lines deep, and the scan has read `THE` as one
+word. So its box is as deep as the T, and the second line starts under `HE`:
+
+    word 0 0 85 45 THE
+    word 95 0 175 20 barque
+    word 45 25 140 45 struck
+    word 0 50 60 70 last
+    word 68 50 175 70 Tuesday
+
+**The right answer** is `THE barque`, `struck` and `last Tuesday`. README.md says that a large initial
+begins the highest of the lines close beside it, and NOTES.md's rule 7 says that a printed line is
+exported whole and in order, whichever of its words are tall. The page is level and has no headline.
+
+**The program exports** this, as one block and with no `!`:
+
+    barque
+    THE struck
+    last Tuesday
+
+The two lines can also be shuffled together. This page reads `ANOTHER barque was` and `lost on Tuesday`,
+and is exported as `ANOTHER lost on barque was` and `Tuesday`:
+
+    word 0 0 170 45 ANOTHER
+    word 180 0 260 20 barque
+    word 270 0 320 20 was
+    word 45 25 120 45 lost
+    word 130 25 170 45 on
+    word 180 25 320 45 Tuesday
+
+No gap parts those lines, so the archivist can't mend them. Of 200 generated paragraphs that open with
+such a word, two or three lines deep, 130 came out wrong, including every `WE`, `ANOTHER` and
+`YESTERDAY`. Of 200 in which the initial had a box of its own, none did.
+
+### Bug 2: a blank written as `____` is taken out of its line
+Open this page and press `e`. The blank is just under the foot of the letters, where underscores are
+printed:
+
+    word 0 0 40 20 Mr.
+    word 50 20 110 22 ____
+    word 120 0 150 20 of
+    word 160 0 220 20 Leeds
+
+**The right answer** is `Mr. ____ of Leeds`. NOTES.md's rule 8 says that a mark at its usual height,
+which only one line could take, is exported in its place in that line. README.md says that a mark joins
+a line that has room for it, and a word that it's level with or just clears.
+
+**The program exports** `Mr. of Leeds`, and then `____` on a line of its own, with no `!`. The export is
+right if the blank is one unit higher, or if the same box holds `....`.
+
+Withheld names and coupons have such blanks. Of 100 generated paragraphs with blanks among their words,
+71 came out wrong. With dashes for the blanks, none did.
+
+### What was tried
+All of it was in the built program, on a terminal. There were no real scans, so the pages were set with
+tight boxes in about the proportions of Times. Nothing else was found wrong.
+- **Lines:** 200 blocks each of prose, headlines over text, advertisements with several sizes in a line,
+  price lists with leaders, ditto marks, timetables, score cards and spaced punctuation. Half of them
+  had each edge off by up to a unit.
+- **Units:** 480 ruled pages with type from 8 to 90,000 units high, up to 3° askew, and with boxes drawn
+  around the sloping words. Every export was right. One slope, in the smallest type, was off by 0.06°.
+- **Finding:** accents, ligatures, the long s, curly apostrophes, Greek, Cyrillic, Hebrew, Chinese,
+  no-break spaces and phrases across a seam.
+- **The terminal:** playing, Ctrl-Z and `fg` with a repair unsaved, near misses for the keys in the
+  question before quitting, the page from a pipe, and OUT as a device or in a missing folder.
+- **Size:** 26,700 words with dotted printed lines, 10,000 specks or a picture's box took half a second
+  at most. The slowest were a table with 30,000 separate cell borders, at 5 s, and opening and changing
+  a tree 3,000 cuts deep, at 7 s.
+
+### For the owner to decide
+README.md or NOTES.md names these gaps too, and the review above doesn't list them. Each was seen.
+1. **A speck under a headline keeps it from being cut off.** With `GREAT STORM` over two columns and a
+   speck between the headline and the text, there's no gap below it. Cutting the gutter by `g` puts
+   `GREAT` before the first column and `STORM` before the second.
+2. **Short columns can't be parted if two words run together across their gutter.** Two columns of
+   eight lines are read straight across, and `g` finds no gutter.
+3. **A table's `*` can get a line of its own if its row has no tall letter.** The row `* ... a.m. a.m.`
+   is exported as `*` and then `... a.m. a.m.`, so the note no longer belongs to its train.
+4. **Ctrl-C drops repairs that weren't exported, without asking.** An export doesn't save the choices
+   either, so a page that's opened again has to be repaired again.
