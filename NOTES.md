@@ -1,13 +1,5 @@
 # Notes
 
-## Open questions about the spec
-- Should case 8 of "Keep my repairs when I change a cut above them" press `g` twice? The first `g`
-  highlights x 1845 in the whole page, so Enter replaces the first cut. The ticket says that the cut
-  being replaced isn't a repair, so changing it again carries nothing over. A second `g` goes to the
-  two right columns, and then the result is just as the case gives it. `g` and the rule are kept.
-- May a repair be carried to a blocked gutter that I haven't chosen, or that has new words in its way?
-  That ticket's second rule covers any cut in Gaps, but rule 13 forbids these, so they're passed over.
-
 ## Rules that must always hold
 1. Every word of my page is in the exported text exactly once.
 2. No cut passes through a word's box, even one that went to the other side of a blocked gutter.
