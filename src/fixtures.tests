@@ -36,6 +36,17 @@ pub fn listed(words: Str) -> Page {
   Page.parse(words.replace("|", "\n").lines().map(word => "word {word}").join("\n"))
 }
 
+const gazette: [u8] = embed "../examples/gazette.page"
+
+// Copies of the gazette that each have one bad line.
+pub fn damaged_gazettes() -> List<List<u8>> {
+  [
+    concat([gazette, "word 1 2 3\n"]),
+    concat(["Page 4\n", gazette]),
+    concat([gazette, "word 0 0 9 9 caf", [0xe9], "\n"]),
+  ]
+}
+
 // One level line, in which every box is tight around its ink.
 pub fn quoted_line() -> Page {
   listed("""

@@ -114,6 +114,14 @@ test "OUT can't be another page, as when *.page matches two" {
   expect main() == 2 and Fs.files["out"] == other
 }
 
+test "OUT can't be a page that has a bad line" {
+  run_as_written()
+  damaged = fixtures.damaged_gazettes()[each(0..3)]
+  Fs.files["out"] = damaged
+  Stdin.after(1s, "eyq")
+  expect main() == 2 and Fs.files["out"] == damaged
+}
+
 // Opens a page of these words, exports it and quits.
 fn export_of(words: [Word]) -> Text {
   source = fixtures.source(words)

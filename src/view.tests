@@ -527,6 +527,25 @@ test "a page that's moved to OUT while the question is open is still refused" {
   expect Fs.files["out"] == page_source and not desk.session.has_quit()
 }
 
+test "a page with a bad line that's moved to OUT while the question is open is refused too" {
+  damaged = fixtures.damaged_gazettes()[each(0..3)]
+  io.save("out", "my notes")
+  io.save("damaged", damaged)
+  var desk = gazette_desk()
+  expect desk.press("e").contains(question)
+  io.rename("damaged", "out")
+
+  expect desk.press("y").contains("Not exported: OUT holds a page")
+  expect Fs.files["out"] == damaged and not desk.session.has_quit()
+}
+
+test "text with no good word line is replaced after a yes" {
+  io.save("out", "word came at 10\nline 1 2 3 40\n")
+  var desk = Desk()
+  expect desk.press("e").contains(question)
+  expect desk.press("y").contains("Exported") and Fs.files["out"] == unrepaired_text
+}
+
 const unrepaired_text =
   "THE HARBOUR GAZETTE\n\nThe ship\nwent on\n\nBuy our\nfine soap.\n\nthe rocks.\n\nCorn rose.\n"
 
