@@ -4,6 +4,7 @@ import ./cuts { Cut }
 import ./order { text_after, text_before, text_in_order }
 import ./outline { Outline, Row, are_rows_of, as_text }
 import ./page { Page }
+import ./page_file { lists_a_word }
 import ./reading
 import ./region { Region, differs_only_at, is_automatic, is_scored_by }
 import ./repairs { Tally, tally }
@@ -266,6 +267,12 @@ pub fn refusal_to_replace(path: Path, page_path: Path) -> Refusal? {
 }
 
 fn holds_page(path: Path) -> Bool {
+  // A file holds a page just if it has a good `word` line, whatever other bytes are in it.
+  claim if succeeds {
+    (not result and last io.stat(path) returned stat and stat?.kind != :file)
+      or (last io.read(path) returned found and result == lists_a_word(found.utf8_lossy()))
+  }
+
   // Reading a pipe or a device might never end.
   if io.stat(path)?.kind != :file { return false }
 

@@ -24,6 +24,10 @@ pub spec fn is_page_of(page: Page, lines: [Str]) -> Bool {
     and page.rules.map(rule => edges(rule)) == lines.filter_map(line => rule_on(line))
 }
 
+pub spec fn lists_a_word(text: Str) -> Bool {
+  any line in lines_of(text) { word_on(line) is not none }
+}
+
 pub spec fn is_good_line(line: [u8]) -> Bool {
   kind = line.word_list().first() else return true
   kind.starts_with("#") or word_on(line) is not none or rule_on(line) is not none

@@ -539,6 +539,21 @@ test "a page with a bad line that's moved to OUT while the question is open is r
   expect Fs.files["out"] == damaged and not desk.session.has_quit()
 }
 
+test "a file with a good word line is never replaced, whatever bytes are around that line" (
+  above: List<u8>,
+  below: List<u8>,
+) {
+  run_as_written()
+  var desk = Desk()
+  for ending in ["\n", "\r\n", "\r"] {
+    for start in [concat([above, ending]), concat(["\u{feff}"])] {
+      file = concat([start, "word 0 0 50 10 Wreck", ending, below])
+      Fs.files["out"] = file
+      expect desk.export_anyway().contains("OUT holds a page") and Fs.files["out"] == file
+    }
+  }
+}
+
 test "text with no good word line is replaced after a yes" {
   io.save("out", "word came at 10\nline 1 2 3 40\n")
   var desk = Desk()
