@@ -19,6 +19,7 @@
     are those that I was told are in its way.
 14. Each choice that's carried over is marked ✎, and each cut without ✎ is still its region's best.
 15. One undo brings back exactly what I had before the change, with all its repairs.
+16. No export replaces a file that has a good `word` line in it.
 
 ## Other rules
 - A straightened box is rounded to whole units. The Gaps pane gives positions on the straightened
@@ -53,9 +54,10 @@
 - An export compares OUT byte for byte, so it also asks about a blank line or a file that isn't text.
   Only a small `y` or Esc answers. `y` replaces whatever text is there by then, but never a page.
   "Export and quit" goes back to the page after Esc, or if the file isn't written.
-- If the output is the page's own file, or holds any valid page, the program exits with code 2 at
+- If the output is the page's own file, or holds any page, the program exits with code 2 at
   startup. If that comes about later, as through a link or a move, the export is refused and the
   session goes on. An output file that can't be read is never replaced.
+- A `word` line protects OUT even if its own text isn't UTF-8, or if an export wrote it.
 - `q` asks first if the tree has changed since the last export. Ctrl-C quits at once, with code 130.
 - A seam is marked ! if just one of these holds: the text before it ends in a small letter, a comma,
   a semicolon or a hyphen, and the text after it begins with a small letter. So a headline in mixed

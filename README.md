@@ -40,6 +40,7 @@ leaps into a soap advertisement:
 
 An export asks first if OUT has anything in it but the text that would be written, or the text that
 this run last wrote. `y` replaces it, and Esc leaves it. An OUT that holds a page is never replaced.
+That's any file with one good `word` line, whatever else is in it.
 
 ## A page's file
 It's UTF-8 text, with a word or a printed line on each line, in any order. Coordinates are whole
@@ -204,8 +205,9 @@ The proofs cover calls that return, so it's only tested that the program doesn't
 stop at the terminal library, which is trusted to carry the session from one key to the next.
 
 That OUT isn't the page's own file, and doesn't hold any other page, is checked at startup and before
-each export. It's proved that no export skips the check, but recognizing a page in OUT is only tested.
-A link, a move or an edit that's made between the check and the save isn't caught.
+each export. It's proved that no export skips the check, and that a file counts as a page exactly if it
+has a good `word` line. A link, a move or an edit that's made between the check and the save isn't
+caught.
 
 All the drawing is only tested, including the marks, the highlights and the breaks in a cut. So are
 which key does what, finding a phrase, the ! hint, playing, the order that `g` goes in, and that `q`

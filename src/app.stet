@@ -3,7 +3,7 @@ import io
 import ./cuts { Cut }
 import ./order { text_after, text_before, text_in_order }
 import ./outline { Outline, Row, are_rows_of, as_text }
-import ./page { Page }
+import ./page { Page, has_word_line }
 import ./page_file { lists_a_word }
 import ./reading
 import ./region { Region, differs_only_at, is_automatic, is_scored_by }
@@ -276,9 +276,7 @@ fn holds_page(path: Path) -> Bool {
   // Reading a pipe or a device might never end.
   if io.stat(path)?.kind != :file { return false }
 
-  source = io.read_text(path) catch io.Error { reason: :not_utf8, .. } { return false }
-  _ = Page.parse(source) catch _ { return false }
-  true
+  has_word_line(io.read(path).utf8_lossy())
 }
 
 fn holds_other_text(path: Path, text: Str, last_written: Str) -> Bool {

@@ -105,9 +105,7 @@ pub fn Page.parse(text: Str) -> Page {
   }
 
   var words = List<Word>(), rules = List<Rect>()
-
-  // Old Mac files end their lines with a CR alone, which `lines` doesn't split at.
-  lines = text.lines().flat_map(line => line.split_in("\r"))
+  lines = split_lines(text)
   for index, line in lines {
     invariant every i in 0..index { is_good_line(lines[i]) }
     invariant words.map(word => listing(word)) == lines[..index].filter_map(done => word_on(done))
@@ -131,6 +129,25 @@ pub fn Page.parse(text: Str) -> Page {
   if words.is_empty() { fail ParseError.no_words }
   Page { words, rules }
 }
+
+// Whether any line is a good `word` line, as in a page that has some bad ones.
+pub fn has_word_line(text: Str) -> Bool {
+  claim result == page_file.lists_a_word(text)
+
+  split_lines(text).any(line => is_word_line(line))
+}
+
+fn is_word_line(line: Str) -> Bool {
+  claim result == (word_on(line) is not none)
+
+  fields = line.words().list()
+  if fields.first() != "word" { return false }
+  _ = parse_word(fields[1..]) catch _ { return false }
+  true
+}
+
+// Old Mac files end their lines with a CR alone, which `lines` doesn't split at.
+fn split_lines(text: Str) -> List<Str> { text.lines().flat_map(line => line.split_in("\r")) }
 
 fn parse_word(fields: [Str]) -> Word {
   claim if succeeds {
