@@ -63,6 +63,14 @@ pub fn small_lettered_line(mark_bottom: Int = 10) -> Page {
     """)
 }
 
+pub fn dashed_page(last_top: Int = 72) -> Page {
+  listed("""
+    0 0 42 21 all | 49 0 120 21 lost.
+    20 45 29 48 - | 36 45 45 48 - | 52 45 61 48 -
+    0 {last_top} 42 {last_top + 21} The | 49 {last_top} 120 {last_top + 21} mate
+    """)
+}
+
 // Few positions and sizes, so that generated boxes often touch, overlap and tie.
 pub type Position = Int where 0 <= it <= 24
 pub type Extent = Int where 1 <= it <= 5

@@ -58,6 +58,22 @@ fn text_in_any_order(page: Page) -> Text {
   text_of(page)
 }
 
+// The export, with / between lines and // between blocks. It has to be the same in any order of the
+// words, and with every coordinate tripled.
+fn export_of(page: Page) -> Text {
+  tripled = page.words.map(word => {
+    Rect { x, y } = word.box
+    Word { ..word, box: rect(3 * x.start, 3 * y.start, 3 * x.end, 3 * y.end) }
+  })
+
+  exported = text_in_any_order(page)
+  for words in [tripled, page.words.reversed()] {
+    expect text_of(Page { words, rules: [] }) == exported
+  }
+
+  exported.trim().replace("\n\n", " // ").replace("\n", " / ")
+}
+
 test "a quotation mark before a short word stays in its line" {
   expect text_in_any_order(quoted_line()) == "you said, \" we are lost\"\n"
 }
@@ -460,6 +476,19 @@ test "marks above a line of short words aren't left as a row under the line abov
     0 58 98 68 summons | 110 46 118 54 " | 130 46 138 54 " | 150 58 178 68 we
     """)
     == "I ’ was\nsummons \" \" we\n"
+}
+
+test "a price list with spaced dots is read line by line" {
+  expect export_of(listed("""
+    0 0 50 20 Tea | 60 17 63 20 . | 73 17 76 20 . | 86 17 89 20 . | 99 0 129 20 2s.
+    0 25 50 45 Soap | 60 42 63 45 . | 73 42 76 45 . | 86 42 89 45 . | 99 25 129 45 4d.
+    """))
+    == "Tea . . . 2s. / Soap . . . 4d."
+}
+
+test "a row of dashes stays whole, in a block of its own or above close words" {
+  expect export_of(fixtures.dashed_page()) == "all lost. // - - - // The mate"
+  expect export_of(fixtures.dashed_page(last_top: 66)) == "all lost. // - - - / The mate"
 }
 
 type Phrases = List<Phrase> where 1 <= it.size <= 6

@@ -780,6 +780,23 @@ fn Desk.blocks(edit self) -> List<Text> {
   @exported().split_text("\n\n").map(block => block.words().list().join(" "))
 }
 
+test "a row of dashes lists no cut first, and can still be cut by hand" {
+  var desk = Desk.of(fixtures.dashed_page())
+  regions = desk.screen.app.outline.rows.map(row => row.region)
+  expect regions.filter_map(region => region.cut()).map(cut => place(cut)).sorted()
+    == ["y 33", "y 60"]
+  expect desk.marked().is_empty()
+
+  dashes = regions.first_where(region => region.words.size == 3) else panic("they have no region")
+  expect dashes.choices().map(place) == ["no cut", "x 32", "x 48"]
+
+  desk.cut_block("- - -", "x 32")
+  expect desk.marked() == ["x 32"] and desk.blocks() == ["all lost.", "-", "- -", "The mate"]
+
+  _ = desk.change_row("no cut", row => row.region.is_by_hand)
+  expect desk.marked().is_empty() and desk.blocks() == ["all lost.", "- - -", "The mate"]
+}
+
 // The export after README.md's repair.
 fn repaired_gazette() -> Text {
   var desk = gazette_desk()
