@@ -1,7 +1,7 @@
 // Which choice a new region takes, as README.md words it. Only claims use this, and it shares none
 // of its tests with repairs.stet, so that a slip there can't change both.
 import ./cuts { Cut }
-import ./page { Word }
+import ./page { Word, has_lettered_word }
 import ./region { Region, is_automatic }
 import ./repairs { Repair }
 
@@ -21,7 +21,8 @@ pub spec fn marked_from(region: Frozen<Region>) -> [Repair] {
 
 // The region, and each one inside it, has the choice and the mark that these repairs give it.
 pub spec fn follows(region: Region, repairs: [Repair]) -> Bool {
-  is_clear = any cut in region.candidates { cut.score() >= region.clear_score }
+  is_clear = has_lettered_word(region.words)
+    and any cut in region.candidates { cut.score() >= region.clear_score }
   listed = region.candidates + region.gutters
   is_due(repairs, region.words, listed, is_clear, region.split?.cut, region.is_by_hand)
     and if region.split is some(split) {

@@ -64,10 +64,6 @@ pub data Link {
   is_doubtful: Bool = false,
 }
 
-fn is_lettered(word: Word) -> Bool {
-  word.text.chars.any(char => unicode.is_letter(char) or unicode.is_digit(char))
-}
-
 // A word like "was" is only about two thirds as high as the tall letters of its type.
 fn full_height(word: Word) -> Int {
   height = word.box.y.length()
@@ -78,7 +74,7 @@ fn full_height(word: Word) -> Int {
 // little say. If there are only marks, it's a guess at the letters that would go with them.
 pub fn typical_height(words: [Word]) -> Int {
   sizes = words.filter_map(word => {
-    if is_lettered(word) { (full_height(word), word.box.x.length()) } else { none }
+    if word.is_lettered() { (full_height(word), word.box.x.length()) } else { none }
   })
 
   var remaining = sizes.sum(((_, width)) => width) / 2
@@ -94,7 +90,7 @@ pub fn typical_height(words: [Word]) -> Int {
 pub fn Shape.new(word: Word, text_height: Int) -> Shape {
   (width, height) = (word.box.x.length(), word.box.y.length())
   is_tiny = 5 * width <= 2 * text_height and 5 * height <= 3 * text_height
-  is_mark = is_tiny or not is_lettered(word)
+  is_mark = is_tiny or not word.is_lettered()
   is_footnote = word.text.bytes.all(byte => byte.is_digit())
     and 4 * height <= 3 * text_height
     and 2 * width <= word.text.size * text_height

@@ -1,4 +1,5 @@
 // A page's word boxes and printed dividing lines, and the file that lists them.
+import unicode
 import ./page_file { edges, is_good_line, is_page_of, lines_of, listing, rule_on, word_on }
 import ./geometry { Rect, Span, is_inside }
 
@@ -7,6 +8,12 @@ pub type WordText = Text where not it.is_empty() and it.bytes.all(byte => not by
 
 pub data Word { text: WordText, box: Rect }
   where box.x.start < box.x.end and box.y.start < box.y.end
+
+pub fn is_letter_or_digit(char: Char) -> Bool { unicode.is_letter(char) or unicode.is_digit(char) }
+
+pub fn Word.is_lettered(self) -> Bool { @text.chars.any(is_letter_or_digit) }
+
+pub fn has_lettered_word(words: [Word]) -> Bool { words.any(word => word.is_lettered()) }
 
 // The smallest box around all of these words.
 pub fn bounds(words: [Word]) -> Rect {
@@ -22,7 +29,13 @@ pub fn bounds(words: [Word]) -> Rect {
   box
 }
 
+// Words with no letter or digit count only if there are no others.
 pub spec fn median_height(words: [Word]) -> Int {
+  lettered = words.filter(word => word.is_lettered())
+  if lettered.size > 0 { median_of_all(lettered) } else { median_of_all(words) }
+}
+
+spec fn median_of_all(words: [Word]) -> Int {
   heights = words.map(word => word.box.y.end - word.box.y.start)
   heights.first_where(height => is_median(heights, height)) else 0
 }
@@ -36,13 +49,13 @@ spec fn is_median(values: [Int], median: Int) -> Bool {
 // The median height of these words' boxes.
 pub fn type_size(words: [Word]) -> Int {
   require not words.is_empty()
-  claim result == median_height(words)
+  claim result == median_of_all(words)
 
   heights = words.map(word => word.box.y.length()).sorted()
   proof rank_in_sorted(heights, words.size / 2)
   spec unsorted = words.map(word => word.box.y.end - word.box.y.start)
   prove is_median(unsorted, heights[words.size / 2]) and unsorted.has(heights[words.size / 2])
-  proof median_is_unique(unsorted, heights[words.size / 2], median_height(words))
+  proof median_is_unique(unsorted, heights[words.size / 2], median_of_all(words))
   heights[words.size / 2]
 }
 

@@ -6,7 +6,7 @@ import ./cuts {
 }
 import ./geometry { Direction, Rect, Span, has_middle_in, is_inside }
 import ./gutters { blocked_gutters, is_gutter_among }
-import ./page { Page, Word, bounds, median_height }
+import ./page { Page, Word, bounds, has_lettered_word, median_height }
 import ./repairs { Repair, are_located, carried_choice, repairs_inside }
 import ./scoring { score_of }
 
@@ -61,12 +61,14 @@ pub type Region {
   // Only the archivist cuts where there's no real gap.
   claim if @split is some(split) and not @is_by_hand { @candidates.has(split.cut) }
 
-  // The program takes the best cut, and stops only when no cut is clear.
+  // The program takes the best cut, and stops just when no cut is clear or no word has a letter or
+  // a digit.
   claim @clear_score == median_height(@words)
   claim @is_by_hand or match @split {
-    some(split) => split.cut.score() >= @clear_score
+    some(split) => has_lettered_word(@words)
+      and split.cut.score() >= @clear_score
       and every other in @candidates { other.score() <= split.cut.score() }
-    none => every cut in @candidates { cut.score() < @clear_score }
+    none => not has_lettered_word(@words) or every cut in @candidates { cut.score() < @clear_score }
   }
 
 spec fn are_placed(words: [Word], area: Rect, jutting: [Word]) -> Bool {
@@ -278,7 +280,8 @@ pub spec fn differs_only_at(before: Region, after: Region, route: [Side], cut: C
 }
 
 // Wherever the archivist hasn't overruled it, the program takes a gap that scores at least as much
-// as any other between the region's words. It stops only if none scores the median word height.
+// as any other between the region's words. It stops just if none scores the median word height, or
+// no word has a letter or a digit.
 pub proof fn automatic_cut_is_best(
   root: Region,
   rules: [Rect],
@@ -293,8 +296,9 @@ pub proof fn automatic_cut_is_best(
     (other, threshold) =
       (score_of(region.words, rules, direction, gap), median_height(region.words))
     match region.split?.cut {
-      some(cut) => score_of(region.words, rules, cut.direction, cut.gap) >= max(other, threshold)
-      none => other < threshold
+      some(cut) => has_lettered_word(region.words)
+        and score_of(region.words, rules, cut.direction, cut.gap) >= max(other, threshold)
+      none => other < threshold or not has_lettered_word(region.words)
     }
   }
 

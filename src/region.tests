@@ -67,6 +67,54 @@ test "with no printed lines, each cut takes its region's widest gap" (sketch: Sk
   expect_widest_cuts(Region.of_page(Page { words: sketch.page().words, rules: [] }))
 }
 
+// Gives each word one of these texts in turn.
+fn respelled(words: [Word], texts: [Str]) -> List<Word> {
+  List.filled_by(words.size, at => Word { ..words[at], text: texts[at % texts.size] })
+}
+
+const marks = [".", "-", "—", "\"", "____", "£", "½"]
+
+fn plain_median(words: [Word]) -> Int {
+  words.map(word => word.box.y.length()).sorted()[words.size / 2]
+}
+
+// Each mark is inside a word's box, so that the gaps stay as they were.
+test "no number of marks changes the median, the scores or the cut among other words" (
+  sketch: Sketch,
+  copies: fixtures.Extent,
+) {
+  Page { words: boxes, rules } = sketch.page()
+  words = respelled(boxes, ["a", "7", "2s.", "é", "船", "(٣)"])
+  thin = words.flat_map(word => {
+    Rect { x, y } = word.box
+    List.filled(copies, Word { ..word, box: fixtures.rect(x.start, y.end - 1, x.end, y.end) })
+  })
+
+  plain = Region.of_page(Page { words, rules })
+  marked = Region.of_page(Page { words: respelled(thin, marks) + words, rules })
+  expect marked.clear_score == plain_median(words)
+  expect marked.candidates == plain.candidates and marked.cut() == plain.cut()
+}
+
+test "any region of marks alone is a block, with its gaps still on offer" (sketch: Sketch) {
+  page = sketch.page()
+  block = Region.of_page(Page { ..page, words: respelled(page.words, marks) })
+  expect block.split is none and not block.is_by_hand and block.choices()[0] is none
+  expect block.clear_score == plain_median(page.words)
+  expect block.candidates == Region.of_page(page).candidates
+}
+
+test "dots don't make blocked gutters of the spaces between words" {
+  page = columns_with(speck + "word 85 3 105 13 ~")
+  dots = page.words.flat_map(word => {
+    Rect { x, y } = word.box
+    List.filled(2, Word { text: ".", box: fixtures.rect(x.end - 3, y.end - 3, x.end, y.end) })
+  })
+
+  region = Region.of_page(Page { ..page, words: dots + page.words })
+  expect region.gutters.map(gutter => gutter.position()) == [605]
+}
+
 // The blank rows line up, so the best cut runs across both columns.
 const misread = """
   HEADLINE
