@@ -20,6 +20,7 @@
 14. Each choice that's carried over is marked ✎, and each cut without ✎ is still its region's best.
 15. One undo brings back exactly what I had before the change, with all its repairs.
 16. No export replaces a file that has a good `word` line in it.
+17. Words with no letter or digit never change the median word height of a region that has others.
 
 ## Other rules
 - A straightened box is rounded to whole units. The Gaps pane gives positions on the straightened
@@ -27,6 +28,7 @@
 - `--slope` goes by how the number is written, so `0.500` and `5e-1` are refused.
 - In a tie, a vertical cut beats a horizontal one, and then the cut nearer the region's middle wins.
 - Of two middle word heights, the median is the taller. A bonus is rounded down.
+- Letters and digits of any script count as such, but signs like `£` and `½` don't.
 - Boxes that touch have a gap of no width, which can be cut. Boxes that overlap have none.
 - A printed line counts for a gap if its middle is in the gap. It never blocks a cut.
 - A box doesn't cover its own edges, so columns that touch along a printed line can have a blocked

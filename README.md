@@ -87,6 +87,10 @@ does the same to each part, left or top first. It stops where no gap scores the 
 and reads that block line by line. Stories that no straight gap separates stay in one block, unless
 you cut it at a blocked gutter.
 
+The median counts only the words that have a letter or a digit, so dots and dashes don't lower it. A
+region with no such word has the median of all its words, but the program leaves it as a block. Gaps
+then lists "no cut" first, and you can still choose any of the rest.
+
 ## Blocked gutters
 A speck between two columns, or two words run together, can leave their gutter with no clear gap.
 Press `g` to highlight it, and Enter to cut there. The program never does that by itself, since a
@@ -179,8 +183,10 @@ These are proved for every page, at any slope, and after any series of changes:
   repairs over never puts a new word in the way. Finding the blocked gutters is only tested.
 - **The scores.** A region's candidates are exactly the gaps between its words, and each has the score
   given above, worked out from those words and the page's printed lines. No gap scores more than an
-  automatic cut, and cutting stops just where none scores the median word height. How a tie is broken,
-  and that a cut is in the very middle of its gap, are only tested.
+  automatic cut, and cutting stops just where none scores the median word height, or no word has a
+  letter or a digit. Words with neither don't count toward the median, unless there are no others.
+  Which words those are, how a tie is broken, where "no cut" is listed, and that a cut is in the very
+  middle of its gap, are only tested.
 - **The order.** All the words whose middles are left of a cut, above it or on it are exported before
   the rest of its region, and each region's text is unbroken. Each line's words go by their left edges.
   Which of a block's words share a line, and the order of those lines, are only tested. They can be

@@ -15,7 +15,7 @@ pub data Cut {
   direction: Direction,
   gap: Span,
   ruled_percent: Int,
-  rule_bonus: Int,
+  rule_bonus: Size,
   is_blocked: Bool = false,
 }
 

@@ -46,8 +46,16 @@ spec fn is_median(values: [Int], median: Int) -> Bool {
     and 2 * values.count(value => value > median) < values.size
 }
 
-// The median height of these words' boxes.
+// A region's median word height. Dots and dashes say nothing of the size of its type.
 pub fn type_size(words: [Word]) -> Int {
+  require not words.is_empty()
+  claim result == median_height(words)
+
+  lettered = words.filter(word => word.is_lettered())
+  if lettered.is_empty() { median_box_height(words) } else { median_box_height(lettered) }
+}
+
+pub fn median_box_height(words: [Word]) -> Int {
   require not words.is_empty()
   claim result == median_of_all(words)
 

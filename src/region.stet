@@ -134,7 +134,7 @@ fn grow(
   threshold = clear_score(words)
   gutters = blocked_gutters(words, rules, ranked, threshold)
   jutting = in_way.filter(word => word.box.overlaps(area))
-  automatic = automatic_cut(ranked, threshold)
+  automatic = automatic_cut(words, ranked, threshold)
   (choice, is_by_hand) = carried_choice(repairs, words, ranked, gutters, automatic)
   if choice is some(cut) and not (ranked.has(cut) or gutters.has(cut)) {
     panic("the same words have the same cuts on offer")
@@ -153,7 +153,10 @@ fn grow(
   }
 }
 
-fn automatic_cut(ranked: [Cut], threshold: Int) -> Cut? {
+// Among marks alone no gap counts as clear, since even the spaces in `- - -` beat their height.
+fn automatic_cut(words: [Word], ranked: [Cut], threshold: Int) -> Cut? {
+  if not has_lettered_word(words) { return none }
+
   best = try ranked.first()
   if best.score() >= threshold { best } else { none }
 }
@@ -212,7 +215,8 @@ pub fn Region.choices(self) -> List<Cut?> {
   claim result.size == @candidates.size + @gutters.size + 1
 
   var choices = @candidates.map(cut => some(cut))
-  choices.insert(@candidates.count(cut => cut.score() >= @clear_score), none)
+  clear_count = @candidates.count(cut => cut.score() >= @clear_score)
+  choices.insert(if has_lettered_word(@words) { clear_count } else { 0 }, none)
   choices + @gutters.map(gutter => some(gutter))
 }
 
@@ -249,7 +253,7 @@ pub fn Region.recut(self, route: [Side], cut: Cut?, rules: [Rect]) -> Region {
       split: cut.map(
         chosen => divide(@area, @words, @jutting, chosen, rules, repairs_inside(self))
       ),
-      is_by_hand: cut != automatic_cut(@candidates, @clear_score),
+      is_by_hand: cut != automatic_cut(@words, @candidates, @clear_score),
     }
   }
 

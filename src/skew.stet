@@ -1,13 +1,13 @@
 // Measures a page's slope, by trying slopes to see which one lines up the most edges of its words.
 import ./geometry { Rect }
-import ./page { Word, type_size }
+import ./page { Word, median_box_height }
 import ./slope { Degrees, Slope, radians }
 
 // Returns 0 for a page that's level, or that doesn't clearly show a slope.
 pub fn measure(words: [Word]) -> Slope {
   require not words.is_empty()
 
-  height = type_size(words)
+  height = median_box_height(words)
   tolerance = 1.0 + F64(height) / 12.0
   runs = find_runs(words, height, tolerance)
   lines = runs.filter(run => run.size > 1).flat_map(run => top_and_bottom(run))
