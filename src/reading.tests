@@ -491,6 +491,26 @@ test "a row of dashes stays whole, in a block of its own or above close words" {
   expect export_of(fixtures.dashed_page(last_top: 66)) == "all lost. // - - - / The mate"
 }
 
+fn with_word(page: Page, box: Rect, text: Str) -> Page {
+  Page { ..page, words: copy page.words + [Word { text, box }] }
+}
+
+test "a brace goes in the higher of its two lines, and leaves them whole" {
+  brace = each("}", "|", "I")
+  page = listed("0 0 80 20 Smith | 106 0 185 20 drowned | 0 25 80 45 Jones | 105 25 185 45 saved")
+  expect export_of(with_word(page, rect(88, 0, 98, 45), brace))
+    == "Smith {brace} drowned / Jones saved"
+}
+
+test "a bar beside four of a table's lines goes in the highest of them" {
+  rows = List.filled_by(6, i => {
+    "0 {25 * i} 80 {25 * i + 20} a{i} | {110 - i} {25 * i} 185 {25 * i + 20} b{i}"
+  })
+
+  expect export_of(with_word(listed(rows.join("\n")), rect(88, 25, 92, 120), "|"))
+    == "a0 b0 / a1 | b1 / a2 b2 / a3 b3 / a4 b4 / a5 b5"
+}
+
 type Phrases = List<Phrase> where 1 <= it.size <= 6
 type Space = Int where 3 <= it <= 10
 
