@@ -693,6 +693,61 @@ test "any lines beside a large initial are read as printed, with the initial in 
   expect_read_as_printed(scanned(printed, scale, seed))
 }
 
+table Brace | text: Str {
+  closing   | "}"
+  opening   | "\{"
+  bar       | "|"
+  letter    | "I"
+  digit     | "1"
+  piece     | "⎬"
+}
+
+// What a table's row has on one side of a brace.
+type Cell = words(Lettering, Phrase) | word(Lettering) | leader(Lettering) | ditto | dash | empty
+
+fn Cell.inks(self) -> List<Ink> {
+  match self {
+    :words(word, phrase) => [word.ink()] + phrase.inks()
+    :word(word) => [word.ink()]
+    :leader(word) => [word.ink()] + List.filled(12, Punctuation.stop.ink())
+    :ditto => [Punctuation.quote.ink()]
+    :dash => [Punctuation.dash.ink()]
+    :empty => []
+  }
+}
+
+type FirstRow = Int where 0 <= it <= 2
+type BraceWidth = Int where 3 <= it <= 20
+type Overshoot = Int where -2 <= it <= 9
+
+// Each row stands at its own distance from the brace, on one side of it or on both.
+test "any character that's several lines deep goes in the highest, and changes none of them" (
+  rows: [(Cell, InitialGap, InitialGap, Cell); 6],
+  brace: Brace,
+  first: FirstRow,
+  depth: Depth,
+  width: BraceWidth,
+  overshoot: Overshoot,
+) {
+  var printed = List.filled_by(rows.size, row => {
+    (left, before, after, right) = rows[row]
+    inks = if left is :empty and right is :empty { Cell.word(:the).inks() } else { left.inks() }
+    indent = 6 - before - inks.sum(ink => ink.width + 6)
+    set_line(inks, 33 * row, 0, indent: indent)
+      + set_line(right.inks(), 33 * row, 0, indent: width + after)
+  })
+
+  printed.push(set_line(List.filled(4, Lettering.weather.ink()), 33 * rows.size, 0, indent: -200))
+  bottom = 33 * (first + depth - 1) + Lettering.the.bottom + max(overshoot, 0)
+  place = printed[first].count(word => word.box.x.start < 0)
+  printed[first].insert(place, Word {
+    text: brace.text,
+    box: rect(0, 33 * first - overshoot, width, bottom),
+  })
+
+  expect_read_as_printed(printed)
+}
+
 type WideSpace = Int where 3 <= it <= 400
 
 test "any row of marks on a level page is one line, however far apart they are" (
