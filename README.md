@@ -141,9 +141,13 @@ in the second case took a cut that it fits. So one can count though only a part 
 ## How a block's lines are read
 Each printed line is read from left to right with its marks in place, and the lines from top to
 bottom. A line is followed from word to word, so it may slope, and words that stand over each other
-are kept apart. A large initial begins the highest of the lines close beside it. A mark is a word with
-no letter or digit, or a tiny one. It joins a line that has room for it, and a word that it's level
-with or just clears. Marks that no line takes are read as a row of their own.
+are kept apart. A mark is a word with no letter or digit, or a tiny one. It joins a line that has room
+for it, and a word that it's level with or just clears. Marks that no line takes are read as a row of
+their own.
+
+A large initial, a brace, a `|` or any other single character is *deep* if the smaller words beside it
+are in several lines. Those lines are read as if it weren't there. **It then goes in the highest line
+whose nearest word has half of its height beside it,** at its place from left to right.
 
 The short letters may be small. A mark can be as tall as a word like "was", or stand wholly above it,
 as high as the line's tall letters go. If there's no tall letter within eight words or marks, the
@@ -189,8 +193,7 @@ These are proved for every page, at any slope, and after any series of changes:
   middle of its gap, are only tested.
 - **The order.** All the words whose middles are left of a cut, above it or on it are exported before
   the rest of its region, and each region's text is unbroken. Each line's words go by their left edges.
-  Which of a block's words share a line, and the order of those lines, are only tested. They can be
-  wrong beside a brace or a `|` that's taller than one line, as REVIEWS.md shows.
+  Which of a block's words share a line, and the order of those lines, are only tested.
 - **The Text pane.** The export is exactly the lines that the pane is given, with a blank line for each
   seam, wherever you've rewound to.
 - **Changes.** Choosing gives the selected region the highlighted cut, and it stays selected.

@@ -1,7 +1,7 @@
 // Finds the pairs of words in a block that may be on the same printed line, and ranks them.
 import unicode
 import ./geometry { Rect, Span }
-import ./page { Word }
+import ./page { Word, is_letter_or_digit }
 
 // The space between two words, in heights of the type, up to which they're near and beyond which
 // they're far apart.
@@ -36,6 +36,7 @@ fn is_tall_letter(char: Char) -> Bool {
 pub type Shape {
   pub readonly box: Rect,
   pub readonly is_mark: Bool,
+  pub readonly is_single: Bool,  // it has at most one letter or digit
   pub readonly has_tall_letter: Bool,
   pub readonly first_char: Char,
   is_footnote: Bool,
@@ -97,6 +98,7 @@ pub fn Shape.new(word: Word, text_height: Int) -> Shape {
   Shape {
     box: word.box,
     is_mark,
+    is_single: word.text.chars.filter(is_letter_or_digit).size <= 1,
     has_tall_letter: not is_mark and word.text.chars.any(is_tall_letter),
     first_char: word.text.chars.first() else panic("a word isn't empty"),
     is_footnote,
@@ -108,7 +110,7 @@ pub fn Shape.new(word: Word, text_height: Int) -> Shape {
 // A footnote's number that's too big to be a mark is still raised clear of a dash or a comma.
 pub fn Shape.shows_its_line(self) -> Bool { not (@is_mark or @is_footnote) }
 
-fn Shape.height(self) -> Int { @box.y.length() }
+pub fn Shape.height(self) -> Int { @box.y.length() }
 
 fn shorter_and_taller(a: Shape, b: Shape) -> (Shape, Shape) {
   if a.height() < b.height() { (a, b) } else { (b, a) }
@@ -315,7 +317,7 @@ pub fn Shape.just_clears(self, word: Shape) -> Bool {
 }
 
 // How far the mark is above or below the word, less what a slope between them could account for.
-fn Shape.clearance(self, word: Shape) -> Int {
+pub fn Shape.clearance(self, word: Shape) -> Int {
   -@box.y.shared(word.box.y) - drift(@box.x.shared(word.box.x))
 }
 

@@ -1,29 +1,78 @@
 // Puts the words of a tree of regions in reading order.
+import ./deep
 import ./joining
 import ./order { is_left_to_right, leading_words, spaced, text_in_order, written }
 import ./page { Word }
 import ./region { Region }
 import ./geometry { Rect }
 
-// Groups a block's words into lines, from top to bottom, each from left to right. A line is
-// followed from word to word, so it may slope as the lines of a scan do.
+// Groups a block's words into lines, from top to bottom, each from left to right.
 pub fn lines(words: [Word]) -> List<List<Word>> {
   claim is_permutation(result.flat_map(line => line), words)
   claim every line in result { is_left_to_right(line) }
 
-  // Every tie is broken, so that the order of the page's file doesn't matter.
-  sorted = words.sorted_by(word => {
+  sorted = left_to_right(words)
+  is_deep = deep.find(sorted)
+  var aside = List<Word>(), rest = List<Word>()
+  for at, word in sorted {
+    invariant is_permutation(rest + aside, sorted[..at])
+
+    if is_deep[at] { aside.push(word) } else { rest.push(word) }
+  }
+
+  put_back(joined_lines(rest), aside)
+}
+
+// Every tie is broken, so that the order of the page's file doesn't matter.
+fn left_to_right(words: [Word]) -> List<Word> {
+  words.sorted_by(word => {
     (word.box.x.start, word.box.y.start, word.box.x.end, word.box.y.end, word.text[..])
   })
+}
+
+fn put_back(joined: [List<Word>], aside: [Word]) -> List<List<Word>> {
+  claim is_permutation(result.flat_map(line => line), joined.flat_map(line => line) + aside)
+  claim every line in result { is_left_to_right(line) }
+
+  var slots: List<List<Word>> = [[]]
+  for at, line in joined {
+    invariant slots.flat_map(slot => slot) == joined[..at].flat_map(done => done)
+
+    slots.push(line)
+    slots.push([])
+  }
+
+  indexes = deep.slots(joined, aside)
+  for at, word in aside {
+    invariant is_permutation(
+      slots.flat_map(slot => slot),
+      joined.flat_map(line => line) + aside[..at],
+    )
+
+    index = indexes[at]
+    proof push_adds_one(slots, index, word)
+    slots[index].push(word)
+  }
+
+  var printed = List<List<Word>>()
+  for at, slot in slots {
+    invariant is_permutation(printed.flat_map(line => line), slots[..at].flat_map(done => done))
+    invariant every line in printed { is_left_to_right(line) }
+
+    if not slot.is_empty() { printed.push(left_to_right(slot)) }
+  }
+
+  printed
+}
+
+// A line is followed from word to word, so it may slope as the lines of a scan do.
+fn joined_lines(sorted: [Word]) -> List<List<Word>> {
+  claim is_permutation(result.flat_map(line => line), sorted)
 
   numbers = joining.line_numbers(sorted)
   var found = List<List<Word>>()
   for at, word in sorted {
     invariant is_permutation(found.flat_map(line => line), sorted[..at])
-    invariant every line in found { is_left_to_right(line) }
-    invariant every line in found, i in at..sorted.size {
-      line[line.size - 1].box.x.start <= sorted[i].box.x.start
-    }
 
     index = numbers[at]
     if index < found.size {

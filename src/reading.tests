@@ -511,6 +511,31 @@ test "a bar beside four of a table's lines goes in the highest of them" {
     == "a0 b0 / a1 | b1 / a2 b2 / a3 b3 / a4 b4 / a5 b5"
 }
 
+test "a brace doesn't join two lines that are on opposite sides of it" {
+  page = listed("0 0 80 20 man | 105 25 185 45 {each("was", "lost")}")
+  expect block_text(with_word(page, rect(88, 0, 98, 45), "}").words).starts_with("man }\n")
+}
+
+test "braces side by side go in the same line, even among marks alone" {
+  for text in ["all", "—"] {
+    page = listed("0 9 40 12 {text} | 0 34 40 37 {text} | 44 0 54 45 } | 58 0 68 45 )")
+    expect block_text(page.words) == "{text} } )\n{text}\n"
+  }
+}
+
+test "a speck over the first line doesn't take a large initial" {
+  expect block_of("0 0 50 55 T | 56 7 98 22 was | 70 0 73 3 ~ | 56 33 112 55 lost")
+    == "~\nT was\nlost\n"
+}
+
+test "a headline keeps its single characters, beside two small lines" {
+  expect block_of("""
+    0 0 40 45 A | 50 0 200 45 GREAT | 210 0 330 45 SALE | 336 0 346 45 !
+    357 0 420 20 this | 356 25 420 45 week
+    """)
+    .contains("A GREAT SALE !")
+}
+
 type Phrases = List<Phrase> where 1 <= it.size <= 6
 type Space = Int where 3 <= it <= 10
 
@@ -739,12 +764,15 @@ test "any character that's several lines deep goes in the highest, and changes n
 
   printed.push(set_line(List.filled(4, Lettering.weather.ink()), 33 * rows.size, 0, indent: -200))
   bottom = 33 * (first + depth - 1) + Lettering.the.bottom + max(overshoot, 0)
-  place = printed[first].count(word => word.box.x.start < 0)
-  printed[first].insert(place, Word {
-    text: brace.text,
-    box: rect(0, 33 * first - overshoot, width, bottom),
-  })
+  added = Word { text: brace.text, box: rect(0, 33 * first - overshoot, width, bottom) }
+  others = printed.flat_map(line => line)
+  expect lines([added] + others).map(line => line.filter(word => word != added)) == lines(others)
 
+  // README.md's limits let rows of mixed marks run together, with or without a brace.
+  cells = rows.flat_map(row => [row.0, row.3])
+  if cells.has(:ditto) and cells.has(:dash) { return }
+
+  printed[first].insert(printed[first].count(word => word.box.x.start < 0), added)
   expect_read_as_printed(printed)
 }
 
