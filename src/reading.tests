@@ -536,6 +536,27 @@ test "a headline keeps its single characters, beside two small lines" {
     .contains("A GREAT SALE !")
 }
 
+test "a word that shares a large initial's box begins the first line" {
+  expect export_of(listed("""
+    0 0 85 45 THE | 95 0 175 20 barque | 45 25 140 45 struck
+    0 50 60 70 last | 68 50 175 70 Tuesday
+    """))
+    == "THE barque / struck / last Tuesday"
+}
+
+test "lines that start inside the box of an initial's word stay whole" {
+  beside = """
+    180 0 260 20 barque | 270 0 320 20 was
+    45 25 120 45 lost | 130 25 170 45 on | 180 25 320 45 Tuesday
+    """
+  expect export_of(listed("0 0 170 45 ANOTHER | {beside}"))
+    == "ANOTHER barque was / lost on Tuesday"
+
+  below = "45 50 120 70 near | 130 50 320 70 Whitby | 0 75 90 95 pier."
+  expect export_of(listed("0 0 170 70 ANOTHER | {beside} | {below}"))
+    == "ANOTHER barque was / lost on Tuesday / near Whitby / pier."
+}
+
 type Phrases = List<Phrase> where 1 <= it.size <= 6
 type Space = Int where 3 <= it <= 10
 
