@@ -739,6 +739,42 @@ test "any lines beside a large initial are read as printed, with the initial in 
   expect_read_as_printed(scanned(printed, scale, seed))
 }
 
+type LetterCount = Int where 0 <= it <= 30
+type FewPhrases = List<Phrase> where it.size <= 3
+
+// The lines under the first start beside the initial itself, and so inside its word's box. The word
+// may have a quotation mark before it, and a long one may have the first line to itself.
+test "any story that opens with a large initial's word is read as printed" (
+  opening: FewPhrases,
+  rows: [(Lettering, FewPhrases); 4],
+  more_letters: LetterCount,
+  is_quoted: Bool,
+  depth: Depth,
+  width: InitialWidth,
+  scale: Scale,
+  seed: u32,
+) {
+  initial = Ink {
+    text: "T" + "E".repeat(more_letters),
+    width: width + 16 * more_letters,
+    top: 0,
+    bottom: 33 * (depth - 1) + Lettering.the.bottom,
+  }
+
+  var first: List<Ink> = if is_quoted { [Punctuation.quote.ink(), initial] } else { [initial] }
+  first.append(opening.flat_map(phrase => phrase.without_repeats().inks()))
+  if more_letters < 2 { first.push(Lettering.we.ink()) }
+
+  var printed: List<List<Word>> = [set_line(first, 0, 0)]
+  for (word, phrases) in rows {
+    inks = [word.ink()] + phrases.flat_map(phrase => phrase.without_repeats().inks())
+    indent = if printed.size < depth { 12 * Int(is_quoted) + width + 4 } else { 0 }
+    printed.push(set_line(inks, 33 * printed.size, 0, indent: indent))
+  }
+
+  expect_read_as_printed(scanned(printed, scale, seed))
+}
+
 table Brace | text: Str {
   closing   | "}"
   opening   | "\{"
