@@ -147,7 +147,9 @@ their own.
 
 A large initial, a brace, a `|` or any other single character is *deep* if the smaller words beside it
 are in several lines. Those lines are read as if it weren't there. **It then goes in the highest line
-whose nearest word has half of its height beside it,** at its place from left to right.
+whose nearest word has half of its height beside it,** at its place from left to right. So does a word
+that shares a large initial's box, however wide it is, with any quotation mark before it. If even the
+highest of those lines starts under its letters, the word is a line by itself.
 
 The short letters may be small. A mark can be as tall as a word like "was", or stand wholly above it,
 as high as the line's tall letters go. If there's no tall letter within eight words or marks, the
@@ -166,6 +168,11 @@ This knows nothing of the sentence, so it has limits:
   after straightening can split a table's row, or run together or swap two lines with no word over
   another, such as a short one and an indented row of marks.
 - A headline whose box covers most of the next line's height can get mixed with that line.
+- A deep word has to be half as tall again as the words beside it. A brace that reaches halfway into
+  the line above its own goes in that line. A large word in an advertisement goes in the highest of
+  the small lines beside it, even if it's meant to be read with a lower one.
+- A word that's within its own height of another about as large is taken for part of a headline, and
+  isn't deep, unless it's `{`, `}` or `|`. The two can then go in any of the smaller lines beside them.
 - Two rows of mixed marks with no word between them can run together.
 - A footnote's number that doesn't overlap the word beside it can get a line of its own, or leave a
   mark beside it on one. That's rare in ordinary type, but common among very small letters, above all

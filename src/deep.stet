@@ -1,7 +1,7 @@
-// Finds the words that are as deep as several lines, such as braces. Each is level with all of
-// those lines, so it's set aside until they have been joined and ordered, and is then put in one.
+// Finds the words that are as deep as several lines, such as braces and large initials. Each is
+// level with all of those lines, so it's set aside until they're in order, and is then put in one.
 import ./geometry { Rect }
-import ./links { Shape, are_stacked }
+import ./links { Shape, are_stacked, typical_height }
 import ./page { Word, has_lettered_word }
 
 // How many words to each side of a word are consulted, and in how many bands from its top.
@@ -13,14 +13,32 @@ data Band { number: Int, members: List<Size> }
 
 type Block { shapes: List<Shape>, text_height: Int, has_letters: Bool, bands: List<Band> }
 
-// Takes words that are sorted from left to right, and says which of them are deep.
-pub fn find(words: [Word]) -> List<Bool> {
+// Takes words that are sorted from left to right. For each that has to be set aside, it returns the
+// deep word that it goes with. That's the word itself, or the initial that a quotation mark opens.
+pub fn anchors(words: [Word]) -> List<Word?> {
   block = Block.new(words)
-  List.filled_by(words.size, at => block.is_deep(at))
+  var found = List<Word?>.filled(words.size, none)
+  for at, word in words {
+    if not block.is_deep(at) { continue }
+
+    found[at] = word
+    for mark in block.opening_marks(at) { found[mark] = word }
+  }
+
+  found
+}
+
+// Leaves out the tallest word, since an initial's can be wider than the rest of a short story.
+fn body_height(words: [Word]) -> Int {
+  var lettered = words.filter(word => word.is_lettered())
+  if lettered.size < 2 { return typical_height(words) }
+
+  lettered.remove(lettered.find_max_by(word => word.box.y.length()) else panic("there are two"))
+  typical_height(lettered)
 }
 
 fn Block.new(words: [Word]) -> Block {
-  text_height = links.typical_height(words)
+  text_height = body_height(words)
   var members = Map<Int, List<Size>>()
   for at, word in words {
     members.get_or_insert(word.box.y.middle().floor_div(text_height), []).push(at)
@@ -55,34 +73,83 @@ fn Block.neighbors(self, word: Size) -> List<Size> {
 fn Block.is_deep(self, word: Size) -> Bool {
   (shape, neighbors) = (@shapes[word], @neighbors(word))
   small = neighbors.filter(other => dwarfs(shape, @shapes[other])).map(other => @shapes[other])
-  small.any(upper => small.any(lower => @shows_two_lines(shape, upper, lower)))
-    and (is_brace(shape) or not neighbors.any(other => @is_same_large_type(word, other)))
+  spans_lines = small.any(lower => {
+    @is_under_letters(shape, lower) or small.any(upper => @shows_two_lines(shape, upper, lower))
+  })
+
+  spans_lines and (is_brace(shape) or not neighbors.any(other => @is_same_large_type(word, other)))
 }
 
 fn is_brace(shape: Shape) -> Bool { shape.is_mark and shape.first_char is '{' | '}' | '|' }
 
 fn dwarfs(large: Shape, small: Shape) -> Bool { 2 * large.height() >= 3 * small.height() }
 
+fn is_a_line_lower(drop: Int, text_height: Int) -> Bool { 4 * drop >= 3 * text_height }
+
+// Whether a box reaches well into the lower part of an initial's word, as its second line does.
+fn is_tucked_into(word: Rect, box: Rect, text_height: Int) -> Bool {
+  2 * word.x.shared(box.x) >= min(box.x.length(), box.y.length())
+    and is_a_line_lower(box.y.start - word.y.start, text_height)
+}
+
+fn Block.is_under_letters(self, shape: Shape, lower: Shape) -> Bool {
+  not shape.is_single
+    and lower.shows_its_line()
+    and is_tucked_into(shape.box, lower.box, @text_height)
+}
+
 // Whether two smaller words beside `shape` are in different lines.
 fn Block.shows_two_lines(self, shape: Shape, upper: Shape, lower: Shape) -> Bool {
   drop = lower.box.y.middle() - upper.box.y.middle()
-  if drop <= 0 or not shape.is_single { return false }
+  if drop <= 0 { return false }
+
+  are_words = upper.shows_its_line() and lower.shows_its_line()
+  if are_stacked(upper, lower) and (are_words or not @has_letters) { return true }
+
+  is_large = 2 * shape.height() > 3 * @text_height
+  is_lower = is_a_line_lower(drop, @text_height)
+
+  // A large word's own line can have words and marks at two heights, as in "25 cts. each". But the
+  // line under an initial's word starts back inside its box.
+  if not shape.is_single {
+    return is_large
+      and is_lower
+      and upper.shows_its_line()
+      and shape.box.x.has(lower.box.x.start)
+      and (are_words or is_tucked_into(shape.box, lower.box, @text_height))
+  }
 
   // A speck can stand over a word of its own line, so marks count only beside a large character.
-  is_large = 2 * shape.height() > 3 * @text_height
-  are_words = upper.shows_its_line() and lower.shows_its_line()
-  if are_stacked(upper, lower) { return are_words or is_large or not @has_letters }
-  is_a_line_lower(drop, @text_height) and (is_large or (are_words and upper.clearance(lower) >= 0))
+  if is_large { return is_lower or are_stacked(upper, lower) }
+  is_lower and are_words and upper.clearance(lower) >= 0
 }
 
-fn is_a_line_lower(drop: Int, text_height: Int) -> Bool { 4 * drop >= 3 * text_height }
-
-// Whether the word is close beside another of its own size, as the A or the ! of a headline is. It
-// then belongs to that word's line, whatever smaller lines are beside them both.
+// Whether the word is close beside another of its own size, as a headline's are. It then belongs to
+// that word's line, whatever smaller lines are beside them both.
 fn Block.is_same_large_type(self, word: Size, other: Size) -> Bool {
   (shape, beside) = (@shapes[word], @shapes[other])
   not (beside.is_single or dwarfs(shape, beside) or dwarfs(beside, shape))
     and -shape.box.x.shared(beside.box.x) <= shape.height()
+    and not (shape.is_single and @is_deep(other))
+}
+
+// The marks just before an initial, at its top. Without it, they'd be far from their line.
+fn Block.opening_marks(self, word: Size) -> List<Size> {
+  (initial, neighbors) = (@shapes[word], @neighbors(word))
+  if initial.is_mark { return [] }
+
+  at_top = neighbors.filter(other => {
+    not is_a_line_lower(@shapes[other].box.y.start - initial.box.y.start, @text_height)
+  })
+
+  before = neighbors.filter(other => {
+    other < word and -initial.box.x.shared(@shapes[other].box.x) <= @text_height
+  })
+
+  // An I with no word after it may be a table's rule, beside a ditto mark that's a row by itself.
+  opens = before.all(other => @shapes[other].is_mark and at_top.has(other))
+    and (not initial.is_single or at_top.any(other => @shapes[other].shows_its_line()))
+  if opens { before } else { [] }
 }
 
 // The boxes that show how high a line is, from left to right. They're marks only in a row of marks.
@@ -105,18 +172,27 @@ fn Track.is_beside(self, box: Rect) -> Bool {
   2 * span.shared(box.y) >= min(span.length(), box.y.length())
 }
 
-// Where each deep word goes, among lines that are ordered from top to bottom. Slot 2n + 1 is line
-// n, and slot 2n is a new line above that.
-pub fn slots(lines: [List<Word>], aside: [Word]) -> List<Size> {
-  if aside.is_empty() { return [] }
-
-  tracks = lines.map(line => Track.new(line))
-  text_height = links.typical_height(lines.flat_map(line => line))
-  aside.map(word => slot(tracks, word.box, text_height))
+// A careless box can reach up into the line above, which its word is too far along to begin.
+fn Track.passes_over(self, word: Shape) -> Bool {
+  span = @nearest(word.box).y
+  not word.is_single
+    and @boxes[0].x.start < word.box.x.middle()
+    and 3 * (word.box.y.start - span.start) > span.length()
 }
 
-fn slot(lines: [Track], box: Rect, text_height: Int) -> Size {
-  highest = lines.find_where(line => line.is_beside(box))
+// Where each deep word goes, among lines that are ordered from top to bottom. Slot 2n + 1 is line
+// n, and slot 2n is a new line above that.
+pub fn slots(lines: [List<Word>], deep: [Word]) -> List<Size> {
+  if deep.is_empty() { return [] }
+
+  tracks = lines.map(line => Track.new(line))
+  text_height = typical_height(lines.flat_map(line => line))
+  deep.map(word => slot(tracks, Shape.new(word, text_height), text_height))
+}
+
+fn slot(lines: [Track], shape: Shape, text_height: Int) -> Size {
+  box = shape.box
+  highest = lines.find_where(line => line.is_beside(box) and not line.passes_over(shape))
     else return 2 * lines.count(line => line.nearest(box).y.start < box.y.start)
 
   // If there's no room for a line above some words, then any marks there are only specks.
@@ -126,5 +202,8 @@ fn slot(lines: [Track], box: Rect, text_height: Int) -> Size {
       and not is_a_line_lower(line.nearest(box).y.start - box.y.start, text_height)
   })
 
-  2 * (highest + (topmost_words else 0)) + 1
+  at = highest + (topmost_words else 0)
+  fills_its_line =
+    not shape.is_single and lines[at].boxes.any(other => is_tucked_into(box, other, text_height))
+  if fills_its_line { 2 * at } else { 2 * at + 1 }
 }

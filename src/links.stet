@@ -40,7 +40,6 @@ pub type Shape {
   pub readonly has_tall_letter: Bool,
   pub readonly first_char: Char,
   is_footnote: Bool,
-  is_initial: Bool,
   place: Place,
 }
 
@@ -48,7 +47,6 @@ pub type Shape {
 pub type Evidence =
   | level         // they're near, and share most of their height
   | uneven        // they're near, and overlap less or are a word and its mark
-  | initial       // the left one is a large initial, and the other is close beside it
   | in_line       // their heights suit one line, however far apart they are
   | high_and_low  // they're near, and are marks that one line is high enough for
   | in_place      // they're marks at their usual places in one line, however far apart they are
@@ -102,7 +100,6 @@ pub fn Shape.new(word: Word, text_height: Int) -> Shape {
     has_tall_letter: not is_mark and word.text.chars.any(is_tall_letter),
     first_char: word.text.chars.first() else panic("a word isn't empty"),
     is_footnote,
-    is_initial: not is_mark and 2 * height > 3 * text_height and 2 * width < 3 * height,
     place: usual_place(word.text),
   }
 }
@@ -134,13 +131,10 @@ pub fn are_near(a: Shape, b: Shape, text_height: Int) -> Bool {
   -a.box.x.shared(b.box.x) <= near_heights * max(max(a.height(), b.height()), text_height)
 }
 
-// Whether two lettered words are level. A large initial doesn't count, since it's level with two
-// lines.
+// Whether two lettered words are level.
 pub fn are_surely_level(a: Shape, b: Shape, text_height: Int) -> Bool {
   (short, tall) = shorter_and_taller(a, b)
-  not (a.is_mark or b.is_mark or tall.is_initial)
-    and tall.height() <= 3 * text_height
-    and short.is_level_with(tall)
+  not (a.is_mark or b.is_mark) and tall.height() <= 3 * text_height and short.is_level_with(tall)
 }
 
 // Whether it shares half of its height with the other, beyond what a slope could account for.
@@ -176,12 +170,7 @@ pub fn find_links(shapes: [Shape], text_height: Int) -> List<Link> {
     start = visible.partition_point(left => shapes[left].box.y.start < top - reach)
     end = visible.partition_point(left => shapes[left].box.y.start <= top + reach)
     for left in visible[start..end] {
-      var link = link_between(shapes, left, right, text_height) else continue
-      if shapes[left].is_initial {
-        link.evidence = evidence_from_initial(shapes[left], shape, text_height)
-      }
-
-      links.push(link)
+      if link_between(shapes, left, right, text_height) is some(link) { links.push(link) }
     }
 
     for at in reverse start..end {
@@ -197,20 +186,11 @@ pub fn find_links(shapes: [Shape], text_height: Int) -> List<Link> {
   })
 }
 
-// A large initial is level with every line beside it, so it waits until those are put together.
-fn evidence_from_initial(initial: Shape, next: Shape, text_height: Int) -> Evidence {
-  is_close = -initial.box.x.shared(next.box.x) <= near_heights * max(next.height(), text_height)
-  is_beside = 2 * initial.box.y.shared(next.box.y) >= next.height()
-  if is_close and is_beside { :initial } else { :in_line }
-}
-
 // Among links with the same evidence, the one with the lowest rank is best.
 fn Evidence.rank(self, left: Shape, right: Shape) -> Int {
   match self {
     :level | :in_line | :in_place => right.box.x.start - left.box.x.end
     :uneven => misalignment(left, right)
-    // An initial begins the highest of the lines beside it, whichever of them is nearest.
-    :initial => right.box.y.start
     // A low mark is as close to the next row's high ones as to its own, so go from the top down.
     :high_and_low => min(left.box.y.start, right.box.y.start)
   }

@@ -12,15 +12,16 @@ pub fn lines(words: [Word]) -> List<List<Word>> {
   claim every line in result { is_left_to_right(line) }
 
   sorted = left_to_right(words)
-  is_deep = deep.find(sorted)
+  anchors = deep.anchors(sorted)
   var aside = List<Word>(), rest = List<Word>()
   for at, word in sorted {
     invariant is_permutation(rest + aside, sorted[..at])
 
-    if is_deep[at] { aside.push(word) } else { rest.push(word) }
+    if anchors[at] is none { rest.push(word) } else { aside.push(word) }
   }
 
-  put_back(joined_lines(rest), aside)
+  joined = joined_lines(rest)
+  put_back(joined, aside, deep.slots(joined, anchors.filter_map(anchor => anchor)))
 }
 
 // Every tie is broken, so that the order of the page's file doesn't matter.
@@ -30,7 +31,8 @@ fn left_to_right(words: [Word]) -> List<Word> {
   })
 }
 
-fn put_back(joined: [List<Word>], aside: [Word]) -> List<List<Word>> {
+// `indexes` has the slot of each word in `aside`.
+fn put_back(joined: [List<Word>], aside: [Word], indexes: [Size]) -> List<List<Word>> {
   claim is_permutation(result.flat_map(line => line), joined.flat_map(line => line) + aside)
   claim every line in result { is_left_to_right(line) }
 
@@ -42,7 +44,6 @@ fn put_back(joined: [List<Word>], aside: [Word]) -> List<List<Word>> {
     slots.push([])
   }
 
-  indexes = deep.slots(joined, aside)
   for at, word in aside {
     invariant is_permutation(
       slots.flat_map(slot => slot),
@@ -110,7 +111,7 @@ fn top_to_bottom(found: [List<Word>]) -> List<List<Word>> {
 }
 
 // Goes by the first of the line's words that comes as far as the box's middle, or else by its last.
-// One that only grazes the box may be a large initial, which says little of its line's height.
+// One that only grazes the box may be a large letter, which says little of its line's height.
 fn is_above(line: [Word], box: Rect) -> Bool {
   nearest = line[..line.size - 1].partition_point(word => word.box.x.end <= box.x.middle())
   line[nearest].box.y.middle() <= box.y.middle()

@@ -557,6 +557,72 @@ test "lines that start inside the box of an initial's word stay whole" {
     == "ANOTHER barque was / lost on Tuesday / near Whitby / pier."
 }
 
+test "an initial's word keeps a quotation mark that's wholly above the rest of its line" {
+  expect block_of(`-9 0 -3 5 " | 0 0 170 55 ANOTHER | 180 12 222 22 man | 45 33 101 55 lost`)
+    == "\" ANOTHER man\nlost\n"
+}
+
+test "a second line that starts just inside the box of an initial's word stays a line" {
+  expect block_of("0 0 40 55 IT | 46 13 66 15 — | 72 0 114 22 the | 28 33 84 61 ship")
+    == "IT — the\nship\n"
+}
+
+test "a ditto mark before a deep I isn't taken for an opening quotation mark" {
+  expect block_of(`-6 0 0 8 " | 0 0 3 55 I | 3 33 9 41 " | -50 66 48 88 weather`)
+    == "\" I\n\"\nweather\n"
+}
+
+test "an italic word that overhangs a short one isn't taken for an initial's" {
+  expect block_of("0 0 56 22 half | 62 0 96 28 of | 89 10 103 22 a | 109 0 165 22 mile")
+    == "half of a mile\n"
+}
+
+test "a word whose tail reaches a mark on the next line isn't taken for an initial's" {
+  (high, dash, ship) = (Punctuation.apostrophe.ink(), Punctuation.dash.ink(), Lettering.ship.ink())
+  rows: List<List<Ink>> = [
+    [Lettering.summons.ink(), ship, dash, high, dash, ship, high, dash, dash, Lettering.a.ink()],
+    [
+      high,
+      dash,
+      Lettering.company.ink(),
+      high,
+      dash,
+      high,
+      dash,
+      ship,
+      high,
+      dash,
+      high,
+      dash,
+      Lettering.we.ink(),
+    ],
+    [ship, Punctuation.exclamation.ink(), dash, Lettering.weather.ink(), high],
+  ]
+  expect_read_as_printed(List.filled_by(rows.size, row => {
+    set_line(copy rows[row] + List.filled(6, Lettering.the.ink()), 26 * row, -32, space: 1)
+  }))
+}
+
+test "a row of marks inside the box of an initial's word stays a line" {
+  expect block_of("0 0 170 45 ANOTHER | 180 0 260 20 loss | 45 34 65 36 — | 75 34 95 36 —")
+    == "ANOTHER loss\n— —\n"
+}
+
+test "a large word beside only one line stays in it, with its marks" {
+  expect block_of(
+    `0 25 50 45 Buy | 56 0 68 16 " | 72 0 200 45 SOAP | 204 38 211 45 . | 0 50 60 70 today`
+  ) == "Buy \" SOAP .\ntoday\n"
+}
+
+test "a word whose box reaches halfway into the lines above and below stays in its own" {
+  expect block_of("""
+    0 0 60 20 the | 70 0 130 20 old | 140 0 200 20 ship
+    0 25 60 45 had | 70 9 130 61 lost | 140 25 200 45 her
+    0 50 60 70 mast | 70 50 130 70 and | 140 50 200 70 boats
+    """)
+    == "the old ship\nhad lost her\nmast and boats\n"
+}
+
 type Phrases = List<Phrase> where 1 <= it.size <= 6
 type Space = Int where 3 <= it <= 10
 
