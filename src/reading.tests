@@ -623,6 +623,20 @@ test "a word whose box reaches halfway into the lines above and below stays in i
     == "the old ship\nhad lost her\nmast and boats\n"
 }
 
+test "a blank at the foot of the letters stays in its line" {
+  top = each(18..=25)
+  page =
+    listed("0 0 40 20 Mr. | 50 {top} 110 {top + 2} ____ | 120 0 150 20 of | 160 0 220 20 Leeds")
+  expect export_of(page) == "Mr. ____ of Leeds"
+}
+
+test "a coupon's blanks end their lines, and one by itself stays a line" {
+  expect export_of(listed("""
+    0 0 60 20 Name | 70 22 200 24 ____ | 0 25 60 45 Town | 70 47 200 49 ____ | 0 72 200 74 ____
+    """))
+    == "Name ____ / Town ____ // ____"
+}
+
 type Phrases = List<Phrase> where 1 <= it.size <= 6
 type Space = Int where 3 <= it <= 10
 
