@@ -913,6 +913,54 @@ test "any character that's several lines deep goes in the highest, and changes n
   expect_read_as_printed(printed)
 }
 
+type BlankWidth = Int where 14 <= it <= 300
+type Thickness = Int where 1 <= it <= 4
+
+// How far a blank's top is under the foot of the letters, in percent of its word's height.
+type Sag = Int where -15 <= it <= 25
+
+data Blank { width: BlankWidth, thickness: Thickness, sag: Sag, mark: Punctuation? }
+
+fn Blank.inks(self, word: Lettering) -> List<Ink> {
+  top = Lettering.the.bottom + @sag * (word.bottom - word.top) / 100
+  var inks: List<Ink> = [
+    Ink { text: "_".repeat(@width / 14), width: @width, top, bottom: top + @thickness },
+  ]
+  if @mark is some(mark) { inks.push(mark.ink()) }
+  inks
+}
+
+type FormRow = alone(Blank) | worded(Blank?, Lettering, Blank?, Lettering?)
+
+fn FormRow.inks(self) -> List<Ink> {
+  match self {
+    :alone(blank) => Blank { ..blank, mark: none }.inks(:the)
+    :worded(before, word, after, last) => {
+      var inks = before.map(blank => blank.inks(word)) else []
+      inks.push(word.ink())
+      if after is some(blank) { inks.append(blank.inks(word)) }
+      if last is some(other) { inks.push(other.ink()) }
+      inks
+    }
+  }
+}
+
+type Pitch = Int where 29 <= it <= 36
+type FormIndent = Int where 0 <= it <= 400
+
+// A blank here may be nearer to the next line than to its own, and may touch that line's top.
+test "any lines with blanks, and blanks by themselves, are read as printed" (
+  rows: [(FormRow, FormIndent); 4],
+  pitch: Pitch,
+) {
+  var printed: List<List<Word>> = [set_line(List.filled(6, Lettering.weather.ink()), 0, 0)]
+  for (row, indent) in rows {
+    printed.push(set_line(row.inks(), pitch * printed.size, 0, indent: indent))
+  }
+
+  expect_read_as_printed(printed)
+}
+
 type WideSpace = Int where 3 <= it <= 400
 
 test "any row of marks on a level page is one line, however far apart they are" (
