@@ -7,8 +7,9 @@
 4. When I change a cut, every region outside the one that it divides stays as it was.
 5. The export has the order that the text pane shows, wherever I've rewound to.
 6. Exporting never overwrites my page, and I'm told if it fails.
-7. A printed line within a block is exported whole and in order, whichever of its words are tall,
-   short, high or low, and even beside a large initial or a brace, within the limits that README.md gives.
+7. A printed line within a block is exported whole and in order, with its blanks, whichever of its
+   words are tall, short, high or low, and even beside a large initial or a brace, within the limits
+   that README.md gives.
 8. A mark at its usual height, which only one printed line could take, is exported in its place in
    that line, whatever the proportions or the size of the type, within those limits.
 9. A row of marks that's a printed line by itself is exported as one, within those limits.

@@ -151,6 +151,10 @@ whose nearest word has half of its height beside it,** at its place from left to
 that shares a large initial's box, however wide it is, with any quotation mark before it. If even the
 highest of those lines starts under its letters, the word is a line by itself.
 
+A *blank* is a word of underscores, such as `____`. It joins a line that has room for it, even if its
+top is below the word beside it by up to a quarter of that word's height. One that's level with the
+top third of a line joins it only if it's in a space between two of its words.
+
 The short letters may be small. A mark can be as tall as a word like "was", or stand wholly above it,
 as high as the line's tall letters go. If there's no tall letter within eight words or marks, the
 program has to guess, since a row of marks just above the line would look the same. Then a high mark
@@ -160,7 +164,7 @@ down to about the top of the letters.
 
 **If two lines could take a mark, it goes with the nearby word that puts it closest to its usual
 place.** That's the word's top for a quotation mark, an apostrophe or an asterisk, its bottom for a
-comma or a full stop, and its middle for anything else.
+comma, a full stop or a blank, and its middle for anything else.
 
 This knows nothing of the sentence, so it has limits:
 - Where lines are close, a mark that was misread or printed at an odd height can go to the wrong one.
@@ -173,6 +177,8 @@ This knows nothing of the sentence, so it has limits:
   the small lines beside it, even if it's meant to be read with a lower one.
 - A word that's within its own height of another about as large is taken for part of a headline, and
   isn't deep, unless it's `{`, `}` or `|`. The two can then go in any of the smaller lines beside them.
+- A blank that's lower than that quarter gets a line of its own. So does one that runs under a word,
+  as an underline does.
 - Two rows of mixed marks with no word between them can run together.
 - A footnote's number that doesn't overlap the word beside it can get a line of its own, or leave a
   mark beside it on one. That's rare in ordinary type, but common among very small letters, above all

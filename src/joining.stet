@@ -76,6 +76,9 @@ fn Block.is_borne_out(self, link: Link) -> Bool {
   other = link.left + link.right - stray
   (mark, word, line) = (@shapes[stray], @shapes[other], @lines[@line_of[other]])
   neighbors = line.neighbors(stray)
+
+  // A blank at a line's top is likelier to be a row above it, unless it fills a space in that line.
+  if mark.is_blank { return neighbors.count(at => @space(at, stray) >= 0) == 2 }
   if not neighbors.any(at => are_near(mark, @shapes[at], @text_height)) { return false }
 
   is_like_row = neighbors.size == 1 and @is_repeated(stray, other)

@@ -22,7 +22,7 @@ type Place = high | middle | low
 // Where in its line a mark is usually printed. A scan can misread it, so this is only a hint.
 fn usual_place(text: Str) -> Place {
   if text.chars.all(char => char is '"' | '\'' | '`' | '‘' | '’' | '“' | '”' | '*') { return :high }
-  if text.chars.all(char => char is ',' | '.' | '…' | '„') { :low } else { :middle }
+  if text.chars.all(char => char is ',' | '.' | '…' | '„' | '_') { :low } else { :middle }
 }
 
 fn is_tall_letter(char: Char) -> Bool {
@@ -39,6 +39,7 @@ pub type Shape {
   pub readonly is_single: Bool,  // it has at most one letter or digit
   pub readonly has_tall_letter: Bool,
   pub readonly first_char: Char,
+  pub readonly is_blank: Bool,  // it's a thin word of underscores
   is_footnote: Bool,
   place: Place,
 }
@@ -99,6 +100,7 @@ pub fn Shape.new(word: Word, text_height: Int) -> Shape {
     is_single: word.text.chars.filter(is_letter_or_digit).size <= 1,
     has_tall_letter: not is_mark and word.text.chars.any(is_tall_letter),
     first_char: word.text.chars.first() else panic("a word isn't empty"),
+    is_blank: word.text.bytes.all(byte => byte == '_') and 2 * height <= text_height,
     is_footnote,
     place: usual_place(word.text),
   }
@@ -213,6 +215,9 @@ fn misalignment(a: Shape, b: Shape) -> Int {
 fn Shape.hides(self, earlier: Shape) -> Bool {
   shared = @box.y.shared(earlier.box.y)
 
+  // What covers a blank may be the top of the next line.
+  if earlier.is_blank and not @is_blank { return not @is_mark and earlier.is_at_foot_of(self) }
+
   // A long link mustn't pass through another line that slopes across it.
   is_far = @box.x.start - earlier.box.x.end > far_heights * @height()
   if is_far and not @is_mark and 2 * shared >= min(@height(), earlier.height()) { return true }
@@ -234,6 +239,8 @@ fn link_between(shapes: [Shape], left: Size, right: Size, text_height: Int) -> L
   is_in_line = 2 * shared >= short.height()
   is_near = are_near(a, b, text_height)
   stray = if a.is_mark { left } else { right }
+
+  if a.is_blank != b.is_blank { return link_to_blank(shapes, left, right, text_height) }
 
   if short.is_small_mark_beside(tall) {
     if short.reaches(tall, is_near) {
@@ -269,6 +276,51 @@ fn link_between(shapes: [Shape], left: Size, right: Size, text_height: Int) -> L
 
   evidence: Evidence = if is_near and mark.overhangs(word) { :uneven } else { :in_line }
   Link { left, right, evidence, strays: [stray], is_doubtful: true }
+}
+
+// A blank can lie wholly under its own line, and so be closer to the next one.
+fn link_to_blank(shapes: [Shape], left: Size, right: Size, text_height: Int) -> Link? {
+  (stray, beside) = if shapes[left].is_blank { (left, right) } else { (right, left) }
+  (blank, other) = (shapes[stray], shapes[beside])
+  is_in_line = 2 * blank.box.y.shared(other.box.y) >= min(blank.height(), other.height())
+  if blank.is_at_foot_of(other) and not other.is_mark {
+    evidence: Evidence = if are_near(blank, other, text_height) { :uneven } else { :in_line }
+    return Link { left, right, evidence, strays: if is_in_line { [] } else { [stray] } }
+  }
+
+  is_high = blank.is_high_beside(other)
+  if is_in_line {
+    return Link { left, right, evidence: :in_place, strays: [stray], is_doubtful: is_high }
+  }
+
+  fits_row = other.is_mark
+    and not is_high
+    and 4 * (blank.box.y.start - other.foot_of_line(text_height)) <= text_height
+  if fits_row {
+    Link { left, right, evidence: :in_place, strays: [left, right] }
+  } else {
+    none
+  }
+}
+
+// Whether a blank is below a word's top third, and under the word by at most a quarter of its
+// height.
+fn Shape.is_at_foot_of(self, word: Shape) -> Bool {
+  not @is_high_beside(word) and 4 * (@box.y.start - word.box.y.end) <= word.height()
+}
+
+fn Shape.is_high_beside(self, other: Shape) -> Bool {
+  if other.place is :high { return @box.y.start < other.box.y.end }
+  3 * (@box.y.middle() - other.box.y.start) < other.height()
+}
+
+// Where the letters of a mark's line would stand, if it's at its usual place.
+fn Shape.foot_of_line(self, text_height: Int) -> Int {
+  match @place {
+    :high => @box.y.start + text_height
+    :middle => @box.y.middle() + text_height / 2
+    :low => @box.y.end
+  }
 }
 
 // A high or low mark can be as tall as a short word, and still lie mostly above or below it. But it

@@ -637,6 +637,23 @@ test "a coupon's blanks end their lines, and one by itself stays a line" {
     == "Name ____ / Town ____ // ____"
 }
 
+test "a blank that overlaps the top of the next line neither goes there nor joins the two" {
+  next = each("210 25 270 45 Town", `204 25 210 33 " | 214 25 270 45 Town`, "80 25 140 45 Town")
+  expect block_of("0 0 60 20 Name | 70 25 200 27 ____ | {next}").starts_with("Name ____\n")
+  expect block_of("70 25 200 27 ____ | 400 0 460 20 Esq. | {next}").starts_with("____ Esq.\n")
+  expect block_of("70 25 200 27 ____ | {next}").starts_with("____\n")
+}
+
+test "a blank at an odd height stays in a space between two words, but not far under one" {
+  (top, expected) = each((0, "Mr. __ of\n"), (9, "Mr. __ of\n"), (26, "Mr. of\n__\n"))
+  expect block_of("0 0 40 20 Mr. | 50 {top} 110 {top + 2} __ | 120 0 150 20 of") == expected
+}
+
+test "a blank stays in a row of marks" {
+  expect block_of(`0 0 60 20 Name | 20 25 26 33 " | 170 48 300 50 ____ | 304 42 307 45 .`)
+    == "Name\n\" ____ .\n"
+}
+
 type Phrases = List<Phrase> where 1 <= it.size <= 6
 type Space = Int where 3 <= it <= 10
 
