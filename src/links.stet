@@ -109,6 +109,8 @@ pub fn Shape.new(word: Word, text_height: Int) -> Shape {
 // A footnote's number that's too big to be a mark is still raised clear of a dash or a comma.
 pub fn Shape.shows_its_line(self) -> Bool { not (@is_mark or @is_footnote) }
 
+pub fn Shape.is_usually_high(self) -> Bool { @place is :high }
+
 pub fn Shape.height(self) -> Int { @box.y.length() }
 
 fn shorter_and_taller(a: Shape, b: Shape) -> (Shape, Shape) {

@@ -614,6 +614,10 @@ test "a large word beside only one line stays in it, with its marks" {
   ) == "Buy \" SOAP .\ntoday\n"
 }
 
+test "a large figure's own asterisk isn't taken for a line beside it" {
+  expect block_of("13 24 79 44 barque | 86 0 110 44 4 | 116 0 133 20 *") == "barque 4 *\n"
+}
+
 test "a word whose box reaches halfway into the lines above and below stays in its own" {
   expect block_of("""
     0 0 60 20 the | 70 0 130 20 old | 140 0 200 20 ship
