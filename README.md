@@ -239,4 +239,4 @@ asks before you lose changes.
 
 Tests also export on a failing disk, and a script runs the built program on a page of 25,600 words,
 both level and askew, with and without a speck in each gutter. It also changes a cut above 50 repairs
-there.
+there, and reads a page of that size with initials, braces, blanks and spaced dots.

@@ -131,10 +131,39 @@ fn keep_fifty_repairs() {
   if changed != repaired { panic("a repair was lost") }
 }
 
+// 2,560 entries in eight columns, each with an initial's word, a brace, a blank and spaced dots.
+fn read_a_page_of_lists() {
+  entry = [
+    (0, 0, 85, 45, "THE"),
+    (95, 0, 175, 20, "barque"),
+    (180, 0, 190, 45, "}"),
+    (195, 22, 255, 24, "____"),
+    (45, 25, 175, 45, "struck"),
+    (195, 42, 198, 45, "."),
+    (208, 42, 211, 45, "."),
+    (221, 42, 224, 45, "."),
+    (234, 42, 237, 45, "."),
+    (247, 25, 277, 45, "4d."),
+  ]
+
+  var page = ""
+  for number in 0..2560 {
+    (x, y) = (number / 320 * 330, number % 320 * 50)
+    for (left, top, right, bottom, text) in entry {
+      page.add("word {x + left} {y + top} {x + right} {y + bottom} {text}\n")
+    }
+  }
+
+  io.remove("out")
+  column = "THE barque } ____\nstruck . . . . 4d.\n".repeat(320)
+  if export_after(page, []) != List.filled(8, column).join("\n") { panic("a list was scrambled") }
+}
+
 fn main() {
   repair_the_gazette()
   export_the_gazette_again()
   keep_fifty_repairs()
+  read_a_page_of_lists()
   for degrees in [0.0, -1.7] {
     read_a_broadsheet(degrees)
     repair_a_speckled_broadsheet(degrees)
