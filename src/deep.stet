@@ -121,15 +121,15 @@ fn Block.shows_two_lines(self, shape: Shape, upper: Shape, lower: Shape) -> Bool
 
   // A speck can stand over a word of its own line, so marks count only beside a large character.
   if is_large {
-    return are_stacked(upper, lower) or (is_lower and not @is_own_mark(shape, upper))
+    return are_stacked(upper, lower) or (is_lower and not is_own_mark(shape, upper))
   }
 
   is_lower and are_words and upper.clearance(lower) >= 0
 }
 
-// A large letter or figure can have a quotation mark or an asterisk that's too big for the lines.
-fn Block.is_own_mark(self, shape: Shape, mark: Shape) -> Bool {
-  not shape.is_mark and mark.is_usually_high() and 4 * mark.height() > 3 * @text_height
+// A large letter or figure can have a quotation mark or an asterisk in its own size of type.
+fn is_own_mark(shape: Shape, mark: Shape) -> Bool {
+  not shape.is_mark and mark.is_usually_high() and 4 * mark.height() > shape.height()
 }
 
 // Whether the word is close beside another of its own size, as a headline's are. It then belongs to

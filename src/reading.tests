@@ -616,6 +616,8 @@ test "a large word beside only one line stays in it, with its marks" {
 
 test "a large figure's own asterisk isn't taken for a line beside it" {
   expect block_of("13 24 79 44 barque | 86 0 110 44 4 | 116 0 133 20 *") == "barque 4 *\n"
+  expect block_of(`13 0 37 44 4 | 44 0 59 18 " | 68 24 90 44 at | 120 0 241 57 pier.`)
+    == "4 \" at pier.\n"
 }
 
 test "a word whose box reaches halfway into the lines above and below stays in its own" {
