@@ -20,8 +20,7 @@ pub fn lines(words: [Word]) -> List<List<Word>> {
     if anchors[at] is none { rest.push(word) } else { aside.push(word) }
   }
 
-  joined = joined_lines(rest)
-  put_back(joined, aside, deep.slots(joined, anchors.filter_map(anchor => anchor)))
+  put_back(joined_lines(rest), aside, anchors.filter_map(anchor => anchor))
 }
 
 // Every tie is broken, so that the order of the page's file doesn't matter.
@@ -31,8 +30,8 @@ fn left_to_right(words: [Word]) -> List<Word> {
   })
 }
 
-// `indexes` has the slot of each word in `aside`.
-fn put_back(joined: [List<Word>], aside: [Word], indexes: [Size]) -> List<List<Word>> {
+// Each word in `aside` goes in the same line as its anchor.
+fn put_back(joined: [List<Word>], aside: [Word], anchors: [Word]) -> List<List<Word>> {
   claim is_permutation(result.flat_map(line => line), joined.flat_map(line => line) + aside)
   claim every line in result { is_left_to_right(line) }
 
@@ -44,6 +43,7 @@ fn put_back(joined: [List<Word>], aside: [Word], indexes: [Size]) -> List<List<W
     slots.push([])
   }
 
+  indexes = deep.slots(joined, anchors)
   for at, word in aside {
     invariant is_permutation(
       slots.flat_map(slot => slot),
