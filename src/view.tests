@@ -263,6 +263,14 @@ fn contents(path: Path) -> List<u8>? {
   io.read(path) catch io.Error { reason: :missing, .. } { none }
 }
 
+// Whether any of the file's lines would open as a page by itself.
+fn has_a_page_line(file: [u8]) -> Bool {
+  file.utf8_lossy().lines().flat_map(line => line.split_in("\r")).any(line => {
+    _ = Page.parse("\n{line}") catch _ { return false }
+    true
+  })
+}
+
 test "whatever is done to the files, an export replaces anything but a page" (
   meddlings: [Meddling; 4],
   other: List<u8>,
@@ -274,8 +282,7 @@ test "whatever is done to the files, an export replaces anything but a page" (
     // A step may find its file missing, or its name taken.
     meddling.apply(other) catch io.Error { reason: :missing | :exists, .. } {}
     (page, out) = (contents("page"), contents("out"))
-    is_kept = io.is_same_file("page", "out")
-      or (out is some(had) and (had == page_source or had == other_source))
+    is_kept = io.is_same_file("page", "out") or (out is some(had) and has_a_page_line(had))
 
     expect desk.export_anyway().contains(if is_kept { "Not exported" } else { "Exported 2 words" })
     expect contents("out") == if is_kept { out } else { copy "Wreck\n\nSoap\n".bytes }
@@ -586,6 +593,9 @@ test "over any sessions and edits, text that this run didn't write is replaced o
   for step in steps + [Step.export(false)] {
     found = contents("out") else []
     match step {
+      :export(_) if has_a_page_line(found) => {
+        expect desk.press("e").contains("OUT holds a page") and contents("out") == found
+      }
       :export(says_yes) => {
         text = text_for(is_repaired)
         asks = not found.is_empty() and found != text and found != last_written
