@@ -660,6 +660,14 @@ test "a blank stays in a row of marks" {
     == "Name\n\" ____ .\n"
 }
 
+test "a high mark isn't drawn up by a far word whose tail a slope brings level with it" {
+  expect block_of("""
+    200 95 290 127 ship | 298 95 397 120 company
+    297 122 353 152 ship | 386 125 483 143 summons | 542 124 556 139 a | 575 115 578 120 ’
+    """)
+    == "ship company\nship summons a ’\n"
+}
+
 type Phrases = List<Phrase> where 1 <= it.size <= 6
 type Space = Int where 3 <= it <= 10
 
