@@ -185,9 +185,17 @@ pub fn find_links(shapes: [Shape], text_height: Int) -> List<Link> {
   }
 
   links.sorted_by(link => {
-    delay = if link.is_doubtful and link.evidence is :in_line { delay_heights * tallest } else { 0 }
-    (Int(link.evidence), link.evidence.rank(shapes[link.left], shapes[link.right]) + delay)
+    (a, b) = (shapes[link.left], shapes[link.right])
+    is_weak = link.evidence is :in_line and (link.is_doubtful or is_high_mark_at_foot(a, b))
+    delay = if is_weak { delay_heights * tallest } else { 0 }
+    (Int(link.evidence), link.evidence.rank(a, b) + delay)
   })
+}
+
+// That's likelier to be the next line's mark, which a slope has brought level with the word's tail.
+fn is_high_mark_at_foot(a: Shape, b: Shape) -> Bool {
+  (mark, word) = mark_and_word(a, b) else return false
+  mark.is_usually_high() and mark.box.y.start > word.box.y.middle()
 }
 
 // Among links with the same evidence, the one with the lowest rank is best.
