@@ -578,6 +578,7 @@ type Step =
   | remove_out
   | put_export(is_repaired: Bool)
   | add_to_out(List<u8>)
+  | add_word_line
 
 type Steps = List<Step> where it.size <= 24
 
@@ -617,6 +618,7 @@ test "over any sessions and edits, text that this run didn't write is replaced o
       :start_again => (desk, is_repaired, last_written) = (Desk(), false, [])
       :remove_out => io.remove("out")
       :put_export(has_repair) => io.save("out", text_for(has_repair))
+      :add_word_line => io.save("out", concat([found, "\nword 0 0 40 10 Corn\n"]))
       :add_to_out(more) => io.save("out", found + more)
     }
   }
