@@ -50,6 +50,8 @@
   they were read, so one that was hyphenated over two lines stays in two parts.
 - Words in one line that start at the same place are read top first, and identical boxes by their
   text, so the order of the page's file never matters.
+- A word with at most one letter or digit, such as `"T` or `},`, is placed as a single character is.
+- A speck just above the first line beside a large initial or a brace doesn't count as its highest line.
 - The tall letters are b, d, f, h, k, l, t, capitals and digits, going by the text as it was read.
 - Only the text is saved, and not the choices, so Ctrl-C or a closed terminal loses any repairs that
   weren't exported.

@@ -175,6 +175,7 @@ This knows nothing of the sentence, so it has limits:
 - A deep word has to be half as tall again as the words beside it. A brace that reaches halfway into
   the line above its own goes in that line. A large word in an advertisement goes in the highest of
   the small lines beside it, even if it's meant to be read with a lower one.
+- In a block of nothing but marks, a brace is deep only if one of the marks beside it is over another.
 - Small letters or a small mark that are raised to the top of a single large character, as in a price,
   look like a line beside it. The two are then read before the small words at its foot.
 - A word that's within its own height of another about as large is taken for part of a headline, and

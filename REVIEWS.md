@@ -1,4 +1,6 @@
 # Reviews
+The three bugs below have since been fixed, and a page with one bad line is now protected at OUT. The
+two open questions are settled as the program has them, and the other gaps stay as limits.
 
 ## 2027-01-08, at 45c719d
 
