@@ -122,6 +122,14 @@ test "OUT can't be a page that has a bad line" {
   expect main() == 2 and Fs.files["out"] == damaged
 }
 
+test "OUT can't be a word line whose text isn't UTF-8" {
+  run_as_written()
+  line = concat(["word 0 0 9 9 caf", [0xe9]])
+  Fs.files["out"] = line
+  Stdin.after(1s, "eyq")
+  expect main() == 2 and Fs.files["out"] == line
+}
+
 // Opens a page of these words, exports it and quits.
 fn export_of(words: [Word]) -> Text {
   source = fixtures.source(words)

@@ -496,7 +496,7 @@ fn with_word(page: Page, box: Rect, text: Str) -> Page {
 }
 
 test "a brace goes in the higher of its two lines, and leaves them whole" {
-  brace = each("}", "|", "I")
+  brace = each("}", "|", "I", "},")
   page = listed("0 0 80 20 Smith | 106 0 185 20 drowned | 0 25 80 45 Jones | 105 25 185 45 saved")
   expect export_of(with_word(page, rect(88, 0, 98, 45), brace))
     == "Smith {brace} drowned / Jones saved"
@@ -555,6 +555,11 @@ test "lines that start inside the box of an initial's word stay whole" {
   below = "45 50 120 70 near | 130 50 320 70 Whitby | 0 75 90 95 pier."
   expect export_of(listed("0 0 170 70 ANOTHER | {beside} | {below}"))
     == "ANOTHER barque was / lost on Tuesday / near Whitby / pier."
+}
+
+test "an initial's word is a line by itself if even the highest line starts under its letters" {
+  expect export_of(listed("0 0 170 45 ANOTHER | 45 25 120 45 barque | 0 50 60 70 lost"))
+    == "ANOTHER / barque / lost"
 }
 
 test "an initial's word keeps a quotation mark that's wholly above the rest of its line" {
@@ -653,6 +658,11 @@ test "a blank that overlaps the top of the next line neither goes there nor join
 test "a blank at an odd height stays in a space between two words, but not far under one" {
   (top, expected) = each((0, "Mr. __ of\n"), (9, "Mr. __ of\n"), (26, "Mr. of\n__\n"))
   expect block_of("0 0 40 20 Mr. | 50 {top} 110 {top + 2} __ | 120 0 150 20 of") == expected
+}
+
+test "a blank that runs under a word is a line of its own" {
+  expect export_of(listed("0 0 60 20 Sign | 0 22 60 24 ____ | 70 0 130 20 here"))
+    == "Sign here / ____"
 }
 
 test "a blank stays in a row of marks" {
@@ -1042,6 +1052,10 @@ test "a row of marks with full-height boxes is a line of its own, at any indent"
 
 test "any page has the same text in whatever order its file lists the words" (sketch: Sketch) {
   _ = text_in_any_order(sketch.page())
+}
+
+test "words with the same box are read in the order of their text" {
+  expect export_of(listed("0 0 40 20 Soap | 0 0 40 20 Corn")) == "Corn Soap"
 }
 
 test "a word that the file lists twice is exported twice" {

@@ -303,6 +303,12 @@ test "finding a phrase that leaps goes to the cut that it leaps across" {
   expect screen_after("/\r") == screen_after("")
 }
 
+test "finding ignores case and accents" {
+  var desk = Desk.of(fixtures.listed("0 0 60 20 Wreck | 100 0 160 20 Café"))
+  screen = desk.press("/CAFE\r")
+  expect screen.contains("▸Café") and screen.lines()[0].trim() == "Uncut block · 1 of 2 words"
+}
+
 test "a line with a quotation mark is shown, found and exported as it was printed" {
   var desk = Desk.of(fixtures.quoted_line())
   screen = desk.press("/said, \" we are\r")
@@ -513,6 +519,16 @@ test "export and quit asks about a correction, and quits only once the file is w
 
   _ = desk.press("ey")
   expect Fs.files["out"] == repaired_text and desk.session.has_quit()
+}
+
+test "an export asks about a blank line, and writes through a link" {
+  io.save("notes", "\n")
+  file_details.make_symlink("notes", "out")
+  var desk = Desk.of(fixtures.listed("0 0 60 20 Wreck"))
+  expect desk.press("e").contains(question)
+
+  expect desk.press("y").lines()[23].starts_with("Exported 1 word to")
+  expect file_details.link_target("out") == "notes" and Fs.files["notes"] == "Wreck\n"
 }
 
 test "y does nothing unless it answers the question" {
@@ -729,6 +745,13 @@ test "g goes from one marked region to the next, and round to the first" {
   }
 }
 
+test "a region that's cut at a real gap inside its blocked gutter keeps its mark" {
+  var desk = Desk.of(columns_with(lined_speck))
+  desk.cut_block("w0", "x 595")
+  expect desk.press("").contains("▸⊘ ! ✎ #1 vertical")
+  expect desk.blocks().size == 2 and desk.exported().contains("\n~ w1200 ")
+}
+
 const gazette: [u8] = embed "../examples/gazette.page"
 
 test "the gazette's title blocks both of its gutters" {
@@ -939,7 +962,7 @@ test "a repair that fits doesn't overrule the program's cut, or spread to other 
   expect desk.slashed() == "a b / c / d / e f"
 }
 
-test "two regions can take one repair, each at its own position" {
+fn table_with_a_shared_repair() -> Desk {
   var desk = Desk.of(fixtures.listed("""
     0 0 36 20 a | 50 0 90 20 b
     0 25 40 45 c | 50 25 90 45 d
@@ -948,7 +971,28 @@ test "two regions can take one repair, each at its own position" {
   desk.cut_block("a", "y 47")
   desk.cut_block("a b c d", "x 45")
   expect desk.change_cut(1, "y 22") == "Repairs carried over: 1 of 1"
+  desk
+}
+
+test "two regions can take one repair, each at its own position" {
+  var desk = table_with_a_shared_repair()
   expect desk.marked() == ["y 22", "x 43", "x 45"] and desk.slashed() == "a / b / c e / d f"
+}
+
+test "a repair that two regions took counts as two at the next change" {
+  var desk = table_with_a_shared_repair()
+  expect desk.change_cut(1, "y 47") == "Repairs carried over: 2 of 2"
+  expect desk.exported() == "a\nc\n\nb\nd\n\ne\n\nf\n"
+}
+
+test "a cut in a row of dashes is carried over" {
+  var desk = Desk.of(fixtures.dashed_page())
+  desk.cut_block("- - -", "x 32")
+  expect desk.cuts()[0] == "y 33"
+
+  expect desk.change_cut(1, "y 60") == "Repairs carried over: 1 of 1"
+  expect desk.marked() == ["y 60", "x 32"]
+  expect desk.exported() == "all lost.\n\n-\n\n- -\n\nThe mate\n"
 }
 
 test "a repair fits at either edge of a gap, but not beyond it" {
