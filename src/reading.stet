@@ -1,6 +1,6 @@
 // Puts the words of a tree of regions in reading order.
-import ./deep
-import ./joining
+import ./lines/deep
+import ./lines/joining
 import ./order { is_left_to_right, leading_words, spaced, text_in_order, written }
 import ./page { Word }
 import ./region { Region }

@@ -1,7 +1,7 @@
 // Finds the pairs of words in a block that may be on the same printed line, and ranks them.
 import unicode
-import ./geometry { Rect, Span }
-import ./page { Word, is_letter_or_digit }
+import ../geometry { Rect, Span }
+import ../page { Word, is_letter_or_digit }
 
 // The space between two words, in heights of the type, up to which they're near and beyond which
 // they're far apart.

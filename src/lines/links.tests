@@ -1,4 +1,4 @@
-import ./fixtures { rect }
+import ../fixtures { rect }
 
 fn is_tall(text: Str) -> Bool {
   Shape.new(Word { text, box: rect(0, 0, 20, 20) }, 20).has_tall_letter

@@ -1,7 +1,7 @@
 // Works out which of a block's words share a printed line. Each word starts as a line of its own,
 // and lines are joined along the best links first, unless that would put one word over another.
 import ./links { Link, Shape, are_near, are_stacked, are_surely_level, find_links }
-import ./page { Word }
+import ../page { Word }
 
 // How many words on each side of a doubtful mark are consulted. On a slope, far ones say little.
 const context_words = 8
