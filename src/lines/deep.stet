@@ -1,7 +1,7 @@
 // Finds the words that are as deep as several lines, such as braces and large initials. Each is
 // level with all of those lines, so it's set aside until they're in order, and is then put in one.
 import ../geometry { Rect }
-import ./links { Shape, are_stacked, typical_height }
+import ./shape { Shape, are_stacked, typical_height }
 import ../page { Word, has_lettered_word }
 
 // How many words to each side of a word are consulted, and in how many bands from its top.

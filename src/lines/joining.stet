@@ -1,6 +1,9 @@
 // Works out which of a block's words share a printed line. Each word starts as a line of its own,
 // and lines are joined along the best links first, unless that would put one word over another.
-import ./links { Link, Shape, are_near, are_stacked, are_surely_level, find_links }
+import ./links { Link }
+import ./ranking { best_first }
+import ./shape { Shape, are_near, are_stacked, are_surely_level, typical_height }
+import ./sweep { find_links }
 import ../page { Word }
 
 // How many words on each side of a doubtful mark are consulted. On a slope, far ones say little.
@@ -15,9 +18,9 @@ type Block { shapes: List<Shape>, text_height: Int, lines: List<Line>, line_of: 
 // Takes words that are sorted from left to right, and returns the line of each. The lines are
 // numbered from 0, in the order that they start in.
 pub fn line_numbers(words: [Word]) -> List<Size> {
-  height = links.typical_height(words)
+  height = typical_height(words)
   var block = Block.new(words.map(word => Shape.new(word, height)), height)
-  for link in find_links(block.shapes, height) { block.join(link) }
+  for link in best_first(find_links(block.shapes, height), block.shapes) { block.join(link) }
 
   var numbers = Map<Size, Size>()
   block.line_of.map(line => numbers.get_or_insert(line, numbers.size))

@@ -1,0 +1,202 @@
+// Describes a word by all that its line depends on, and says how it stands to another.
+import unicode
+import /src/geometry { Rect }
+import /src/page { Word, is_letter_or_digit }
+
+// Two words are near if the space between them is at most this many heights of the type.
+const near_heights = 3
+
+const short_letters = ascii_set("acemnorsuvwxz")
+
+pub type Place = high | middle | low
+
+// Where in its line a mark is usually printed. A scan can misread it, so this is only a hint.
+fn usual_place(text: Str) -> Place {
+  if text.chars.all(char => char is '"' | '\'' | '`' | '‘' | '’' | '“' | '”' | '*') { return :high }
+  if text.chars.all(char => char is ',' | '.' | '…' | '„' | '_') { :low } else { :middle }
+}
+
+fn is_tall_letter(char: Char) -> Bool {
+  char is 'b' | 'd' | 'f' | 'h' | 'k' | 'l' | 't'
+    or unicode.is_upper(char)
+    or unicode.is_digit(char)
+}
+
+// All that matters of a word here. Words with letters all cover the middle of their line, but a
+// mark may sit wholly above that, or hang below it.
+pub type Shape {
+  pub readonly box: Rect,
+  pub readonly is_mark: Bool,
+  pub readonly is_single: Bool,  // it has at most one letter or digit
+  pub readonly has_tall_letter: Bool,
+  pub readonly first_char: Char,
+  pub readonly is_blank: Bool,  // it's a thin word of underscores
+  is_footnote: Bool,
+  pub readonly place: Place,
+}
+
+// A word like "was" is only about two thirds as high as the tall letters of its type.
+fn full_height(word: Word) -> Int {
+  height = word.box.y.length()
+  if word.text.bytes.all(byte => short_letters.has(byte)) { 3 * height / 2 } else { height }
+}
+
+// The median full height of the lettered words, each counted by its width so that tiny ones have
+// little say. If there are only marks, it's a guess at the letters that would go with them.
+pub fn typical_height(words: [Word]) -> Int {
+  sizes = words.filter_map(word => {
+    if word.is_lettered() { (full_height(word), word.box.x.length()) } else { none }
+  })
+
+  var remaining = sizes.sum(((_, width)) => width) / 2
+  for (height, width) in sizes.sorted_by(((height, _)) => height) {
+    remaining -= width
+    if remaining < 0 { return height }
+  }
+
+  2 * (words.map(word => word.box.y.length()).max() else 0)
+}
+
+// A mark has no letter or digit, or else is tiny, like a footnote's number or a misread comma.
+pub fn Shape.new(word: Word, text_height: Int) -> Shape {
+  (width, height) = (word.box.x.length(), word.box.y.length())
+  is_tiny = 5 * width <= 2 * text_height and 5 * height <= 3 * text_height
+  is_mark = is_tiny or not word.is_lettered()
+  is_footnote = word.text.bytes.all(byte => byte.is_digit())
+    and 4 * height <= 3 * text_height
+    and 2 * width <= word.text.size * text_height
+  Shape {
+    box: word.box,
+    is_mark,
+    is_single: word.text.chars.filter(is_letter_or_digit).size <= 1,
+    has_tall_letter: not is_mark and word.text.chars.any(is_tall_letter),
+    first_char: word.text.chars.first() else panic("a word isn't empty"),
+    is_blank: word.text.bytes.all(byte => byte == '_') and 2 * height <= text_height,
+    is_footnote,
+    place: usual_place(word.text),
+  }
+}
+
+// A footnote's number that's too big to be a mark is still raised clear of a dash or a comma.
+pub fn Shape.shows_its_line(self) -> Bool { not (@is_mark or @is_footnote) }
+
+pub fn Shape.is_usually_high(self) -> Bool { @place is :high }
+
+pub fn Shape.height(self) -> Int { @box.y.length() }
+
+pub fn shorter_and_taller(a: Shape, b: Shape) -> (Shape, Shape) {
+  if a.height() < b.height() { (a, b) } else { (b, a) }
+}
+
+pub fn upper_and_lower(a: Shape, b: Shape) -> (Shape, Shape) {
+  if a.box.y.start < b.box.y.start { (a, b) } else { (b, a) }
+}
+
+pub fn mark_and_word(a: Shape, b: Shape) -> (Shape, Shape)? {
+  if a.is_mark == b.is_mark { none } else if a.is_mark { (a, b) } else { (b, a) }
+}
+
+// A mark that's about as tall as the word, such as ; or !, is first tried like any other word.
+pub fn Shape.is_small_mark_beside(self, word: Shape) -> Bool {
+  max_percent = if @place is :middle { 60 } else { 75 }
+  @is_mark and not word.is_mark and 100 * @height() <= max_percent * word.height()
+}
+
+pub fn are_near(a: Shape, b: Shape, text_height: Int) -> Bool {
+  -a.box.x.shared(b.box.x) <= near_heights * max(max(a.height(), b.height()), text_height)
+}
+
+// Whether two lettered words are level.
+pub fn are_surely_level(a: Shape, b: Shape, text_height: Int) -> Bool {
+  (short, tall) = shorter_and_taller(a, b)
+  not (a.is_mark or b.is_mark) and tall.height() <= 3 * text_height and short.is_level_with(tall)
+}
+
+// Whether it shares half of its height with the other, beyond what a slope could account for.
+pub fn Shape.is_level_with(self, other: Shape) -> Bool {
+  2 * (@box.y.shared(other.box.y) - drift(@box.x.shared(other.box.x))) >= @height()
+}
+
+// Whether one is over the other, so that they can't be on the same line. Neighbors may overlap a
+// little, as italics do.
+pub fn are_stacked(a: Shape, b: Shape) -> Bool {
+  (short, tall) = shorter_and_taller(a, b)
+  narrower = min(a.box.x.length(), b.box.x.length())
+  if 2 * a.box.x.shared(b.box.x) < min(narrower, tall.height()) { return false }
+
+  shared = a.box.y.shared(b.box.y)
+  if short.is_small_mark_beside(tall) {
+    shared < short.height()
+  } else {
+    2 * shared < short.height()
+  }
+}
+
+// Whether a blank is below a word's top third, and under the word by at most a quarter of its
+// height.
+pub fn Shape.is_at_foot_of(self, word: Shape) -> Bool {
+  not @is_high_beside(word) and 4 * (@box.y.start - word.box.y.end) <= word.height()
+}
+
+pub fn Shape.is_high_beside(self, other: Shape) -> Bool {
+  if other.place is :high { return @box.y.start < other.box.y.end }
+  3 * (@box.y.middle() - other.box.y.start) < other.height()
+}
+
+// Where the letters of a mark's line would stand, if it's at its usual place.
+pub fn Shape.foot_of_line(self, text_height: Int) -> Int {
+  match @place {
+    :high => @box.y.start + text_height
+    :middle => @box.y.middle() + text_height / 2
+    :low => @box.y.end
+  }
+}
+
+// A high or low mark can be as tall as a short word, and still lie mostly above or below it. But it
+// sticks out by less than their height, unlike a box of that size that's a whole line away. Other
+// marks, such as ; or a dagger, keep within the height of their own line's tall words.
+pub fn Shape.overhangs(self, word: Shape) -> Bool {
+  overhang = @box.y.union(word.box.y).length() - word.height()
+  overhang < max(@height(), word.height())
+    and not (@place is :middle and word.has_tall_letter)
+    and @reaches(word, is_near: false)
+}
+
+// Whether a high or low mark touches the word, allowing for a slope.
+pub fn Shape.touches(self, word: Shape) -> Bool { @place is not :middle and @clearance(word) <= 0 }
+
+// Tall letters, and so high marks, can rise above short ones by as much as twice their height.
+pub fn Shape.is_in_headroom_of(self, word: Shape) -> Bool {
+  @place is not :low and not word.has_tall_letter and 0 < @rise_above(word) <= 2 * word.height()
+}
+
+pub fn Shape.rise_above(self, word: Shape) -> Int { word.box.y.start - @box.y.start }
+
+// A guess at whether the mark is in a short word's line, for when that has no tall letter to go by.
+pub fn Shape.just_clears(self, word: Shape) -> Bool {
+  @reaches(word, is_near: false) or (@place is :high and 4 * @clearance(word) <= 3 * word.height())
+}
+
+// How far the mark is above or below the word, less what a slope between them could account for.
+pub fn Shape.clearance(self, word: Shape) -> Int {
+  -@box.y.shared(word.box.y) - drift(@box.x.shared(word.box.x))
+}
+
+// How far a line that slopes by two degrees rises or falls over this distance.
+fn drift(distance: Int) -> Int { distance.abs() / 28 }
+
+// A high mark can clear the top of a short word, and on a slope a low one can clear the bottom. On
+// the other side a mark has to overlap the word, and by enough to tell it from a row of asterisks
+// that touches the tails of the line above.
+pub fn Shape.reaches(self, word: Shape, is_near: Bool) -> Bool {
+  shared = @box.y.shared(word.box.y)
+  is_above = @box.y.start < word.box.y.start
+  leeway = @height() / 2 + drift(@box.x.start - word.box.x.start)
+  match (@place, is_above) {
+    (:high, true) | (:low, false) => -shared <= min(leeway, @height())
+    // A raised dagger or number gets much the same leeway, but not a long, thin mark such as ;
+    (:middle, true) => -shared <= min(@height(), @box.x.length()) / 2
+    (:middle, false) if is_near => shared > 0
+    (:high | :middle, false) | (:low, true) => 3 * shared >= @height()
+  }
+}
