@@ -30,6 +30,12 @@ pub fn Span.overlap(self, other: Span) -> Span? {
 // The length that's in both spans. If they don't meet, it's minus the distance between them.
 pub fn Span.shared(self, other: Span) -> Int { min(@end, other.end) - max(@start, other.start) }
 
+// Whether at least half of the shorter span is in the other. Two boxes whose heights share that
+// much could be in one line.
+pub fn Span.shares_half(self, other: Span) -> Bool {
+  2 * @shared(other) >= min(@length(), other.length())
+}
+
 pub fn Span.union(self, other: Span) -> Span {
   Span { start: min(@start, other.start), end: max(@end, other.end) }
 }

@@ -73,7 +73,7 @@ fn left_neighbors(boxes: [Rect], height: Int) -> List<Neighbor?> {
       index = try latest.get(other_band)
       other = boxes[index]
       space = box.x.start - other.x.end
-      is_level = 2 * box.y.shared(other.y) >= min(box.y.length(), other.y.length())
+      is_level = box.y.shares_half(other.y)
       if is_level and space <= 2 * height { Neighbor { index, space } } else { none }
     })
 

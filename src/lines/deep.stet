@@ -175,10 +175,7 @@ fn Track.nearest(self, box: Rect) -> Rect {
     else panic("a line isn't empty")
 }
 
-fn Track.is_beside(self, box: Rect) -> Bool {
-  span = @nearest(box).y
-  2 * span.shared(box.y) >= min(span.length(), box.y.length())
-}
+fn Track.is_beside(self, box: Rect) -> Bool { @nearest(box).y.shares_half(box.y) }
 
 // A careless box can reach up into the line above, which its word is too far along to begin.
 fn Track.passes_over(self, word: Shape) -> Bool {

@@ -1,5 +1,5 @@
 // Judges whether two words may be on the same printed line.
-import /src/geometry { Span }
+import ../geometry { Span }
 import ./shape { Shape, are_near, mark_and_word, shorter_and_taller, upper_and_lower }
 
 // A line's high and low marks together span at most this many times the height of the taller one.
@@ -29,7 +29,7 @@ pub fn link_between(shapes: [Shape], left: Size, right: Size, text_height: Int) 
   (a, b) = (shapes[left], shapes[right])
   (short, tall) = shorter_and_taller(a, b)
   shared = a.box.y.shared(b.box.y)
-  is_in_line = 2 * shared >= short.height()
+  is_in_line = a.box.y.shares_half(b.box.y)
   is_near = are_near(a, b, text_height)
   stray = if a.is_mark { left } else { right }
 
@@ -75,7 +75,7 @@ pub fn link_between(shapes: [Shape], left: Size, right: Size, text_height: Int) 
 fn link_to_blank(shapes: [Shape], left: Size, right: Size, text_height: Int) -> Link? {
   (stray, beside) = if shapes[left].is_blank { (left, right) } else { (right, left) }
   (blank, other) = (shapes[stray], shapes[beside])
-  is_in_line = 2 * blank.box.y.shared(other.box.y) >= min(blank.height(), other.height())
+  is_in_line = blank.box.y.shares_half(other.box.y)
   if blank.is_at_foot_of(other) and not other.is_mark {
     evidence: Evidence = if are_near(blank, other, text_height) { :uneven } else { :in_line }
     return Link { left, right, evidence, strays: if is_in_line { [] } else { [stray] } }

@@ -1,7 +1,7 @@
 // Describes a word by all that its line depends on, and says how it stands to another.
 import unicode
-import /src/geometry { Rect }
-import /src/page { Word, is_letter_or_digit }
+import ../geometry { Rect }
+import ../page { Word, is_letter_or_digit }
 
 // Two words are near if the space between them is at most this many heights of the type.
 const near_heights = 3
@@ -124,11 +124,10 @@ pub fn are_stacked(a: Shape, b: Shape) -> Bool {
   narrower = min(a.box.x.length(), b.box.x.length())
   if 2 * a.box.x.shared(b.box.x) < min(narrower, tall.height()) { return false }
 
-  shared = a.box.y.shared(b.box.y)
   if short.is_small_mark_beside(tall) {
-    shared < short.height()
+    a.box.y.shared(b.box.y) < short.height()
   } else {
-    2 * shared < short.height()
+    not a.box.y.shares_half(b.box.y)
   }
 }
 

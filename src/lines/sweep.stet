@@ -42,9 +42,7 @@ fn hides(later: Shape, earlier: Shape) -> Bool {
 
   // A long link mustn't pass through another line that slopes across it.
   is_far = later.box.x.start - earlier.box.x.end > far_heights * later.height()
-  if is_far and not later.is_mark and 2 * shared >= min(later.height(), earlier.height()) {
-    return true
-  }
+  if is_far and not later.is_mark and later.box.y.shares_half(earlier.box.y) { return true }
 
   // A dash says where its line is, which a high or low mark that covers it can't.
   if later.place is not :middle and earlier.is_mark and earlier.place is :middle { return false }
