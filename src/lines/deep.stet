@@ -80,7 +80,7 @@ fn Block.is_deep(self, word: Size) -> Bool {
   spans_lines and (is_brace(shape) or not neighbors.any(other => @is_same_large_type(word, other)))
 }
 
-fn is_brace(shape: Shape) -> Bool { shape.is_mark and shape.first_char is '{' | '}' | '|' }
+fn is_brace(shape: Shape) -> Bool { shape.is_mark() and shape.first_char is '{' | '}' | '|' }
 
 fn dwarfs(large: Shape, small: Shape) -> Bool { 2 * large.height() >= 3 * small.height() }
 
@@ -129,7 +129,7 @@ fn Block.shows_two_lines(self, shape: Shape, upper: Shape, lower: Shape) -> Bool
 
 // A large letter or figure can have a quotation mark or an asterisk in its own size of type.
 fn is_own_mark(shape: Shape, mark: Shape) -> Bool {
-  not shape.is_mark and mark.is_usually_high() and 4 * mark.height() > shape.height()
+  not shape.is_mark() and mark.is_usually_high() and 4 * mark.height() > shape.height()
 }
 
 // Whether the word is close beside another of its own size, as a headline's are. It then belongs to
@@ -144,7 +144,7 @@ fn Block.is_same_large_type(self, word: Size, other: Size) -> Bool {
 // The marks just before an initial, at its top. Without it, they'd be far from their line.
 fn Block.opening_marks(self, word: Size) -> List<Size> {
   (initial, neighbors) = (@shapes[word], @neighbors(word))
-  if initial.is_mark { return [] }
+  if initial.is_mark() { return [] }
 
   at_top = neighbors.filter(other => {
     not is_a_line_lower(@shapes[other].box.y.start - initial.box.y.start, @text_height)
@@ -155,7 +155,7 @@ fn Block.opening_marks(self, word: Size) -> List<Size> {
   })
 
   // An I with no word after it may be a table's rule, beside a ditto mark that's a row by itself.
-  opens = before.all(other => @shapes[other].is_mark and at_top.has(other))
+  opens = before.all(other => @shapes[other].is_mark() and at_top.has(other))
     and (not initial.is_single or at_top.any(other => @shapes[other].shows_its_line()))
   if opens { before } else { [] }
 }

@@ -28,7 +28,7 @@ pub fn line_numbers(words: [Word]) -> List<Size> {
 
 fn Block.new(take shapes: List<Shape>, text_height: Int) -> Block {
   lines =
-    List.filled_by(shapes.size, at => Line { members: [at], is_only_marks: shapes[at].is_mark })
+    List.filled_by(shapes.size, at => Line { members: [at], is_only_marks: shapes[at].is_mark() })
   line_of = lines.map(line => line.members[0])
   Block { shapes, text_height, lines, line_of }
 }
@@ -38,16 +38,34 @@ fn Block.join(edit self, link: Link) {
   if @lines[small].members.size > @lines[large].members.size { swap(edit small, edit large) }
 
   can_join = small != large
-    and link.strays.all(mark => @lines[@line_of[mark]].is_only_marks)
+    and @meets_condition(link)
     and @lines[small].members.all(word => @has_room(@lines[large], word))
-    and not @has_nearer_word(link, link.left)
-    and not @has_nearer_word(link, link.right)
-    and (not link.is_doubtful or @is_borne_out(link))
+    and not @has_nearer_word(link, link.left, link.right)
+    and not @has_nearer_word(link, link.right, link.left)
   if not can_join { return }
 
   moved = replace(edit @lines[small], Line { members: [], is_only_marks: true })
   for word in moved.members { @line_of[word] = large }
   @lines[large].absorb(moved)
+}
+
+fn Block.meets_condition(self, link: Link) -> Bool {
+  (stray, other) = link.stray_and_other(@shapes)
+  match link.verdict.condition {
+    :always => true
+    :if_stray => @is_stray(stray)
+    :if_both_stray => @is_stray(link.left) and @is_stray(link.right)
+    :if_borne_out => @is_stray(stray) and @is_borne_out(stray, other)
+    :if_fills_space => @is_stray(stray) and @fills_space(stray, @line_with(other))
+  }
+}
+
+fn Block.line_with(self, word: Size) -> read Line { @lines[@line_of[word]] }
+
+fn Block.is_stray(self, mark: Size) -> Bool { @line_with(mark).is_only_marks }
+
+fn Block.fills_space(self, blank: Size, line: Line) -> Bool {
+  line.neighbors(blank).count(at => @space(at, blank) >= 0) == 2
 }
 
 fn Block.has_room(self, line: Line, word: Size) -> Bool {
@@ -56,8 +74,8 @@ fn Block.has_room(self, line: Line, word: Size) -> Bool {
 
 // Whether the line of `far`, one end of a link, has a word that's nearer to the other end. On a
 // slope, only its nearest words say where a line is, since the rest drift up or down.
-fn Block.has_nearer_word(self, link: Link, far: Size) -> Bool {
-  (line, other) = (@lines[@line_of[far]], link.left + link.right - far)
+fn Block.has_nearer_word(self, link: Link, far: Size, other: Size) -> Bool {
+  line = @line_with(far)
   if line.is_only_marks { return false }
 
   // The nearer word may be too short to show how high the line goes.
@@ -69,19 +87,14 @@ fn Block.has_nearer_word(self, link: Link, far: Size) -> Bool {
   [before, after].any(neighbor => {
     word = neighbor else return false
     is_between = link.left < word < link.right
-    is_between or (link.evidence is :in_line and @space(word, other) < @space(far, other))
+    is_between or (link.verdict.evidence is :in_line and @space(word, other) < @space(far, other))
   })
 }
 
-// Whether the mark of a doubtful link belongs to the word's line, and not to a row of its own.
-fn Block.is_borne_out(self, link: Link) -> Bool {
-  stray = link.strays[0]
-  other = link.left + link.right - stray
-  (mark, word, line) = (@shapes[stray], @shapes[other], @lines[@line_of[other]])
+// Whether a doubtful mark belongs to the line of the other word, and not to a row of its own.
+fn Block.is_borne_out(self, stray: Size, other: Size) -> Bool {
+  (mark, word, line) = (@shapes[stray], @shapes[other], @line_with(other))
   neighbors = line.neighbors(stray)
-
-  // A blank at a line's top is likelier to be a row above it, unless it fills a space in that line.
-  if mark.is_blank { return neighbors.count(at => @space(at, stray) >= 0) == 2 }
   if not neighbors.any(at => are_near(mark, @shapes[at], @text_height)) { return false }
 
   is_like_row = neighbors.size == 1 and @is_repeated(stray, other)
@@ -106,7 +119,7 @@ fn Block.nearest_tall_word(self, line: Line, mark: Size) -> Shape? {
 
 // Whether the same mark comes again on that side of the word, as in a row of asterisks.
 fn Block.is_repeated(self, mark: Size, word: Size) -> Bool {
-  @lines[@line_of[mark]].neighbors(mark, context_words).any(at => {
+  @line_with(mark).neighbors(mark, context_words).any(at => {
     is_same_side = (at < word) == (mark < word)
     at != mark and is_same_side and @shapes[at].first_char == @shapes[mark].first_char
   })

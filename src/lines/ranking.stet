@@ -1,5 +1,5 @@
 // Puts a block's links in the order that they're tried in, so that the surest settle the lines.
-import ./links { Evidence, Link }
+import ./links { Evidence, Link, Verdict }
 import ./shape { Shape, mark_and_word, shorter_and_taller }
 
 // The weaker doubtful links rank as if they were this many heights longer. So they wait until the
@@ -10,9 +10,10 @@ pub fn best_first(links: [Link], shapes: [Shape]) -> List<Link> {
   tallest = shapes.map(shape => shape.height()).max() else 0
   links.sorted_by(link => {
     (a, b) = (shapes[link.left], shapes[link.right])
-    is_weak = link.evidence is :in_line and (link.is_doubtful or is_high_mark_at_foot(a, b))
+    Verdict { evidence, condition } = link.verdict
+    is_weak = evidence is :in_line and (condition is :if_borne_out or is_high_mark_at_foot(a, b))
     delay = if is_weak { delay_heights * tallest } else { 0 }
-    (Int(link.evidence), rank(link.evidence, a, b) + delay)
+    (Int(evidence), rank(evidence, a, b) + delay)
   })
 }
 
@@ -25,7 +26,7 @@ fn is_high_mark_at_foot(a: Shape, b: Shape) -> Bool {
 // Among links with the same evidence, the one with the lowest rank is best.
 fn rank(evidence: Evidence, left: Shape, right: Shape) -> Int {
   match evidence {
-    :level | :in_line | :in_place => right.box.x.start - left.box.x.end
+    :level | :in_line | :plausible => right.box.x.start - left.box.x.end
     :uneven => misalignment(left, right)
     // A low mark is as close to the next row's high ones as to its own, so go from the top down.
     :high_and_low => min(left.box.y.start, right.box.y.start)

@@ -22,15 +22,17 @@ fn is_tall_letter(char: Char) -> Bool {
     or unicode.is_digit(char)
 }
 
-// All that matters of a word here. Words with letters all cover the middle of their line, but a
-// mark may sit wholly above that, or hang below it.
+pub type Kind =
+  | word   // it has letters or digits, and so covers the middle of its line
+  | mark   // it has none, or is tiny, and may sit wholly above that middle or hang below it
+  | blank  // it's a thin mark of underscores, and may lie wholly under its line
+
 pub type Shape {
   pub readonly box: Rect,
-  pub readonly is_mark: Bool,
+  pub readonly kind: Kind,
   pub readonly is_single: Bool,  // it has at most one letter or digit
   pub readonly has_tall_letter: Bool,
   pub readonly first_char: Char,
-  pub readonly is_blank: Bool,  // it's a thin word of underscores
   is_footnote: Bool,
   pub readonly place: Place,
 }
@@ -57,28 +59,30 @@ pub fn typical_height(words: [Word]) -> Int {
   2 * (words.map(word => word.box.y.length()).max() else 0)
 }
 
-// A mark has no letter or digit, or else is tiny, like a footnote's number or a misread comma.
 pub fn Shape.new(word: Word, text_height: Int) -> Shape {
   (width, height) = (word.box.x.length(), word.box.y.length())
   is_tiny = 5 * width <= 2 * text_height and 5 * height <= 3 * text_height
   is_mark = is_tiny or not word.is_lettered()
+  is_blank = word.text.bytes.all(byte => byte == '_') and 2 * height <= text_height
   is_footnote = word.text.bytes.all(byte => byte.is_digit())
     and 4 * height <= 3 * text_height
     and 2 * width <= word.text.size * text_height
   Shape {
     box: word.box,
-    is_mark,
+    kind: if is_blank { :blank } else if is_mark { :mark } else { :word },
     is_single: word.text.chars.filter(is_letter_or_digit).size <= 1,
     has_tall_letter: not is_mark and word.text.chars.any(is_tall_letter),
     first_char: word.text.chars.first() else panic("a word isn't empty"),
-    is_blank: word.text.bytes.all(byte => byte == '_') and 2 * height <= text_height,
     is_footnote,
     place: usual_place(word.text),
   }
 }
 
+// A blank counts as a mark.
+pub fn Shape.is_mark(self) -> Bool { @kind is not :word }
+
 // A footnote's number that's too big to be a mark is still raised clear of a dash or a comma.
-pub fn Shape.shows_its_line(self) -> Bool { not (@is_mark or @is_footnote) }
+pub fn Shape.shows_its_line(self) -> Bool { not (@is_mark() or @is_footnote) }
 
 pub fn Shape.is_usually_high(self) -> Bool { @place is :high }
 
@@ -93,23 +97,26 @@ pub fn upper_and_lower(a: Shape, b: Shape) -> (Shape, Shape) {
 }
 
 pub fn mark_and_word(a: Shape, b: Shape) -> (Shape, Shape)? {
-  if a.is_mark == b.is_mark { none } else if a.is_mark { (a, b) } else { (b, a) }
+  if a.is_mark() == b.is_mark() { none } else if a.is_mark() { (a, b) } else { (b, a) }
 }
 
-// A mark that's about as tall as the word, such as ; or !, is first tried like any other word.
 pub fn Shape.is_small_mark_beside(self, word: Shape) -> Bool {
   max_percent = if @place is :middle { 60 } else { 75 }
-  @is_mark and not word.is_mark and 100 * @height() <= max_percent * word.height()
+  @is_mark() and not word.is_mark() and 100 * @height() <= max_percent * word.height()
 }
 
 pub fn are_near(a: Shape, b: Shape, text_height: Int) -> Bool {
   -a.box.x.shared(b.box.x) <= near_heights * max(max(a.height(), b.height()), text_height)
 }
 
+pub fn are_in_line(a: Shape, b: Shape) -> Bool { a.box.y.shares_half(b.box.y) }
+
 // Whether two lettered words are level.
 pub fn are_surely_level(a: Shape, b: Shape, text_height: Int) -> Bool {
   (short, tall) = shorter_and_taller(a, b)
-  not (a.is_mark or b.is_mark) and tall.height() <= 3 * text_height and short.is_level_with(tall)
+  not (a.is_mark() or b.is_mark())
+    and tall.height() <= 3 * text_height
+    and short.is_level_with(tall)
 }
 
 // Whether it shares half of its height with the other, beyond what a slope could account for.
@@ -127,14 +134,18 @@ pub fn are_stacked(a: Shape, b: Shape) -> Bool {
   if short.is_small_mark_beside(tall) {
     a.box.y.shared(b.box.y) < short.height()
   } else {
-    not a.box.y.shares_half(b.box.y)
+    not are_in_line(a, b)
   }
 }
 
-// Whether a blank is below a word's top third, and under the word by at most a quarter of its
-// height.
+// Whether a blank is where it would be printed in the word's line.
 pub fn Shape.is_at_foot_of(self, word: Shape) -> Bool {
-  not @is_high_beside(word) and 4 * (@box.y.start - word.box.y.end) <= word.height()
+  not @is_high_beside(word) and not @is_too_far_under(word.box.y.end, word.height())
+}
+
+// A blank's top may be under the foot of its line's letters by up to a quarter of their height.
+pub fn Shape.is_too_far_under(self, foot: Int, height: Int) -> Bool {
+  4 * (@box.y.start - foot) > height
 }
 
 pub fn Shape.is_high_beside(self, other: Shape) -> Bool {

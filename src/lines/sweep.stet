@@ -1,9 +1,12 @@
 // Sweeps across a block from left to right, to find the pairs of words that are worth judging.
-import ./links { Link, link_between, mark_heights }
-import ./shape { Shape }
+import ./links { Link, judge, mark_heights }
+import ./shape { Shape, are_in_line }
 
 // Two words are far apart if the space between them is over this many heights of the later one.
 const far_heights = 8
+
+// A box that's this many times as high as another is too large to be its word or its mark.
+const huge_heights = 8
 
 // Returns the links between words that are sorted from left to right. Each word is only compared
 // with those that can be seen by looking left from it.
@@ -18,7 +21,8 @@ pub fn find_links(shapes: [Shape], text_height: Int) -> List<Link> {
     start = visible.partition_point(left => shapes[left].box.y.start < top - reach)
     end = visible.partition_point(left => shapes[left].box.y.start <= top + reach)
     for left in visible[start..end] {
-      if link_between(shapes, left, right, text_height) is some(link) { links.push(link) }
+      verdict = judge(shapes[left], shape, text_height) else continue
+      links.push(Link { left, right, verdict })
     }
 
     for at in reverse start..end {
@@ -33,23 +37,37 @@ pub fn find_links(shapes: [Shape], text_height: Int) -> List<Link> {
 
 // Whether the words still to come should no longer be linked to the earlier one.
 fn hides(later: Shape, earlier: Shape) -> Bool {
-  shared = later.box.y.shared(earlier.box.y)
-
-  // What covers a blank may be the top of the next line.
-  if earlier.is_blank and not later.is_blank {
-    return not later.is_mark and earlier.is_at_foot_of(later)
+  match (later.kind, earlier.kind) {
+    (:word, :word) => cuts_off(later, earlier) or covers(later, earlier)
+    // The mark stays in view, since it may be the next line's.
+    (:word, :mark) => cuts_off(later, earlier) or engulfs(later, earlier)
+    // The word stays in view, so that its line carries on from it.
+    (:mark | :blank, :word) => engulfs(later, earlier)
+    (:mark | :blank, :mark) => covers(later, earlier) and not shows_line_better(earlier, later)
+    // What covers a blank may be the top of the next line.
+    (:word, :blank) => earlier.is_at_foot_of(later)
+    (:mark, :blank) => false
+    (:blank, :blank) => covers(later, earlier)
   }
+}
 
-  // A long link mustn't pass through another line that slopes across it.
-  is_far = later.box.x.start - earlier.box.x.end > far_heights * later.height()
-  if is_far and not later.is_mark and later.box.y.shares_half(earlier.box.y) { return true }
+// It's level with three quarters of the earlier one, and so stands in for it.
+fn covers(later: Shape, earlier: Shape) -> Bool {
+  4 * later.box.y.shared(earlier.box.y) >= 3 * earlier.height()
+}
 
-  // A dash says where its line is, which a high or low mark that covers it can't.
-  if later.place is not :middle and earlier.is_mark and earlier.place is :middle { return false }
-  if later.is_mark == earlier.is_mark { return 4 * shared >= 3 * earlier.height() }
+// A long link mustn't pass through another line that slopes across it.
+fn cuts_off(word: Shape, earlier: Shape) -> Bool {
+  word.box.x.start - earlier.box.x.end > far_heights * word.height() and are_in_line(word, earlier)
+}
 
-  // A mark leaves the word before it in view, so that the line carries on from that word. And a
-  // word leaves a mark in view, since it may be the next line's. Only one that dwarfs the other
-  // hides it, which keeps huge boxes from each being linked to all the small ones.
-  shared == earlier.height() and later.height() >= 8 * earlier.height()
+// This keeps huge boxes from each being linked to all the small ones.
+fn engulfs(later: Shape, earlier: Shape) -> Bool {
+  later.box.y.shared(earlier.box.y) == earlier.height()
+    and later.height() >= huge_heights * earlier.height()
+}
+
+// A dash says where its line is, which a high or low mark can't.
+fn shows_line_better(mark: Shape, other: Shape) -> Bool {
+  mark.place is :middle and other.place is not :middle
 }
