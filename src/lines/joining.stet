@@ -106,10 +106,15 @@ fn Block.is_borne_out(self, stray: Size, other: Size) -> Bool {
     return mark.is_small_mark_beside(tall) or mark.is_level_with(tall) or not is_like_row
   }
 
-  // Tall letters show how high the line goes. Their size counts as well as their place, since a
-  // slope can lift them into the row above.
-  fits_type = 3 * mark.rise_above(word) <= 2 * tall.box.y.length() or mark.touches(word)
-  fits_type and (mark.box.y.shared(tall.box.y) > 0 or (mark.touches(tall) and not is_like_row))
+  // Tall letters show how high the line goes.
+  (fits_type_of(tall, mark, word) or mark.touches(word))
+    and (mark.box.y.shared(tall.box.y) > 0 or (mark.touches(tall) and not is_like_row))
+}
+
+// Short letters are at least a third as high as tall ones, so a mark rises above them by no more
+// than the rest. The tall word's place isn't enough, since a slope can lift it into the row above.
+fn fits_type_of(tall: Shape, mark: Shape, word: Shape) -> Bool {
+  3 * mark.rise_above(word) <= 2 * tall.height()
 }
 
 fn Block.nearest_tall_word(self, line: Line, mark: Size) -> Shape? {

@@ -68,6 +68,7 @@ fn judge_by_height(a: Shape, b: Shape) -> Verdict? {
 }
 
 // Small letters, such as the raised "th" of a date, may only just overlap the word beside them.
+// What sticks out by more than half of that word's height is likelier to be in the next line.
 fn is_raised_or_lowered(short: Span, tall: Span, text_height: Int) -> Bool {
   shared = short.shared(tall)
   shared > 0
@@ -75,7 +76,8 @@ fn is_raised_or_lowered(short: Span, tall: Span, text_height: Int) -> Bool {
     and fit_one_line(short, tall, text_height)
 }
 
-// A tall letter or two, or a footnote's number, may stand mostly above a short word.
+// A tall letter or two, or a footnote's number, may stand mostly above a short word. Being in
+// smaller type, it's at most twice as wide as that word is high, and a third as tall again.
 fn is_superscript(a: Shape, b: Shape) -> Bool {
   (upper, lower) = upper_and_lower(a, b)
   upper.has_tall_letter
@@ -136,6 +138,7 @@ fn are_like_marks(a: Shape, b: Shape) -> Bool {
 }
 
 // Unless the upper mark is usually printed higher than the other, they're likelier to be two rows.
+// So then they have to fit the type's short letters, which are two thirds as high.
 fn fit_one_row(a: Shape, b: Shape, text_height: Int) -> Bool {
   (short, tall) = shorter_and_taller(a, b)
   (upper, lower) = upper_and_lower(a, b)

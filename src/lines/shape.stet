@@ -1,10 +1,29 @@
 // Describes a word by all that its line depends on, and says how it stands to another.
 import unicode
-import ../geometry { Rect }
+import ../geometry { Rect, Span }
 import ../page { Word, is_letter_or_digit }
+
+// These sizes are in percent of the type's height. A short letter is about half as wide as that,
+// and two thirds as high.
+const tiny_width = 40            // narrower than a short letter
+const tiny_height = 60           // lower than a short letter
+const footnote_digit_width = 50  // no wider than a short letter
+const footnote_height = 75       // clearly lower than an ordinary figure
+const blank_height = 50          // too thin to be a box that was given its whole line's height
+const ordinary_height = 300      // a taller box could be level with several lines
+
+// A mark is small beside a word if it has at most this percent of the word's height. The limit is
+// lower in the middle of a line, where a mark such as ; or ! is shaped much like a letter.
+table small_mark_height(place: Place) -> Int {
+  :middle       => 60
+  :high or :low => 75
+}
 
 // Two words are near if the space between them is at most this many heights of the type.
 const near_heights = 3
+
+// A line that slopes by two degrees rises or falls by one unit in this many.
+const length_per_drift = 28
 
 const short_letters = ascii_set("acemnorsuvwxz")
 
@@ -60,23 +79,39 @@ pub fn typical_height(words: [Word]) -> Int {
 }
 
 pub fn Shape.new(word: Word, text_height: Int) -> Shape {
-  (width, height) = (word.box.x.length(), word.box.y.length())
-  is_tiny = 5 * width <= 2 * text_height and 5 * height <= 3 * text_height
-  is_mark = is_tiny or not word.is_lettered()
-  is_blank = word.text.bytes.all(byte => byte == '_') and 2 * height <= text_height
-  is_footnote = word.text.bytes.all(byte => byte.is_digit())
-    and 4 * height <= 3 * text_height
-    and 2 * width <= word.text.size * text_height
+  kind = kind_of(word, text_height)
   Shape {
     box: word.box,
-    kind: if is_blank { :blank } else if is_mark { :mark } else { :word },
+    kind,
     is_single: word.text.chars.filter(is_letter_or_digit).size <= 1,
-    has_tall_letter: not is_mark and word.text.chars.any(is_tall_letter),
+    has_tall_letter: kind is :word and word.text.chars.any(is_tall_letter),
     first_char: word.text.chars.first() else panic("a word isn't empty"),
-    is_footnote,
+    is_footnote: is_footnote_number(word, text_height),
     place: usual_place(word.text),
   }
 }
+
+fn kind_of(word: Word, text_height: Int) -> Kind {
+  if is_blank(word, text_height) { return :blank }
+  if is_tiny(word.box, text_height) or not word.is_lettered() { :mark } else { :word }
+}
+
+fn is_blank(word: Word, text_height: Int) -> Bool {
+  word.text.bytes.all(byte => byte == '_') and is_at_most(word.box.y, blank_height, of: text_height)
+}
+
+// No ordinary letter is this small, so it's a raised number or a mark that was misread.
+fn is_tiny(box: Rect, text_height: Int) -> Bool {
+  is_at_most(box.x, tiny_width, of: text_height) and is_at_most(box.y, tiny_height, of: text_height)
+}
+
+fn is_footnote_number(word: Word, text_height: Int) -> Bool {
+  word.text.bytes.all(byte => byte.is_digit())
+    and is_at_most(word.box.y, footnote_height, of: text_height)
+    and is_at_most(word.box.x, word.text.size * footnote_digit_width, of: text_height)
+}
+
+fn is_at_most(side: Span, percent: Int, of: Int) -> Bool { 100 * side.length() <= percent * of }
 
 // A blank counts as a mark.
 pub fn Shape.is_mark(self) -> Bool { @kind is not :word }
@@ -101,8 +136,9 @@ pub fn mark_and_word(a: Shape, b: Shape) -> (Shape, Shape)? {
 }
 
 pub fn Shape.is_small_mark_beside(self, word: Shape) -> Bool {
-  max_percent = if @place is :middle { 60 } else { 75 }
-  @is_mark() and not word.is_mark() and 100 * @height() <= max_percent * word.height()
+  @is_mark()
+    and not word.is_mark()
+    and is_at_most(@box.y, small_mark_height(@place), of: word.height())
 }
 
 pub fn are_near(a: Shape, b: Shape, text_height: Int) -> Bool {
@@ -111,11 +147,11 @@ pub fn are_near(a: Shape, b: Shape, text_height: Int) -> Bool {
 
 pub fn are_in_line(a: Shape, b: Shape) -> Bool { a.box.y.shares_half(b.box.y) }
 
-// Whether two lettered words are level.
+// Whether two words are so plainly level that neither a slope nor a large box could explain it.
 pub fn are_surely_level(a: Shape, b: Shape, text_height: Int) -> Bool {
   (short, tall) = shorter_and_taller(a, b)
   not (a.is_mark() or b.is_mark())
-    and tall.height() <= 3 * text_height
+    and is_at_most(tall.box.y, ordinary_height, of: text_height)
     and short.is_level_with(tall)
 }
 
@@ -124,8 +160,8 @@ pub fn Shape.is_level_with(self, other: Shape) -> Bool {
   2 * (@box.y.shared(other.box.y) - drift(@box.x.shared(other.box.x))) >= @height()
 }
 
-// Whether one is over the other, so that they can't be on the same line. Neighbors may overlap a
-// little, as italics do.
+// Whether one is over the other, so that they can't be on the same line. Neighbors may overlap as
+// italics do, by less than half of the narrower one's width and of the taller one's height.
 pub fn are_stacked(a: Shape, b: Shape) -> Bool {
   (short, tall) = shorter_and_taller(a, b)
   narrower = min(a.box.x.length(), b.box.x.length())
@@ -148,6 +184,8 @@ pub fn Shape.is_too_far_under(self, foot: Int, height: Int) -> Bool {
   4 * (@box.y.start - foot) > height
 }
 
+// Whether a blank is too high to be at the foot of the other's line. It is if it's level with a
+// high mark, or with the top third of anything else.
 pub fn Shape.is_high_beside(self, other: Shape) -> Bool {
   if other.place is :high { return @box.y.start < other.box.y.end }
   3 * (@box.y.middle() - other.box.y.start) < other.height()
@@ -183,6 +221,7 @@ pub fn Shape.is_in_headroom_of(self, word: Shape) -> Bool {
 pub fn Shape.rise_above(self, word: Shape) -> Int { word.box.y.start - @box.y.start }
 
 // A guess at whether the mark is in a short word's line, for when that has no tall letter to go by.
+// A high mark that clears the word by over three quarters of its height is likelier to be a row.
 pub fn Shape.just_clears(self, word: Shape) -> Bool {
   @reaches(word, is_near: false) or (@place is :high and 4 * @clearance(word) <= 3 * word.height())
 }
@@ -192,12 +231,12 @@ pub fn Shape.clearance(self, word: Shape) -> Int {
   -@box.y.shared(word.box.y) - drift(@box.x.shared(word.box.x))
 }
 
-// How far a line that slopes by two degrees rises or falls over this distance.
-fn drift(distance: Int) -> Int { distance.abs() / 28 }
+// How far a sloping line may rise or fall over this distance.
+fn drift(distance: Int) -> Int { distance.abs() / length_per_drift }
 
 // A high mark can clear the top of a short word, and on a slope a low one can clear the bottom. On
-// the other side a mark has to overlap the word, and by enough to tell it from a row of asterisks
-// that touches the tails of the line above.
+// the other side a mark has to overlap the word, and by a third of its own height, to tell it from
+// a row of asterisks that touches the tails of the line above.
 pub fn Shape.reaches(self, word: Shape, is_near: Bool) -> Bool {
   shared = @box.y.shared(word.box.y)
   is_above = @box.y.start < word.box.y.start
