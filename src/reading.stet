@@ -1,6 +1,7 @@
 // Puts the words of a tree of regions in reading order.
-import ./lines/deep
+import ./lines/deep { Aside, Parted, words_of }
 import ./lines/joining
+import ./lines/placing { Placer }
 import ./order { is_left_to_right, leading_words, spaced, text_in_order, written }
 import ./page { Word }
 import ./region { Region }
@@ -11,16 +12,8 @@ pub fn lines(words: [Word]) -> List<List<Word>> {
   claim is_permutation(result.flat_map(line => line), words)
   claim every line in result { is_left_to_right(line) }
 
-  sorted = left_to_right(words)
-  anchors = deep.anchors(sorted)
-  var aside = List<Word>(), rest = List<Word>()
-  for at, word in sorted {
-    invariant is_permutation(rest + aside, sorted[..at])
-
-    if anchors[at] is none { rest.push(word) } else { aside.push(word) }
-  }
-
-  put_back(joined_lines(rest), aside, anchors.filter_map(anchor => anchor))
+  Parted { ordinary, aside } = deep.set_aside(left_to_right(words))
+  put_back(joined_lines(ordinary), aside)
 }
 
 // Every tie is broken, so that the order of the page's file doesn't matter.
@@ -30,40 +23,62 @@ fn left_to_right(words: [Word]) -> List<Word> {
   })
 }
 
-// Each word in `aside` goes in the same line as its anchor.
-fn put_back(joined: [List<Word>], aside: [Word], anchors: [Word]) -> List<List<Word>> {
-  claim is_permutation(result.flat_map(line => line), joined.flat_map(line => line) + aside)
+fn put_back(joined: [List<Word>], aside: [Aside]) -> List<List<Word>> {
+  claim is_permutation(all_words(result), all_words(joined) + words_of(aside))
   claim every line in result { is_left_to_right(line) }
 
-  var slots: List<List<Word>> = [[]]
-  for at, line in joined {
-    invariant slots.flat_map(slot => slot) == joined[..at].flat_map(done => done)
+  // `above` has the new line above each of `within`. An empty line at the end of `within` makes
+  // room for a new one at the very bottom.
+  var within = copy joined, above = List.filled(joined.size + 1, List<Word>())
+  within.push([])
 
-    slots.push(line)
-    slots.push([])
+  // Most blocks have nothing set aside, and their lines needn't be measured.
+  if not aside.is_empty() {
+    placer = Placer(joined)
+    for at, item in aside {
+      invariant above.size == within.size
+      invariant is_permutation(
+        all_words(above) + all_words(within),
+        all_words(joined) + words_of(aside[..at]),
+      )
+
+      match placer.destination(item.anchor) {
+        :in_line(line) => add_word(edit within, line, item.word)
+        :new_line_above(line) => add_word(edit above, line, item.word)
+      }
+    }
   }
 
-  indexes = deep.slots(joined, anchors)
-  for at, word in aside {
-    invariant is_permutation(
-      slots.flat_map(slot => slot),
-      joined.flat_map(line => line) + aside[..at],
-    )
+  interleaved(above, within)
+}
 
-    index = indexes[at]
-    proof push_adds_one(slots, index, word)
-    slots[index].push(word)
-  }
+// Takes a line from each list in turn, and leaves out the empty ones.
+fn interleaved(first: [List<Word>], second: [List<Word>]) -> List<List<Word>> {
+  require first.size == second.size
+  claim is_permutation(all_words(result), all_words(first) + all_words(second))
+  claim every line in result { is_left_to_right(line) }
 
   var printed = List<List<Word>>()
-  for at, slot in slots {
-    invariant is_permutation(printed.flat_map(line => line), slots[..at].flat_map(done => done))
+  for at in 0..first.size {
+    invariant is_permutation(all_words(printed), all_words(first[..at]) + all_words(second[..at]))
     invariant every line in printed { is_left_to_right(line) }
 
-    if not slot.is_empty() { printed.push(left_to_right(slot)) }
+    if not first[at].is_empty() { printed.push(left_to_right(first[at])) }
+    if not second[at].is_empty() { printed.push(left_to_right(second[at])) }
   }
 
   printed
+}
+
+spec fn all_words(found: [List<Word>]) -> [Word] { found.flat_map(line => line) }
+
+fn add_word(edit found: List<List<Word>>, index: Size, word: Word) {
+  require index < found.size
+  claim found.size == (old found).size
+  claim is_permutation(all_words(found), all_words(old found) + [word])
+
+  proof push_adds_one(found, index, word)
+  found[index].push(word)
 }
 
 // A line is followed from word to word, so it may slope as the lines of a scan do.
@@ -76,12 +91,7 @@ fn joined_lines(sorted: [Word]) -> List<List<Word>> {
     invariant is_permutation(found.flat_map(line => line), sorted[..at])
 
     index = numbers[at]
-    if index < found.size {
-      proof push_adds_one(found, index, word)
-      found[index].push(word)
-    } else {
-      found.push([word])
-    }
+    if index < found.size { add_word(edit found, index, word) } else { found.push([word]) }
   }
 
   ordered = top_to_bottom(found)

@@ -13,19 +13,30 @@ data Band { number: Int, members: List<Size> }
 
 type Block { shapes: List<Shape>, text_height: Int, has_letters: Bool, bands: List<Band> }
 
-// Takes words that are sorted from left to right. For each that has to be set aside, it returns the
-// deep word that it goes with. That's the word itself, or the initial that a quotation mark opens.
-pub fn anchors(words: [Word]) -> List<Word?> {
-  block = Block.new(words)
-  var found = List<Word?>.filled(words.size, none)
-  for at, word in words {
-    if not block.is_deep(at) { continue }
+// A word that's set aside goes in the same line as its `anchor`. That's the deep word itself, or
+// the initial that a quotation mark opens.
+pub data Aside { word: Word, anchor: Word }
 
-    found[at] = word
-    for mark in block.opening_marks(at) { found[mark] = word }
+pub data Parted { ordinary: List<Word>, aside: List<Aside> }
+
+pub spec fn words_of(aside: [Aside]) -> [Word] { aside.map(item => item.word) }
+
+// Takes words that are sorted from left to right, and keeps that order in both parts.
+pub fn set_aside(words: [Word]) -> Parted {
+  claim is_permutation(result.ordinary + words_of(result.aside), words)
+
+  anchors = Block.new(words).anchors()
+  var ordinary = List<Word>(), aside = List<Aside>()
+  for at, word in words {
+    invariant is_permutation(ordinary + words_of(aside), words[..at])
+
+    match anchors.get(at) {
+      some(anchor) => aside.push(Aside { word, anchor: words[anchor] })
+      none => ordinary.push(word)
+    }
   }
 
-  found
+  Parted { ordinary, aside }
 }
 
 // Leaves out the tallest word, since an initial's can be wider than the rest of a short story.
@@ -52,6 +63,19 @@ fn Block.new(words: [Word]) -> Block {
       .map((number, found) => Band { number, members: found })
       .sorted_by(band => band.number),
   }
+}
+
+// The position of each word that has to be set aside, with that of its anchor.
+fn Block.anchors(self) -> Map<Size, Size> {
+  var anchors = Map<Size, Size>()
+  for word in 0..@shapes.size {
+    if not @is_deep(word) { continue }
+
+    anchors[word] = word
+    for mark in @opening_marks(word) { anchors[mark] = word }
+  }
+
+  anchors
 }
 
 // The nearest words that have their middles between this one's top and its bottom.
@@ -84,10 +108,10 @@ fn is_brace(shape: Shape) -> Bool { shape.is_mark() and shape.first_char is '{' 
 
 fn dwarfs(large: Shape, small: Shape) -> Bool { 2 * large.height() >= 3 * small.height() }
 
-fn is_a_line_lower(drop: Int, text_height: Int) -> Bool { 4 * drop >= 3 * text_height }
+pub fn is_a_line_lower(drop: Int, text_height: Int) -> Bool { 4 * drop >= 3 * text_height }
 
 // Whether a box reaches well into the lower part of an initial's word, as its second line does.
-fn is_tucked_into(word: Rect, box: Rect, text_height: Int) -> Bool {
+pub fn is_tucked_into(word: Rect, box: Rect, text_height: Int) -> Bool {
   2 * word.x.shared(box.x) >= min(box.x.length(), box.y.length())
     and is_a_line_lower(box.y.start - word.y.start, text_height)
 }
@@ -158,57 +182,4 @@ fn Block.opening_marks(self, word: Size) -> List<Size> {
   opens = before.all(other => @shapes[other].is_mark() and at_top.has(other))
     and (not initial.is_single or at_top.any(other => @shapes[other].shows_its_line()))
   if opens { before } else { [] }
-}
-
-// The boxes that show how high a line is, from left to right. They're marks only in a row of marks.
-type Track { boxes: List<Rect>, is_only_marks: Bool }
-
-fn Track.new(line: [Word]) -> Track {
-  is_only_marks = not has_lettered_word(line)
-  boxes = line.filter(word => is_only_marks or word.is_lettered()).map(word => word.box)
-  Track { boxes, is_only_marks }
-}
-
-fn Track.nearest(self, box: Rect) -> Rect {
-  at = @boxes.partition_point(other => other.x.start < box.x.start)
-  @boxes[max(at - 1, 0)..min(at + 1, @boxes.size)].max_by(other => other.x.shared(box.x))
-    else panic("a line isn't empty")
-}
-
-fn Track.is_beside(self, box: Rect) -> Bool { @nearest(box).y.shares_half(box.y) }
-
-// A careless box can reach up into the line above, which its word is too far along to begin.
-fn Track.passes_over(self, word: Shape) -> Bool {
-  span = @nearest(word.box).y
-  not word.is_single
-    and @boxes[0].x.start < word.box.x.middle()
-    and 3 * (word.box.y.start - span.start) > span.length()
-}
-
-// Where each deep word goes, among lines that are ordered from top to bottom. Slot 2n + 1 is line
-// n, and slot 2n is a new line above that.
-pub fn slots(lines: [List<Word>], deep: [Word]) -> List<Size> {
-  if deep.is_empty() { return [] }
-
-  tracks = lines.map(line => Track.new(line))
-  text_height = typical_height(lines.flat_map(line => line))
-  deep.map(word => slot(tracks, Shape.new(word, text_height), text_height))
-}
-
-fn slot(lines: [Track], shape: Shape, text_height: Int) -> Size {
-  box = shape.box
-  highest = lines.find_where(line => line.is_beside(box) and not line.passes_over(shape))
-    else return 2 * lines.count(line => line.nearest(box).y.start < box.y.start)
-
-  // If there's no room for a line above some words, then any marks there are only specks.
-  topmost_words = lines[highest..].find_where(line => {
-    not line.is_only_marks
-      and line.is_beside(box)
-      and not is_a_line_lower(line.nearest(box).y.start - box.y.start, text_height)
-  })
-
-  at = highest + (topmost_words else 0)
-  fills_its_line =
-    not shape.is_single and lines[at].boxes.any(other => is_tucked_into(box, other, text_height))
-  if fills_its_line { 2 * at } else { 2 * at + 1 }
 }
