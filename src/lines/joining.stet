@@ -13,27 +13,28 @@ const context_words = 8
 data Line { members: List<Size>, is_only_marks: Bool }
 
 // `line_of` has each word's position in `lines`. A line is left empty once it's joined to another.
-type Block { shapes: List<Shape>, text_height: Int, lines: List<Line>, line_of: List<Size> }
+type Joiner { shapes: List<Shape>, text_height: Int, lines: List<Line>, line_of: List<Size> }
 
 // Takes words that are sorted from left to right, and returns the line of each. The lines are
 // numbered from 0, in the order that they start in.
 pub fn line_numbers(words: [Word]) -> List<Size> {
   height = typical_height(words)
-  var block = Block.new(words.map(word => Shape.new(word, height)), height)
-  for link in best_first(find_links(block.shapes, height), block.shapes) { block.join(link) }
+  var joiner = Joiner.new(words.map(word => Shape.new(word, height)), height)
+  found = find_links(joiner.shapes, height)
+  for link in best_first(found, joiner.shapes) { joiner.join(link) }
 
   var numbers = Map<Size, Size>()
-  block.line_of.map(line => numbers.get_or_insert(line, numbers.size))
+  joiner.line_of.map(line => numbers.get_or_insert(line, numbers.size))
 }
 
-fn Block.new(take shapes: List<Shape>, text_height: Int) -> Block {
+fn Joiner.new(take shapes: List<Shape>, text_height: Int) -> Joiner {
   lines =
     List.filled_by(shapes.size, at => Line { members: [at], is_only_marks: shapes[at].is_mark() })
   line_of = lines.map(line => line.members[0])
-  Block { shapes, text_height, lines, line_of }
+  Joiner { shapes, text_height, lines, line_of }
 }
 
-fn Block.join(edit self, link: Link) {
+fn Joiner.join(edit self, link: Link) {
   var small = @line_of[link.left], large = @line_of[link.right]
   if @lines[small].members.size > @lines[large].members.size { swap(edit small, edit large) }
 
@@ -49,7 +50,7 @@ fn Block.join(edit self, link: Link) {
   @lines[large].absorb(moved)
 }
 
-fn Block.meets_condition(self, link: Link) -> Bool {
+fn Joiner.meets_condition(self, link: Link) -> Bool {
   (stray, other) = link.stray_and_other(@shapes)
   match link.verdict.condition {
     :always => true
@@ -60,21 +61,21 @@ fn Block.meets_condition(self, link: Link) -> Bool {
   }
 }
 
-fn Block.line_with(self, word: Size) -> read Line { @lines[@line_of[word]] }
+fn Joiner.line_with(self, word: Size) -> read Line { @lines[@line_of[word]] }
 
-fn Block.is_stray(self, mark: Size) -> Bool { @line_with(mark).is_only_marks }
+fn Joiner.is_stray(self, mark: Size) -> Bool { @line_with(mark).is_only_marks }
 
-fn Block.fills_space(self, blank: Size, line: Line) -> Bool {
+fn Joiner.fills_space(self, blank: Size, line: Line) -> Bool {
   line.neighbors(blank).count(at => @space(at, blank) >= 0) == 2
 }
 
-fn Block.has_room(self, line: Line, word: Size) -> Bool {
+fn Joiner.has_room(self, line: Line, word: Size) -> Bool {
   not line.neighbors(word).any(neighbor => are_stacked(@shapes[neighbor], @shapes[word]))
 }
 
 // Whether the line of `far`, one end of a link, has a word that's nearer to the other end. On a
 // slope, only its nearest words say where a line is, since the rest drift up or down.
-fn Block.has_nearer_word(self, link: Link, far: Size, other: Size) -> Bool {
+fn Joiner.has_nearer_word(self, link: Link, far: Size, other: Size) -> Bool {
   line = @line_with(far)
   if line.is_only_marks { return false }
 
@@ -92,7 +93,7 @@ fn Block.has_nearer_word(self, link: Link, far: Size, other: Size) -> Bool {
 }
 
 // Whether a doubtful mark belongs to the line of the other word, and not to a row of its own.
-fn Block.is_borne_out(self, stray: Size, other: Size) -> Bool {
+fn Joiner.is_borne_out(self, stray: Size, other: Size) -> Bool {
   (mark, word, line) = (@shapes[stray], @shapes[other], @line_with(other))
   neighbors = line.neighbors(stray)
   if not neighbors.any(at => are_near(mark, @shapes[at], @text_height)) { return false }
@@ -117,20 +118,20 @@ fn fits_type_of(tall: Shape, mark: Shape, word: Shape) -> Bool {
   3 * mark.rise_above(word) <= 2 * tall.height()
 }
 
-fn Block.nearest_tall_word(self, line: Line, mark: Size) -> Shape? {
+fn Joiner.nearest_tall_word(self, line: Line, mark: Size) -> Shape? {
   tall_words = line.neighbors(mark, context_words).filter(at => @shapes[at].has_tall_letter)
   @shapes[try tall_words.min_by(at => @space(at, mark))]
 }
 
 // Whether the same mark comes again on that side of the word, as in a row of asterisks.
-fn Block.is_repeated(self, mark: Size, word: Size) -> Bool {
+fn Joiner.is_repeated(self, mark: Size, word: Size) -> Bool {
   @line_with(mark).neighbors(mark, context_words).any(at => {
     is_same_side = (at < word) == (mark < word)
     at != mark and is_same_side and @shapes[at].first_char == @shapes[mark].first_char
   })
 }
 
-fn Block.space(self, a: Size, b: Size) -> Int { -@shapes[a].box.x.shared(@shapes[b].box.x) }
+fn Joiner.space(self, a: Size, b: Size) -> Int { -@shapes[a].box.x.shared(@shapes[b].box.x) }
 
 fn Line.place_for(self, word: Size) -> Size { @members.partition_point(member => member < word) }
 
