@@ -22,7 +22,7 @@ pub spec fn marked_from(region: Frozen<Region>) -> [Repair] {
 // The region, and each one inside it, has the choice and the mark that these repairs give it.
 pub spec fn follows(region: Region, repairs: [Repair]) -> Bool {
   is_clear = has_lettered_word(region.words)
-    and any cut in region.candidates { cut.score() >= region.clear_score }
+    and any cut in region.candidates { cut.score() >= region.median }
   listed = region.candidates + region.gutters
   is_due(repairs, region.words, listed, is_clear, region.split?.cut, region.is_by_hand)
     and if region.split is some(split) {

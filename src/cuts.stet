@@ -2,7 +2,7 @@
 import ./coverage { covered_length, is_covered }
 import ./gaps { find_gaps, is_gap }
 import ./geometry { Coordinate, Direction, Rect, Span }
-import ./page { Word, bounds, median_height, type_size }
+import ./page { Word, bounds, median_height, median_word_height }
 import ./scoring { is_ruled_at, ruled_count, ruled_share, score_of }
 
 // A printed line that runs the whole length of a gap counts as much as this many word heights.
@@ -19,12 +19,12 @@ pub data Cut {
   is_blocked: Bool = false,
 }
 
-// `reach` is how far the words run beside the gap, and `word_height` is their median height.
+// `reach` is how far the words run beside the gap, and `median` is their median word height.
 pub fn Cut.measured(
   direction: Direction,
   gap: Span,
   reach: Span,
-  word_height: Int,
+  median: Int,
   rules: [Rect],
 ) -> Cut {
   ruled = ruled_length(rules, direction, gap, reach)
@@ -32,22 +32,13 @@ pub fn Cut.measured(
     direction,
     gap,
     ruled_percent: 100 * ruled / reach.length(),
-    rule_bonus: rule_weight * word_height * ruled / reach.length(),
+    rule_bonus: rule_weight * median * ruled / reach.length(),
   }
 }
 
 pub fn Cut.position(self) -> Coordinate { @gap.middle() }
 
 pub fn Cut.score(self) -> Int { @gap.length() + @rule_bonus }
-
-// A gap that scores less than the height of the type is likely to be the space between two words or
-// two lines. So the program cuts by itself only where a gap scores at least this.
-pub fn clear_score(words: [Word]) -> Int {
-  require not words.is_empty()
-  claim result == median_height(words)
-
-  type_size(words)
-}
 
 // Whether the exact middle of the word's box is to the left of the cut, above it or on it.
 pub fn Cut.is_after(self, word: Word) -> Bool {
@@ -134,9 +125,9 @@ fn cuts_running(direction: Direction, words: [Word], rules: [Rect]) -> List<Cut>
   reach = bounds(words).along(direction)
   prove words.map(word => word.box.along(direction).start).min() == reach.start
   prove words.map(word => word.box.along(direction).end).max() == reach.end
-  word_height = type_size(words)
+  median = median_word_height(words)
   find_gaps(words.map(word => word.box.across(direction)))
-    .map(gap => { Cut.measured(direction, gap, reach, word_height, rules) })
+    .map(gap => { Cut.measured(direction, gap, reach, median, rules) })
 }
 
 // How much of `reach` has a printed line in the gap. A scan often breaks one line into pieces, and

@@ -52,7 +52,9 @@ test "a thick or askew line counts if its middle is in the gap, even at the gap'
 }
 
 test "of two middle heights, the median is the taller" {
-  expect clear_score(fixtures.listed("0 0 9 30 a | 0 0 9 4 b | 0 0 9 10 c | 0 0 9 7 d").words) == 10
+  expect median_word_height(
+    fixtures.listed("0 0 9 30 a | 0 0 9 4 b | 0 0 9 10 c | 0 0 9 7 d").words
+  ) == 10
 }
 
 // Swaps x and y, so that a horizontal cut becomes a vertical one.
@@ -93,7 +95,7 @@ test "scores agree with a plain count, in both directions and for lines of any t
 
   boxes = words.map(word => word.box)
   height = boxes.map(box => box.y.end - box.y.start).sorted()[boxes.size / 2]
-  expect clear_score(words) == height
+  expect median_word_height(words) == height
   for cut in candidates(words, rules) {
     expect (cut.ruled_percent, cut.score()) == match cut.direction {
       :vertical => plain_measures(boxes, rules, cut.gap, height)

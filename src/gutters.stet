@@ -16,26 +16,21 @@ spec fn is_flanked(words: [Word], strip: Span) -> Bool {
     and (any word in words { word.box.x.start == strip.end })
 }
 
-// Returns them from left to right. `candidates` and `clear_score` are those of these words.
-pub fn blocked_gutters(
-  words: [Word],
-  rules: [Rect],
-  candidates: [Cut],
-  clear_score: Int,
-) -> List<Cut> {
+// Returns them from left to right. `candidates` and `median` are those of these words.
+pub fn blocked_gutters(words: [Word], rules: [Rect], candidates: [Cut], median: Int) -> List<Cut> {
   require not words.is_empty()
   claim every cut in result { is_gutter_among(words, cut) }
 
   // A gap is nearly clear all over, so it's within any strip that has its middle.
-  clear_gaps = candidates.filter(cut => cut.direction is :vertical and cut.score() >= clear_score)
+  clear_gaps = candidates.filter(cut => cut.direction is :vertical and cut.score() >= median)
   middles = clear_gaps.map(cut => cut.position()).sorted()
   reach = bounds(words).y
   nearly_clear_strips(words, reach.length()).filter_map(strip => {
     next = middles.get(middles.partition_point(middle => middle < strip.start))
     if next is some(middle) and strip.has(middle) { return none }
 
-    as_gap = Cut.measured(:vertical, strip, reach, clear_score, rules)
-    if as_gap.score() >= clear_score { Cut { ..as_gap, is_blocked: true } } else { none }
+    as_gap = Cut.measured(:vertical, strip, reach, median, rules)
+    if as_gap.score() >= median { Cut { ..as_gap, is_blocked: true } } else { none }
   })
 }
 

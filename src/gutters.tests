@@ -1,9 +1,9 @@
 import ./fixtures { Speckled, columns_with, speck }
-import ./page { Page }
+import ./page { Page, median_word_height }
 
 fn gutters_of(page: Page) -> List<Cut> {
   Page { words, rules } = page
-  blocked_gutters(words, rules, cuts.candidates(words, rules), cuts.clear_score(words))
+  blocked_gutters(words, rules, cuts.candidates(words, rules), median_word_height(words))
 }
 
 // The position, width and ruled share of each blocked gutter.

@@ -46,16 +46,21 @@ spec fn is_median(values: [Int], median: Int) -> Bool {
     and 2 * values.count(value => value > median) < values.size
 }
 
-// A region's median word height. Dots and dashes say nothing of the size of its type.
-pub fn type_size(words: [Word]) -> Int {
+// The `median` that a region's gaps are scored by and have to reach. It leaves out dots and dashes,
+// which say nothing of the size of the type.
+pub fn median_word_height(words: [Word]) -> Int {
   require not words.is_empty()
   claim result == median_height(words)
 
   lettered = words.filter(word => word.is_lettered())
-  if lettered.is_empty() { median_box_height(words) } else { median_box_height(lettered) }
+  if lettered.is_empty() {
+    median_height_with_marks(words)
+  } else {
+    median_height_with_marks(lettered)
+  }
 }
 
-pub fn median_box_height(words: [Word]) -> Int {
+pub fn median_height_with_marks(words: [Word]) -> Int {
   require not words.is_empty()
   claim result == median_of_all(words)
 

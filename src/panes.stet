@@ -82,9 +82,8 @@ fn in_way_rows(app: App, width: Size) -> List<List<Run>> {
 
 // The best choice fills the width. The hollow part of a bar is the printed line's bonus.
 fn score_bar(region: Region, choice: Cut?, width: Size) -> Run {
-  top_score = max(region.candidates.first()?.score() else 0, region.clear_score)
-  cut = choice
-    else return Run { text: "╌".repeat(width * region.clear_score / top_score), style: faint }
+  top_score = max(region.candidates.first()?.score() else 0, region.median)
+  cut = choice else return Run { text: "╌".repeat(width * region.median / top_score), style: faint }
   if cut.is_blocked { return Run { text: "" } }
 
   solid = width * cut.gap.length() / top_score
@@ -93,7 +92,7 @@ fn score_bar(region: Region, choice: Cut?, width: Size) -> Run {
 }
 
 fn gap_cells(region: Region, choice: Cut?) -> [Text; 4] {
-  cut = choice else return ["no cut", "", "", "{region.clear_score}"]
+  cut = choice else return ["no cut", "", "", "{region.median}"]
   axis = match cut.direction {
     :vertical => "x"
     :horizontal => "y"

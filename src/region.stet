@@ -1,12 +1,10 @@
 // The tree of regions that cutting a page again and again produces.
 import ./carrying { follows, marked_inside }
 import ./coverage { is_covered }
-import ./cuts {
-  Cut, are_all_cuts, are_measured, candidates, clear_score, is_gap_between, is_ranked,
-}
+import ./cuts { Cut, are_all_cuts, are_measured, candidates, is_gap_between, is_ranked }
 import ./geometry { Direction, Rect, Span, has_middle_in, is_inside }
 import ./gutters { blocked_gutters, is_gutter_among }
-import ./page { Page, Word, bounds, has_lettered_word, median_height }
+import ./page { Page, Word, bounds, has_lettered_word, median_height, median_word_height }
 import ./repairs { Repair, are_located, carried_choice, repairs_inside }
 import ./scoring { score_of }
 
@@ -28,14 +26,14 @@ pub fn Split.on(self, side: Side) -> read Region {
 // A cut runs from one edge of its region's `area` to the other, but for its `breaks`. A region with
 // no split is a block, which is read line by line. `is_by_hand` says that the archivist overruled
 // the program here. `jutting` has the words that were in the way of an earlier cut and lie partly
-// in this area, whichever side they went to.
+// in this area, whichever side they went to. `median` is the median word height.
 pub type Region {
   pub readonly area: Rect,
   pub readonly words: List<Word>,
   pub readonly jutting: List<Word>,
   pub readonly candidates: List<Cut>,
   pub readonly gutters: List<Cut>,
-  pub readonly clear_score: Int,
+  pub readonly median: Int,
   pub readonly split: Split?,
   pub readonly is_by_hand: Bool,
 }
@@ -63,12 +61,12 @@ pub type Region {
 
   // The program takes the best cut, and stops just when no cut is clear or no word has a letter or
   // a digit.
-  claim @clear_score == median_height(@words)
+  claim @median == median_height(@words)
   claim @is_by_hand or match @split {
     some(split) => has_lettered_word(@words)
-      and split.cut.score() >= @clear_score
+      and split.cut.score() >= @median
       and every other in @candidates { other.score() <= split.cut.score() }
-    none => not has_lettered_word(@words) or every cut in @candidates { cut.score() < @clear_score }
+    none => not has_lettered_word(@words) or every cut in @candidates { cut.score() < @median }
   }
 
 spec fn are_placed(words: [Word], area: Rect, jutting: [Word]) -> Bool {
@@ -131,34 +129,25 @@ fn grow(
   claim result.jutting == in_way.filter(word => word.box.overlaps(area))
 
   ranked = candidates(words, rules)
-  threshold = clear_score(words)
-  gutters = blocked_gutters(words, rules, ranked, threshold)
+  median = median_word_height(words)
+  gutters = blocked_gutters(words, rules, ranked, median)
   jutting = in_way.filter(word => word.box.overlaps(area))
-  automatic = automatic_cut(words, ranked, threshold)
+  automatic = automatic_cut(words, ranked, median)
   (choice, is_by_hand) = carried_choice(repairs, words, ranked, gutters, automatic)
   if choice is some(cut) and not (ranked.has(cut) or gutters.has(cut)) {
     panic("the same words have the same cuts on offer")
   }
 
   split = choice.map(cut => divide(area, words, jutting, cut, rules, repairs))
-  Region {
-    area,
-    words,
-    jutting,
-    candidates: ranked,
-    gutters,
-    clear_score: threshold,
-    split,
-    is_by_hand,
-  }
+  Region { area, words, jutting, candidates: ranked, gutters, median, split, is_by_hand }
 }
 
 // Among marks alone no gap counts as clear, since even the spaces in `- - -` beat their height.
-fn automatic_cut(words: [Word], ranked: [Cut], threshold: Int) -> Cut? {
+fn automatic_cut(words: [Word], ranked: [Cut], median: Int) -> Cut? {
   if not has_lettered_word(words) { return none }
 
   best = try ranked.first()
-  if best.score() >= threshold { best } else { none }
+  if best.score() >= median { best } else { none }
 }
 
 fn divide(
@@ -215,7 +204,7 @@ pub fn Region.choices(self) -> List<Cut?> {
   claim result.size == @candidates.size + @gutters.size + 1
 
   var choices = @candidates.map(cut => some(cut))
-  clear_count = @candidates.count(cut => cut.score() >= @clear_score)
+  clear_count = @candidates.count(cut => cut.score() >= @median)
   choices.insert(if has_lettered_word(@words) { clear_count } else { 0 }, none)
   choices + @gutters.map(gutter => some(gutter))
 }
@@ -253,7 +242,7 @@ pub fn Region.recut(self, route: [Side], cut: Cut?, rules: [Rect]) -> Region {
       split: cut.map(
         chosen => divide(@area, @words, @jutting, chosen, rules, repairs_inside(self))
       ),
-      is_by_hand: cut != automatic_cut(@words, @candidates, @clear_score),
+      is_by_hand: cut != automatic_cut(@words, @candidates, @median),
     }
   }
 
@@ -297,12 +286,11 @@ pub proof fn automatic_cut_is_best(
   claim if region_at(root, route) is some(region)
       and not region.is_by_hand
       and is_gap_between(region.words, direction, gap) {
-    (other, threshold) =
-      (score_of(region.words, rules, direction, gap), median_height(region.words))
+    (other, median) = (score_of(region.words, rules, direction, gap), median_height(region.words))
     match region.split?.cut {
       some(cut) => has_lettered_word(region.words)
-        and score_of(region.words, rules, cut.direction, cut.gap) >= max(other, threshold)
-      none => other < threshold or not has_lettered_word(region.words)
+        and score_of(region.words, rules, cut.direction, cut.gap) >= max(other, median)
+      none => other < median or not has_lettered_word(region.words)
     }
   }
 

@@ -92,7 +92,7 @@ test "no number of marks changes the median, the scores or the cut among other w
 
   plain = Region.of_page(Page { words, rules })
   marked = Region.of_page(Page { words: respelled(thin, marks) + words, rules })
-  expect marked.clear_score == plain_median(words)
+  expect marked.median == plain_median(words)
   expect marked.candidates == plain.candidates and marked.cut() == plain.cut()
 }
 
@@ -100,7 +100,7 @@ test "any region of marks alone is a block, with its gaps still on offer" (sketc
   page = sketch.page()
   block = Region.of_page(Page { ..page, words: respelled(page.words, marks) })
   expect block.split is none and not block.is_by_hand and block.choices()[0] is none
-  expect block.clear_score == plain_median(page.words)
+  expect block.median == plain_median(page.words)
   expect block.candidates == Region.of_page(page).candidates
 }
 

@@ -1,13 +1,14 @@
 // Measures a page's slope, by trying slopes to see which one lines up the most edges of its words.
 import ./geometry { Rect }
-import ./page { Word, median_box_height }
+import ./page { Word, median_height_with_marks }
 import ./slope { Degrees, Slope, radians }
 
 // Returns 0 for a page that's level, or that doesn't clearly show a slope.
 pub fn measure(words: [Word]) -> Slope {
   require not words.is_empty()
 
-  height = median_box_height(words)
+  // Unlike a region's median, this counts every box, so many dots or dashes can lower it.
+  height = median_height_with_marks(words)
   tolerance = 1.0 + F64(height) / 12.0
   runs = find_runs(words, height, tolerance)
   lines = runs.filter(run => run.size > 1).flat_map(run => top_and_bottom(run))

@@ -1,7 +1,7 @@
 // Finds the words that are as deep as several lines, such as braces and large initials. Each is
 // level with all of those lines, so it's set aside until they're in order.
 import ../geometry { Rect }
-import ./shape { Shape, are_stacked, typical_height }
+import ./shape { Shape, are_stacked, full_type_height }
 import ../page { Word, has_lettered_word }
 
 // How many words to each side of a word are consulted, and in how many bands from its top.
@@ -44,10 +44,10 @@ pub fn set_aside(words: [Word]) -> Parted {
 // tallest word, since an initial's can be wider than the rest of a short story.
 fn body_type_height(words: [Word]) -> Int {
   var lettered = words.filter(word => word.is_lettered())
-  if lettered.size < 2 { return typical_height(words) }
+  if lettered.size < 2 { return full_type_height(words) }
 
   lettered.remove(lettered.find_max_by(word => word.box.y.length()) else panic("there are two"))
-  typical_height(lettered)
+  full_type_height(lettered)
 }
 
 fn Survey.new(words: [Word]) -> Survey {
@@ -112,13 +112,13 @@ fn is_brace(shape: Shape) -> Bool { shape.is_mark() and shape.first_char is '{' 
 fn dwarfs(large: Shape, small: Shape) -> Bool { 2 * large.height() >= 3 * small.height() }
 
 // Lines are at least three quarters of the type's height apart, even where their boxes overlap.
-pub fn is_a_line_lower(drop: Int, text_height: Int) -> Bool { 4 * drop >= 3 * text_height }
+pub fn is_a_line_lower(drop: Int, type_height: Int) -> Bool { 4 * drop >= 3 * type_height }
 
 // Whether a box reaches well into the lower part of an initial's word, as its second line does.
 // An italic neighbor overlaps the word by less than half of its own width and height.
-pub fn is_tucked_into(word: Rect, box: Rect, text_height: Int) -> Bool {
+pub fn is_tucked_into(word: Rect, box: Rect, type_height: Int) -> Bool {
   2 * word.x.shared(box.x) >= min(box.x.length(), box.y.length())
-    and is_a_line_lower(box.y.start - word.y.start, text_height)
+    and is_a_line_lower(box.y.start - word.y.start, type_height)
 }
 
 fn Survey.is_under_letters(self, shape: Shape, lower: Shape) -> Bool {

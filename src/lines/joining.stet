@@ -2,7 +2,7 @@
 // and lines are joined along the best links first, unless that would put one word over another.
 import ./links { Link }
 import ./ranking { best_first }
-import ./shape { Shape, are_near, are_stacked, are_surely_level, typical_height }
+import ./shape { Shape, are_near, are_stacked, are_surely_level, full_type_height }
 import ./sweep { find_links }
 import ../page { Word }
 
@@ -13,12 +13,12 @@ const context_words = 8
 data Line { members: List<Size>, is_only_marks: Bool }
 
 // `line_of` has each word's position in `lines`. A line is left empty once it's joined to another.
-type Joiner { shapes: List<Shape>, text_height: Int, lines: List<Line>, line_of: List<Size> }
+type Joiner { shapes: List<Shape>, type_height: Int, lines: List<Line>, line_of: List<Size> }
 
 // Takes words that are sorted from left to right, and returns the line of each. The lines are
 // numbered from 0, in the order that they start in.
 pub fn line_numbers(words: [Word]) -> List<Size> {
-  height = typical_height(words)
+  height = full_type_height(words)
   var joiner = Joiner.new(words.map(word => Shape.new(word, height)), height)
   found = find_links(joiner.shapes, height)
   for link in best_first(found, joiner.shapes) { joiner.join(link) }
@@ -27,11 +27,11 @@ pub fn line_numbers(words: [Word]) -> List<Size> {
   joiner.line_of.map(line => numbers.get_or_insert(line, numbers.size))
 }
 
-fn Joiner.new(take shapes: List<Shape>, text_height: Int) -> Joiner {
+fn Joiner.new(take shapes: List<Shape>, type_height: Int) -> Joiner {
   lines =
     List.filled_by(shapes.size, at => Line { members: [at], is_only_marks: shapes[at].is_mark() })
   line_of = lines.map(line => line.members[0])
-  Joiner { shapes, text_height, lines, line_of }
+  Joiner { shapes, type_height, lines, line_of }
 }
 
 fn Joiner.join(edit self, link: Link) {
@@ -80,7 +80,7 @@ fn Joiner.has_nearer_word(self, link: Link, far: Size, other: Size) -> Bool {
   if line.is_only_marks { return false }
 
   // The nearer word may be too short to show how high the line goes.
-  if are_surely_level(@shapes[link.left], @shapes[link.right], @text_height) { return false }
+  if are_surely_level(@shapes[link.left], @shapes[link.right], @type_height) { return false }
 
   at = line.place_for(other)
   before = line.members[..at].last_where(word => @shapes[word].shows_its_line())
@@ -96,7 +96,7 @@ fn Joiner.has_nearer_word(self, link: Link, far: Size, other: Size) -> Bool {
 fn Joiner.is_borne_out(self, stray: Size, other: Size) -> Bool {
   (mark, word, line) = (@shapes[stray], @shapes[other], @line_with(other))
   neighbors = line.neighbors(stray)
-  if not neighbors.any(at => are_near(mark, @shapes[at], @text_height)) { return false }
+  if not neighbors.any(at => are_near(mark, @shapes[at], @type_height)) { return false }
 
   is_like_row = neighbors.size == 1 and @is_repeated(stray, other)
   tall = @nearest_tall_word(line, stray)

@@ -35,23 +35,23 @@ pub fn Link.stray_and_other(self, shapes: [Shape]) -> (Size, Size) {
 }
 
 // Returns none if nothing suggests that they share a line.
-pub fn judge(a: Shape, b: Shape, text_height: Int) -> Verdict? {
+pub fn judge(a: Shape, b: Shape, type_height: Int) -> Verdict? {
   match (a.kind, b.kind) {
-    (:word, :word) => judge_words(a, b, text_height)
-    (:mark, :word) => judge_mark_and_word(a, b, text_height)
-    (:word, :mark) => judge_mark_and_word(b, a, text_height)
-    (:mark, :mark) | (:blank, :blank) => judge_marks(a, b, text_height)
-    (:blank, :word) => judge_blank_and_word(a, b, text_height)
-    (:word, :blank) => judge_blank_and_word(b, a, text_height)
-    (:blank, :mark) => judge_blank_and_mark(a, b, text_height)
-    (:mark, :blank) => judge_blank_and_mark(b, a, text_height)
+    (:word, :word) => judge_words(a, b, type_height)
+    (:mark, :word) => judge_mark_and_word(a, b, type_height)
+    (:word, :mark) => judge_mark_and_word(b, a, type_height)
+    (:mark, :mark) | (:blank, :blank) => judge_marks(a, b, type_height)
+    (:blank, :word) => judge_blank_and_word(a, b, type_height)
+    (:word, :blank) => judge_blank_and_word(b, a, type_height)
+    (:blank, :mark) => judge_blank_and_mark(a, b, type_height)
+    (:mark, :blank) => judge_blank_and_mark(b, a, type_height)
   }
 }
 
 // Near words are level if they share two thirds of the shorter one's height, as "you" and "the" do.
 // A third is enough to link them, but could be a tail that reaches into the next line.
-fn judge_words(a: Shape, b: Shape, text_height: Int) -> Verdict? {
-  if not are_near(a, b, text_height) { return judge_by_height(a, b) }
+fn judge_words(a: Shape, b: Shape, type_height: Int) -> Verdict? {
+  if not are_near(a, b, type_height) { return judge_by_height(a, b) }
 
   (short, tall) = shorter_and_taller(a, b)
   shared = a.box.y.shared(b.box.y)
@@ -59,7 +59,7 @@ fn judge_words(a: Shape, b: Shape, text_height: Int) -> Verdict? {
 
   is_uneven = 3 * shared >= short.height()
     or is_superscript(a, b)
-    or is_raised_or_lowered(short.box.y, tall.box.y, text_height)
+    or is_raised_or_lowered(short.box.y, tall.box.y, type_height)
   if is_uneven { Verdict { evidence: :uneven } } else { none }
 }
 
@@ -69,11 +69,11 @@ fn judge_by_height(a: Shape, b: Shape) -> Verdict? {
 
 // Small letters, such as the raised "th" of a date, may only just overlap the word beside them.
 // What sticks out by more than half of that word's height is likelier to be in the next line.
-fn is_raised_or_lowered(short: Span, tall: Span, text_height: Int) -> Bool {
+fn is_raised_or_lowered(short: Span, tall: Span, type_height: Int) -> Bool {
   shared = short.shared(tall)
   shared > 0
     and 2 * (short.length() - shared) <= tall.length()
-    and fit_one_line(short, tall, text_height)
+    and fit_one_line(short, tall, type_height)
 }
 
 // A tall letter or two, or a footnote's number, may stand mostly above a short word. Being in
@@ -88,10 +88,10 @@ fn is_superscript(a: Shape, b: Shape) -> Bool {
 }
 
 // A mark that's about as tall as the word, such as ; or !, is first tried like any other word.
-fn judge_mark_and_word(mark: Shape, word: Shape, text_height: Int) -> Verdict? {
-  is_near = are_near(mark, word, text_height)
+fn judge_mark_and_word(mark: Shape, word: Shape, type_height: Int) -> Verdict? {
+  is_near = are_near(mark, word, type_height)
   if not mark.is_small_mark_beside(word) {
-    judge_words(mark, word, text_height) else judge_doubtful_mark(mark, word, is_near)
+    judge_words(mark, word, type_height) else judge_doubtful_mark(mark, word, is_near)
   } else if mark.reaches(word, is_near) {
     own_mark_verdict(mark, word, is_near)
   } else {
@@ -118,13 +118,13 @@ fn judge_doubtful_mark(mark: Shape, word: Shape, is_near: Bool) -> Verdict? {
   }
 }
 
-fn judge_marks(a: Shape, b: Shape, text_height: Int) -> Verdict? {
-  is_near = are_near(a, b, text_height)
+fn judge_marks(a: Shape, b: Shape, type_height: Int) -> Verdict? {
+  is_near = are_near(a, b, type_height)
   if are_in_line(a, b) {
     Verdict { evidence: if is_near and are_like_marks(a, b) { :level } else { :in_line } }
-  } else if is_near and fit_one_row(a, b, text_height) {
+  } else if is_near and fit_one_row(a, b, type_height) {
     Verdict { evidence: :high_and_low, condition: :if_both_stray }
-  } else if are_usually_placed(a, b, text_height) {
+  } else if are_usually_placed(a, b, type_height) {
     Verdict { evidence: :plausible, condition: :if_both_stray }
   } else {
     none
@@ -139,41 +139,41 @@ fn are_like_marks(a: Shape, b: Shape) -> Bool {
 
 // Unless the upper mark is usually printed higher than the other, they're likelier to be two rows.
 // So then they have to fit the type's short letters, which are two thirds as high.
-fn fit_one_row(a: Shape, b: Shape, text_height: Int) -> Bool {
+fn fit_one_row(a: Shape, b: Shape, type_height: Int) -> Bool {
   (short, tall) = shorter_and_taller(a, b)
   (upper, lower) = upper_and_lower(a, b)
   is_usual = Int(upper.place) < Int(lower.place)
-  fit_one_line(short.box.y, tall.box.y, if is_usual { text_height } else { 2 * text_height / 3 })
+  fit_one_line(short.box.y, tall.box.y, if is_usual { type_height } else { 2 * type_height / 3 })
 }
 
 // The upper mark is one that's usually printed higher, and the lower is too close to be a row down.
-fn are_usually_placed(a: Shape, b: Shape, text_height: Int) -> Bool {
+fn are_usually_placed(a: Shape, b: Shape, type_height: Int) -> Bool {
   (upper, lower) = upper_and_lower(a, b)
-  Int(upper.place) < Int(lower.place) and lower.box.y.middle() - upper.box.y.middle() <= text_height
+  Int(upper.place) < Int(lower.place) and lower.box.y.middle() - upper.box.y.middle() <= type_height
 }
 
 // A line is less than twice the height of its type, from its highest ink to its lowest.
-fn fit_one_line(short: Span, tall: Span, text_height: Int) -> Bool {
-  short.union(tall).length() <= min(mark_heights * tall.length(), 2 * text_height)
+fn fit_one_line(short: Span, tall: Span, type_height: Int) -> Bool {
+  short.union(tall).length() <= min(mark_heights * tall.length(), 2 * type_height)
 }
 
 // A blank can lie wholly under its own line, and so be closer to the next one.
-fn judge_blank_and_word(blank: Shape, word: Shape, text_height: Int) -> Verdict? {
+fn judge_blank_and_word(blank: Shape, word: Shape, type_height: Int) -> Verdict? {
   if blank.is_high_beside(word) {
     judge_high_blank(blank, word)
   } else if blank.is_at_foot_of(word) {
-    own_mark_verdict(blank, word, are_near(blank, word, text_height))
+    own_mark_verdict(blank, word, are_near(blank, word, type_height))
   } else {
     none
   }
 }
 
-fn judge_blank_and_mark(blank: Shape, mark: Shape, text_height: Int) -> Verdict? {
+fn judge_blank_and_mark(blank: Shape, mark: Shape, type_height: Int) -> Verdict? {
   if blank.is_high_beside(mark) {
     judge_high_blank(blank, mark)
   } else if are_in_line(blank, mark) {
     Verdict { evidence: :plausible, condition: :if_stray }
-  } else if not blank.is_too_far_under(mark.foot_of_line(text_height), text_height) {
+  } else if not blank.is_too_far_under(mark.foot_of_line(type_height), type_height) {
     Verdict { evidence: :plausible, condition: :if_both_stray }
   } else {
     none

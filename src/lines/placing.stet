@@ -2,29 +2,29 @@
 import ../geometry { Rect }
 import ../page { Word, has_lettered_word }
 import ./deep { is_a_line_lower, is_tucked_into }
-import ./shape { Shape, typical_height }
+import ./shape { Shape, full_type_height }
 
 // Lines are numbered from 0 at the top. A new line at the very bottom is above one past the last.
 pub type Destination = in_line(Size) | new_line_above(Size)
 
-// It has a track for each line. `text_height` is that of these lines, which have no deep words.
-pub type Placer { tracks: List<Track>, text_height: Int }
+// It has a track for each line. `type_height` is that of these lines, which have no deep words.
+pub type Placer { tracks: List<Track>, type_height: Int }
 
 // Takes lines that are ordered from top to bottom.
 pub fn Placer.new(lines: [List<Word>]) -> Placer {
   Placer {
     tracks: lines.map(line => Track.new(line)),
-    text_height: typical_height(lines.flat_map(line => line)),
+    type_height: full_type_height(lines.flat_map(line => line)),
   }
 }
 
 pub fn Placer.destination(self, deep_word: Word) -> Destination {
-  (shape, box) = (Shape.new(deep_word, @text_height), deep_word.box)
+  (shape, box) = (Shape.new(deep_word, @type_height), deep_word.box)
   line = @highest_line_beside(shape)
     else return :new_line_above(@tracks.count(track => track.nearest(box).y.start < box.y.start))
 
   starts_under_letters = not shape.is_single
-    and @tracks[line].boxes.any(other => is_tucked_into(box, other, @text_height))
+    and @tracks[line].boxes.any(other => is_tucked_into(box, other, @type_height))
   if starts_under_letters { :new_line_above(line) } else { :in_line(line) }
 }
 
@@ -36,7 +36,7 @@ fn Placer.highest_line_beside(self, shape: Shape) -> Size? {
   rows_of_specks = @tracks[highest..].find_where(track => {
     not track.is_only_marks
       and track.is_beside(box)
-      and not is_a_line_lower(track.nearest(box).y.start - box.y.start, @text_height)
+      and not is_a_line_lower(track.nearest(box).y.start - box.y.start, @type_height)
   })
 
   highest + (rows_of_specks else 0)

@@ -62,9 +62,11 @@ fn full_height(word: Word) -> Int {
   if word.text.bytes.all(byte => short_letters.has(byte)) { 3 * height / 2 } else { height }
 }
 
-// The median full height of the lettered words, each counted by its width so that tiny ones have
-// little say. If there are only marks, it's a guess at the letters that would go with them.
-pub fn typical_height(words: [Word]) -> Int {
+// How high the type's tall letters are, which is what "the type's height" means in this folder. It
+// isn't the median word height that cuts go by, since short words count at their full height, and
+// each word counts by its width, so that tiny ones have little say. If there are only marks, it's a
+// guess that their letters would be twice as tall.
+pub fn full_type_height(words: [Word]) -> Int {
   sizes = words.filter_map(word => {
     if word.is_lettered() { (full_height(word), word.box.x.length()) } else { none }
   })
@@ -78,37 +80,37 @@ pub fn typical_height(words: [Word]) -> Int {
   2 * (words.map(word => word.box.y.length()).max() else 0)
 }
 
-pub fn Shape.new(word: Word, text_height: Int) -> Shape {
-  kind = kind_of(word, text_height)
+pub fn Shape.new(word: Word, type_height: Int) -> Shape {
+  kind = kind_of(word, type_height)
   Shape {
     box: word.box,
     kind,
     is_single: word.text.chars.filter(is_letter_or_digit).size <= 1,
     has_tall_letter: kind is :word and word.text.chars.any(is_tall_letter),
     first_char: word.text.chars.first() else panic("a word isn't empty"),
-    is_footnote: is_footnote_number(word, text_height),
+    is_footnote: is_footnote_number(word, type_height),
     place: usual_place(word.text),
   }
 }
 
-fn kind_of(word: Word, text_height: Int) -> Kind {
-  if is_blank(word, text_height) { return :blank }
-  if is_tiny(word.box, text_height) or not word.is_lettered() { :mark } else { :word }
+fn kind_of(word: Word, type_height: Int) -> Kind {
+  if is_blank(word, type_height) { return :blank }
+  if is_tiny(word.box, type_height) or not word.is_lettered() { :mark } else { :word }
 }
 
-fn is_blank(word: Word, text_height: Int) -> Bool {
-  word.text.bytes.all(byte => byte == '_') and is_at_most(word.box.y, blank_height, of: text_height)
+fn is_blank(word: Word, type_height: Int) -> Bool {
+  word.text.bytes.all(byte => byte == '_') and is_at_most(word.box.y, blank_height, of: type_height)
 }
 
 // No ordinary letter is this small, so it's a raised number or a mark that was misread.
-fn is_tiny(box: Rect, text_height: Int) -> Bool {
-  is_at_most(box.x, tiny_width, of: text_height) and is_at_most(box.y, tiny_height, of: text_height)
+fn is_tiny(box: Rect, type_height: Int) -> Bool {
+  is_at_most(box.x, tiny_width, of: type_height) and is_at_most(box.y, tiny_height, of: type_height)
 }
 
-fn is_footnote_number(word: Word, text_height: Int) -> Bool {
+fn is_footnote_number(word: Word, type_height: Int) -> Bool {
   word.text.bytes.all(byte => byte.is_digit())
-    and is_at_most(word.box.y, footnote_height, of: text_height)
-    and is_at_most(word.box.x, word.text.size * footnote_digit_width, of: text_height)
+    and is_at_most(word.box.y, footnote_height, of: type_height)
+    and is_at_most(word.box.x, word.text.size * footnote_digit_width, of: type_height)
 }
 
 fn is_at_most(side: Span, percent: Int, of: Int) -> Bool { 100 * side.length() <= percent * of }
@@ -141,17 +143,17 @@ pub fn Shape.is_small_mark_beside(self, word: Shape) -> Bool {
     and is_at_most(@box.y, small_mark_height(@place), of: word.height())
 }
 
-pub fn are_near(a: Shape, b: Shape, text_height: Int) -> Bool {
-  -a.box.x.shared(b.box.x) <= near_heights * max(max(a.height(), b.height()), text_height)
+pub fn are_near(a: Shape, b: Shape, type_height: Int) -> Bool {
+  -a.box.x.shared(b.box.x) <= near_heights * max(max(a.height(), b.height()), type_height)
 }
 
 pub fn are_in_line(a: Shape, b: Shape) -> Bool { a.box.y.shares_half(b.box.y) }
 
 // Whether two words are so plainly level that neither a slope nor a large box could explain it.
-pub fn are_surely_level(a: Shape, b: Shape, text_height: Int) -> Bool {
+pub fn are_surely_level(a: Shape, b: Shape, type_height: Int) -> Bool {
   (short, tall) = shorter_and_taller(a, b)
   not (a.is_mark() or b.is_mark())
-    and is_at_most(tall.box.y, ordinary_height, of: text_height)
+    and is_at_most(tall.box.y, ordinary_height, of: type_height)
     and short.is_level_with(tall)
 }
 
@@ -192,10 +194,10 @@ pub fn Shape.is_high_beside(self, other: Shape) -> Bool {
 }
 
 // Where the letters of a mark's line would stand, if it's at its usual place.
-pub fn Shape.foot_of_line(self, text_height: Int) -> Int {
+pub fn Shape.foot_of_line(self, type_height: Int) -> Int {
   match @place {
-    :high => @box.y.start + text_height
-    :middle => @box.y.middle() + text_height / 2
+    :high => @box.y.start + type_height
+    :middle => @box.y.middle() + type_height / 2
     :low => @box.y.end
   }
 }

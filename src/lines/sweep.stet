@@ -10,7 +10,7 @@ const huge_heights = 8
 
 // Returns the links between words that are sorted from left to right. Each word is only compared
 // with those that can be seen by looking left from it.
-pub fn find_links(shapes: [Shape], text_height: Int) -> List<Link> {
+pub fn find_links(shapes: [Shape], type_height: Int) -> List<Link> {
   tallest = shapes.map(shape => shape.height()).max() else 0
 
   // Two words whose tops are further apart than this are never linked.
@@ -21,7 +21,7 @@ pub fn find_links(shapes: [Shape], text_height: Int) -> List<Link> {
     start = visible.partition_point(left => shapes[left].box.y.start < top - reach)
     end = visible.partition_point(left => shapes[left].box.y.start <= top + reach)
     for left in visible[start..end] {
-      verdict = judge(shapes[left], shape, text_height) else continue
+      verdict = judge(shapes[left], shape, type_height) else continue
       links.push(Link { left, right, verdict })
     }
 
