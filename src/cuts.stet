@@ -2,7 +2,7 @@
 import ./coverage { covered_length, is_covered }
 import ./gaps { find_gaps, is_gap }
 import ./geometry { Coordinate, Direction, Rect, Span }
-import ./page { Word, bounds, median_height, median_word_height }
+import ./page { Word, bounds, has_lettered_word, median_height }
 import ./scoring { is_ruled_at, ruled_count, ruled_share, score_of }
 
 // A printed line that runs the whole length of a gap counts as much as this many word heights.
@@ -96,21 +96,31 @@ pub spec fn is_ranked(cuts: [Cut]) -> Bool {
 
 // Returns every cut, best first. In a tie, columns come before rows, and then the cut that's nearer
 // the middle, which keeps the tree shallow for an evenly spaced list.
-pub fn candidates(words: [Word], rules: [Rect]) -> List<Cut> {
+pub fn candidates(words: [Word], rules: [Rect], median: Int) -> List<Cut> {
   require not words.is_empty()
+  proved require median == median_height(words)
   claim are_all_cuts(words, result) and is_ranked(result)
   claim are_measured(words, rules, result)
 
   box = bounds(words)
-  cuts = cuts_running(:vertical, words, rules) + cuts_running(:horizontal, words, rules)
+  cuts =
+    cuts_running(:vertical, words, rules, median) + cuts_running(:horizontal, words, rules, median)
   cuts.sorted_by(cut => {
     off_center = (cut.position() - box.across(cut.direction).middle()).abs()
     (-cut.score(), Int(cut.direction), off_center)
   })
 }
 
-fn cuts_running(direction: Direction, words: [Word], rules: [Rect]) -> List<Cut> {
+// The candidates that the program would cut by itself, best first. A gap that scores less than the
+// median word height is likely to be the space between two words or two lines. Marks alone give no
+// such measure, since even the spaces in `- - -` beat their height.
+pub fn clear_cuts(words: [Word], ranked: [Cut], median: Int) -> List<Cut> {
+  if has_lettered_word(words) { ranked.filter(cut => cut.score() >= median) } else { [] }
+}
+
+fn cuts_running(direction: Direction, words: [Word], rules: [Rect], median: Int) -> List<Cut> {
   require not words.is_empty()
+  proved require median == median_height(words)
   claim are_measured(words, rules, result)
   claim every cut in result {
     cut.direction == direction and not cut.is_blocked and is_gap_between(words, direction, cut.gap)
@@ -125,7 +135,6 @@ fn cuts_running(direction: Direction, words: [Word], rules: [Rect]) -> List<Cut>
   reach = bounds(words).along(direction)
   prove words.map(word => word.box.along(direction).start).min() == reach.start
   prove words.map(word => word.box.along(direction).end).max() == reach.end
-  median = median_word_height(words)
   find_gaps(words.map(word => word.box.across(direction)))
     .map(gap => { Cut.measured(direction, gap, reach, median, rules) })
 }

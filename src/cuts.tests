@@ -1,10 +1,14 @@
 import ./fixtures { Sketch, drawn, rect }
-import ./page { Page }
+import ./page { Page, median_word_height }
+
+fn candidates_of(words: [Word], rules: [Rect]) -> List<Cut> {
+  candidates(words, rules, median_word_height(words))
+}
 
 // The direction, width, ruled share and score of each cut, best first.
 fn measurements(drawing: Str) -> List<(Direction, Int, Int, Int)> {
   page = drawn(drawing)
-  cuts = candidates(page.words, page.rules)
+  cuts = candidates_of(page.words, page.rules)
   cuts.map(cut => (cut.direction, cut.gap.length(), cut.ruled_percent, cut.score()))
 }
 
@@ -27,7 +31,7 @@ test "a double line counts once, and only beside the words" {
 
 test "a line that crosses a gap adds nothing to it" {
   words = drawn("aa   bb").words
-  expect candidates(words, [rect(20, 8, 50, 12)]).map(cut => cut.score()) == [30]
+  expect candidates_of(words, [rect(20, 8, 50, 12)]).map(cut => cut.score()) == [30]
 }
 
 test "a tie goes to a column, and then to the cut nearest the middle" {
@@ -35,20 +39,20 @@ test "a tie goes to a column, and then to the cut nearest the middle" {
     Word { text: "a", box: rect(x, y, x + 10, y + 10) }
   })
 
-  expect candidates(square, []).map(cut => cut.direction) == [:vertical, :horizontal]
-  expect candidates(drawn("a b c d").words, []).map(cut => cut.position()) == [35, 15, 55]
+  expect candidates_of(square, []).map(cut => cut.direction) == [:vertical, :horizontal]
+  expect candidates_of(drawn("a b c d").words, []).map(cut => cut.position()) == [35, 15, 55]
 }
 
 test "the largest coordinates don't overflow a score" {
   far = 1_000_000_000
   words = [rect(-far, -far, -1, far), rect(1, -far, far, far)].map(box => Word { text: "a", box })
-  expect candidates(words, [rect(0, -far, 0, far)]).map(cut => cut.score()) == [4 * far + 2]
+  expect candidates_of(words, [rect(0, -far, 0, far)]).map(cut => cut.score()) == [4 * far + 2]
 }
 
 test "a thick or askew line counts if its middle is in the gap, even at the gap's edge" {
   (left, right, score) = each((10, 26, 30), (12, 28, 62), (42, 58, 62), (44, 58, 30))
   words = drawn("aa   bb").words
-  expect candidates(words, [rect(left, 0, right, 20)]).map(cut => cut.score()) == [score]
+  expect candidates_of(words, [rect(left, 0, right, 20)]).map(cut => cut.score()) == [score]
 }
 
 test "of two middle heights, the median is the taller" {
@@ -96,7 +100,7 @@ test "scores agree with a plain count, in both directions and for lines of any t
   boxes = words.map(word => word.box)
   height = boxes.map(box => box.y.end - box.y.start).sorted()[boxes.size / 2]
   expect median_word_height(words) == height
-  for cut in candidates(words, rules) {
+  for cut in candidates_of(words, rules) {
     expect (cut.ruled_percent, cut.score()) == match cut.direction {
       :vertical => plain_measures(boxes, rules, cut.gap, height)
       :horizontal => plain_measures(boxes.map(turned), rules.map(turned), cut.gap, height)

@@ -22,8 +22,8 @@ pub fn blocked_gutters(words: [Word], rules: [Rect], candidates: [Cut], median: 
   claim every cut in result { is_gutter_among(words, cut) }
 
   // A gap is nearly clear all over, so it's within any strip that has its middle.
-  clear_gaps = candidates.filter(cut => cut.direction is :vertical and cut.score() >= median)
-  middles = clear_gaps.map(cut => cut.position()).sorted()
+  real_gutters = candidates.filter(cut => cut.direction is :vertical and cut.score() >= median)
+  middles = real_gutters.map(cut => cut.position()).sorted()
   reach = bounds(words).y
   nearly_clear_strips(words, reach.length()).filter_map(strip => {
     next = middles.get(middles.partition_point(middle => middle < strip.start))

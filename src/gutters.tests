@@ -3,7 +3,8 @@ import ./page { Page, median_word_height }
 
 fn gutters_of(page: Page) -> List<Cut> {
   Page { words, rules } = page
-  blocked_gutters(words, rules, cuts.candidates(words, rules), median_word_height(words))
+  median = median_word_height(words)
+  blocked_gutters(words, rules, cuts.candidates(words, rules, median), median)
 }
 
 // The position, width and ruled share of each blocked gutter.

@@ -1,7 +1,7 @@
 // The tree of regions that cutting a page again and again produces.
 import ./carrying { follows, marked_inside }
 import ./coverage { is_covered }
-import ./cuts { Cut, are_all_cuts, are_measured, candidates, is_gap_between, is_ranked }
+import ./cuts { Cut, are_all_cuts, are_measured, candidates, clear_cuts, is_gap_between, is_ranked }
 import ./geometry { Direction, Rect, Span, has_middle_in, is_inside }
 import ./gutters { blocked_gutters, is_gutter_among }
 import ./page { Page, Word, bounds, has_lettered_word, median_height, median_word_height }
@@ -128,11 +128,11 @@ fn grow(
   claim is_scored_by(result, rules)
   claim result.jutting == in_way.filter(word => word.box.overlaps(area))
 
-  ranked = candidates(words, rules)
   median = median_word_height(words)
+  ranked = candidates(words, rules, median)
   gutters = blocked_gutters(words, rules, ranked, median)
   jutting = in_way.filter(word => word.box.overlaps(area))
-  automatic = automatic_cut(words, ranked, median)
+  automatic = clear_cuts(words, ranked, median).first()
   (choice, is_by_hand) = carried_choice(repairs, words, ranked, gutters, automatic)
   if choice is some(cut) and not (ranked.has(cut) or gutters.has(cut)) {
     panic("the same words have the same cuts on offer")
@@ -140,14 +140,6 @@ fn grow(
 
   split = choice.map(cut => divide(area, words, jutting, cut, rules, repairs))
   Region { area, words, jutting, candidates: ranked, gutters, median, split, is_by_hand }
-}
-
-// Among marks alone no gap counts as clear, since even the spaces in `- - -` beat their height.
-fn automatic_cut(words: [Word], ranked: [Cut], median: Int) -> Cut? {
-  if not has_lettered_word(words) { return none }
-
-  best = try ranked.first()
-  if best.score() >= median { best } else { none }
 }
 
 fn divide(
@@ -204,8 +196,7 @@ pub fn Region.choices(self) -> List<Cut?> {
   claim result.size == @candidates.size + @gutters.size + 1
 
   var choices = @candidates.map(cut => some(cut))
-  clear_count = @candidates.count(cut => cut.score() >= @median)
-  choices.insert(if has_lettered_word(@words) { clear_count } else { 0 }, none)
+  choices.insert(clear_cuts(@words, @candidates, @median).size, none)
   choices + @gutters.map(gutter => some(gutter))
 }
 
@@ -242,7 +233,7 @@ pub fn Region.recut(self, route: [Side], cut: Cut?, rules: [Rect]) -> Region {
       split: cut.map(
         chosen => divide(@area, @words, @jutting, chosen, rules, repairs_inside(self))
       ),
-      is_by_hand: cut != automatic_cut(@words, @candidates, @median),
+      is_by_hand: cut != clear_cuts(@words, @candidates, @median).first(),
     }
   }
 
