@@ -170,11 +170,11 @@ pub fn App.select_suspect(edit self) -> Bool {
   false
 }
 
-// Highlights the next gutter of a blocked region, going round from the last to the first. Returns
-// false if there's none.
+// Highlights the next blocked gutter that's pending, going round from the last to the first.
+// Returns false if there's none.
 pub fn App.select_gutter(edit self) -> Bool {
   claim if result {
-    @pane is :gaps and @row().region.is_blocked() and @highlighted_cut()?.is_blocked == true
+    @pane is :gaps and @row().region.has_pending_gutter() and @highlighted_cut()?.is_blocked == true
   } else {
     self == old self
   }
@@ -183,7 +183,7 @@ pub fn App.select_gutter(edit self) -> Bool {
   for distance in 0..=count {
     index = (@selected + distance) % count
     region = @outline.rows[index].region
-    if not region.is_blocked() { continue }
+    if not region.has_pending_gutter() { continue }
 
     from = if distance == 0 { @choice + 1 } else { 0 }
     found = region.choices()[from..].find_where(choice => choice is some(cut) and cut.is_blocked)

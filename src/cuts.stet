@@ -40,8 +40,9 @@ pub fn Cut.position(self) -> Coordinate { @gap.middle() }
 
 pub fn Cut.score(self) -> Int { @gap.length() + @rule_bonus }
 
-// Whether the exact middle of the word's box is to the left of the cut, above it or on it.
-pub fn Cut.is_after(self, word: Word) -> Bool {
+// Whether the word goes to the side that's read first. It does if the exact middle of its box is to
+// the left of the cut, above it or on it.
+pub fn Cut.puts_first(self, word: Word) -> Bool {
   Span { start, end } = word.box.across(@direction)
   start + end <= 2 * @position()
 }

@@ -1,6 +1,7 @@
-// Pages for the tests of other modules.
+// Pages and helpers for the tests of other modules.
 import ./geometry { Rect, Span }
 import ./page { Page, Word }
+import ./region { Region, Side }
 
 pub fn rect(left: Int, top: Int, right: Int, bottom: Int) -> Rect {
   Rect { x: Span { start: left, end: right }, y: Span { start: top, end: bottom } }
@@ -191,4 +192,11 @@ pub fn source(words: [Word]) -> Text {
   })
 
   lines.join("")
+}
+
+// The region that a route leads to.
+pub fn part_at(root: Region, route: [Side]) -> read Region {
+  [side, ..] = route else return root
+  some(split) = root.split else panic("the route goes on past a block")
+  part_at(split.on(side), route[1..])
 }

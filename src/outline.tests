@@ -1,4 +1,4 @@
-import ./fixtures { Sketch, drawn }
+import ./fixtures { Sketch, drawn, part_at }
 
 test "cuts are numbered in the order they're made, and each has its seam" {
   outline = Outline(Frozen.of(Region.of_page(drawn("HEADLINE\n\naa   cc\nbb   dd"))))
@@ -13,7 +13,7 @@ test "the lines are the exported text, and each route leads to its region" (sket
   root = Frozen.of(Region.of_page(sketch.page()))
   outline = Outline(root)
   expect outline.lines.map(line => "{line.text}\n").join("") == reading.text(root.value)
-  for row in outline.rows { expect root.at(row.route) == row.region.value }
+  for row in outline.rows { expect part_at(root, row.route) == row.region.value }
 }
 
 test "a phrase is found within a line, over lines and across a seam" {

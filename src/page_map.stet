@@ -68,7 +68,7 @@ pub fn draw(edit frame: Frame, app: App) {
   }
 
   for word in selected.words {
-    is_second = cut is some(chosen) and not chosen.is_after(word)
+    is_second = cut is some(chosen) and not chosen.puts_first(word)
     dots.fill(scale, word.box, side_style(if is_second { :second } else { :first }))
   }
 

@@ -125,7 +125,11 @@ pub fn draw_regions(edit frame: Frame, app: App) {
       style: suspect_style,
     }
 
-    blocked = Run { text: if row.region.is_blocked() { "⊘ " } else { "" }, style: in_way_style }
+    blocked = Run {
+      text: if row.region.has_pending_gutter() { "⊘ " } else { "" },
+      style: in_way_style,
+    }
+
     [[tree, blocked, warning, Run { text: row_label(app, row), style }]]
   })
 }

@@ -1,5 +1,5 @@
 import random
-import ./fixtures { Sketch, drawn, listed, quoted_line, rect, small_lettered_line }
+import ./fixtures { Sketch, drawn, listed, part_at, quoted_line, rect, small_lettered_line }
 import ./page { Page }
 import ./typesetting {
   Face, Ink, Lettering, Marks, Phrase, Punctuation, Scale, Slope, scanned, set_line,
@@ -1074,6 +1074,6 @@ test "the example's shipwreck leaps into the soap, until its third cut is change
   expect text(tree).contains("clinging\nto the\n\nMARLOW'S SOAP.")
 
   route: region.Route = [:second, :first]
-  repaired = text(tree.recut(route, tree.at(route).candidates[1], page.rules))
+  repaired = text(tree.recut(route, part_at(tree, route).candidates[1], page.rules))
   expect repaired.contains("clinging\nto the\n\nstump of the mizzen")
 }

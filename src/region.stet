@@ -115,23 +115,27 @@ pub fn Region.of_page(page: Page) -> Region {
   root
 }
 
+// `straddling` has words that lie across any of the cuts above. Those that reach into `area` become
+// the region's `jutting`.
 fn grow(
   area: Rect,
   take words: List<Word>,
-  in_way: [Word],
+  straddling: [Word],
   rules: [Rect],
   repairs: [Repair],
 ) -> Region {
-  proved require words.size > 0 and are_placed(words, area, in_way) and are_located(words, repairs)
+  proved require words.size > 0
+    and are_placed(words, area, straddling)
+    and are_located(words, repairs)
   claim result.area == area and result.words == old words
   claim follows(result, repairs)
   claim is_scored_by(result, rules)
-  claim result.jutting == in_way.filter(word => word.box.overlaps(area))
+  claim result.jutting == straddling.filter(word => word.box.overlaps(area))
 
   median = median_word_height(words)
   ranked = candidates(words, rules, median)
   gutters = blocked_gutters(words, rules, ranked, median)
-  jutting = in_way.filter(word => word.box.overlaps(area))
+  jutting = straddling.filter(word => word.box.overlaps(area))
   automatic = clear_cuts(words, ranked, median).first()
   (choice, is_by_hand) = carried_choice(repairs, words, ranked, gutters, automatic)
   if choice is some(cut) and not (ranked.has(cut) or gutters.has(cut)) {
@@ -159,16 +163,17 @@ fn divide(
   claim is_scored_by(result.first, rules) and is_scored_by(result.second, rules)
 
   (first_area, second_area) = area.divide(cut.direction, cut.position())
-  in_way = cut.words_in_way(words) + jutting
-  first = grow(first_area, words.filter(word => cut.is_after(word)), in_way, rules, repairs)
-  second = grow(second_area, words.filter(word => not cut.is_after(word)), in_way, rules, repairs)
+  straddling = cut.words_in_way(words) + jutting
+  first = grow(first_area, words.filter(word => cut.puts_first(word)), straddling, rules, repairs)
+  second =
+    grow(second_area, words.filter(word => not cut.puts_first(word)), straddling, rules, repairs)
   Split { cut, first: Frozen.of(first), second: Frozen.of(second) }
 }
 
 pub fn Region.cut(self) -> Cut? { @split?.cut }
 
 // Whether the region has a blocked gutter, and isn't cut at one.
-pub fn Region.is_blocked(self) -> Bool {
+pub fn Region.has_pending_gutter(self) -> Bool {
   not @gutters.is_empty() and not (@cut() is some(cut) and cut.is_blocked)
 }
 
@@ -208,12 +213,6 @@ pub spec fn region_at(root: Region, route: [Side]) -> Region? {
     :first => region_at(split.first, route[1..])
     :second => region_at(split.second, route[1..])
   }
-}
-
-pub fn Region.at(self, route: [Side]) -> read Region {
-  [side, ..] = route else return self
-  some(split) = @split else panic("the route goes on past a block")
-  split.on(side).at(route[1..])
 }
 
 // Returns the tree in which the region at `route` has this cut, which has to be one of its

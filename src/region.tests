@@ -1,4 +1,4 @@
-import ./fixtures { Sketch, columns_with, drawn, speck, tall_columns_text }
+import ./fixtures { Sketch, columns_with, drawn, part_at, speck, tall_columns_text }
 import ./reading
 
 // Writes a tree with | for a vertical cut and / for a horizontal one.
@@ -130,16 +130,16 @@ test "another candidate replaces a cut, and its parts are cut afresh" {
   tree = Region.of_page(drawn(misread))
   expect shape(tree) == "(HEADLINE / ((aa | cc) / (bb | dd)))"
 
-  repaired = tree.recut([:second], tree.at([:second]).candidates[1], [])
+  repaired = tree.recut([:second], part_at(tree, [:second]).candidates[1], [])
   expect shape(repaired) == "(HEADLINE / ((aa / bb) | (cc / dd)))"
-  expect repaired.at([:second]).is_by_hand and not repaired.is_by_hand
+  expect part_at(repaired, [:second]).is_by_hand and not repaired.is_by_hand
 }
 
 test "a region can be left whole, and choosing the best cut hands it back to the program" {
   tree = Region.of_page(drawn(misread))
   whole = tree.recut([:second], none, [])
-  expect shape(whole) == "(HEADLINE / aa cc bb dd)" and whole.at([:second]).is_by_hand
-  expect whole.recut([:second], tree.at([:second]).cut(), []) == tree
+  expect shape(whole) == "(HEADLINE / aa cc bb dd)" and part_at(whole, [:second]).is_by_hand
+  expect whole.recut([:second], part_at(tree, [:second]).cut(), []) == tree
 }
 
 test "a block can be cut at a gap that isn't clear" {
@@ -183,7 +183,7 @@ test "a speck that went left doesn't change the right part's scores, but its cut
   tree = cut_at_gutter(fixtures.speck_beside_a_break())
   expect reading.text(tree).split_text("\n\n").map(block => block.lines().size) == [160, 39, 118]
 
-  right = tree.at([:second])
+  right = part_at(tree, [:second])
   cut = right.cut() else panic("the right part is cut")
   expect (cut.direction, cut.position(), cut.score()) == (:horizontal, 1010, 80)
   expect not right.is_by_hand and right.breaks(cut) == [Span { start: 575, end: 625 }]

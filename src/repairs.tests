@@ -1,7 +1,7 @@
 // Compares a change with a plain version of README.md's rule, which goes by sets of words and knows
 // nothing of areas or of the words' order.
 import random
-import ./fixtures { Sketch, Speckled, rect }
+import ./fixtures { Sketch, Speckled, part_at, rect }
 import ./outline { Outline, Row }
 import ./page { Page }
 
@@ -67,7 +67,7 @@ fn expect_plain_changes(page: Page, seed: u64) {
     }
 
     tree = tree.recut(row.route, choice, page.rules)
-    expect_plain_change(row.region, tree.at(row.route))
+    expect_plain_change(row.region, part_at(tree, row.route))
   }
 }
 
