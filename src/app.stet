@@ -174,7 +174,9 @@ pub fn App.select_suspect(edit self) -> Bool {
 // Returns false if there's none.
 pub fn App.select_gutter(edit self) -> Bool {
   claim if result {
-    @pane is :gaps and @row().region.has_pending_gutter() and @highlighted_cut()?.is_blocked == true
+    @pane is :gaps
+      and @row().region.has_pending_gutter()
+      and @highlighted_cut()?.is_blocked_gutter() == true
   } else {
     self == old self
   }
@@ -186,7 +188,8 @@ pub fn App.select_gutter(edit self) -> Bool {
     if not region.has_pending_gutter() { continue }
 
     from = if distance == 0 { @choice + 1 } else { 0 }
-    found = region.choices()[from..].find_where(choice => choice is some(cut) and cut.is_blocked)
+    found = region.choices()[from..]
+        .find_where(choice => choice is some(cut) and cut.is_blocked_gutter())
       else continue
     @select(index)
     (@choice, @pane) = (from + found, :gaps)

@@ -91,7 +91,7 @@ test "cuts at blocked gutters, and within their parts, strike and lose no word" 
   changes: [Change; 6],
 ) {
   var app = App.new(speckled.page())
-  expect not app.outline.rows.any(row => row.region.cut()?.is_blocked == true)
+  expect not app.outline.rows.any(row => row.region.cut()?.is_blocked_gutter() == true)
   for at, change in changes {
     if at % 3 == 2 { app.highlight(change) } else { app.highlight_gutter(change) }
     _ = app.choose()

@@ -50,7 +50,7 @@ pub spec fn is_due(
 }
 
 pub spec fn may_take(repairs: [Repair], words: [Word], cut: Cut) -> Bool {
-  if not cut.is_blocked {
+  if not cut.is_blocked_gutter() {
     return any repair in repairs { is_fit(repair, words, cut) }
   }
 
@@ -71,7 +71,7 @@ pub spec fn is_fit(repair: Region, words: [Word], cut: Cut) -> Bool {
 }
 
 spec fn is_at_gutter(region: Region) -> Bool {
-  region.split is some(split) and split.cut.is_blocked
+  region.split is some(split) and split.cut.is_blocked_gutter()
 }
 
 spec fn reaches_across(word: Word, cut: Cut) -> Bool {
@@ -81,7 +81,7 @@ spec fn reaches_across(word: Word, cut: Cut) -> Bool {
 // The region is cut at a blocked gutter, and this word is in its way.
 spec fn was_told_of(region: Region, word: Word) -> Bool {
   split = region.split else return false
-  split.cut.is_blocked and region.words.has(word) and reaches_across(word, split.cut)
+  split.cut.is_blocked_gutter() and region.words.has(word) and reaches_across(word, split.cut)
 }
 
 pub proof fn no_repairs_is_automatic(region: Region) {

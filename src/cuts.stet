@@ -8,16 +8,13 @@ import ./scoring { is_ruled_at, ruled_count, ruled_share, score_of }
 // A printed line that runs the whole length of a gap counts as much as this many word heights.
 const rule_weight = 2
 
-// A cut runs down the middle of its gap. `ruled_percent` is how much of its length has a printed
-// line, and `rule_bonus` is what that adds to its score. If it `is_blocked`, then `gap` is a
-// blocked gutter, which has words in it and is never ranked.
-pub data Cut {
-  direction: Direction,
-  gap: Span,
-  ruled_percent: Int,
-  rule_bonus: Size,
-  is_blocked: Bool = false,
-}
+pub type Kind =
+  | real_gap(score: Int)  // no word is in it
+  | blocked_gutter        // it has words in it, so it has no score and is never ranked
+
+// A cut runs down the middle of `gap`. `ruled_percent` is how much of its length has a printed
+// line.
+pub data Cut { direction: Direction, gap: Span, ruled_percent: Int, kind: Kind }
 
 // `reach` is how far the words run beside the gap, and `median` is their median word height.
 pub fn Cut.measured(
@@ -28,17 +25,25 @@ pub fn Cut.measured(
   rules: [Rect],
 ) -> Cut {
   ruled = ruled_length(rules, direction, gap, reach)
+  rule_bonus = rule_weight * median * ruled / reach.length()
   Cut {
     direction,
     gap,
     ruled_percent: 100 * ruled / reach.length(),
-    rule_bonus: rule_weight * median * ruled / reach.length(),
+    kind: :real_gap(gap.length() + rule_bonus),
   }
 }
 
 pub fn Cut.position(self) -> Coordinate { @gap.middle() }
 
-pub fn Cut.score(self) -> Int { @gap.length() + @rule_bonus }
+pub fn Cut.is_blocked_gutter(self) -> Bool { @kind is :blocked_gutter }
+
+pub fn Cut.score(self) -> Int {
+  require not @is_blocked_gutter()
+
+  :real_gap(score) = @kind else panic("a blocked gutter has no score")
+  score
+}
 
 // Whether the word goes to the side that's read first. It does if the exact middle of its box is to
 // the left of the cut, above it or on it.
@@ -55,13 +60,13 @@ pub fn Cut.is_crossed_by(self, word: Word) -> Bool {
 
 // Takes the words of the cut's own region, and returns those that cross it, from the top down.
 pub fn Cut.words_in_way(self, words: [Word]) -> List<Word> {
-  claim if @is_blocked or is_gap_between(words, @direction, @gap) {
+  claim if @is_blocked_gutter() or is_gap_between(words, @direction, @gap) {
     is_permutation(result, words.filter(word => {
       word.box.across(@direction).start < @position() < word.box.across(@direction).end
     }))
   }
 
-  if not @is_blocked { return [] }
+  if not @is_blocked_gutter() { return [] }
   words
     .filter(word => @is_crossed_by(word))
     .sorted_by(word => { (word.box.y.start, word.box.x.start, word.text[..]) })
@@ -74,7 +79,7 @@ pub spec fn is_gap_between(words: [Word], direction: Direction, gap: Span) -> Bo
 // There's a cut for every gap between the words, and no other.
 pub spec fn are_all_cuts(words: [Word], cuts: [Cut]) -> Bool {
   (every cut in cuts {
-    not cut.is_blocked and is_gap_between(words, cut.direction, cut.gap)
+    not cut.is_blocked_gutter() and is_gap_between(words, cut.direction, cut.gap)
   })
     and (every direction: Direction, gap: Span {
       if is_gap_between(words, direction, gap) {
@@ -115,8 +120,9 @@ pub fn candidates(words: [Word], rules: [Rect], median: Int) -> List<Cut> {
 // The candidates that the program would cut by itself, best first. A gap that scores less than the
 // median word height is likely to be the space between two words or two lines. Marks alone give no
 // such measure, since even the spaces in `- - -` beat their height.
-pub fn clear_cuts(words: [Word], ranked: [Cut], median: Int) -> List<Cut> {
-  if has_lettered_word(words) { ranked.filter(cut => cut.score() >= median) } else { [] }
+pub fn clear_cuts(words: [Word], ranked: [Cut], median: Int) -> [Cut] {
+  if not has_lettered_word(words) { return [] }
+  ranked[..ranked.find_where(cut => cut.score() < median) else ranked.size]
 }
 
 fn cuts_running(direction: Direction, words: [Word], rules: [Rect], median: Int) -> List<Cut> {
@@ -124,7 +130,9 @@ fn cuts_running(direction: Direction, words: [Word], rules: [Rect], median: Int)
   proved require median == median_height(words)
   claim are_measured(words, rules, result)
   claim every cut in result {
-    cut.direction == direction and not cut.is_blocked and is_gap_between(words, direction, cut.gap)
+    cut.direction == direction
+      and not cut.is_blocked_gutter()
+      and is_gap_between(words, direction, cut.gap)
   }
 
   claim every gap: Span {

@@ -8,7 +8,7 @@ const parts_of_height = 10
 
 // A blocked gutter is upright, and has a word on each side. The rest of its rule is only tested.
 pub spec fn is_gutter_among(words: [Word], cut: Cut) -> Bool {
-  cut.is_blocked and cut.direction is :vertical and is_flanked(words, cut.gap)
+  cut.is_blocked_gutter() and cut.direction is :vertical and is_flanked(words, cut.gap)
 }
 
 spec fn is_flanked(words: [Word], strip: Span) -> Bool {
@@ -30,7 +30,7 @@ pub fn blocked_gutters(words: [Word], rules: [Rect], candidates: [Cut], median: 
     if next is some(middle) and strip.has(middle) { return none }
 
     as_gap = Cut.measured(:vertical, strip, reach, median, rules)
-    if as_gap.score() >= median { Cut { ..as_gap, is_blocked: true } } else { none }
+    if as_gap.score() >= median { Cut { ..as_gap, kind: :blocked_gutter } } else { none }
   })
 }
 

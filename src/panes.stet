@@ -71,7 +71,7 @@ pub fn draw_gaps(edit frame: Frame, app: App) {
 
 fn in_way_rows(app: App, width: Size) -> List<List<Run>> {
   cut = app.highlighted_cut() else return []
-  if not cut.is_blocked { return [] }
+  if not cut.is_blocked_gutter() { return [] }
 
   words = cut.words_in_way(app.row().region.words)
   count =
@@ -84,10 +84,10 @@ fn in_way_rows(app: App, width: Size) -> List<List<Run>> {
 fn score_bar(region: Region, choice: Cut?, width: Size) -> Run {
   top_score = max(region.candidates.first()?.score() else 0, region.median)
   cut = choice else return Run { text: "╌".repeat(width * region.median / top_score), style: faint }
-  if cut.is_blocked { return Run { text: "" } }
+  :real_gap(score) = cut.kind else return Run { text: "" }
 
   solid = width * cut.gap.length() / top_score
-  hollow = width * cut.score() / top_score - solid
+  hollow = width * score / top_score - solid
   Run { text: "■".repeat(solid) + "□".repeat(hollow), style: Style { color: :green } }
 }
 
@@ -102,7 +102,10 @@ fn gap_cells(region: Region, choice: Cut?) -> [Text; 4] {
     "{stroke(cut.direction)} {axis} {cut.position()}",
     "{cut.gap.length()}",
     if cut.ruled_percent > 0 { "{cut.ruled_percent}%" } else { "" },
-    if cut.is_blocked { "blocked" } else { "{cut.score()}" },
+    match cut.kind {
+      :real_gap(score) => "{score}"
+      :blocked_gutter => "blocked"
+    },
   ]
 }
 

@@ -174,7 +174,7 @@ pub fn Region.cut(self) -> Cut? { @split?.cut }
 
 // Whether the region has a blocked gutter, and isn't cut at one.
 pub fn Region.has_pending_gutter(self) -> Bool {
-  not @gutters.is_empty() and not (@cut() is some(cut) and cut.is_blocked)
+  not @gutters.is_empty() and not (@cut() is some(cut) and cut.is_blocked_gutter())
 }
 
 // The stretches where one of this region's cuts breaks off, because a box lies across it.

@@ -46,7 +46,8 @@ pub fn carried_choice(
   automatic: Cut?,
 ) -> (Cut?, Bool) {
   proved require are_located(words, repairs)
-  proved require candidates.all(cut => not cut.is_blocked) and gutters.all(cut => cut.is_blocked)
+  proved require candidates.all(cut => not cut.is_blocked_gutter())
+    and gutters.all(cut => cut.is_blocked_gutter())
   claim is_due(repairs, words, candidates + gutters, automatic is not none, result.0, result.1)
   claim result.1 or result.0 == automatic
 
@@ -93,12 +94,13 @@ fn fits(repair: Region, words: [Word], cut: Cut) -> Bool {
 // A fit isn't enough for a blocked gutter, which might now have a headline in its way. She has to
 // have chosen a blocked gutter there, and been told of each word that's in the way of this one.
 fn is_agreed(repairs: [Repair], words: [Word], gutter: Cut) -> Bool {
-  claim if are_located(words, repairs) and gutter.is_blocked {
+  claim if are_located(words, repairs) and gutter.is_blocked_gutter() {
     result == may_take(repairs, words, gutter)
   }
 
-  chosen =
-    repairs.filter(repair => repair.cut()?.is_blocked == true and fits(repair, words, gutter))
+  chosen = repairs.filter(
+    repair => repair.cut()?.is_blocked_gutter() == true and fits(repair, words, gutter)
+  )
   not chosen.is_empty()
     and gutter.words_in_way(words).all(word => chosen.any(repair => was_in_way(word, repair)))
 }

@@ -25,11 +25,11 @@ fn plain_choice(repairs: [Repair], region: Region) -> (Cut?, List<Repair>) {
   for cut in region.choices().filter_map(choice => choice) {
     fitting = repairs.filter(repair => plainly_fits(repair, region, cut))
     if fitting.is_empty() { continue }
-    if not cut.is_blocked { return (cut, fitting) }
+    if not cut.is_blocked_gutter() { return (cut, fitting) }
 
     var is_chosen = false, told = Set<Word>()
     for repair in fitting {
-      if repair.cut() is some(chosen) and chosen.is_blocked {
+      if repair.cut() is some(chosen) and chosen.is_blocked_gutter() {
         is_chosen = true
         told.extend(chosen.words_in_way(repair.words))
       }
