@@ -62,7 +62,7 @@ test "of two middle heights, the median is the taller" {
 }
 
 // Swaps x and y, so that a horizontal cut becomes a vertical one.
-fn turned(box: Rect) -> Rect { Rect { x: box.y, y: box.x } }
+fn transposed(box: Rect) -> Rect { Rect { x: box.y, y: box.x } }
 
 // Works out a vertical gap's ruled share and score from README.md's words, one unit of its length
 // at a time.
@@ -85,15 +85,15 @@ fn plain_measures(boxes: [Rect], rules: [Rect], gap: Span, height: Int) -> (Int,
 
 test "scores agree with a plain count, in both directions and for lines of any thickness" (
   sketch: Sketch,
-  thick_rules: List<fixtures.Mark>,
+  thick_rules: List<fixtures.Patch>,
 ) {
   Page { words, rules: thin_rules } = sketch.page()
-  rules = thin_rules + thick_rules.map(mark => {
+  rules = thin_rules + thick_rules.map(patch => {
     rect(
-      mark.x - 3,
-      mark.y - 3,
-      mark.x + mark.width * mark.width,
-      mark.y + mark.height * mark.height,
+      patch.x - 3,
+      patch.y - 3,
+      patch.x + patch.width * patch.width,
+      patch.y + patch.height * patch.height,
     )
   })
 
@@ -103,7 +103,7 @@ test "scores agree with a plain count, in both directions and for lines of any t
   for cut in candidates_of(words, rules) {
     expect (cut.ruled_percent, cut.score()) == match cut.direction {
       :vertical => plain_measures(boxes, rules, cut.gap, height)
-      :horizontal => plain_measures(boxes.map(turned), rules.map(turned), cut.gap, height)
+      :horizontal => plain_measures(boxes.map(transposed), rules.map(transposed), cut.gap, height)
     }
   }
 }

@@ -37,14 +37,18 @@ pub fn listed(words: Str) -> Page {
   Page.parse(words.replace("|", "\n").lines().map(word => "word {word}").join("\n"))
 }
 
-const gazette: [u8] = embed "../examples/gazette.page"
+const gazette_file: [u8] = embed "../examples/gazette.page"
+
+pub fn gazette() -> Page {
+  Page.parse(gazette_file.utf8() else panic("the example is text"))
+}
 
 // Copies of the gazette that each have one bad line.
 pub fn damaged_gazettes() -> List<List<u8>> {
   [
-    concat([gazette, "word 1 2 3\n"]),
-    concat(["Page 4\n", gazette]),
-    concat([gazette, "word 0 0 9 9 caf", [0xe9], "\n"]),
+    concat([gazette_file, "word 1 2 3\n"]),
+    concat(["Page 4\n", gazette_file]),
+    concat([gazette_file, "word 0 0 9 9 caf", [0xe9], "\n"]),
   ]
 }
 
@@ -75,20 +79,20 @@ pub fn dashed_page(last_top: Int = 72) -> Page {
 // Few positions and sizes, so that generated boxes often touch, overlap and tie.
 pub type Position = Int where 0 <= it <= 24
 pub type Extent = Int where 1 <= it <= 5
-pub data Mark { x: Position, y: Position, width: Extent, height: Extent }
-pub data Sketch { first: Mark, others: List<Mark>, rules: List<(Mark, Bool)> }
+pub data Patch { x: Position, y: Position, width: Extent, height: Extent }
+pub data Sketch { first: Patch, others: List<Patch>, rules: List<(Patch, Bool)> }
 
 // The words are w0, w1 and so on.
 pub fn Sketch.page(self) -> Page {
   var words = List<Word>()
-  for number, mark in [@first] + @others {
-    box = rect(mark.x, mark.y, mark.x + mark.width, mark.y + mark.height)
+  for number, patch in [@first] + @others {
+    box = rect(patch.x, patch.y, patch.x + patch.width, patch.y + patch.height)
     words.push(Word { text: "w{number}", box })
   }
 
-  rules = @rules.map(((mark, is_vertical)) => {
-    (width, height) = if is_vertical { (0, mark.height * 4) } else { (mark.width * 4, 0) }
-    rect(mark.x, mark.y, mark.x + width, mark.y + height)
+  rules = @rules.map(((patch, is_vertical)) => {
+    (width, height) = if is_vertical { (0, patch.height * 4) } else { (patch.width * 4, 0) }
+    rect(patch.x, patch.y, patch.x + width, patch.y + height)
   })
 
   Page { words, rules }
@@ -96,7 +100,7 @@ pub fn Sketch.page(self) -> Page {
 
 // Four columns of 25 lines, on both sides of x = 0, each with a hole. The specks are thin, and some
 // reach over several columns, so most of these pages have blocked gutters.
-pub data Speckled { holes: [Mark; 4], specks: [Mark; 5], rules: List<Mark> }
+pub data Speckled { holes: [Patch; 4], specks: [Patch; 5], rules: List<Patch> }
 
 pub fn Speckled.page(self) -> Page {
   var boxes = List<Rect>()
@@ -108,14 +112,16 @@ pub fn Speckled.page(self) -> Page {
     }
   }
 
-  for mark in @specks {
-    (left, top) = (2 * mark.x - 30, 4 * mark.y + mark.x % 4)
-    boxes.push(rect(left, top, left + mark.width * (mark.width + 2), top + mark.height))
+  for patch in @specks {
+    (left, top) = (2 * patch.x - 30, 4 * patch.y + patch.x % 4)
+    boxes.push(rect(left, top, left + patch.width * (patch.width + 2), top + patch.height))
   }
 
   Page {
     words: List.filled_by(boxes.size, number => Word { text: "w{number}", box: boxes[number] }),
-    rules: @rules.map(mark => rect(2 * mark.x - 24, mark.y, 2 * mark.x - 24, 25 * mark.height)),
+    rules: @rules.map(
+      patch => rect(2 * patch.x - 24, patch.y, 2 * patch.x - 24, 25 * patch.height)
+    ),
   }
 }
 
@@ -145,6 +151,9 @@ pub fn tall_columns(gutter: Int = 30, count: Size = 2) -> Page {
 
 // Lies across the gutter of the tall columns, beside w245.
 pub const speck = "word 575 1003 625 1013 ~\n"
+
+// A printed line down that gutter, with a smaller speck on it that leaves a real gap on each side.
+pub const lined_speck = "line 605 0 605 3995\nword 600 1003 610 1013 ~\n"
 
 // An x across that gutter, on each of the first lines.
 pub fn crosses(count: Size) -> Text {
@@ -184,15 +193,14 @@ pub fn askew(words: [Word], degrees: F64) -> List<Word> {
   })
 }
 
-// The file that lists these words.
-pub fn source(words: [Word]) -> Text {
-  lines = words.map(word => {
-    Rect { x, y } = word.box
-    "word {x.start} {y.start} {x.end} {y.end} {word.text}\n"
-  })
-
-  lines.join("")
+// The line of a file that lists this word, with no line ending.
+pub fn word_line(word: Word) -> Text {
+  Rect { x, y } = word.box
+  "word {x.start} {y.start} {x.end} {y.end} {word.text}"
 }
+
+// The file that lists these words.
+pub fn source(words: [Word]) -> Text { words.map(word => "{word_line(word)}\n").join("") }
 
 // The region that a route leads to.
 pub fn part_at(root: Region, route: [Side]) -> read Region {

@@ -3,9 +3,9 @@ import file_details
 import sockets { FakeSignals }
 import system { FakeDisk, FakeEnv, FakeLog, FakeStdin, FakeStdout }
 import unix { FakeTerminal }
-import ./fixtures { Sketch, askew, tall_columns, tall_columns_text }
+import ./fixtures { Sketch, askew, tall_columns, tall_columns_text, word_line }
 import ./page { Word, WordText }
-import ./typesetting { Layout, Tilt }
+import ./typesetting { Layout, Tilt, tilted }
 
 fn disk_with_page() -> FakeDisk {
   var disk = FakeDisk.new()
@@ -88,8 +88,8 @@ test "whatever words the file has, OUT has each of them once" (
   run_as_written()
   var entries: List<Text> = ["\u{feff}# A page", ""], expected = List<Text>()
   for index, word in sketch.page().words {
-    (x, y, text) = (word.box.x, word.box.y, texts[index % texts.size])
-    entries.push("word {x.start} {y.start} {x.end} {y.end} {text}")
+    text = texts[index % texts.size]
+    entries.push(word_line(Word { ..word, text }))
     expected.push(text)
   }
 
@@ -131,7 +131,7 @@ test "OUT can't be a word line whose text isn't UTF-8" {
 }
 
 // Opens a page of these words, exports it and quits.
-fn export_of(words: [Word]) -> Text {
+fn run_and_export(words: [Word]) -> Text {
   source = fixtures.source(words)
   Fs.files["page"] = copy source.bytes
   Stdin.after(1s, "eq")
@@ -141,7 +141,7 @@ fn export_of(words: [Word]) -> Text {
 
 test "columns that are half a degree askew are read one after the other" {
   run_as_written()
-  expect export_of(askew(tall_columns().words, 0.5)) == tall_columns_text()
+  expect run_and_export(askew(tall_columns().words, 0.5)) == tall_columns_text()
   expect Stdout.out.contains("Cut 1 of 1") and Stdout.out.contains("slope 0.50°")
 }
 
@@ -150,20 +150,20 @@ test "any columns at any slope are exported as they were printed" (layout: Layou
   printed = layout.printed()
   lines = printed.map(line => "{line.map(word => word.text).join(" ")}\n")
   expected = lines.chunks(layout.lines).map(column => column.join("")).join("\n")
-  expect export_of(askew(printed.flat_map(line => line), F64(tilt) / 1000.0)) == expected
+  expect run_and_export(tilted(printed.flat_map(line => line), tilt)) == expected
 }
 
 test "--slope straightens the page, and is shown" {
   run_as_written()
   Env.arguments = ["page", "out", "--slope", "-0.5"]
-  expect export_of(askew(tall_columns().words, -0.5)) == tall_columns_text()
+  expect run_and_export(askew(tall_columns().words, -0.5)) == tall_columns_text()
   expect Stdout.out.contains("slope -0.50°")
 }
 
 test "--slope 0 leaves a page askew" {
   run_as_written()
   Env.arguments = ["--slope", "0", "page", "out"]
-  expect not export_of(askew(tall_columns().words, -0.5)).contains("\n\n")
+  expect not run_and_export(askew(tall_columns().words, -0.5)).contains("\n\n")
   expect Stdout.out.contains("Uncut block") and not Stdout.out.contains("slope")
 }
 

@@ -1,4 +1,4 @@
-import ./fixtures { rect }
+import ./fixtures { rect, word_line }
 
 test "words and lines are read, and comments and blank lines are skipped" {
   page =
@@ -40,12 +40,7 @@ fn fits_a_file(span: Span) -> Bool { -1_000_000_000 <= span.start and span.end <
 
 test "any words are read back as they were written" (first: FileWord, others: List<FileWord>) {
   words = [first] + others
-  lines = words.map(word => {
-    Rect { x, y } = word.box
-    "word {x.start} {y.start} {x.end} {y.end} {word.text}"
-  })
-
-  expect Page.parse(lines.join("\n")).words == words
+  expect Page.parse(words.map(word_line).join("\n")).words == words
 }
 
 table Ending | text: Str {
@@ -61,9 +56,8 @@ test "any mix of line endings hides no word, and keeps a mistake's line number" 
   entries = [first] + others
   var source = ""
   for (word, after_comment, after_word) in entries {
-    Rect { x, y } = word.box
     source.add("# A comment{after_comment.text}")
-    source.add("word {x.start} {y.start} {x.end} {y.end} {word.text}{after_word.text}")
+    source.add("{word_line(word)}{after_word.text}")
   }
 
   expect Page.parse(source).words == entries.map(entry => entry.0)

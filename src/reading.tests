@@ -1,11 +1,11 @@
 import random
-import ./fixtures { Sketch, drawn, listed, part_at, quoted_line, rect, small_lettered_line }
+import ./fixtures {
+  Sketch, drawn, gazette, listed, part_at, quoted_line, rect, small_lettered_line,
+}
 import ./page { Page }
 import ./typesetting {
-  Face, Ink, Lettering, Marks, Phrase, Punctuation, Scale, Slope, scanned, set_line,
+  Face, Fall, Ink, Lettering, Marks, Phrase, Punctuation, Scale, scanned, set_line,
 }
-
-const gazette: [u8] = embed "../examples/gazette.page"
 
 fn text_of(page: Page) -> Text { text(Region.of_page(page)) }
 
@@ -25,11 +25,11 @@ test "the order of the file doesn't matter" {
 }
 
 test "sloping lines that overlap each other stay whole" {
-  slope = each(-3, 3)
+  fall = each(-3, 3)
   var words = List<Word>()
   for row, name in ["a", "b"] {
     for column in 0..8 {
-      (left, top) = (column * 25, row * 14 + column * slope)
+      (left, top) = (column * 25, row * 14 + column * fall)
       words.push(Word { text: "{name}{column}", box: rect(left, top, left + 20, top + 16) })
     }
   }
@@ -350,10 +350,10 @@ fn expect_read_as_printed(printed: [List<Word>]) {
 }
 
 test "a sloping line is followed along a row of dots" {
-  slope = each(-35, 35)
+  fall = each(-35, 35)
   inks = List.filled(80, Punctuation.stop.ink())
   entry = [Lettering.the.ink()] + inks + [Lettering.we.ink()]
-  expect_read_as_printed(List.filled_by(3, row => set_line(entry, 33 * row, slope)))
+  expect_read_as_printed(List.filled_by(3, row => set_line(entry, 33 * row, fall)))
 }
 
 test "an indented quotation stays below the line above it on a rising page" {
@@ -684,15 +684,13 @@ type Space = Int where 3 <= it <= 10
 // Each line may have a row of marks below it.
 test "any lines of words and marks are read as they were printed" (
   rows: List<(Phrases, Marks)>,
-  slope: Slope,
+  fall: Fall,
   space: Space,
 ) {
   var printed = List<List<Word>>()
   for (phrases, marks) in rows {
     for inks in [phrases.flat_map(phrase => phrase.inks()), marks.map(mark => mark.ink())] {
-      if not inks.is_empty() {
-        printed.push(set_line(inks, 33 * printed.size, slope, space))
-      }
+      if not inks.is_empty() { printed.push(set_line(inks, 33 * printed.size, fall, space)) }
     }
   }
 
@@ -703,12 +701,12 @@ test "any lines of words and marks are read as they were printed" (
 // own has room for it.
 test "any close lines whose boxes overlap are read as they were printed" (
   rows: List<Phrases>,
-  slope: Slope,
+  fall: Fall,
 ) {
   var printed = List<List<Word>>()
   for phrases in rows {
     inks = phrases.flat_map(phrase => phrase.inks()) + List.filled(12, Lettering.the.ink())
-    line = set_line(inks, 26 * printed.size, slope, space: 1)
+    line = set_line(inks, 26 * printed.size, fall, space: 1)
     printed.push(line.filter(word => word.box.x.start < 500))
   }
 
@@ -719,13 +717,13 @@ type Indent = Int where 0 <= it <= 1800
 
 test "any short lines between full ones are read as they were printed" (
   rows: List<(Phrase, Indent)>,
-  slope: Slope,
+  fall: Fall,
 ) {
   full = List.filled(20, Lettering.weather.ink())
   var printed = List<List<Word>>()
   for (phrase, indent) in rows {
-    if not printed.is_empty() { printed.push(set_line(full, 33 * printed.size, slope)) }
-    printed.push(set_line(phrase.inks(), 33 * printed.size, slope, indent: indent))
+    if not printed.is_empty() { printed.push(set_line(full, 33 * printed.size, fall)) }
+    printed.push(set_line(phrase.inks(), 33 * printed.size, fall, indent: indent))
   }
 
   expect_read_as_printed(printed)
@@ -741,7 +739,7 @@ test "marks that overlap the short letters are read as printed, in any face and 
   short_top: ShortTop,
   overlap: Overlap,
   comma_bottom: CommaBottom,
-  slope: Slope,
+  fall: Fall,
   space: Space,
   scale: Scale,
   seed: u32,
@@ -751,7 +749,7 @@ test "marks that overlap the short letters are read as printed, in any face and 
     // The noise can undo an overlap of 2, and then a repeated mark looks just like a row of its
     // own.
     phrases = rows[row].map(phrase => if overlap > 2 { phrase } else { phrase.without_repeats() })
-    set_line(face.restyle(phrases.flat_map(phrase => phrase.inks())), 35 * row, slope, space)
+    set_line(face.restyle(phrases.flat_map(phrase => phrase.inks())), 35 * row, fall, space)
   })
 
   expect_read_as_printed(scanned(printed, scale, seed))
@@ -763,7 +761,7 @@ test "marks that clear the short letters are read as printed, in any face and si
   rows: List<Phrases>,
   short_top: ShortTop,
   clearance: Clearance,
-  slope: Slope,
+  fall: Fall,
   space: Space,
   scale: Scale,
   seed: u32,
@@ -773,7 +771,7 @@ test "marks that clear the short letters are read as printed, in any face and si
     inks = rows[row].flat_map(phrase => phrase.without_repeats().inks())
 
     // Any closer, and a short line could slope level with a mark on the next, and so take it.
-    set_line(face.restyle(inks), 42 * row, slope, space)
+    set_line(face.restyle(inks), 42 * row, fall, space)
   })
 
   expect_read_as_printed(scanned(printed, scale, seed))
@@ -845,7 +843,7 @@ test "any lines beside a large initial are read as printed, with the initial in 
   rows: [(Phrases, InitialGap); 5],
   depth: Depth,
   width: InitialWidth,
-  slope: Slope,
+  fall: Fall,
   scale: Scale,
   seed: u32,
 ) {
@@ -853,10 +851,10 @@ test "any lines beside a large initial are read as printed, with the initial in 
   var printed = List.filled_by(rows.size, row => {
     (phrases, gap) = rows[row]
     inks = [Lettering.we.ink()] + phrases.flat_map(phrase => phrase.without_repeats().inks())
-    set_line(inks, 33 * row, slope, indent: if row < depth { width + gap } else { 0 })
+    set_line(inks, 33 * row, fall, indent: if row < depth { width + gap } else { 0 })
   })
 
-  printed[0].insert(0, set_line([initial], 0, slope)[0])
+  printed[0].insert(0, set_line([initial], 0, fall)[0])
   expect_read_as_printed(scanned(printed, scale, seed))
 }
 
@@ -1069,7 +1067,7 @@ test "every word of any page is in the text once" (sketch: Sketch) {
 }
 
 test "the example's shipwreck leaps into the soap, until its third cut is changed" {
-  page = Page.parse(gazette.utf8() else panic("the example is text"))
+  page = gazette()
   tree = Region.of_page(page)
   expect text(tree).contains("clinging\nto the\n\nMARLOW'S SOAP.")
 

@@ -1,4 +1,4 @@
-import ./fixtures { Sketch, columns_with, drawn, part_at, speck, tall_columns_text }
+import ./fixtures { Sketch, columns_with, drawn, lined_speck, part_at, speck, tall_columns_text }
 import ./reading
 
 // Writes a tree with | for a vertical cut and / for a horizontal one.
@@ -160,7 +160,7 @@ fn cut_at_gutter(page: Page) -> Region {
 }
 
 test "a blocked gutter is cut by hand, and its speck goes whole to one side" {
-  tree = cut_at_gutter(columns_with(each(speck, "line 605 0 605 3995\nword 600 1003 610 1013 ~")))
+  tree = cut_at_gutter(columns_with(each(speck, lined_speck)))
   expect reading.text(tree) == tall_columns_text().replace("w245\n", "w245 ~\n")
   expect tree.is_by_hand and tree.breaks(tree.gutters[0]) == [Span { start: 1003, end: 1013 }]
 }

@@ -1,18 +1,12 @@
 import random
-import ./fixtures { askew, rect, tall_columns, tall_columns_text }
+import ./fixtures { askew, gazette, rect, tall_columns, tall_columns_text }
 import ./page { Page }
 import ./reading
 import ./region { Region }
 import ./slope { straightened }
-import ./typesetting { Layout, Scale, Tilt, scanned }
-
-const gazette_source: [u8] = embed "../examples/gazette.page"
-
-fn gazette() -> Page { Page.parse(gazette_source.utf8_lossy()) }
+import ./typesetting { Layout, Scale, Tilt, scanned, tilted }
 
 fn is_close(slope: Slope, tilt: Tilt) -> Bool { (10 * slope.units - tilt).abs() <= 50 }
-
-fn tilted(words: [Word], tilt: Tilt) -> List<Word> { askew(words, F64(tilt) / 1000.0) }
 
 fn moved(word: Word, right: Int, down: Int) -> Word {
   Rect { x, y } = word.box

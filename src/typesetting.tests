@@ -1,7 +1,7 @@
 // Sets text in type, with each box tight around its ink, so that a test knows the printed lines
 // without having to work them out from the boxes.
 import random
-import ./fixtures { rect }
+import ./fixtures { askew, rect }
 import ./page { Word }
 
 // Tall letters reach up to 0 and short ones to 7. They stand on 22, and tails hang down to 28.
@@ -62,20 +62,14 @@ pub fn Face.restyle(self, inks: [Ink]) -> List<Ink> {
   })
 }
 
-// How far a line drops over a length of 1,000. This is two degrees either way.
-pub type Slope = Int where -35 <= it <= 35
+// How far a line falls over a length of 1,000. This is two degrees either way.
+pub type Fall = Int where -35 <= it <= 35
 
-pub fn set_line(
-  inks: [Ink],
-  top: Int,
-  slope: Slope,
-  space: Int = 6,
-  indent: Int = 0,
-) -> List<Word> {
+pub fn set_line(inks: [Ink], top: Int, fall: Fall, space: Int = 6, indent: Int = 0) -> List<Word> {
   var line = List<Word>(), left = indent
   for ink in inks {
     right = left + ink.width
-    (at_left, at_right) = (top + left * slope / 1000, top + right * slope / 1000)
+    (at_left, at_right) = (top + left * fall / 1000, top + right * fall / 1000)
     box = rect(left, min(at_left, at_right) + ink.top, right, max(at_left, at_right) + ink.bottom)
     line.push(Word { text: ink.text, box })
     left = right + space
@@ -143,3 +137,5 @@ fn words_to_fill(width: Int, edit rng: random.Rng) -> List<Ink> {
 
 // How far a whole page is turned, in thousandths of a degree.
 pub type Tilt = Int where -3000 <= it <= 3000
+
+pub fn tilted(words: [Word], tilt: Tilt) -> List<Word> { askew(words, F64(tilt) / 1000.0) }

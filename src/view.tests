@@ -2,7 +2,7 @@ import file_details
 import io
 import system { FakeDisk }
 import ./cuts { Cut }
-import ./fixtures { Sketch, Speckled, columns_with, misread_page, speck }
+import ./fixtures { Sketch, Speckled, columns_with, gazette, lined_speck, misread_page, speck }
 import ./geometry { Rect }
 import ./outline { Row }
 import ./page { Page }
@@ -177,8 +177,7 @@ test "q quits at once if there's nothing to lose" {
 test "q asks first if there's a change that hasn't been exported" {
   var desk = Desk()
   expect desk.press(each(repair, repair + "eu") + "q").contains("haven't been exported")
-  desk.session.send_event(:key(:escape, :plain))
-  expect not desk.press("").contains("haven't been exported") and not desk.session.has_quit()
+  expect not desk.escape().contains("haven't been exported") and not desk.session.has_quit()
 }
 
 test "that question can export the change or discard it" {
@@ -336,8 +335,7 @@ test "Enter alone finds the last phrase again, and goes round at the end" {
 test "Esc closes the find dialog, and forgets what was typed" {
   var desk = Desk()
   _ = desk.press("/soap")
-  desk.session.send_event(:key(:escape, :plain))
-  expect desk.press("") == screen_after("") and desk.press("/\r") == screen_after("")
+  expect desk.escape() == screen_after("") and desk.press("/\r") == screen_after("")
 }
 
 test "? shows the keys, and hides them again" {
@@ -640,8 +638,6 @@ test "over any sessions and edits, text that this run didn't write is replaced o
   }
 }
 
-const lined_speck = "line 605 0 605 3995\nword 600 1003 610 1013 ~"
-
 test "a blocked gutter is listed last, with no score, and the real gaps within it stay" {
   var desk = Desk.of(columns_with(lined_speck), (80, 60))
   screen = desk.press("")
@@ -752,10 +748,8 @@ test "a region that's cut at a real gap inside its blocked gutter keeps its mark
   expect desk.blocks().size == 2 and desk.exported().contains("\n~ w1200 ")
 }
 
-const gazette: [u8] = embed "../examples/gazette.page"
-
 test "the gazette's title blocks both of its gutters" {
-  var desk = Desk.of(Page.parse(gazette.utf8_lossy()), (150, 40))
+  var desk = Desk.of(gazette(), (150, 40))
   screen = desk.press("")
   expect screen.contains("Cut 1 of 7") and screen.contains("▸⊘ #1") and screen.count("⊘") == 1
   for (x, word) in [(433, "HARBOUR"), (843, "GAZETTE."), (433, "HARBOUR")] {
@@ -771,7 +765,7 @@ test "the help has g and its mark" {
   expect screen_after("?").contains("⊘ has a blocked gutter")
 }
 
-fn gazette_desk() -> Desk { Desk.of(Page.parse(gazette.utf8_lossy())) }
+fn gazette_desk() -> Desk { Desk.of(gazette()) }
 
 // A choice as Gaps names it.
 fn place(choice: Cut?) -> Text {
