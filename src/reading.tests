@@ -1,13 +1,13 @@
-import random
 import ./fixtures {
   Sketch, drawn, gazette, listed, part_at, quoted_line, rect, small_lettered_line,
 }
 import ./page { Page }
+import ./proofreading {
+  expect_read_as_printed, expect_same_in_any_order, read_block, read_page, slashed,
+}
 import ./typesetting {
   Face, Fall, Ink, Lettering, Marks, Phrase, Punctuation, Scale, scanned, set_line,
 }
-
-fn text_of(page: Page) -> Text { text(Region.of_page(page)) }
 
 test "each column is read to its end before the next" {
   page = """
@@ -16,12 +16,12 @@ test "each column is read to its end before the next" {
     The ship | Buy our
     was lost | soap
     """
-  expect text_of(drawn(page)) == "SHIP NEWS\n\nThe ship\nwas lost\n\nBuy our\nsoap\n"
+  expect read_page(drawn(page)) == "SHIP NEWS // The ship / was lost // Buy our / soap"
 }
 
 test "the order of the file doesn't matter" {
   page = drawn("one two\nthree four")
-  expect text_of(Page { words: page.words.reversed(), rules: [] }) == "one two\nthree four\n"
+  expect read_page(Page { words: page.words.reversed(), rules: [] }) == "one two / three four"
 }
 
 test "sloping lines that overlap each other stay whole" {
@@ -34,54 +34,23 @@ test "sloping lines that overlap each other stay whole" {
     }
   }
 
-  expect block_text(words) == "a0 a1 a2 a3 a4 a5 a6 a7\nb0 b1 b2 b3 b4 b5 b6 b7\n"
+  expect read_block(Page { words, rules: [] })
+    == "a0 a1 a2 a3 a4 a5 a6 a7 / b0 b1 b2 b3 b4 b5 b6 b7"
 }
 
 test "short words and punctuation stay in their line" {
-  page = Page.parse("""
-    word 0 0 30 16 Hull
-    word 32 12 35 19 ,
-    word 40 5 70 16 was
-    word 0 18 60 34 broken
-    """)
-  expect text_of(page) == "Hull , was\nbroken\n"
-}
-
-// The page's text, which has to be the same however its file is shuffled.
-fn text_in_any_order(page: Page) -> Text {
-  var words = copy page.words, rng = random.new(1)
-  for _ in 0..20 {
-    rng.shuffle(edit words)
-    expect text_of(Page { ..page, words }) == text_of(page)
-  }
-
-  text_of(page)
-}
-
-// The export, with / between lines and // between blocks. It has to be the same in any order of the
-// words, and with every coordinate tripled.
-fn export_of(page: Page) -> Text {
-  tripled = page.words.map(word => {
-    Rect { x, y } = word.box
-    Word { ..word, box: rect(3 * x.start, 3 * y.start, 3 * x.end, 3 * y.end) }
-  })
-
-  exported = text_in_any_order(page)
-  for words in [tripled, page.words.reversed()] {
-    expect text_of(Page { words, rules: [] }) == exported
-  }
-
-  exported.trim().replace("\n\n", " // ").replace("\n", " / ")
+  page = listed("0 0 30 16 Hull | 32 12 35 19 , | 40 5 70 16 was | 0 18 60 34 broken")
+  expect read_page(page) == "Hull , was / broken"
 }
 
 test "a quotation mark before a short word stays in its line" {
-  expect text_in_any_order(quoted_line()) == "you said, \" we are lost\"\n"
+  expect read_page(quoted_line()) == "you said, \" we are lost\""
 }
 
 test "a low mark and a high one can be neighbors" {
   page =
     listed(`0 0 56 22 Hull | 62 18 68 27 , | 74 0 80 8 " | 86 0 142 22 that | 148 7 190 22 was`)
-  expect text_in_any_order(page) == "Hull , \" that was\n"
+  expect read_page(page) == "Hull , \" that was"
 }
 
 test "a mark can start a line" {
@@ -89,7 +58,7 @@ test "a mark can start a line" {
     0 0 28 22 he | 34 0 90 22 said
     0 33 6 41 " | 12 40 40 55 we | 46 40 88 55 are | 94 33 156 55 lost"
     """)
-  expect text_in_any_order(page) == "he said\n\" we are lost\"\n"
+  expect read_page(page) == "he said / \" we are lost\""
 }
 
 test "marks stay in a line of short words, and at the end of a line" {
@@ -98,7 +67,7 @@ test "marks stay in a line of short words, and at the end of a line" {
     0 40 42 55 our | 48 33 54 41 " | 60 40 102 55 men | 108 40 164 55 were
     0 66 42 88 all | 48 66 118 88 saved | 124 66 130 74 * | 136 84 142 88 .
     """)
-  expect text_in_any_order(page) == "the mate said\nour \" men were\nall saved * .\n"
+  expect read_page(page) == "the mate said / our \" men were / all saved * ."
 }
 
 test "marks stay in lines that slope" {
@@ -107,7 +76,7 @@ test "marks stay in lines that slope" {
     128 11 156 26 we | 162 13 204 28 are | 210 7 272 29 lost"
     0 40 42 55 our | 48 35 54 43 " | 60 42 102 57 men | 108 44 164 59 were | 170 39 246 61 saved"
     """)
-  expect text_in_any_order(page) == "you said, \" we are lost\"\nour \" men were saved\"\n"
+  expect read_page(page) == "you said, \" we are lost\" / our \" men were saved\""
 }
 
 test "a row of marks is a line of its own" {
@@ -116,7 +85,7 @@ test "a row of marks is a line of its own" {
     0 33 6 41 * | 12 33 18 41 * | 24 33 30 41 *
     0 56 42 78 New | 48 56 118 84 story
     """)
-  expect text_in_any_order(page) == "the end\n* * *\nNew story\n"
+  expect read_page(page) == "the end / * * * / New story"
 }
 
 test "a row of high and low marks is one line, and doesn't take a mark from another row" {
@@ -124,8 +93,8 @@ test "a row of high and low marks is one line, and doesn't take a mark from anot
     0 0 56 28 ship | 0 40 6 60 ;
     0 66 98 88 weather | 0 112 20 114 — | 23 99 27 105 ’
     """)
-  expect block_text(page.words) == "ship\n;\nweather\n— ’\n"
-  expect block_text(listed(`0 18 6 27 , | 12 0 18 8 "`).words) == ", \"\n"
+  expect read_block(page) == "ship / ; / weather / — ’"
+  expect read_block(listed(`0 18 6 27 , | 12 0 18 8 "`)) == ", \""
 }
 
 test "a comma doesn't pair with a high mark that it overlaps on the next line" {
@@ -133,46 +102,46 @@ test "a comma doesn't pair with a high mark that it overlaps on the next line" {
     200 13 298 38 company | 299 28 305 37 , | 306 10 348 33 the
     130 30 228 55 weather | 229 33 235 41 " | 236 33 240 39 ’ | 241 41 255 56 a
     """)
-  expect text_of(page) == "company , the\nweather \" ’ a\n"
+  expect read_page(page) == "company , the / weather \" ’ a"
 }
 
 test "a mark that touches a short line and an indented one doesn't join them" {
   page = listed(`0 7 42 28 you | 48 26 54 34 " | 60 33 88 48 we | 94 33 136 48 are`)
-  expect text_of(page) == "you\n\" we are\n"
+  expect read_page(page) == "you / \" we are"
 }
 
 test "a mark that two lines have room for goes where it's nearest its usual place" {
   (mark, expected) = each(
-    ("48 24 54 32 ’", "you\nyour ’\n"),
-    ("48 26 54 34 ’", "you\nyour ’\n"),
-    ("48 26 54 34 ,", "you ,\nyour\n"),
-    ("48 26 54 34 °", "you °\nyour\n"),
-    ("48 28 54 36 °", "you\nyour °\n"),
+    ("48 24 54 32 ’", "you / your ’"),
+    ("48 26 54 34 ’", "you / your ’"),
+    ("48 26 54 34 ,", "you , / your"),
+    ("48 26 54 34 °", "you ° / your"),
+    ("48 28 54 36 °", "you / your °"),
   )
-  expect text_of(listed("0 7 42 28 you | 0 33 42 54 your | {mark}")) == expected
+  expect read_page(listed("0 7 42 28 you | 0 33 42 54 your | {mark}")) == expected
 }
 
 test "a mark that only one line can take goes there, whatever it was read as" {
-  expect text_of(listed(`0 0 56 22 Hull | 62 18 68 27 " | 74 0 80 8 ,`)) == "Hull \" ,\n"
+  expect read_page(listed(`0 0 56 22 Hull | 62 18 68 27 " | 74 0 80 8 ,`)) == "Hull \" ,"
 }
 
 test "a centered row of marks stays apart from the tails of the short line above it" {
   row = each("80 26 86 34 * | 110 26 116 34 *", "200 26 206 34 * | 230 26 236 34 *")
   page = listed("0 0 70 28 story | {row} | 0 52 400 74 Another")
-  expect text_of(page) == "story\n* *\nAnother\n"
+  expect read_page(page) == "story / * * / Another"
 }
 
 test "a high mark isn't drawn up into a space in the line above" {
   page = listed("0 7 14 22 a | 21 7 63 31 you | 0 40 6 60 ; | 13 33 17 39 ’")
-  expect text_of(page) == "a you\n; ’\n"
+  expect read_page(page) == "a you / ; ’"
 }
 
 test "a semicolon isn't drawn down into a space in the line below" {
   page = listed("0 0 6 22 ! | 12 7 18 27 ; | 0 40 12 55 a | 18 33 74 63 ship")
-  expect text_of(page) == "! ;\na ship\n"
+  expect read_page(page) == "! ; / a ship"
 
   dashes = listed("0 7 6 27 ; | 0 46 20 48 — | 30 45 50 48 — | 60 30 116 60 ship")
-  expect text_of(dashes) == ";\n— — ship\n"
+  expect read_page(dashes) == "; / — — ship"
 }
 
 test "a mark doesn't join a line that slopes down to its level further on" {
@@ -180,11 +149,11 @@ test "a mark doesn't join a line that slopes down to its level further on" {
     0 7 14 22 a | 22 7 120 25 summons | 128 10 226 28 summons | 234 14 276 36 you
     0 40 6 60 ; | 14 33 18 39 ’
     """)
-  expect text_of(page) == "a summons summons you\n; ’\n"
+  expect read_page(page) == "a summons summons you / ; ’"
 
   dashed =
     listed("0 7 14 22 a | 21 14 110 18 — | 117 10 215 35 company | 0 51 6 60 , | 13 33 17 39 ’")
-  expect block_text(dashed.words) == "a — company\n, ’\n"
+  expect read_block(dashed) == "a — company / , ’"
 }
 
 test "a mark that's level with a tail on the line above still finds its own word" {
@@ -192,7 +161,7 @@ test "a mark that's level with a tail on the line above still finds its own word
     0 0 4 6 ’ | 5 13 25 15 — | 26 7 124 32 company
     0 26 4 32 ’ | 5 39 25 41 — | 26 26 124 52 weather
     """)
-  expect text_of(page) == "’ — company\n’ — weather\n"
+  expect read_page(page) == "’ — company / ’ — weather"
 }
 
 test "a headline's marks are placed by its own size" {
@@ -200,67 +169,67 @@ test "a headline's marks are placed by its own size" {
     0 0 18 24 " | 36 21 120 66 we | 138 0 306 66 lost | 324 54 342 81 ,
     0 90 170 112 The | 176 90 342 112 Albion | 0 123 200 145 struck | 206 123 342 145 at
     """)
-  expect text_of(page) == "\" we lost ,\nThe Albion\nstruck at\n"
+  expect read_page(page) == "\" we lost , / The Albion / struck at"
 }
 
 test "a headline's tail that hangs into the next line doesn't break that line" {
   page = listed("40 21 250 84 young | 0 72 56 94 that | 62 79 90 94 on | 96 72 400 94 Saturdays")
-  expect text_of(page) == "young\nthat on Saturdays\n"
+  expect read_page(page) == "young / that on Saturdays"
 }
 
 test "raised letters stay in a line of short words" {
   page = listed("0 7 28 22 on | 34 7 48 28 y | 54 0 78 9 th | 84 7 126 22 sea")
-  expect text_of(page) == "on y th sea\n"
+  expect read_page(page) == "on y th sea"
 }
 
 test "a mark that was read as a letter or a digit keeps its place" {
   page = listed("0 0 56 22 Hull | 62 18 68 27 j | 74 0 80 8 11 | 86 7 128 22 was")
-  expect text_of(page) == "Hull j 11 was\n"
+  expect read_page(page) == "Hull j 11 was"
 }
 
 test "a short word among tall ones isn't taken for a mark" {
   page = listed("0 7 14 22 a | 0 51 6 55 . | 9 46 29 48 — | 0 66 56 94 ship")
-  expect block_text(page.words) == "a\n. —\nship\n"
+  expect read_block(page) == "a / . — / ship"
 }
 
 test "a mark's box may overlap its word's a little" {
-  expect text_of(listed(`0 0 6 8 " | 4 7 32 22 we | 30 18 36 27 ,`)) == "\" we ,\n"
+  expect read_page(listed(`0 0 6 8 " | 4 7 32 22 we | 30 18 36 27 ,`)) == "\" we ,"
 }
 
 test "a large initial goes with the first of the lines beside it" {
   page = listed("0 0 50 55 T | 56 0 84 22 he | 90 0 146 28 ship | 56 40 98 55 was")
-  expect text_in_any_order(page) == "T he ship\nwas\n"
+  expect read_page(page) == "T he ship / was"
 }
 
 test "a large initial goes with the first line, though the second starts a little nearer" {
   page = listed("0 0 50 55 T | 56 0 84 22 he | 90 0 146 28 ship | 55 40 98 55 was")
-  expect text_in_any_order(page) == "T he ship\nwas\n"
+  expect read_page(page) == "T he ship / was"
 }
 
 test "a line that grazes a large initial's box stays below the first" {
   page = listed("0 0 80 88 T | 78 0 106 22 he | 79 32 135 54 boat | 79 73 121 88 was")
-  expect text_in_any_order(page) == "T he\nboat\nwas\n"
+  expect read_page(page) == "T he / boat / was"
 }
 
 test "a quotation mark that's as tall as the short words stays in its line, at any size" {
-  expect text_in_any_order(small_lettered_line(each(8..=13))) == "she was \" as sound\n"
+  expect read_page(small_lettered_line(each(8..=13))) == "she was \" as sound"
 
   large = listed("""
     0 0 126 63 she | 147 24 273 63 was | 294 0 321 30 " | 342 24 426 63 as | 447 0 657 63 sound
     """)
-  expect text_in_any_order(large) == "she was \" as sound\n"
+  expect read_page(large) == "she was \" as sound"
 }
 
 test "a tall quotation mark can start or end a line" {
   opening = listed(`0 0 9 10 " | 16 8 44 21 we | 51 8 93 21 are | 100 0 165 21 lost"`)
-  expect text_in_any_order(opening) == "\" we are lost\"\n"
-  expect text_in_any_order(listed(`0 8 28 21 we | 35 8 77 21 are | 84 0 93 10 "`)) == "we are \"\n"
+  expect read_page(opening) == "\" we are lost\""
+  expect read_page(listed(`0 8 28 21 we | 35 8 77 21 are | 84 0 93 10 "`)) == "we are \""
 }
 
 test "a comma that's as tall as the short words stays in its line" {
   page =
     listed("0 0 42 21 the | 49 8 91 21 men | 98 18 107 28 , | 114 8 142 21 we | 149 0 205 21 hear")
-  expect text_in_any_order(page) == "the men , we hear\n"
+  expect read_page(page) == "the men , we hear"
 }
 
 test "tall marks stay in a line of short words, between two other lines" {
@@ -269,67 +238,67 @@ test "tall marks stay in a line of short words, between two other lines" {
     0 32 9 42 " | 16 40 58 53 our | 65 40 107 53 men | 114 50 123 60 , | 130 40 158 53 we
     0 64 56 85 hear | 63 72 105 85 are | 112 64 177 85 safe"
     """)
-  expect text_in_any_order(page) == "the mate said\n\" our men , we\nhear are safe\"\n"
+  expect read_page(page) == "the mate said / \" our men , we / hear are safe\""
 }
 
 test "a tall mark stays beside short words that are misread or in small capitals" {
   page = listed(`0 8 42 21 wbs | 49 0 58 10 " | 65 8 93 21 MR | 100 18 109 28 ,`)
-  expect text_in_any_order(page) == "wbs \" MR ,\n"
+  expect read_page(page) == "wbs \" MR ,"
 }
 
 test "a tall mark that two lines have room for goes where it's nearest its usual place" {
-  (mark, expected) = each((",", "men ,\nour\n"), ("\"", "men\nour \"\n"))
-  expect text_in_any_order(listed("0 8 42 21 men | 0 29 42 42 our | 49 18 58 32 {mark}"))
-    == expected
+  (mark, expected) = each((",", "men , / our"), ("\"", "men / our \""))
+  page = listed("0 8 42 21 men | 0 29 42 42 our | 49 18 58 32 {mark}")
+  expect read_page(page) == expected
 }
 
 test "a tall mark may only touch its word, or be repeated" {
-  expect text_in_any_order(listed(`0 -1 6 11 " | 9 11 37 21 we`)) == "\" we\n"
+  expect read_page(listed(`0 -1 6 11 " | 9 11 37 21 we`)) == "\" we"
 
   starred = listed("0 8 28 21 we | 35 0 44 10 * | 51 0 60 10 * | 67 0 76 10 *")
-  expect text_in_any_order(starred) == "we * * *\n"
+  expect read_page(starred) == "we * * *"
 }
 
 test "two tall quotation marks can open a line, before a word with a tail" {
   page = listed(`0 1 5 15 " | 9 -1 14 15 " | 18 10 116 27 company | 119 1 218 22 weather`)
-  expect text_in_any_order(page) == "\" \" company weather\n"
+  expect read_page(page) == "\" \" company weather"
 }
 
 test "a high mark stays in its line when it's wholly above very small letters" {
   inside = listed("0 0 42 21 she | 49 12 91 21 was | 98 0 102 6 ’ | 109 12 137 21 as")
-  expect text_in_any_order(inside) == "she was ’ as\n"
+  expect read_page(inside) == "she was ’ as"
 
   ellipsis = listed("0 0 42 21 she | 49 12 91 21 was | 96 0 102 7 * | 107 0 113 7 *")
-  expect text_in_any_order(ellipsis) == "she was * *\n"
+  expect read_page(ellipsis) == "she was * *"
 
   no_tall_letters = listed("0 0 9 {each(5, 10)} \" | 16 12 44 22 we | 51 12 93 22 are")
-  expect text_in_any_order(no_tall_letters) == "\" we are\n"
+  expect read_page(no_tall_letters) == "\" we are"
 }
 
 test "a mark that's higher than a line's tall letters isn't drawn into that line" {
   page = listed("98 0 107 6 * | 0 10 42 31 she | 49 15 91 31 was")
-  expect text_in_any_order(page) == "*\nshe was\n"
+  expect read_page(page) == "* / she was"
 }
 
 test "a row of marks that just clears the end of a line of short words stays a row" {
   page = listed("84 0 93 10 * | 100 0 109 10 * | 0 14 28 27 we | 35 14 77 27 are")
-  expect text_in_any_order(page) == "* *\nwe are\n"
+  expect read_page(page) == "* * / we are"
 }
 
 test "a row of high and low marks is one line among small letters too" {
   page = listed(`0 8 56 21 more | 0 50 9 60 , | 16 32 25 42 " | 0 72 42 85 are`)
-  expect block_text(page.words) == "more\n, \"\nare\n"
+  expect read_block(page) == "more / , \" / are"
 }
 
 test "two staggered rows of marks stay apart among small letters" {
   page = listed("0 8 56 21 more | 10 32 19 42 * | 0 50 9 60 * | 20 50 29 60 * | 0 70 42 83 are")
-  expect block_text(page.words) == "more\n*\n* *\nare\n"
+  expect read_block(page) == "more / * / * * / are"
 }
 
 test "a footnote's number, a misread mark and raised letters stay among small letters" {
   (raised, right) = each(("1", 54), ("11", 56), ("th", 69))
   page = listed("0 8 42 21 was | 49 0 {right} 10 {raised} | {right + 7} 8 {right + 35} 21 as")
-  expect text_in_any_order(page) == "was {raised} as\n"
+  expect read_page(page) == "was {raised} as"
 }
 
 test "a row of tall marks between lines of short words is a line of its own" {
@@ -339,14 +308,8 @@ test "a row of tall marks between lines of short words is a line of its own" {
     {left} 32 {left + 9} 42 * | {left + 16} 32 {left + 25} 42 * | {left + 32} 32 {left + 41} 42 *
     0 53 28 66 we | 35 53 77 66 are
     """)
-  expect block_text(page.words) == "no more\n* * *\nwe are\n"
-  if left == 0 { expect text_in_any_order(page) == "no more\n* * *\nwe are\n" }
-}
-
-fn expect_read_as_printed(printed: [List<Word>]) {
-  var words = printed.flat_map(line => line), rng = random.new(1)
-  rng.shuffle(edit words)
-  expect block_text(words) == printed.map(line => "{line_text(line)}\n").join("")
+  expect read_block(page) == "no more / * * * / we are"
+  if left == 0 { expect read_page(page) == "no more / * * * / we are" }
 }
 
 test "a sloping line is followed along a row of dots" {
@@ -385,7 +348,7 @@ test "marks above small letters stay in their line, though a far one slopes leve
 
 test "two marks above a tiny word with a tail go by the tall word beyond it" {
   page = listed(`0 0 6 11 " | 12 0 18 11 " | 24 14 122 28 company | 128 0 170 22 the`)
-  expect text_in_any_order(page) == "\" \" company the\n"
+  expect read_page(page) == "\" \" company the"
 }
 
 test "a small mark goes by a tall word that's some way along its line" {
@@ -399,7 +362,7 @@ test "a sloping line is followed along dashes, past a mark that's tall enough to
   page = listed("""
     0 0 42 23 the | 51 15 71 17 — | 80 16 100 18 — | 109 2 113 20 ’ | 122 15 220 36 company
     """)
-  expect block_text(page.words) == "the — — ’ company\n"
+  expect read_block(page) == "the — — ’ company"
 }
 
 test "a row's mark isn't drawn down by a tall word that slopes up to it further on" {
@@ -409,86 +372,90 @@ test "a row's mark isn't drawn down by a tall word that slopes up to it further 
   expect_read_as_printed([set_line(row, 0, -27, space: 9), set_line(below, 33, -27, space: 9)])
 }
 
-// Reads the words as one block, however far apart they are.
-fn block_of(words: Str) -> Text { block_text(listed(words).words) }
-
 test "a large initial doesn't draw an indented second line into the first" {
-  expect block_of("-50 10 -6 68 T | 0 20 42 38 you | 315 46 413 68 weather") == "T you\nweather\n"
+  page = listed("-50 10 -6 68 T | 0 20 42 38 you | 315 46 413 68 weather")
+  expect read_block(page) == "T you / weather"
 }
 
 test "a footnote's number that's level with a tall word stays in its line, past tiny letters" {
-  expect block_of("0 10 56 38 ship | 60 22 158 32 summons | 162 10 169 22 1") == "ship summons 1\n"
-  expect block_of("0 10 56 32 Rose | 62 10 69 22 1 | 75 22 173 32 summons") == "Rose 1 summons\n"
-  expect block_of("0 22 98 32 summons | 118 10 125 22 1 | 145 10 159 32 A") == "summons 1 A\n"
+  expect read_block(listed("0 10 56 38 ship | 60 22 158 32 summons | 162 10 169 22 1"))
+    == "ship summons 1"
+  expect read_block(listed("0 10 56 32 Rose | 62 10 69 22 1 | 75 22 173 32 summons"))
+    == "Rose 1 summons"
+  expect read_block(listed("0 22 98 32 summons | 118 10 125 22 1 | 145 10 159 32 A"))
+    == "summons 1 A"
 }
 
 test "a footnote's number doesn't cut a dash off from its line" {
   page = listed("0 13 20 15 — | 23 -3 31 12 2 | 38 0 94 22 1871 | 100 7 142 22 was")
-  expect text_in_any_order(page) == "— 2 1871 was\n"
+  expect read_page(page) == "— 2 1871 was"
 }
 
 test "a large initial among words with tails doesn't join its two lines" {
-  expect block_of("-50 10 -6 58 T | 0 10 56 38 ship | 280 36 378 58 weather") == "T ship\nweather\n"
+  page = listed("-50 10 -6 58 T | 0 10 56 38 ship | 280 36 378 58 weather")
+  expect read_block(page) == "T ship / weather"
 }
 
 test "a short line stays apart from an indented one that its tails reach into" {
-  expect block_of("0 10 56 38 ship | 116 36 172 58 Rose") == "ship\nRose\n"
-  expect block_of("0 10 56 38 ship | 69 36 125 64 ship") == "ship\nship\n"
-  expect block_of("0 22 42 32 was | 48 22 54 39 ; | 120 36 176 64 ship | 0 74 98 84 summons")
-    == "was ;\nship\nsummons\n"
+  expect read_block(listed("0 10 56 38 ship | 116 36 172 58 Rose")) == "ship / Rose"
+  expect read_block(listed("0 10 56 38 ship | 69 36 125 64 ship")) == "ship / ship"
+  expect read_block(
+    listed("0 22 42 32 was | 48 22 54 39 ; | 120 36 176 64 ship | 0 74 98 84 summons")
+  ) == "was ; / ship / summons"
 }
 
 test "a row of asterisks stays whole where the tails above reach into it" {
-  expect block_of("0 10 56 38 ship | 40 36 49 42 * | 61 36 70 42 * | 82 36 91 42 *")
-    == "ship\n* * *\n"
-  expect block_of("""
+  expect read_block(listed("0 10 56 38 ship | 40 36 49 42 * | 61 36 70 42 * | 82 36 91 42 *"))
+    == "ship / * * *"
+  expect read_block(listed("""
     0 10 42 32 the | 72 24 114 40 you | 144 13 153 19 *
     0 36 9 42 * | 39 37 48 43 * | 78 38 87 44 * | 117 39 126 45 *
-    """)
-    == "the you *\n* * * *\n"
+    """))
+    == "the you * / * * * *"
 }
 
 test "a rising row of ditto marks stays apart from an indented line below it" {
-  expect block_of(`0 10 8 22 " | 38 9 46 21 " | 76 8 84 20 " | 143 31 185 53 NOW`)
-    == "\" \" \"\nNOW\n"
+  page = listed(`0 10 8 22 " | 38 9 46 21 " | 76 8 84 20 " | 143 31 185 53 NOW`)
+  expect read_block(page) == "\" \" \" / NOW"
 }
 
 test "a table's row of a ditto mark and far dashes is one line" {
-  expect block_of("""
+  page = listed("""
     0 0 56 22 Corn | 400 0 442 22 12s. | 460 0 502 22 6d.
     20 33 26 41 " | 410 46 430 48 — | 470 46 490 48 —
     """)
-    == "Corn 12s. 6d.\n\" — —\n"
+  expect read_block(page) == "Corn 12s. 6d. / \" — —"
 }
 
 test "a row of dashes stays apart from the row of marks below it" {
-  expect block_of("50 23 70 25 — | 82 23 102 25 — | 0 56 6 75 ; | 18 64 24 68 .") == "— —\n; .\n"
+  page = listed("50 23 70 25 — | 82 23 102 25 — | 0 56 6 75 ; | 18 64 24 68 .")
+  expect read_block(page) == "— — / ; ."
 }
 
 test "with no tall letter, a mark that just clears a word joins it only if it's close by" {
-  expect block_of("0 22 42 32 was | 62 10 66 20 ’") == "was ’\n"
-  expect block_of("0 22 42 32 was | 142 10 146 20 ’") == "’\nwas\n"
+  expect read_block(listed("0 22 42 32 was | 62 10 66 20 ’")) == "was ’"
+  expect read_block(listed("0 22 42 32 was | 142 10 146 20 ’")) == "’ / was"
 }
 
 test "marks above a line of short words aren't left as a row under the line above" {
-  expect block_of("""
+  page = listed("""
     0 10 14 32 I | 26 10 30 18 ’ | 42 22 84 32 was
     0 58 98 68 summons | 110 46 118 54 " | 130 46 138 54 " | 150 58 178 68 we
     """)
-    == "I ’ was\nsummons \" \" we\n"
+  expect read_block(page) == "I ’ was / summons \" \" we"
 }
 
 test "a price list with spaced dots is read line by line" {
-  expect export_of(listed("""
+  page = listed("""
     0 0 50 20 Tea | 60 17 63 20 . | 73 17 76 20 . | 86 17 89 20 . | 99 0 129 20 2s.
     0 25 50 45 Soap | 60 42 63 45 . | 73 42 76 45 . | 86 42 89 45 . | 99 25 129 45 4d.
-    """))
-    == "Tea . . . 2s. / Soap . . . 4d."
+    """)
+  expect read_page(page) == "Tea . . . 2s. / Soap . . . 4d."
 }
 
 test "a row of dashes stays whole, in a block of its own or above close words" {
-  expect export_of(fixtures.dashed_page()) == "all lost. // - - - // The mate"
-  expect export_of(fixtures.dashed_page(last_top: 66)) == "all lost. // - - - / The mate"
+  expect read_page(fixtures.dashed_page()) == "all lost. // - - - // The mate"
+  expect read_page(fixtures.dashed_page(last_top: 66)) == "all lost. // - - - / The mate"
 }
 
 fn with_word(page: Page, box: Rect, text: Str) -> Page {
@@ -498,7 +465,7 @@ fn with_word(page: Page, box: Rect, text: Str) -> Page {
 test "a brace goes in the higher of its two lines, and leaves them whole" {
   brace = each("}", "|", "I", "},")
   page = listed("0 0 80 20 Smith | 106 0 185 20 drowned | 0 25 80 45 Jones | 105 25 185 45 saved")
-  expect export_of(with_word(page, rect(88, 0, 98, 45), brace))
+  expect read_page(with_word(page, rect(88, 0, 98, 45), brace))
     == "Smith {brace} drowned / Jones saved"
 }
 
@@ -507,41 +474,41 @@ test "a bar beside four of a table's lines goes in the highest of them" {
     "0 {25 * i} 80 {25 * i + 20} a{i} | {110 - i} {25 * i} 185 {25 * i + 20} b{i}"
   })
 
-  expect export_of(with_word(listed(rows.join("\n")), rect(88, 25, 92, 120), "|"))
+  expect read_page(with_word(listed(rows.join("\n")), rect(88, 25, 92, 120), "|"))
     == "a0 b0 / a1 | b1 / a2 b2 / a3 b3 / a4 b4 / a5 b5"
 }
 
 test "a brace doesn't join two lines that are on opposite sides of it" {
   page = listed("0 0 80 20 man | 105 25 185 45 {each("was", "lost")}")
-  expect block_text(with_word(page, rect(88, 0, 98, 45), "}").words).starts_with("man }\n")
+  expect read_block(with_word(page, rect(88, 0, 98, 45), "}")).starts_with("man } / ")
 }
 
 test "braces side by side go in the same line, even among marks alone" {
   for text in ["all", "—"] {
     page = listed("0 9 40 12 {text} | 0 34 40 37 {text} | 44 0 54 45 } | 58 0 68 45 )")
-    expect block_text(page.words) == "{text} } )\n{text}\n"
+    expect read_block(page) == "{text} } ) / {text}"
   }
 }
 
 test "a speck over the first line doesn't take a large initial" {
-  expect block_of("0 0 50 55 T | 56 7 98 22 was | 70 0 73 3 ~ | 56 33 112 55 lost")
-    == "~\nT was\nlost\n"
+  page = listed("0 0 50 55 T | 56 7 98 22 was | 70 0 73 3 ~ | 56 33 112 55 lost")
+  expect read_block(page) == "~ / T was / lost"
 }
 
 test "a headline keeps its single characters, beside two small lines" {
-  expect block_of("""
+  page = listed("""
     0 0 40 45 A | 50 0 200 45 GREAT | 210 0 330 45 SALE | 336 0 346 45 !
     357 0 420 20 this | 356 25 420 45 week
     """)
-    .contains("A GREAT SALE !")
+  expect read_block(page).contains("A GREAT SALE !")
 }
 
 test "a word that shares a large initial's box begins the first line" {
-  expect export_of(listed("""
+  page = listed("""
     0 0 85 45 THE | 95 0 175 20 barque | 45 25 140 45 struck
     0 50 60 70 last | 68 50 175 70 Tuesday
-    """))
-    == "THE barque / struck / last Tuesday"
+    """)
+  expect read_page(page) == "THE barque / struck / last Tuesday"
 }
 
 test "lines that start inside the box of an initial's word stay whole" {
@@ -549,37 +516,37 @@ test "lines that start inside the box of an initial's word stay whole" {
     180 0 260 20 barque | 270 0 320 20 was
     45 25 120 45 lost | 130 25 170 45 on | 180 25 320 45 Tuesday
     """
-  expect export_of(listed("0 0 170 45 ANOTHER | {beside}"))
+  expect read_page(listed("0 0 170 45 ANOTHER | {beside}"))
     == "ANOTHER barque was / lost on Tuesday"
 
   below = "45 50 120 70 near | 130 50 320 70 Whitby | 0 75 90 95 pier."
-  expect export_of(listed("0 0 170 70 ANOTHER | {beside} | {below}"))
+  expect read_page(listed("0 0 170 70 ANOTHER | {beside} | {below}"))
     == "ANOTHER barque was / lost on Tuesday / near Whitby / pier."
 }
 
 test "an initial's word is a line by itself if even the highest line starts under its letters" {
-  expect export_of(listed("0 0 170 45 ANOTHER | 45 25 120 45 barque | 0 50 60 70 lost"))
-    == "ANOTHER / barque / lost"
+  page = listed("0 0 170 45 ANOTHER | 45 25 120 45 barque | 0 50 60 70 lost")
+  expect read_page(page) == "ANOTHER / barque / lost"
 }
 
 test "an initial's word keeps a quotation mark that's wholly above the rest of its line" {
-  expect block_of(`-9 0 -3 5 " | 0 0 170 55 ANOTHER | 180 12 222 22 man | 45 33 101 55 lost`)
-    == "\" ANOTHER man\nlost\n"
+  page = listed(`-9 0 -3 5 " | 0 0 170 55 ANOTHER | 180 12 222 22 man | 45 33 101 55 lost`)
+  expect read_block(page) == "\" ANOTHER man / lost"
 }
 
 test "a second line that starts just inside the box of an initial's word stays a line" {
-  expect block_of("0 0 40 55 IT | 46 13 66 15 — | 72 0 114 22 the | 28 33 84 61 ship")
-    == "IT — the\nship\n"
+  page = listed("0 0 40 55 IT | 46 13 66 15 — | 72 0 114 22 the | 28 33 84 61 ship")
+  expect read_block(page) == "IT — the / ship"
 }
 
 test "a ditto mark before a deep I isn't taken for an opening quotation mark" {
-  expect block_of(`-6 0 0 8 " | 0 0 3 55 I | 3 33 9 41 " | -50 66 48 88 weather`)
-    == "\" I\n\"\nweather\n"
+  page = listed(`-6 0 0 8 " | 0 0 3 55 I | 3 33 9 41 " | -50 66 48 88 weather`)
+  expect read_block(page) == "\" I / \" / weather"
 }
 
 test "an italic word that overhangs a short one isn't taken for an initial's" {
-  expect block_of("0 0 56 22 half | 62 0 96 28 of | 89 10 103 22 a | 109 0 165 22 mile")
-    == "half of a mile\n"
+  page = listed("0 0 56 22 half | 62 0 96 28 of | 89 10 103 22 a | 109 0 165 22 mile")
+  expect read_block(page) == "half of a mile"
 }
 
 test "a word whose tail reaches a mark on the next line isn't taken for an initial's" {
@@ -609,73 +576,76 @@ test "a word whose tail reaches a mark on the next line isn't taken for an initi
 }
 
 test "a row of marks inside the box of an initial's word stays a line" {
-  expect block_of("0 0 170 45 ANOTHER | 180 0 260 20 loss | 45 34 65 36 — | 75 34 95 36 —")
-    == "ANOTHER loss\n— —\n"
+  page = listed("0 0 170 45 ANOTHER | 180 0 260 20 loss | 45 34 65 36 — | 75 34 95 36 —")
+  expect read_block(page) == "ANOTHER loss / — —"
 }
 
 test "a large word beside only one line stays in it, with its marks" {
-  expect block_of(
-    `0 25 50 45 Buy | 56 0 68 16 " | 72 0 200 45 SOAP | 204 38 211 45 . | 0 50 60 70 today`
-  ) == "Buy \" SOAP .\ntoday\n"
+  page =
+    listed(`0 25 50 45 Buy | 56 0 68 16 " | 72 0 200 45 SOAP | 204 38 211 45 . | 0 50 60 70 today`)
+  expect read_block(page) == "Buy \" SOAP . / today"
 }
 
 test "a large figure's own asterisk isn't taken for a line beside it" {
-  expect block_of("13 24 79 44 barque | 86 0 110 44 4 | 116 0 133 20 *") == "barque 4 *\n"
-  expect block_of(`13 0 37 44 4 | 44 0 59 18 " | 68 24 90 44 at | 120 0 241 57 pier.`)
-    == "4 \" at pier.\n"
+  expect read_block(listed("13 24 79 44 barque | 86 0 110 44 4 | 116 0 133 20 *")) == "barque 4 *"
+  expect read_block(listed(`13 0 37 44 4 | 44 0 59 18 " | 68 24 90 44 at | 120 0 241 57 pier.`))
+    == "4 \" at pier."
 }
 
 test "a word whose box reaches halfway into the lines above and below stays in its own" {
-  expect block_of("""
+  page = listed("""
     0 0 60 20 the | 70 0 130 20 old | 140 0 200 20 ship
     0 25 60 45 had | 70 9 130 61 lost | 140 25 200 45 her
     0 50 60 70 mast | 70 50 130 70 and | 140 50 200 70 boats
     """)
-    == "the old ship\nhad lost her\nmast and boats\n"
+  expect read_block(page) == "the old ship / had lost her / mast and boats"
 }
 
 test "a blank at the foot of the letters stays in its line" {
   top = each(18..=25)
   page =
     listed("0 0 40 20 Mr. | 50 {top} 110 {top + 2} ____ | 120 0 150 20 of | 160 0 220 20 Leeds")
-  expect export_of(page) == "Mr. ____ of Leeds"
+  expect read_page(page) == "Mr. ____ of Leeds"
 }
 
 test "a coupon's blanks end their lines, and one by itself stays a line" {
-  expect export_of(listed("""
+  page = listed("""
     0 0 60 20 Name | 70 22 200 24 ____ | 0 25 60 45 Town | 70 47 200 49 ____ | 0 72 200 74 ____
-    """))
-    == "Name ____ / Town ____ // ____"
+    """)
+  expect read_page(page) == "Name ____ / Town ____ // ____"
 }
 
 test "a blank that overlaps the top of the next line neither goes there nor joins the two" {
   next = each("210 25 270 45 Town", `204 25 210 33 " | 214 25 270 45 Town`, "80 25 140 45 Town")
-  expect block_of("0 0 60 20 Name | 70 25 200 27 ____ | {next}").starts_with("Name ____\n")
-  expect block_of("70 25 200 27 ____ | 400 0 460 20 Esq. | {next}").starts_with("____ Esq.\n")
-  expect block_of("70 25 200 27 ____ | {next}").starts_with("____\n")
+  expect read_block(listed("0 0 60 20 Name | 70 25 200 27 ____ | {next}"))
+    .starts_with("Name ____ / ")
+  expect read_block(listed("70 25 200 27 ____ | 400 0 460 20 Esq. | {next}"))
+    .starts_with("____ Esq. / ")
+  expect read_block(listed("70 25 200 27 ____ | {next}")).starts_with("____ / ")
 }
 
 test "a blank at an odd height stays in a space between two words, but not far under one" {
-  (top, expected) = each((0, "Mr. __ of\n"), (9, "Mr. __ of\n"), (26, "Mr. of\n__\n"))
-  expect block_of("0 0 40 20 Mr. | 50 {top} 110 {top + 2} __ | 120 0 150 20 of") == expected
+  (top, expected) = each((0, "Mr. __ of"), (9, "Mr. __ of"), (26, "Mr. of / __"))
+  page = listed("0 0 40 20 Mr. | 50 {top} 110 {top + 2} __ | 120 0 150 20 of")
+  expect read_block(page) == expected
 }
 
 test "a blank that runs under a word is a line of its own" {
-  expect export_of(listed("0 0 60 20 Sign | 0 22 60 24 ____ | 70 0 130 20 here"))
-    == "Sign here / ____"
+  page = listed("0 0 60 20 Sign | 0 22 60 24 ____ | 70 0 130 20 here")
+  expect read_page(page) == "Sign here / ____"
 }
 
 test "a blank stays in a row of marks" {
-  expect block_of(`0 0 60 20 Name | 20 25 26 33 " | 170 48 300 50 ____ | 304 42 307 45 .`)
-    == "Name\n\" ____ .\n"
+  page = listed(`0 0 60 20 Name | 20 25 26 33 " | 170 48 300 50 ____ | 304 42 307 45 .`)
+  expect read_block(page) == "Name / \" ____ ."
 }
 
 test "a high mark isn't drawn up by a far word whose tail a slope brings level with it" {
-  expect block_of("""
+  page = listed("""
     200 95 290 127 ship | 298 95 397 120 company
     297 122 353 152 ship | 386 125 483 143 summons | 542 124 556 139 a | 575 115 578 120 ’
     """)
-    == "ship company\nship summons a ’\n"
+  expect read_block(page) == "ship company / ship summons a ’"
 }
 
 type Phrases = List<Phrase> where 1 <= it.size <= 6
@@ -1049,29 +1019,29 @@ test "a row of marks with full-height boxes is a line of its own, at any indent"
 }
 
 test "any page has the same text in whatever order its file lists the words" (sketch: Sketch) {
-  _ = text_in_any_order(sketch.page())
+  expect_same_in_any_order(sketch.page())
 }
 
 test "words with the same box are read in the order of their text" {
-  expect export_of(listed("0 0 40 20 Soap | 0 0 40 20 Corn")) == "Corn Soap"
+  expect read_page(listed("0 0 40 20 Soap | 0 0 40 20 Corn")) == "Corn Soap"
 }
 
 test "a word that the file lists twice is exported twice" {
-  expect text_of(Page.parse("word 0 0 9 9 a\nword 0 0 9 9 a")) == "a a\n"
+  expect read_page(listed("0 0 9 9 a | 0 0 9 9 a")) == "a a"
 }
 
 test "every word of any page is in the text once" (sketch: Sketch) {
   page = sketch.page()
-  exported = text_of(page).words().map(word => Text(word))
+  exported = text(Region.of_page(page)).words().map(word => Text(word))
   expect exported.sorted() == page.words.map(word => Text(word.text)).sorted()
 }
 
 test "the example's shipwreck leaps into the soap, until its third cut is changed" {
   page = gazette()
   tree = Region.of_page(page)
-  expect text(tree).contains("clinging\nto the\n\nMARLOW'S SOAP.")
+  expect slashed(text(tree)).contains("clinging / to the // MARLOW'S SOAP.")
 
   route: region.Route = [:second, :first]
   repaired = text(tree.recut(route, part_at(tree, route).candidates[1], page.rules))
-  expect repaired.contains("clinging\nto the\n\nstump of the mizzen")
+  expect slashed(repaired).contains("clinging / to the // stump of the mizzen")
 }
