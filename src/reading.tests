@@ -6,7 +6,8 @@ import ./proofreading {
   expect_read_as_printed, expect_same_in_any_order, read_block, read_page, slashed,
 }
 import ./typesetting {
-  Face, Fall, Ink, Lettering, Marks, Phrase, Punctuation, Scale, scanned, set_line,
+  Face, Fall, Ink, Lettering, Marks, Overlap, Phrase, Phrases, Punctuation, Scale, ShortTop, Space,
+  TinyTop, scanned, set_line,
 }
 
 test "each column is read to its end before the next" {
@@ -196,21 +197,6 @@ test "a mark's box may overlap its word's a little" {
   expect read_page(listed(`0 0 6 8 " | 4 7 32 22 we | 30 18 36 27 ,`)) == "\" we ,"
 }
 
-test "a large initial goes with the first of the lines beside it" {
-  page = listed("0 0 50 55 T | 56 0 84 22 he | 90 0 146 28 ship | 56 40 98 55 was")
-  expect read_page(page) == "T he ship / was"
-}
-
-test "a large initial goes with the first line, though the second starts a little nearer" {
-  page = listed("0 0 50 55 T | 56 0 84 22 he | 90 0 146 28 ship | 55 40 98 55 was")
-  expect read_page(page) == "T he ship / was"
-}
-
-test "a line that grazes a large initial's box stays below the first" {
-  page = listed("0 0 80 88 T | 78 0 106 22 he | 79 32 135 54 boat | 79 73 121 88 was")
-  expect read_page(page) == "T he / boat / was"
-}
-
 test "a quotation mark that's as tall as the short words stays in its line, at any size" {
   expect read_page(small_lettered_line(each(8..=13))) == "she was \" as sound"
 
@@ -372,11 +358,6 @@ test "a row's mark isn't drawn down by a tall word that slopes up to it further 
   expect_read_as_printed([set_line(row, 0, -27, space: 9), set_line(below, 33, -27, space: 9)])
 }
 
-test "a large initial doesn't draw an indented second line into the first" {
-  page = listed("-50 10 -6 68 T | 0 20 42 38 you | 315 46 413 68 weather")
-  expect read_block(page) == "T you / weather"
-}
-
 test "a footnote's number that's level with a tall word stays in its line, past tiny letters" {
   expect read_block(listed("0 10 56 38 ship | 60 22 158 32 summons | 162 10 169 22 1"))
     == "ship summons 1"
@@ -389,11 +370,6 @@ test "a footnote's number that's level with a tall word stays in its line, past 
 test "a footnote's number doesn't cut a dash off from its line" {
   page = listed("0 13 20 15 — | 23 -3 31 12 2 | 38 0 94 22 1871 | 100 7 142 22 was")
   expect read_page(page) == "— 2 1871 was"
-}
-
-test "a large initial among words with tails doesn't join its two lines" {
-  page = listed("-50 10 -6 58 T | 0 10 56 38 ship | 280 36 378 58 weather")
-  expect read_block(page) == "T ship / weather"
 }
 
 test "a short line stays apart from an indented one that its tails reach into" {
@@ -458,149 +434,6 @@ test "a row of dashes stays whole, in a block of its own or above close words" {
   expect read_page(fixtures.dashed_page(last_top: 66)) == "all lost. // - - - / The mate"
 }
 
-fn with_word(page: Page, box: Rect, text: Str) -> Page {
-  Page { ..page, words: copy page.words + [Word { text, box }] }
-}
-
-test "a brace goes in the higher of its two lines, and leaves them whole" {
-  brace = each("}", "|", "I", "},")
-  page = listed("0 0 80 20 Smith | 106 0 185 20 drowned | 0 25 80 45 Jones | 105 25 185 45 saved")
-  expect read_page(with_word(page, rect(88, 0, 98, 45), brace))
-    == "Smith {brace} drowned / Jones saved"
-}
-
-test "a bar beside four of a table's lines goes in the highest of them" {
-  rows = List.filled_by(6, i => {
-    "0 {25 * i} 80 {25 * i + 20} a{i} | {110 - i} {25 * i} 185 {25 * i + 20} b{i}"
-  })
-
-  expect read_page(with_word(listed(rows.join("\n")), rect(88, 25, 92, 120), "|"))
-    == "a0 b0 / a1 | b1 / a2 b2 / a3 b3 / a4 b4 / a5 b5"
-}
-
-test "a brace doesn't join two lines that are on opposite sides of it" {
-  page = listed("0 0 80 20 man | 105 25 185 45 {each("was", "lost")}")
-  expect read_block(with_word(page, rect(88, 0, 98, 45), "}")).starts_with("man } / ")
-}
-
-test "braces side by side go in the same line, even among marks alone" {
-  for text in ["all", "—"] {
-    page = listed("0 9 40 12 {text} | 0 34 40 37 {text} | 44 0 54 45 } | 58 0 68 45 )")
-    expect read_block(page) == "{text} } ) / {text}"
-  }
-}
-
-test "a speck over the first line doesn't take a large initial" {
-  page = listed("0 0 50 55 T | 56 7 98 22 was | 70 0 73 3 ~ | 56 33 112 55 lost")
-  expect read_block(page) == "~ / T was / lost"
-}
-
-test "a headline keeps its single characters, beside two small lines" {
-  page = listed("""
-    0 0 40 45 A | 50 0 200 45 GREAT | 210 0 330 45 SALE | 336 0 346 45 !
-    357 0 420 20 this | 356 25 420 45 week
-    """)
-  expect read_block(page).contains("A GREAT SALE !")
-}
-
-test "a word that shares a large initial's box begins the first line" {
-  page = listed("""
-    0 0 85 45 THE | 95 0 175 20 barque | 45 25 140 45 struck
-    0 50 60 70 last | 68 50 175 70 Tuesday
-    """)
-  expect read_page(page) == "THE barque / struck / last Tuesday"
-}
-
-test "lines that start inside the box of an initial's word stay whole" {
-  beside = """
-    180 0 260 20 barque | 270 0 320 20 was
-    45 25 120 45 lost | 130 25 170 45 on | 180 25 320 45 Tuesday
-    """
-  expect read_page(listed("0 0 170 45 ANOTHER | {beside}"))
-    == "ANOTHER barque was / lost on Tuesday"
-
-  below = "45 50 120 70 near | 130 50 320 70 Whitby | 0 75 90 95 pier."
-  expect read_page(listed("0 0 170 70 ANOTHER | {beside} | {below}"))
-    == "ANOTHER barque was / lost on Tuesday / near Whitby / pier."
-}
-
-test "an initial's word is a line by itself if even the highest line starts under its letters" {
-  page = listed("0 0 170 45 ANOTHER | 45 25 120 45 barque | 0 50 60 70 lost")
-  expect read_page(page) == "ANOTHER / barque / lost"
-}
-
-test "an initial's word keeps a quotation mark that's wholly above the rest of its line" {
-  page = listed(`-9 0 -3 5 " | 0 0 170 55 ANOTHER | 180 12 222 22 man | 45 33 101 55 lost`)
-  expect read_block(page) == "\" ANOTHER man / lost"
-}
-
-test "a second line that starts just inside the box of an initial's word stays a line" {
-  page = listed("0 0 40 55 IT | 46 13 66 15 — | 72 0 114 22 the | 28 33 84 61 ship")
-  expect read_block(page) == "IT — the / ship"
-}
-
-test "a ditto mark before a deep I isn't taken for an opening quotation mark" {
-  page = listed(`-6 0 0 8 " | 0 0 3 55 I | 3 33 9 41 " | -50 66 48 88 weather`)
-  expect read_block(page) == "\" I / \" / weather"
-}
-
-test "an italic word that overhangs a short one isn't taken for an initial's" {
-  page = listed("0 0 56 22 half | 62 0 96 28 of | 89 10 103 22 a | 109 0 165 22 mile")
-  expect read_block(page) == "half of a mile"
-}
-
-test "a word whose tail reaches a mark on the next line isn't taken for an initial's" {
-  (high, dash, ship) = (Punctuation.apostrophe.ink(), Punctuation.dash.ink(), Lettering.ship.ink())
-  rows: List<List<Ink>> = [
-    [Lettering.summons.ink(), ship, dash, high, dash, ship, high, dash, dash, Lettering.a.ink()],
-    [
-      high,
-      dash,
-      Lettering.company.ink(),
-      high,
-      dash,
-      high,
-      dash,
-      ship,
-      high,
-      dash,
-      high,
-      dash,
-      Lettering.we.ink(),
-    ],
-    [ship, Punctuation.exclamation.ink(), dash, Lettering.weather.ink(), high],
-  ]
-  expect_read_as_printed(List.filled_by(rows.size, row => {
-    set_line(copy rows[row] + List.filled(6, Lettering.the.ink()), 26 * row, -32, space: 1)
-  }))
-}
-
-test "a row of marks inside the box of an initial's word stays a line" {
-  page = listed("0 0 170 45 ANOTHER | 180 0 260 20 loss | 45 34 65 36 — | 75 34 95 36 —")
-  expect read_block(page) == "ANOTHER loss / — —"
-}
-
-test "a large word beside only one line stays in it, with its marks" {
-  page =
-    listed(`0 25 50 45 Buy | 56 0 68 16 " | 72 0 200 45 SOAP | 204 38 211 45 . | 0 50 60 70 today`)
-  expect read_block(page) == "Buy \" SOAP . / today"
-}
-
-test "a large figure's own asterisk isn't taken for a line beside it" {
-  expect read_block(listed("13 24 79 44 barque | 86 0 110 44 4 | 116 0 133 20 *")) == "barque 4 *"
-  expect read_block(listed(`13 0 37 44 4 | 44 0 59 18 " | 68 24 90 44 at | 120 0 241 57 pier.`))
-    == "4 \" at pier."
-}
-
-test "a word whose box reaches halfway into the lines above and below stays in its own" {
-  page = listed("""
-    0 0 60 20 the | 70 0 130 20 old | 140 0 200 20 ship
-    0 25 60 45 had | 70 9 130 61 lost | 140 25 200 45 her
-    0 50 60 70 mast | 70 50 130 70 and | 140 50 200 70 boats
-    """)
-  expect read_block(page) == "the old ship / had lost her / mast and boats"
-}
-
 test "a blank at the foot of the letters stays in its line" {
   top = each(18..=25)
   page =
@@ -647,9 +480,6 @@ test "a high mark isn't drawn up by a far word whose tail a slope brings level w
     """)
   expect read_block(page) == "ship company / ship summons a ’"
 }
-
-type Phrases = List<Phrase> where 1 <= it.size <= 6
-type Space = Int where 3 <= it <= 10
 
 // Each line may have a row of marks below it.
 test "any lines of words and marks are read as they were printed" (
@@ -699,8 +529,6 @@ test "any short lines between full ones are read as they were printed" (
   expect_read_as_printed(printed)
 }
 
-type ShortTop = Int where 5 <= it <= 10
-type Overlap = Int where 2 <= it <= 8
 type CommaBottom = Int where 25 <= it <= 30
 
 // These marks are from about a third as tall as the short words to half as tall again.
@@ -747,7 +575,6 @@ test "marks that clear the short letters are read as printed, in any face and si
   expect_read_as_printed(scanned(printed, scale, seed))
 }
 
-type TinyTop = Int where 10 <= it <= 14
 type HighBottom = Int where 4 <= it <= 14
 
 // The short letters here can be little over a third as high as the tall ones.
@@ -802,124 +629,6 @@ test "a footnote's number is read as printed among tiny letters, if the line has
       expect_read_as_printed([set_line(face.restyle(inks), 0, 0, space)])
     }
   }
-}
-
-type Depth = Int where 2 <= it <= 4
-type InitialWidth = Int where 24 <= it <= 60
-type InitialGap = Int where -2 <= it <= 10
-
-// Each line starts at its own distance from the initial, and may graze its box.
-test "any lines beside a large initial are read as printed, with the initial in the first" (
-  rows: [(Phrases, InitialGap); 5],
-  depth: Depth,
-  width: InitialWidth,
-  fall: Fall,
-  scale: Scale,
-  seed: u32,
-) {
-  initial = Ink { text: "T", width, top: 0, bottom: 33 * (depth - 1) + Lettering.the.bottom }
-  var printed = List.filled_by(rows.size, row => {
-    (phrases, gap) = rows[row]
-    inks = [Lettering.we.ink()] + phrases.flat_map(phrase => phrase.without_repeats().inks())
-    set_line(inks, 33 * row, fall, indent: if row < depth { width + gap } else { 0 })
-  })
-
-  printed[0].insert(0, set_line([initial], 0, fall)[0])
-  expect_read_as_printed(scanned(printed, scale, seed))
-}
-
-type LetterCount = Int where 0 <= it <= 30
-type FewPhrases = List<Phrase> where it.size <= 3
-
-// The lines under the first start beside the initial itself, and so inside its word's box. The word
-// may have a quotation mark before it, and a long one may have the first line to itself.
-test "any story that opens with a large initial's word is read as printed" (
-  opening: FewPhrases,
-  rows: [(Lettering, FewPhrases); 4],
-  more_letters: LetterCount,
-  is_quoted: Bool,
-  depth: Depth,
-  width: InitialWidth,
-  scale: Scale,
-  seed: u32,
-) {
-  initial = Ink {
-    text: "T" + "E".repeat(more_letters),
-    width: width + 16 * more_letters,
-    top: 0,
-    bottom: 33 * (depth - 1) + Lettering.the.bottom,
-  }
-
-  var first: List<Ink> = if is_quoted { [Punctuation.quote.ink(), initial] } else { [initial] }
-  first.append(opening.flat_map(phrase => phrase.without_repeats().inks()))
-  if more_letters < 2 { first.push(Lettering.we.ink()) }
-
-  var printed: List<List<Word>> = [set_line(first, 0, 0)]
-  for (word, phrases) in rows {
-    inks = [word.ink()] + phrases.flat_map(phrase => phrase.without_repeats().inks())
-    indent = if printed.size < depth { 12 * Int(is_quoted) + width + 4 } else { 0 }
-    printed.push(set_line(inks, 33 * printed.size, 0, indent: indent))
-  }
-
-  expect_read_as_printed(scanned(printed, scale, seed))
-}
-
-table Brace | text: Str {
-  closing   | "}"
-  opening   | "\{"
-  bar       | "|"
-  letter    | "I"
-  digit     | "1"
-  piece     | "⎬"
-}
-
-// What a table's row has on one side of a brace.
-type Cell = words(Lettering, Phrase) | word(Lettering) | leader(Lettering) | ditto | dash | empty
-
-fn Cell.inks(self) -> List<Ink> {
-  match self {
-    :words(word, phrase) => [word.ink()] + phrase.inks()
-    :word(word) => [word.ink()]
-    :leader(word) => [word.ink()] + List.filled(12, Punctuation.stop.ink())
-    :ditto => [Punctuation.quote.ink()]
-    :dash => [Punctuation.dash.ink()]
-    :empty => []
-  }
-}
-
-type FirstRow = Int where 0 <= it <= 2
-type BraceWidth = Int where 3 <= it <= 20
-type Overshoot = Int where -2 <= it <= 9
-
-// Each row stands at its own distance from the brace, on one side of it or on both.
-test "any character that's several lines deep goes in the highest, and changes none of them" (
-  rows: [(Cell, InitialGap, InitialGap, Cell); 6],
-  brace: Brace,
-  first: FirstRow,
-  depth: Depth,
-  width: BraceWidth,
-  overshoot: Overshoot,
-) {
-  var printed = List.filled_by(rows.size, row => {
-    (left, before, after, right) = rows[row]
-    inks = if left is :empty and right is :empty { Cell.word(:the).inks() } else { left.inks() }
-    indent = 6 - before - inks.sum(ink => ink.width + 6)
-    set_line(inks, 33 * row, 0, indent: indent)
-      + set_line(right.inks(), 33 * row, 0, indent: width + after)
-  })
-
-  printed.push(set_line(List.filled(4, Lettering.weather.ink()), 33 * rows.size, 0, indent: -200))
-  bottom = 33 * (first + depth - 1) + Lettering.the.bottom + max(overshoot, 0)
-  added = Word { text: brace.text, box: rect(0, 33 * first - overshoot, width, bottom) }
-  others = printed.flat_map(line => line)
-  expect lines([added] + others).map(line => line.filter(word => word != added)) == lines(others)
-
-  // README.md's limits let rows of mixed marks run together, with or without a brace.
-  cells = rows.flat_map(row => [row.0, row.3])
-  if cells.has(:ditto) and cells.has(:dash) { return }
-
-  printed[first].insert(printed[first].count(word => word.box.x.start < 0), added)
-  expect_read_as_printed(printed)
 }
 
 type BlankWidth = Int where 14 <= it <= 300

@@ -31,6 +31,8 @@ pub type Marks = List<Punctuation> where it.size <= 3
 // A word, with the marks on each side of it.
 pub data Phrase { before: Marks, word: Lettering, after: Marks }
 
+pub type Phrases = List<Phrase> where 1 <= it.size <= 6
+
 pub data Ink { text: Text, width: Int, top: Int, bottom: Int }
 
 pub fn Lettering.ink(self) -> Ink {
@@ -53,6 +55,13 @@ pub fn Phrase.without_repeats(self) -> Phrase {
 // its commas end.
 pub data Face { short_top: Int, high_bottom: Int, comma_bottom: Int }
 
+// Where the short letters start in an ordinary face, and in one whose letters are tiny.
+pub type ShortTop = Int where 5 <= it <= 10
+pub type TinyTop = Int where 10 <= it <= 14
+
+// How far the high marks come down past that.
+pub type Overlap = Int where 2 <= it <= 8
+
 pub fn Face.restyle(self, inks: [Ink]) -> List<Ink> {
   inks.map(ink => match ink.text {
     "\"" | "’" => Ink { ..ink, bottom: @high_bottom }
@@ -64,6 +73,8 @@ pub fn Face.restyle(self, inks: [Ink]) -> List<Ink> {
 
 // How far a line falls over a length of 1,000. This is two degrees either way.
 pub type Fall = Int where -35 <= it <= 35
+
+pub type Space = Int where 3 <= it <= 10
 
 pub fn set_line(inks: [Ink], top: Int, fall: Fall, space: Int = 6, indent: Int = 0) -> List<Word> {
   var line = List<Word>(), left = indent
@@ -89,6 +100,10 @@ pub fn scanned(printed: [List<Word>], scale: Scale, seed: u32) -> List<List<Word
     Word { ..word, box: rect(moved[0], moved[1], moved[2], max(moved[3], moved[1] + 1)) }
   }))
 }
+
+// How many lines deep an initial or a brace is, and how far from it a line starts or ends.
+pub type Depth = Int where 2 <= it <= 4
+pub type Standoff = Int where -2 <= it <= 10
 
 pub type ColumnCount = Int where 2 <= it <= 3
 pub type LineCount = Int where 60 <= it <= 90
