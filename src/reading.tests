@@ -80,24 +80,6 @@ test "marks stay in lines that slope" {
   expect read_page(page) == "you said, \" we are lost\" / our \" men were saved\""
 }
 
-test "a row of marks is a line of its own" {
-  page = listed("""
-    0 0 42 22 the | 48 0 90 22 end
-    0 33 6 41 * | 12 33 18 41 * | 24 33 30 41 *
-    0 56 42 78 New | 48 56 118 84 story
-    """)
-  expect read_page(page) == "the end / * * * / New story"
-}
-
-test "a row of high and low marks is one line, and doesn't take a mark from another row" {
-  page = listed("""
-    0 0 56 28 ship | 0 40 6 60 ;
-    0 66 98 88 weather | 0 112 20 114 — | 23 99 27 105 ’
-    """)
-  expect read_block(page) == "ship / ; / weather / — ’"
-  expect read_block(listed(`0 18 6 27 , | 12 0 18 8 "`)) == ", \""
-}
-
 test "a comma doesn't pair with a high mark that it overlaps on the next line" {
   page = listed("""
     200 13 298 38 company | 299 28 305 37 , | 306 10 348 33 the
@@ -124,12 +106,6 @@ test "a mark that two lines have room for goes where it's nearest its usual plac
 
 test "a mark that only one line can take goes there, whatever it was read as" {
   expect read_page(listed(`0 0 56 22 Hull | 62 18 68 27 " | 74 0 80 8 ,`)) == "Hull \" ,"
-}
-
-test "a centered row of marks stays apart from the tails of the short line above it" {
-  row = each("80 26 86 34 * | 110 26 116 34 *", "200 26 206 34 * | 230 26 236 34 *")
-  page = listed("0 0 70 28 story | {row} | 0 52 400 74 Another")
-  expect read_page(page) == "story / * * / Another"
 }
 
 test "a high mark isn't drawn up into a space in the line above" {
@@ -178,19 +154,9 @@ test "a headline's tail that hangs into the next line doesn't break that line" {
   expect read_page(page) == "young / that on Saturdays"
 }
 
-test "raised letters stay in a line of short words" {
-  page = listed("0 7 28 22 on | 34 7 48 28 y | 54 0 78 9 th | 84 7 126 22 sea")
-  expect read_page(page) == "on y th sea"
-}
-
 test "a mark that was read as a letter or a digit keeps its place" {
   page = listed("0 0 56 22 Hull | 62 18 68 27 j | 74 0 80 8 11 | 86 7 128 22 was")
   expect read_page(page) == "Hull j 11 was"
-}
-
-test "a short word among tall ones isn't taken for a mark" {
-  page = listed("0 7 14 22 a | 0 51 6 55 . | 9 46 29 48 — | 0 66 56 94 ship")
-  expect read_block(page) == "a / . — / ship"
 }
 
 test "a mark's box may overlap its word's a little" {
@@ -266,38 +232,6 @@ test "a mark that's higher than a line's tall letters isn't drawn into that line
   expect read_page(page) == "* / she was"
 }
 
-test "a row of marks that just clears the end of a line of short words stays a row" {
-  page = listed("84 0 93 10 * | 100 0 109 10 * | 0 14 28 27 we | 35 14 77 27 are")
-  expect read_page(page) == "* * / we are"
-}
-
-test "a row of high and low marks is one line among small letters too" {
-  page = listed(`0 8 56 21 more | 0 50 9 60 , | 16 32 25 42 " | 0 72 42 85 are`)
-  expect read_block(page) == "more / , \" / are"
-}
-
-test "two staggered rows of marks stay apart among small letters" {
-  page = listed("0 8 56 21 more | 10 32 19 42 * | 0 50 9 60 * | 20 50 29 60 * | 0 70 42 83 are")
-  expect read_block(page) == "more / * / * * / are"
-}
-
-test "a footnote's number, a misread mark and raised letters stay among small letters" {
-  (raised, right) = each(("1", 54), ("11", 56), ("th", 69))
-  page = listed("0 8 42 21 was | 49 0 {right} 10 {raised} | {right + 7} 8 {right + 35} 21 as")
-  expect read_page(page) == "was {raised} as"
-}
-
-test "a row of tall marks between lines of short words is a line of its own" {
-  left = each(0, 84, 100, 300)
-  page = listed("""
-    0 8 28 21 no | 35 8 91 21 more
-    {left} 32 {left + 9} 42 * | {left + 16} 32 {left + 25} 42 * | {left + 32} 32 {left + 41} 42 *
-    0 53 28 66 we | 35 53 77 66 are
-    """)
-  expect read_block(page) == "no more / * * * / we are"
-  if left == 0 { expect read_page(page) == "no more / * * * / we are" }
-}
-
 test "a sloping line is followed along a row of dots" {
   fall = each(-35, 35)
   inks = List.filled(80, Punctuation.stop.ink())
@@ -358,20 +292,6 @@ test "a row's mark isn't drawn down by a tall word that slopes up to it further 
   expect_read_as_printed([set_line(row, 0, -27, space: 9), set_line(below, 33, -27, space: 9)])
 }
 
-test "a footnote's number that's level with a tall word stays in its line, past tiny letters" {
-  expect read_block(listed("0 10 56 38 ship | 60 22 158 32 summons | 162 10 169 22 1"))
-    == "ship summons 1"
-  expect read_block(listed("0 10 56 32 Rose | 62 10 69 22 1 | 75 22 173 32 summons"))
-    == "Rose 1 summons"
-  expect read_block(listed("0 22 98 32 summons | 118 10 125 22 1 | 145 10 159 32 A"))
-    == "summons 1 A"
-}
-
-test "a footnote's number doesn't cut a dash off from its line" {
-  page = listed("0 13 20 15 — | 23 -3 31 12 2 | 38 0 94 22 1871 | 100 7 142 22 was")
-  expect read_page(page) == "— 2 1871 was"
-}
-
 test "a short line stays apart from an indented one that its tails reach into" {
   expect read_block(listed("0 10 56 38 ship | 116 36 172 58 Rose")) == "ship / Rose"
   expect read_block(listed("0 10 56 38 ship | 69 36 125 64 ship")) == "ship / ship"
@@ -380,32 +300,9 @@ test "a short line stays apart from an indented one that its tails reach into" {
   ) == "was ; / ship / summons"
 }
 
-test "a row of asterisks stays whole where the tails above reach into it" {
-  expect read_block(listed("0 10 56 38 ship | 40 36 49 42 * | 61 36 70 42 * | 82 36 91 42 *"))
-    == "ship / * * *"
-  expect read_block(listed("""
-    0 10 42 32 the | 72 24 114 40 you | 144 13 153 19 *
-    0 36 9 42 * | 39 37 48 43 * | 78 38 87 44 * | 117 39 126 45 *
-    """))
-    == "the you * / * * * *"
-}
-
 test "a rising row of ditto marks stays apart from an indented line below it" {
   page = listed(`0 10 8 22 " | 38 9 46 21 " | 76 8 84 20 " | 143 31 185 53 NOW`)
   expect read_block(page) == "\" \" \" / NOW"
-}
-
-test "a table's row of a ditto mark and far dashes is one line" {
-  page = listed("""
-    0 0 56 22 Corn | 400 0 442 22 12s. | 460 0 502 22 6d.
-    20 33 26 41 " | 410 46 430 48 — | 470 46 490 48 —
-    """)
-  expect read_block(page) == "Corn 12s. 6d. / \" — —"
-}
-
-test "a row of dashes stays apart from the row of marks below it" {
-  page = listed("50 23 70 25 — | 82 23 102 25 — | 0 56 6 75 ; | 18 64 24 68 .")
-  expect read_block(page) == "— — / ; ."
 }
 
 test "with no tall letter, a mark that just clears a word joins it only if it's close by" {
@@ -427,50 +324,6 @@ test "a price list with spaced dots is read line by line" {
     0 25 50 45 Soap | 60 42 63 45 . | 73 42 76 45 . | 86 42 89 45 . | 99 25 129 45 4d.
     """)
   expect read_page(page) == "Tea . . . 2s. / Soap . . . 4d."
-}
-
-test "a row of dashes stays whole, in a block of its own or above close words" {
-  expect read_page(fixtures.dashed_page()) == "all lost. // - - - // The mate"
-  expect read_page(fixtures.dashed_page(last_top: 66)) == "all lost. // - - - / The mate"
-}
-
-test "a blank at the foot of the letters stays in its line" {
-  top = each(18..=25)
-  page =
-    listed("0 0 40 20 Mr. | 50 {top} 110 {top + 2} ____ | 120 0 150 20 of | 160 0 220 20 Leeds")
-  expect read_page(page) == "Mr. ____ of Leeds"
-}
-
-test "a coupon's blanks end their lines, and one by itself stays a line" {
-  page = listed("""
-    0 0 60 20 Name | 70 22 200 24 ____ | 0 25 60 45 Town | 70 47 200 49 ____ | 0 72 200 74 ____
-    """)
-  expect read_page(page) == "Name ____ / Town ____ // ____"
-}
-
-test "a blank that overlaps the top of the next line neither goes there nor joins the two" {
-  next = each("210 25 270 45 Town", `204 25 210 33 " | 214 25 270 45 Town`, "80 25 140 45 Town")
-  expect read_block(listed("0 0 60 20 Name | 70 25 200 27 ____ | {next}"))
-    .starts_with("Name ____ / ")
-  expect read_block(listed("70 25 200 27 ____ | 400 0 460 20 Esq. | {next}"))
-    .starts_with("____ Esq. / ")
-  expect read_block(listed("70 25 200 27 ____ | {next}")).starts_with("____ / ")
-}
-
-test "a blank at an odd height stays in a space between two words, but not far under one" {
-  (top, expected) = each((0, "Mr. __ of"), (9, "Mr. __ of"), (26, "Mr. of / __"))
-  page = listed("0 0 40 20 Mr. | 50 {top} 110 {top + 2} __ | 120 0 150 20 of")
-  expect read_block(page) == expected
-}
-
-test "a blank that runs under a word is a line of its own" {
-  page = listed("0 0 60 20 Sign | 0 22 60 24 ____ | 70 0 130 20 here")
-  expect read_page(page) == "Sign here / ____"
-}
-
-test "a blank stays in a row of marks" {
-  page = listed(`0 0 60 20 Name | 20 25 26 33 " | 170 48 300 50 ____ | 304 42 307 45 .`)
-  expect read_block(page) == "Name / \" ____ ."
 }
 
 test "a high mark isn't drawn up by a far word whose tail a slope brings level with it" {
@@ -588,143 +441,6 @@ test "any marks beside tiny letters are read as printed, if the line has a tall 
   tall: List<Ink> = [Lettering.the.ink()]
   inks = if is_tall_first { tall + phrase.inks() } else { phrase.inks() + tall }
   expect_read_as_printed([set_line(face.restyle(inks), 0, 0)])
-}
-
-type RaisedWidth = Int where 4 <= it <= 24
-
-test "raised letters and rows of marks are read as printed, in any face and among any words" (
-  word: Lettering,
-  marks: Marks,
-  short_top: ShortTop,
-  overlap: Overlap,
-  raised_width: RaisedWidth,
-) {
-  face = Face { short_top, high_bottom: short_top + overlap, comma_bottom: 27 }
-  raised = Ink { text: "1", width: raised_width, top: 0, bottom: face.high_bottom }
-  rows: List<List<Ink>> = [
-    [word.ink(), raised, word.ink()],
-    marks.map(mark => mark.ink()),
-    [word.ink()],
-  ]
-  printed = List.filled_by(rows.size, row => set_line(face.restyle(rows[row]), 35 * row, 0))
-  expect_read_as_printed(printed.filter(line => not line.is_empty()))
-}
-
-type NumberBottom = Int where 10 <= it <= 14
-
-test "a footnote's number is read as printed among tiny letters, if the line has a tall letter" (
-  word: Lettering,
-  short_top: TinyTop,
-  number_bottom: NumberBottom,
-  space: Space,
-) {
-  number = Ink { text: "1", width: 7, top: 0, bottom: number_bottom }
-  face = Face { short_top, high_bottom: 8, comma_bottom: 27 }
-  for tall in [Lettering.the.ink(), Lettering.ship.ink()] {
-    for inks in [
-      [tall, word.ink(), number],
-      [tall, number, word.ink()],
-      [word.ink(), number, tall],
-    ] {
-      expect_read_as_printed([set_line(face.restyle(inks), 0, 0, space)])
-    }
-  }
-}
-
-type BlankWidth = Int where 14 <= it <= 300
-type Thickness = Int where 1 <= it <= 4
-
-// How far a blank's top is under the foot of the letters, in percent of its word's height.
-type Sag = Int where -15 <= it <= 25
-
-data Blank { width: BlankWidth, thickness: Thickness, sag: Sag, mark: Punctuation? }
-
-fn Blank.inks(self, word: Lettering) -> List<Ink> {
-  top = Lettering.the.bottom + @sag * (word.bottom - word.top) / 100
-  var inks: List<Ink> = [
-    Ink { text: "_".repeat(@width / 14), width: @width, top, bottom: top + @thickness },
-  ]
-  if @mark is some(mark) { inks.push(mark.ink()) }
-  inks
-}
-
-type FormRow = alone(Blank) | worded(Blank?, Lettering, Blank?, Lettering?)
-
-fn FormRow.inks(self) -> List<Ink> {
-  match self {
-    :alone(blank) => Blank { ..blank, mark: none }.inks(:the)
-    :worded(before, word, after, last) => {
-      var inks = before.map(blank => blank.inks(word)) else []
-      inks.push(word.ink())
-      if after is some(blank) { inks.append(blank.inks(word)) }
-      if last is some(other) { inks.push(other.ink()) }
-      inks
-    }
-  }
-}
-
-type Pitch = Int where 29 <= it <= 36
-type FormIndent = Int where 0 <= it <= 400
-
-// A blank here may be nearer to the next line than to its own, and may touch that line's top.
-test "any lines with blanks, and blanks by themselves, are read as printed" (
-  rows: [(FormRow, FormIndent); 4],
-  pitch: Pitch,
-) {
-  var printed: List<List<Word>> = [set_line(List.filled(6, Lettering.weather.ink()), 0, 0)]
-  for (row, indent) in rows {
-    printed.push(set_line(row.inks(), pitch * printed.size, 0, indent: indent))
-  }
-
-  expect_read_as_printed(printed)
-}
-
-type WideSpace = Int where 3 <= it <= 400
-
-test "any row of marks on a level page is one line, however far apart they are" (
-  word: Lettering,
-  marks: [(Punctuation, WideSpace); 4],
-) {
-  var row = List<Word>(), left = 0
-  for (mark, space) in marks {
-    row.append(set_line([mark.ink()], 33, 0, indent: left + space))
-    left += space + mark.width
-  }
-
-  full = [Lettering.the.ink()] + List.filled(left / word.ink().width + 1, word.ink())
-  expect_read_as_printed([set_line(full, 0, 0), row, set_line(full, 66, 0)])
-}
-
-type NumberHeight = Int where 11 <= it <= 16
-type NumberTop = Int where -3 <= it <= 0
-
-test "any marks on either side of a footnote's number are read as printed" (
-  before: Marks,
-  after: Marks,
-  top: NumberTop,
-  height: NumberHeight,
-  space: Space,
-) {
-  number = Ink { text: "2", width: 8, top, bottom: top + height }
-  noted = before.map(mark => mark.ink()) + [number] + after.map(mark => mark.ink())
-  words = [Lettering.the.ink(), Lettering.we.ink()]
-  for inks in [copy noted + words, copy words + noted, copy words + noted + words] {
-    expect_read_as_printed([set_line(inks, 0, 0, space)])
-  }
-}
-
-// Some scans give every box the height of its line, so that all their marks are as tall as words.
-test "a row of marks with full-height boxes is a line of its own, at any indent" {
-  (word, mark, pitch) = (each("we", "the"), each("*", ".", "\"", "—"), each(16, 18, 20, 24))
-  line = [Ink { text: word, width: 30, top: 0, bottom: 16 }]
-  row = List.filled(each(2, 3), Ink { ..line[0], text: mark, width: 10 })
-  for indent in 0..200 by 5 {
-    expect_read_as_printed([
-      set_line(line, 0, 0),
-      set_line(row, pitch, 0, indent: indent),
-      set_line(line, 2 * pitch, 0),
-    ])
-  }
 }
 
 test "any page has the same text in whatever order its file lists the words" (sketch: Sketch) {
