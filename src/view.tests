@@ -1,65 +1,21 @@
 import file_details
 import io
 import system { FakeDisk }
-import ./cuts { Cut }
 import ./fixtures { Sketch, Speckled, columns_with, gazette, lined_speck, misread_page, speck }
 import ./geometry { Rect }
-import ./outline { Row }
 import ./page { Page }
+import ./page_map
+import ./panes
 import ./reading
 import ./region { Region }
+import ./sessions/desk {
+  Desk, down, end, gazette_desk, home, left, page_down, page_up, place, question, repair,
+  repaired_text, right, screen_after, unrepaired_text, up,
+}
 import ./skew
 import ./slope { Slope }
 
 with Fs, Disk, FileInfo, FileControl = FakeDisk.new()
-
-const left = "\x1b[D"
-const right = "\x1b[C"
-const up = "\x1b[A"
-const down = "\x1b[B"
-const home = "\x1b[H"
-const end = "\x1b[F"
-const page_up = "\x1b[5~"
-const page_down = "\x1b[6~"
-
-// Runs the view with no terminal.
-type Desk { screen: Screen, session: ui.Session }
-
-fn Desk.new(size: (Int, Int) = (80, 24)) -> Desk { Desk.of(misread_page(), size) }
-
-fn Desk.of(page: Page, size: (Int, Int) = (80, 24), slope: Slope = 0) -> Desk {
-  Desk { screen: Screen.new(App.new(page, slope), "page", "out"), session: ui.Session.new(size) }
-}
-
-// Types these keys, and returns the text on the screen.
-fn Desk.press(edit self, keys: Str) -> Text {
-  @session.send_keys(keys)
-  frame = @session.render((edit provider) => with ui.View = edit provider { show(edit @screen) })
-  frame.text()
-}
-
-fn Desk.wait(edit self, time: Duration) -> Text {
-  @session.advance(time)
-  @press("")
-}
-
-fn Desk.escape(edit self) -> Text {
-  @session.send_event(:key(:escape, :plain))
-  @press("")
-}
-
-const question = "Replace the text in OUT?"
-
-// Presses e, and then y if it asks.
-fn Desk.export_anyway(edit self) -> Text {
-  screen = @press("e")
-  if screen.contains(question) { @press("y") } else { screen }
-}
-
-fn screen_after(keys: Str) -> Text {
-  var desk = Desk()
-  desk.press(keys)
-}
 
 test "it starts at the first cut, with the tree and the text" {
   screen = screen_after("")
@@ -155,11 +111,6 @@ test "a region can be left whole, and a block can be cut" {
   expect screen_after(right + down + down + "\r").contains("✎ ¶ The ship Buy our")
   expect screen_after("\t" + down + "\r" + down + "\r").contains("✎ #2 vertical, 3 words")
 }
-
-const repair = right + down + "\r"
-
-const repaired_text =
-  "THE HARBOUR GAZETTE\n\nThe ship\nwent on\n\nthe rocks.\n\nBuy our\nfine soap.\n\nCorn rose.\n"
 
 test "the export has the whole repaired page, even after a rewind" {
   var desk = Desk()
@@ -582,9 +533,6 @@ test "text with no good word line is replaced after a yes" {
   expect desk.press("y").contains("Exported") and Fs.files["out"] == unrepaired_text
 }
 
-const unrepaired_text =
-  "THE HARBOUR GAZETTE\n\nThe ship\nwent on\n\nBuy our\nfine soap.\n\nthe rocks.\n\nCorn rose.\n"
-
 type Step =
   | export(says_yes: Bool)
   | repair_or_undo
@@ -765,50 +713,6 @@ test "the help has g and its mark" {
   expect screen_after("?").contains("⊘ has a blocked gutter")
 }
 
-fn gazette_desk() -> Desk { Desk.of(gazette()) }
-
-// A choice as Gaps names it.
-fn place(choice: Cut?) -> Text {
-  cut = choice else return "no cut"
-  "{if cut.direction is :vertical { "x" } else { "y" }} {cut.position()}"
-}
-
-// Goes to the first such row of Regions, and makes this choice in Gaps. Returns the bottom line.
-fn Desk.change_row(edit self, choice: Str, is_wanted: fn(Row) -> Bool) -> Text {
-  row = @screen.app.outline.rows.find_where(is_wanted) else panic("there's no such region")
-  _ = @press("\t" + home + down.repeat(row) + "\r")
-  at = @screen.app.row().region.choices().find_where(listed => place(listed) == choice)
-    else panic("{choice} isn't listed")
-  screen = @press(home + down.repeat(at) + "\r")
-  expect @screen.app.selected == row
-  screen.lines()[23].trim()
-}
-
-fn Desk.change_cut(edit self, number: Int, choice: Str) -> Text {
-  @change_row(choice, row => row.cut_number == number)
-}
-
-fn Desk.cut_block(edit self, first_words: Str, choice: Str) {
-  _ = @change_row(choice, row => {
-    not row.is_cut() and reading.text(row.region.value).replace("\n", " ").starts_with(first_words)
-  })
-}
-
-// The choices that are marked ✎, in the order that Regions lists them.
-fn Desk.marked(self) -> List<Text> {
-  @screen.app.outline.rows.filter(row => row.region.is_by_hand).map(row => place(row.region.cut()))
-}
-
-fn Desk.exported(edit self) -> Text {
-  expect @export_anyway().contains("Exported")
-  Fs.files["out"].utf8_lossy()
-}
-
-// The words of each exported block, on one line.
-fn Desk.blocks(edit self) -> List<Text> {
-  @exported().split_text("\n\n").map(block => block.words().list().join(" "))
-}
-
 test "a row of dashes lists no cut first, and can still be cut by hand" {
   var desk = Desk.of(fixtures.dashed_page())
   regions = desk.screen.app.outline.rows.map(row => row.region)
@@ -873,10 +777,6 @@ fn four_columns_desk() -> Desk {
   Desk.of(Page { words: fixtures.tall_columns(count: 4).words + specks, rules: [] })
 }
 
-fn Desk.cuts(self) -> List<Text> {
-  @screen.app.outline.rows.filter(row => row.is_cut()).map(row => place(row.region.cut()))
-}
-
 test "a cut at a blocked gutter is carried over to a region with the same words" {
   var desk = four_columns_desk()
   expect desk.cuts() == ["x 1225", "x 605"]
@@ -905,8 +805,6 @@ fn list_desk() -> Desk {
     """))
 }
 
-fn Desk.slashed(edit self) -> Text { @blocks().join(" / ") }
-
 fn list_in_four_blocks() -> Desk {
   var desk = list_desk()
   expect desk.change_row("y 72", _ => true).starts_with("? help")
@@ -918,20 +816,21 @@ fn list_in_four_blocks() -> Desk {
 test "a repair is carried over to a block with other words, if it fits" {
   var desk = list_in_four_blocks()
   expect desk.change_cut(1, "y 47") == "Repairs carried over: 2 of 2"
-  expect desk.slashed() == "a / b / c d e / f" and desk.marked() == ["y 47", "y 22", "y 122"]
+  expect desk.read_export() == "a // b // c / d / e // f"
+    and desk.marked() == ["y 47", "y 22", "y 122"]
 }
 
 test "a repair that's dropped comes back only by undo" {
   var desk = list_in_four_blocks()
   expect desk.change_cut(1, "y 22") == "Repairs carried over: 1 of 2"
-  expect desk.slashed() == "a / b c d e / f"
+  expect desk.read_export() == "a // b / c / d / e // f"
   expect desk.change_cut(1, "y 72") == "Repairs carried over: 1 of 1"
-  expect desk.slashed() == "a b c / d e / f"
+  expect desk.read_export() == "a / b / c // d / e // f"
   expect desk.change_cut(1, "no cut") == "Repairs carried over: 0 of 1"
-  expect desk.slashed() == "a b c d e f"
+  expect desk.read_export() == "a / b / c / d / e / f"
 
   _ = desk.press("uuu")
-  expect desk.slashed() == "a / b c / d e / f"
+  expect desk.read_export() == "a // b / c // d / e // f"
 }
 
 test "if two repairs fit, the cut that's first in Gaps is made first" {
@@ -940,7 +839,8 @@ test "if two repairs fit, the cut that's first in Gaps is made first" {
   desk.cut_block("b c d e f", "y 122")
   desk.cut_block("b c d e", "y 97")
   expect desk.change_cut(1, "y 47") == "Repairs carried over: 2 of 2"
-  expect desk.cuts() == ["y 47", "y 97", "y 122"] and desk.slashed() == "a b / c d / e / f"
+  expect desk.cuts() == ["y 47", "y 97", "y 122"]
+    and desk.read_export() == "a / b // c / d // e // f"
 }
 
 test "a repair that fits doesn't overrule the program's cut, or spread to other words" {
@@ -953,7 +853,7 @@ test "a repair that fits doesn't overrule the program's cut, or spread to other 
   desk.cut_block("c d", "y 22")
   expect desk.change_cut(1, "x 125") == "Repairs carried over: 1 of 1"
   expect desk.cuts() == ["x 125", "x 55", "y 22"] and desk.marked() == ["x 125", "y 22"]
-  expect desk.slashed() == "a b / c / d / e f"
+  expect desk.read_export() == "a / b // c // d // e / f"
 }
 
 fn table_with_a_shared_repair() -> Desk {
@@ -970,13 +870,14 @@ fn table_with_a_shared_repair() -> Desk {
 
 test "two regions can take one repair, each at its own position" {
   var desk = table_with_a_shared_repair()
-  expect desk.marked() == ["y 22", "x 43", "x 45"] and desk.slashed() == "a / b / c e / d f"
+  expect desk.marked() == ["y 22", "x 43", "x 45"]
+    and desk.read_export() == "a // b // c / e // d / f"
 }
 
 test "a repair that two regions took counts as two at the next change" {
   var desk = table_with_a_shared_repair()
   expect desk.change_cut(1, "y 47") == "Repairs carried over: 2 of 2"
-  expect desk.exported() == "a\nc\n\nb\nd\n\ne\n\nf\n"
+  expect desk.read_export() == "a / c // b / d // e // f"
 }
 
 test "a cut in a row of dashes is carried over" {
@@ -986,7 +887,7 @@ test "a cut in a row of dashes is carried over" {
 
   expect desk.change_cut(1, "y 60") == "Repairs carried over: 1 of 1"
   expect desk.marked() == ["y 60", "x 32"]
-  expect desk.exported() == "all lost.\n\n-\n\n- -\n\nThe mate\n"
+  expect desk.read_export() == "all lost. // - // - - // The mate"
 }
 
 test "a repair fits at either edge of a gap, but not beyond it" {
@@ -1000,7 +901,8 @@ test "a repair fits at either edge of a gap, but not beyond it" {
   desk.cut_block("a", "y 47")
   desk.cut_block("a b c d", "x 45")
   expect desk.change_cut(1, "y 22") == "Repairs carried over: 1 of 1"
-  expect desk.slashed() == if is_taken { "a / b / c e / d f" } else { "a / b / c d e f" }
+  expect desk.read_export()
+    == if is_taken { "a // b // c / e // d / f" } else { "a // b // c d / e f" }
 }
 
 test "a repair doesn't fit a block that has words from only one of its sides" {
@@ -1012,7 +914,7 @@ test "a repair doesn't fit a block that has words from only one of its sides" {
   desk.cut_block("a", "y 47")
   desk.cut_block("a b c", "x 45")
   expect desk.change_cut(1, "y 22") == "Repairs carried over: 1 of 1"
-  expect desk.slashed() == "a / b / c d e"
+  expect desk.read_export() == "a // b // c / d e"
 }
 
 const lower_speck = "word 575 2503 625 2513 ~\n"
