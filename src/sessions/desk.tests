@@ -3,7 +3,7 @@ import io
 import extra/term_ui as ui
 import ../app { App }
 import ../cuts { Cut }
-import ../fixtures { gazette, listed, misread_page }
+import ../fixtures { gazette, misread_page }
 import ../outline { Row }
 import ../page { Page }
 import ../proofreading { slashed }
