@@ -1,19 +1,45 @@
 # Reading Order Cut by Cut
 
-A full-screen terminal program that splits an old newspaper page into columns and articles, one cut
-at a time. Rewind to the cut that ran two stories together, choose another, and export the words in
-their repaired order.
+A search of a newspaper archive can turn up text that leaps from a shipwreck into a soap advertisement.
+That's because a scan finds the words on a page, but not the order to read them in. To get that order,
+the page has to be cut into columns and articles, and one bad cut runs two stories together.
+
+This full-screen terminal program lets you find that cut and mend it. It doesn't read a picture. It
+reads a text file of what the scan found, which is each word with the box around it, and the printed
+dividing lines. It then cuts the page again and again along the clearest gaps. You rewind to the bad
+cut, choose another, and export the words in their repaired order.
+
+It's proved that the export has every word exactly once, and that no cut passes through a word. How
+words are grouped into lines is only tested. [The last section](#whats-proved-and-whats-only-tested)
+has both lists in full.
+
+## Repairing a page
+Build the program, and open the example:
 
     stet build
     tmp/main examples/gazette.page tmp/gazette.txt
 
-The first file is the page, and the second is where `e` writes the text. In this example, a shipwreck
-leaps into a soap advertisement:
+The first file is the page. The second, called OUT, is where the text is exported. As the program cuts
+this page by itself, the shipwreck leaps into the soap:
+
+    and eleven hands were found clinging
+    to the
+
+    MARLOW'S SOAP.
+    Unequalled for the toilet, the nursery
 
 1. Press Space to watch the page being cut, and Space again to stop.
 2. Press `n` until cut 3 is selected. It runs across two columns, because their white space lines up.
 3. Press ↓ to highlight the gutter between them instead, and Enter to cut there.
 4. Press `e` to export, and `q` to quit.
+
+In tmp/gazette.txt, the story now carries on:
+
+    and eleven hands were found clinging
+    to the
+
+    stump of the mizzen, much exhausted
+    by the cold. All were brought safely
 
 ## The screen
 | Pane | What it shows |
@@ -74,6 +100,8 @@ Two columns of 60 lines are enough to measure a slope to 0.05°. These are the l
   words are all more than twice their height apart.
 - A margin that steps sideways by a few units can be taken for a slight slope, and so, rarely, can
   very careless boxes.
+- Very narrow justified columns, with word spaces about as wide as the gutter, can put the slope off by
+  about a quarter of a degree.
 - One slope can't straighten a warped page, or clippings that lie at different angles. A page that's
   more than 3° askew is turned by 3° at most.
 - Boxes that were drawn around sloping words stay that much larger, so a narrow gutter may score too
@@ -187,56 +215,64 @@ This knows nothing of the sentence, so it has limits:
   mark beside it on one. That's rare in ordinary type, but common among very small letters, above all
   if the line slopes or has no other tall letter.
 
-## What's proved and what's tested
-These are proved for every page, at any slope, and after any series of changes:
+## What's proved and what's only tested
+`stet prove` checks the proofs, and `stet test --scripts` runs the tests.
+
+### Proved
+These hold for every page, at any slope, and after any series of changes.
 - **The file.** The page has exactly the words and printed lines that its file lists, and the session
   starts with that page, straightened. The text of a file is refused only if it has no words, or for
-  its first bad line. Which message that line gets is only tested.
+  its first bad line.
 - **Straightening.** It never loses, adds, respells or resizes a word or a printed line, and at a slope
-  of 0 it moves nothing. The rules below are about the straightened page. Measuring the slope, and
-  where it puts each box, are only tested.
+  of 0 it moves nothing. The rules below are about the straightened page.
 - **The words.** The exported text has each of the page's words exactly once, and nothing else but
   whitespace. No cut passes through the box of any word on the page, even one that juts in from the
   other side of a blocked gutter, because it breaks off there.
-- **Blocked gutters.** One is cut only if you choose it, or it's carried over from a repair at a blocked
-  gutter. The words in its way are exactly those of its region that reach across the cut, and carrying
-  repairs over never puts a new word in the way. Finding the blocked gutters is only tested.
 - **The scores.** A region's candidates are exactly the gaps between its words, and each has the score
   given above, worked out from those words and the page's printed lines. No gap scores more than an
   automatic cut, and cutting stops just where none scores the median word height, or no word has a
   letter or a digit. Words with neither don't count toward the median, unless there are no others.
-  Which words those are, how a tie is broken, where "no cut" is listed, and that a cut is in the very
-  middle of its gap, are only tested.
+- **Blocked gutters.** One is cut only if you choose it, or it's carried over from a repair at a blocked
+  gutter. The words in its way are exactly those of its region that reach across the cut, and carrying
+  repairs over never puts a new word in the way.
 - **The order.** All the words whose middles are left of a cut, above it or on it are exported before
   the rest of its region, and each region's text is unbroken. Each line's words go by their left edges.
-  Which of a block's words share a line, and the order of those lines, are only tested.
+- **Changes.** Choosing gives the selected region the highlighted cut, and it stays selected. The
+  regions that contain it keep their words and their own cuts. Every other region stays exactly as it
+  was, and so does the text before and after it. Undo restores the tree from before the latest change,
+  and stepping, finding and exporting leave it alone.
+- **Repairs.** Each new region below a change takes a repair as "Changing a cut above your repairs"
+  says, where "exactly the words" means the same words in the same order. It's marked ✎ exactly if it
+  took one, and the rest are cut automatically.
 - **The Text pane.** The export is exactly the lines that the pane is given, with a blank line for each
   seam, wherever you've rewound to.
-- **Changes.** Choosing gives the selected region the highlighted cut, and it stays selected.
-  The regions that contain it keep their words and their own cuts. Every other
-  region stays exactly as it was, and so does the text before and after it. Undo restores the tree
-  from before the latest change, and stepping, finding and exporting leave it alone.
-  That the changed region is rightly marked ✎, and so counts as a repair later, is only tested.
-- **Repairs.** Each new region below a change takes a repair just as "Changing a cut above your repairs"
-  says, and is marked ✎ exactly if it took one. The rest are cut automatically. Two parts are only
-  tested: that a region with exactly a repair's words is always recognized, and the count on the
-  bottom line.
-- **Files.** Only an export writes a file. If it finds other text in OUT, which this run didn't last
-  write, it replaces that only on the `y` key. An export reports success, or quits, only if the file
-  was saved. Otherwise it asks, or leaves an error notice. That `y` counts only while the question is
-  open, and that an export never asks needlessly, are only tested.
+- **Exporting.** Only an export writes a file. It always checks first that OUT isn't the page's own
+  file and holds no other page, and a file counts as a page exactly if it has a good `word` line. If it
+  finds other text in OUT, which this run didn't last write, it replaces that only on the `y` key. It
+  reports success, or quits, only if the file was saved. Otherwise it asks, or leaves an error notice.
 
-The proofs cover calls that return, so it's only tested that the program doesn't panic or hang. They
-stop at the terminal library, which is trusted to carry the session from one key to the next.
+The proofs cover calls that return. They stop at the terminal library, which is trusted to carry the
+session from one key to the next. A link, a move or an edit that's made between an export's check and
+its save isn't caught.
 
-That OUT isn't the page's own file, and doesn't hold any other page, is checked at startup and before
-each export. It's proved that no export skips the check, and that a file counts as a page exactly if it
-has a good `word` line. A link, a move or an edit that's made between the check and the save isn't
-caught.
-
-All the drawing is only tested, including the marks, the highlights and the breaks in a cut. So are
-which key does what, finding a phrase, the ! hint, playing, the order that `g` goes in, and that `q`
-asks before you lose changes.
+### Only tested
+Tests try these on chosen or generated pages, and no proof covers them.
+- **The file.** A bad line gets the right message.
+- **Straightening.** The slope is measured rightly, and each box is put in the right place.
+- **The scores.** The right words count as having a letter or a digit, ties are broken as NOTES.md says,
+  "no cut" is listed in the right place, and a cut is in the very middle of its gap.
+- **Blocked gutters.** The right ones are found.
+- **The order.** A block's words are grouped into the right lines, and those lines are in order.
+- **Changes.** The changed region is rightly marked ✎, and so counts as a repair later.
+- **Repairs.** A region with exactly a repair's words is always recognized, and the count on the bottom
+  line is right.
+- **Exporting.** OUT is also checked at startup. `y` counts only while the question is open, and an
+  export never asks needlessly.
+- **The screen.** Everything is drawn rightly, including the marks, the highlights, the breaks in a cut
+  and the ! hint.
+- **The keys.** Each does its job, including finding a phrase and playing. `g` goes in the right order,
+  and `q` asks before you lose changes.
+- **Crashes.** The program doesn't panic or hang.
 
 Tests also export on a failing disk, and a script runs the built program on a page of 25,600 words,
 both level and askew, with and without a speck in each gutter. It also changes a cut above 50 repairs
