@@ -12,8 +12,7 @@ pub type Kind =
   | real_gap(score: Int)  // no word is in it
   | blocked_gutter        // it has words in it, so it has no score and is never ranked
 
-// A cut runs down the middle of `gap`. `ruled_percent` is how much of its length has a printed
-// line.
+// A cut runs down the middle of `gap`. `ruled_percent` is how much of it has a printed line.
 pub data Cut { direction: Direction, gap: Span, ruled_percent: Int, kind: Kind }
 
 // `reach` is how far the words run beside the gap, and `median` is their median word height.

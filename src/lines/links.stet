@@ -14,12 +14,11 @@ pub type Evidence =
   | plausible     // one line could hold these two marks, or a blank that isn't at a word's foot
 
 // What has to be true of the lines so far, for a link to count. A mark or a blank is "stray" while
-// its line has nothing but marks. Requiring that stops one that touches two lines from joining
-// them.
+// its line has nothing but marks. Requiring that keeps it from joining two lines that it touches.
 pub type Condition =
-  | always
-  | if_stray  // the mark is stray
-  | if_both_stray
+  | always          // nothing more is needed
+  | if_stray        // the mark is stray
+  | if_both_stray   // both are marks, and stray
   | if_borne_out    // the mark is stray, and the word's line shows that it isn't a row of its own
   | if_fills_space  // the blank is stray, and lies between two words of the other's line
 
