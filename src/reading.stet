@@ -91,7 +91,8 @@ fn joined_lines(sorted: [Word]) -> List<List<Word>> {
     invariant is_permutation(found.flat_map(line => line), sorted[..at])
 
     index = numbers[at]
-    if index < found.size { add_word(edit found, index, word) } else { found.push([word]) }
+    if index == found.size { found.push([]) }
+    add_word(edit found, index, word)
   }
 
   ordered = top_to_bottom(found)
